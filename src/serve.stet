@@ -1,0 +1,68 @@
+// Runs the server: one socket, and a task for each datagram.
+import cli
+import io
+import net
+import serving
+import system
+import tasks
+import server/config
+import server/saved_state
+import ./bookmarks { database }
+import ./requests { Library }
+import ./wire
+
+pub data Options {
+  listen: net.Address,  // the UDP address that listeners write to
+}
+
+pub Options is cli.Cli
+
+data Datagram { sender: net.Peer, bytes: List<u8> }
+
+// Serves until the process is told to stop, and returns the exit code.
+pub fn run(options: Options) -> u8 {
+  system.private_file_modes()  // so that this machine's other users can't read the bookmarks
+  library = Library { students: config.tokens_from_env("STUDENTS") }
+  with saved_state.Store = database.open() {
+    database.upkeep().run(() => serve(library, options.listen))
+  }
+}
+
+fn serve(library: Library, address: net.Address) -> u8 {
+  _serving = serving.begin()
+  socket = net.listen_udp(address.host, address.port)
+  port = LocalPort.of_socket(socket) else panic("an open UDP socket has a port")
+  Console.line("listening on {address.line_with_port(port)}")
+
+  was_told_to_stop =
+    tasks.cancel_when(() => answer_datagrams(library, socket), () => { _ = Signal.wait_for_term() })
+  if was_told_to_stop { 0 } else { io.report(1, "the socket failed") }
+}
+
+// Returns true if it was canceled, and false if the socket failed.
+fn answer_datagrams(library: Library, socket: net.Socket) -> Bool {
+  tasks.workers<Datagram>(
+    limits: tasks.request_limits,
+    () => next_datagram(socket),
+    datagram => answer_datagram(library, socket, datagram),
+  )
+  tasks.is_canceled()
+}
+
+fn next_datagram(socket: net.Socket) -> tasks.Next<Datagram> {
+  var bytes = List<u8>()
+  match Udp.receive(socket, edit bytes, wire.max_datagram_size) {
+    :ok(_, sender) => :ok(Datagram { sender, bytes })
+    :refused | :timed_out => :not_yet
+    :closed | :canceled | :malformed => :done
+  }
+}
+
+fn answer_datagram(library: Library, socket: net.Socket, datagram: Datagram) {
+  request = wire.decode_request(datagram.bytes) else return
+  sender = datagram.sender.endpoint() else panic("a UDP sender has an address")
+  for reply in requests.answer(library, sender, request) {
+    // A reply that can't be sent is like one that's lost, and the listener will ask again.
+    _ = Udp.reply(socket, datagram.sender, reply.encode())
+  }
+}
