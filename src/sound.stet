@@ -5,3 +5,30 @@ pub type Sample = i16
 // These are numbers of samples.
 pub const second = 8_000
 pub const millisecond = second / 1_000
+
+// This is about 74 hours, and as much as a WAV file can hold.
+pub const max_recording_size = (0xffff_ffff - 36) / 2
+
+pub type Recording = List<Sample> where it.size <= max_recording_size
+
+// Both files and packets have the low byte of each sample first.
+pub fn to_bytes(samples: [Sample]) -> List<u8> {
+  var bytes = List<u8>()
+  bytes.reserve(2 * samples.size)
+  for sample in samples { bytes.put_le16(u16.wrap(sample)) }
+
+  bytes
+}
+
+pub fn from_bytes(bytes: [u8]) -> List<Sample>? {
+  if bytes.size % 2 != 0 { return none }
+  List.filled_by(bytes.size / 2, at => i16.wrap(Int(bytes[2 * at]) + 256 * Int(bytes[2 * at + 1])))
+}
+
+expect to_bytes([1, -2, -32_768]) == [1, 0, 0xfe, 0xff, 0, 0x80]
+expect from_bytes([1, 0, 0]) is none
+
+test "every sample reads back unchanged" {
+  samples = List.filled_by(65_536, at => i16(at - 32_768))
+  expect from_bytes(to_bytes(samples)) == samples
+}

@@ -1,0 +1,78 @@
+// A recording that's ready to send: its phrases, and the numbered packets that carry each one.
+import ./phrases { Phrase }
+import ./sound { Recording, Sample }
+
+// The most samples in a packet, which is 64 ms. A packet never holds parts of two phrases.
+pub const packet_size = 512
+
+pub type Book {
+  pub readonly samples: Recording,
+  pub readonly phrases: List<Phrase>,
+
+  // Packets are numbered through the whole book. Phrase n has those from `first_packets[n]` up to
+  // `first_packets[n + 1]`.
+  pub readonly first_packets: List<Size>,
+}
+  claim phrases.is_divided_at_pauses(@samples, @phrases)
+  claim @phrases.size >= 1
+  claim numbers_packets(@first_packets, @phrases)
+
+pub spec fn numbers_packets(first_packets: [Size], spoken: [Phrase]) -> Bool {
+  first_packets.size == spoken.size + 1
+    and first_packets[0] == 0
+    and every number, phrase in spoken {
+      first_packets[number + 1]
+        == first_packets[number] + (phrase.end - phrase.start).ceil_div(packet_size)
+    }
+    and every later in 0..first_packets.size {
+      every earlier in 0..later { first_packets[earlier] < first_packets[later] }
+    }
+}
+
+pub table Fault | message: Literal {
+  no_speech     | "the recording has no speech"
+}
+
+pub fn Book.new(take samples: Recording) -> Book fails Fault {
+  claim if succeeds { result.samples == old samples }
+
+  spoken = phrases.find(samples)
+  if spoken.is_empty() { fail :no_speech }
+  first_packets = number_packets(spoken)
+  Book { samples, phrases: spoken, first_packets }
+}
+
+fn number_packets(spoken: [Phrase]) -> List<Size> {
+  claim numbers_packets(result, spoken)
+
+  var first_packets: List<Size> = [0]
+  for number, phrase in spoken {
+    invariant numbers_packets(first_packets, spoken[..number])
+
+    first_packets.push(first_packets[number] + phrase.size().ceil_div(packet_size))
+  }
+
+  first_packets
+}
+
+pub fn Book.packet_count(self) -> Size { @first_packets[@phrases.size] }
+
+// A phrase's packets hold its samples from the recording, in order, and the last has what's left.
+pub spec fn Book.is_packet(self, packet: Int, samples: [Sample]) -> Bool {
+  0 <= packet < @packet_count() and every number, phrase in @phrases {
+    start = phrase.start + (packet - @first_packets[number]) * packet_size
+    if @first_packets[number] <= packet < @first_packets[number + 1] {
+      samples == @samples[start..min(start + packet_size, phrase.end)]
+    }
+  }
+}
+
+pub fn Book.packet(self, packet: Size) -> [Sample] {
+  require packet < @packet_count()
+  claim @is_packet(packet, result)
+
+  number = @first_packets.partition_point(first => first <= packet) - 1
+  phrase = @phrases[number]
+  start = phrase.start + (packet - @first_packets[number]) * packet_size
+  @samples[start..min(start + packet_size, phrase.end)]
+}

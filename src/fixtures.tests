@@ -1,0 +1,18 @@
+// Recordings for the other tests.
+import ./sound { Sample }
+
+// Makes phrases of exactly these sizes, with this pause between them. Speech is a ramp that doesn't
+// repeat in step with packets or phrases, so a sample in the wrong place shows.
+pub fn recording(sizes: [Size], pause: Size = 4_000) -> List<Sample> {
+  margin = List.filled(320, i16(7))
+  var samples = List<Sample>()
+  for number, size in sizes {
+    if number > 0 { samples.grow_by(pause, -5) }
+    start = samples.size
+    samples += margin
+      + List.filled_by(size - 640, at => i16(1_000 + (start + at) % 30_011))
+      + margin
+  }
+
+  samples
+}
