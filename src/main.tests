@@ -1,5 +1,10 @@
 // These tests run the real main on a simulated network, disk and clock.
-import server/scenarios { checkpoint, send_sigterm, udp_connect_to, write_bytes }
+import server/scenarios {
+  checkpoint, run_command, write_file, send_sigterm, udp_connect_to, write_bytes,
+}
+import ./fixtures
+import ./sound { Sample }
+import ./wav
 import ./wire { Open, Reply, Request }
 
 with scenarios
@@ -7,10 +12,21 @@ with scenarios
 const ann = "token-of-ann-0123456789"
 const ben = "token-of-ben-0123456789"
 
+// It has six phrases, of two packets each.
+const biology: List<Sample> = fixtures.recording([1_000; 6])
+
 fn with_server(scene: fn()) {
   scenarios.run(
     main,
-    settings: ["STUDENTS=ann:{ann},ben:{ben}", "serve", "--listen", "127.0.0.1:8090"],
+    settings: [
+      "STUDENTS=ann:{ann},ben:{ben}",
+      "serve",
+      "--listen",
+      "127.0.0.1:8090",
+      "--books",
+      "books",
+    ],
+    files: [("books/biology.wav", wav.encode(biology))],
     scene,
   )
 }
@@ -32,7 +48,24 @@ fn send(device: Str, request: Request) -> List<Reply> { send_bytes(device, reque
 test "a student begins a new book at its first phrase" {
   with_server(() => {
     replies = send("phone", :open(Open { nonce: 7, token: ann, book: "biology" }))
-    expect replies is [:opened(wire.Opened { nonce: 7, first_phrase: 0, .. })]
+    expect replies is [:opened(wire.Opened { nonce: 7, first_phrase: 0, phrase_count: 6, .. })]
+  })
+}
+
+test "a book that isn't on the shelf is refused" {
+  with_server(() => {
+    replies =
+      send("phone", :open(Open { nonce: 7, token: ann, book: each("", "../books/biology") }))
+    expect replies == [:refused(7, :no_such_book)]
+  })
+}
+
+test "the server won't start with a book that it can't read" {
+  scenarios.run(main, autostart: false, () => {
+    write_file("books/notes.wav", "not sound")
+    result = run_command("STUDENTS=ann:{ann} serve --listen 127.0.0.1:8090 --books books")
+    expect result.exit_code == 1
+    expect result.stderr.contains("can't use the book notes: it isn't a WAV file")
   })
 }
 

@@ -4,10 +4,11 @@ import server/auth
 import server/auth_throttle
 import server/config
 import ./bookmarks
+import ./shelf { Shelf }
 import ./wire { Open, Refusal, Reply, Request }
 
 // What the operator set up, which doesn't change while the server runs.
-pub data Library { students: config.Tokens }
+pub data Library { students: config.Tokens, books: Shelf }
 
 pub fn answer(library: Library, sender: addr.Endpoint, request: Request) -> List<Reply> {
   match request {
@@ -23,7 +24,12 @@ pub fn answer(library: Library, sender: addr.Endpoint, request: Request) -> List
 
 fn open_book(library: Library, sender: addr.Endpoint, open: Open) -> wire.Opened fails Refusal {
   student = identify(library.students, sender, open.token)
-  wire.Opened { nonce: open.nonce, first_phrase: bookmarks.find((student, open.book)) else 0 }
+  book = library.books.get(open.book) else fail :no_such_book
+  wire.Opened {
+    nonce: open.nonce,
+    first_phrase: bookmarks.find((student, open.book)) else 0,
+    phrase_count: book.phrases.size,
+  }
 }
 
 fn identify(students: config.Tokens, sender: addr.Endpoint, token: Str) -> Text fails Refusal {

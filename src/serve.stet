@@ -9,10 +9,12 @@ import server/config
 import server/saved_state
 import ./bookmarks { database }
 import ./requests { Library }
+import ./shelf
 import ./wire
 
 pub data Options {
   listen: net.Address,  // the UDP address that listeners write to
+  books: cli.File,      // the folder of books
 }
 
 pub Options is cli.Cli
@@ -22,7 +24,11 @@ data Datagram { sender: net.Peer, bytes: List<u8> }
 // Serves until the process is told to stop, and returns the exit code.
 pub fn run(options: Options) -> u8 {
   system.private_file_modes()  // so that this machine's other users can't read the bookmarks
-  library = Library { students: config.tokens_from_env("STUDENTS") }
+  library = Library {
+    students: config.tokens_from_env("STUDENTS"),
+    books: shelf.load(options.books.path()),
+  }
+
   with saved_state.Store = database.open() {
     database.upkeep().run(() => serve(library, options.listen))
   }

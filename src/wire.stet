@@ -21,11 +21,12 @@ pub data Open {
 
 pub type Reply = opened(Opened) | refused(nonce: u64, reason: Refusal)
 
-pub data Opened { nonce: u64, first_phrase: Number }
+pub data Opened { nonce: u64, first_phrase: Number, phrase_count: Number }
 
 pub table Refusal | code: u8 | message: Literal {
   bad_token       | 1        | "the server doesn't know that token"
   try_later       | 2        | "the server is busy"
+  no_such_book    | 3        | "the server has no such book"
 }
 
 // A datagram that's damaged, or belongs to some other protocol.
@@ -53,7 +54,7 @@ pub fn Reply.encode(self) -> List<u8> {
     :opened(opened) => {
       out.push('o')
       out.put_be64(opened.nonce)
-      put_numbers(edit out, [opened.first_phrase])
+      put_numbers(edit out, [opened.first_phrase, opened.phrase_count])
     }
     :refused(nonce, reason) => {
       out.push('x')
@@ -109,7 +110,11 @@ fn read_request(edit body: Cursor) -> Request {
 
 fn read_reply(edit body: Cursor) -> Reply {
   match body.u8() {
-    'o' => :opened(Opened { nonce: body.be64(), first_phrase: body.be32() })
+    'o' => :opened(Opened {
+      nonce: body.be64(),
+      first_phrase: body.be32(),
+      phrase_count: body.be32(),
+    })
     'x' => :refused(body.be64(), read_refusal(edit body))
     else => fail Malformed {}
   }

@@ -1,0 +1,31 @@
+// The folder of books, in which NAME.wav is a recording.
+import io
+import ./book { Book }
+import ./wav
+
+// The books, by name.
+pub type Shelf = Map<Text, Frozen<Book>>
+
+pub type BadBook { name: Text, reason: LogLine }
+
+BadBook is Shown {
+  fn text(self) -> LogLine { "can't use the book {@name}: {@reason}" }
+}
+
+pub fn load(folder: Path) -> Shelf {
+  var books = Map<Text, Frozen<Book>>()
+  for file in io.list_names(folder) {
+    name = file.strip_suffix(".wav") else continue
+    books[name] = Frozen.of(load_book(folder, name))
+  }
+
+  books
+}
+
+fn load_book(folder: Path, name: Str) -> Book {
+  samples = wav.decode(io.read("{folder}/{name}.wav")) catch wav.Fault(fault) {
+    fail BadBook { name, reason: "{fault.message}" }
+  }
+
+  Book.new(samples) catch fault { fail BadBook { name, reason: "{fault.message}" } }
+}
