@@ -19,6 +19,7 @@ pub fn answer(library: Library, sender: addr.Endpoint, request: Request) -> List
 
       [:opened(opened)]
     }
+    :report(stream, _) => [:unknown_stream(stream)]
   }
 }
 

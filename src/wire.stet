@@ -1,6 +1,9 @@
 // The protocol's messages, and their bytes. PROTOCOL.md describes both.
 import crc
 import cursor { Cursor }
+import uuid { Uuid }
+import ./book { packet_size }
+import ./sound { Sample }
 
 const magic = "WAP1"
 const checksum_size = 4
@@ -8,10 +11,18 @@ const checksum_size = 4
 // This fits in one packet on any IPv6 path.
 pub const max_datagram_size = 1_200
 
+// The most packets, and the most permits, that answer one report.
+pub const max_burst = 8
+pub const max_permits = 32
+
 pub type Number = Int where 0 <= it <= 0xffff_ffff
 pub type ShortText = Text where it.size <= 255, "can have at most 255 bytes"
 
-pub type Request = open(Open)
+pub type PacketNumbers = List<Number> where it.size <= max_burst
+pub type Permits = List<Permit> where it.size <= max_permits
+pub type PacketSamples = List<Sample> where 1 <= it.size <= packet_size
+
+pub type Request = open(Open) | report(stream: Uuid, report: Report)
 
 pub data Open {
   nonce: u64,  // The listener's choice, which is the same each time that it repeats the request.
@@ -19,9 +30,39 @@ pub data Open {
   book: ShortText,
 }
 
-pub type Reply = opened(Opened) | refused(nonce: u64, reason: Refusal)
+// All that the server needs to know of a listener, so that a lost report needn't be repeated.
+pub data Report {
+  serial: Number,               // It rises with each report, from 1.
+  acknowledged: Number,         // Every packet below this has arrived.
+  wanted: Number,               // There's room for the packets below this.
+  permitted: Number,            // The permit for every phrase below this has arrived.
+  buffered: Number = 0,         // what's left to play of those phrases and their pauses
+  overrun: Number = 0,          // all the silence in this stream beyond what its permits asked for
+  playing: Number? = none,      // the phrase that began most recently
+  missing: PacketNumbers = [],  // the packets to send again
+}
+
+pub type Reply =
+  | opened(Opened)
+  | refused(nonce: u64, reason: Refusal)
+  | audio(stream: Uuid, packet: Packet)
+  | status(stream: Uuid, status: Status)
+  | unknown_stream(Uuid)
 
 pub data Opened { nonce: u64, first_phrase: Number, phrase_count: Number }
+
+pub data Packet { number: Number, samples: PacketSamples }
+
+// This follows the packets that answer a report.
+pub data Status {
+  serial: Number,  // the report's
+  sent: Number,    // Every packet below this has been sent.
+  permits: Permits,
+}
+
+// Clears a phrase to play, once there has been `pause` of silence. Its packets begin where the
+// last phrase's ended.
+pub data Permit { phrase: Number, pause: Number, end_packet: Number }
 
 pub table Refusal | code: u8 | message: Literal {
   bad_token       | 1        | "the server doesn't know that token"
@@ -43,6 +84,14 @@ pub fn Request.encode(self) -> List<u8> {
       put_text(edit out, open.token)
       put_text(edit out, open.book)
     }
+    :report(stream, report) => {
+      put_stream(edit out, 'R', stream)
+      put_numbers(edit out, [report.serial, report.acknowledged, report.wanted, report.permitted])
+      put_numbers(edit out, [report.buffered, report.overrun])
+      out.push(if report.playing is none { 0 } else { 1 })
+      if report.playing is some(phrase) { put_numbers(edit out, [phrase]) }
+      put_numbers(edit out, report.missing)
+    }
   }
 
   with_checksum(out)
@@ -61,9 +110,27 @@ pub fn Reply.encode(self) -> List<u8> {
       out.put_be64(nonce)
       out.push(reason.code)
     }
+    :audio(stream, packet) => {
+      put_stream(edit out, 'a', stream)
+      put_numbers(edit out, [packet.number])
+      out.extend(sound.to_bytes(packet.samples))
+    }
+    :status(stream, status) => {
+      put_stream(edit out, 's', stream)
+      put_numbers(edit out, [status.serial, status.sent])
+      for permit in status.permits {
+        put_numbers(edit out, [permit.phrase, permit.pause, permit.end_packet])
+      }
+    }
+    :unknown_stream(stream) => put_stream(edit out, 'u', stream)
   }
 
   with_checksum(out)
+}
+
+fn put_stream(edit out: List<u8>, kind: u8, stream: Uuid) {
+  out.push(kind)
+  out.extend(stream.bytes())
 }
 
 fn put_numbers(edit out: List<u8>, numbers: [Number]) {
@@ -104,6 +171,7 @@ fn read_request(edit body: Cursor) -> Request {
       token: read_text(edit body),
       book: read_text(edit body),
     })
+    'R' => :report(read_stream(edit body), read_report(edit body))
     else => fail Malformed {}
   }
 }
@@ -116,8 +184,58 @@ fn read_reply(edit body: Cursor) -> Reply {
       phrase_count: body.be32(),
     })
     'x' => :refused(body.be64(), read_refusal(edit body))
+    'a' => :audio(read_stream(edit body), read_packet(edit body))
+    's' => :status(read_stream(edit body), read_status(edit body))
+    'u' => :unknown_stream(read_stream(edit body))
     else => fail Malformed {}
   }
+}
+
+fn read_stream(edit body: Cursor) -> Uuid { Uuid { high: body.be64(), low: body.be64() } }
+
+fn read_report(edit body: Cursor) -> Report {
+  Report {
+    serial: body.be32(),
+    acknowledged: body.be32(),
+    wanted: body.be32(),
+    permitted: body.be32(),
+    buffered: body.be32(),
+    overrun: body.be32(),
+    playing: read_optional(edit body),
+    missing: read_missing(edit body),
+  }
+}
+
+fn read_optional(edit body: Cursor) -> Number? {
+  match body.u8() {
+    0 => none
+    1 => Number(body.be32())
+    else => fail Malformed {}
+  }
+}
+
+fn read_missing(edit body: Cursor) -> PacketNumbers {
+  var missing = List<Number>()
+  while not body.is_at_end() { missing.push(body.be32()) }
+
+  PacketNumbers.of(missing) else fail Malformed {}
+}
+
+fn read_packet(edit body: Cursor) -> Packet {
+  number = body.be32()
+  samples = sound.from_bytes(body.bytes(body.remaining())) else fail Malformed {}
+  Packet { number, samples: PacketSamples.of(samples) else fail Malformed {} }
+}
+
+fn read_status(edit body: Cursor) -> Status {
+  serial = body.be32()
+  sent = body.be32()
+  var permits = List<Permit>()
+  while not body.is_at_end() {
+    permits.push(Permit { phrase: body.be32(), pause: body.be32(), end_packet: body.be32() })
+  }
+
+  Status { serial, sent, permits: Permits.of(permits) else fail Malformed {} }
 }
 
 fn read_text(edit body: Cursor) -> ShortText {

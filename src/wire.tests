@@ -31,3 +31,31 @@ test "a body with a good checksum is read exactly, or dropped" (request: Request
   datagram = with_checksum(bytes)
   if decode_request(datagram) is some(changed) { expect changed.encode() == datagram }
 }
+
+test "the fullest messages fit in a datagram, and a fuller one is dropped" {
+  permit = Permit { phrase: 1, pause: 2, end_packet: 3 }
+  (reply, item_size) = each(
+    (Reply.audio(uuid.nil, Packet { number: 1, samples: List.filled(512, i16(-1)) }), 2),
+    (Reply.status(uuid.nil, Status { serial: 1, sent: 1, permits: List.filled(32, permit) }), 12),
+  )
+  expect reply.encode().size <= max_datagram_size and decode_reply(reply.encode()) == reply
+  expect decode_reply(padded(reply.encode(), item_size)) is none
+}
+
+test "a report can't ask for more than eight repairs" {
+  report = Report {
+    serial: 1,
+    acknowledged: 0,
+    wanted: 9,
+    permitted: 0,
+    missing: [0, 1, 2, 3, 4, 5, 6, 7],
+  }
+
+  request = Request.report(uuid.nil, report)
+  expect decode_request(request.encode()) == request
+  expect decode_request(padded(request.encode(), 4)) is none
+}
+
+fn padded(datagram: [u8], extra: Size) -> List<u8> {
+  with_checksum(concat([datagram[..datagram.size - checksum_size], List.filled(extra, u8(0))]))
+}
