@@ -1,0 +1,141 @@
+// Delivers a book to one listener. The server has no timers: it sends only in answer to a report.
+import ./book { Book }
+import ./pacing { Outlook }
+import ./wire { Packet, Permit, Report, Status, max_burst, max_permits }
+
+// One run through a book, from some phrase onward.
+pub type Stream {
+  pub readonly book: Frozen<Book>,
+  pub readonly first_phrase: Size,
+  pub readonly sent: Size,     // Every packet below this has been sent.
+  pub readonly cleared: Size,  // Every phrase below this has been given a permit.
+  pub readonly lag: Size = 0,  // how far the listener is behind the narrator
+  pub readonly latest: Report,
+
+  // The newest permits, which are sent again, unchanged, until the listener says that it has them.
+  pub readonly unconfirmed: List<Permit> = [],
+}
+  claim @first_phrase <= @cleared <= @book.phrases.size
+  claim @latest.acknowledged <= @sent <= @book.packet_count()
+  claim @cleared == @latest.permitted + @unconfirmed.size and @unconfirmed.size <= max_permits
+  claim are_earned(@unconfirmed, @latest, @book)
+
+// The permits are for the next phrases that the listener needs, in order. It has acknowledged all
+// of each one's packets, and each pause keeps its minimum.
+pub spec fn are_earned(permits: [Permit], report: Report, book: Book) -> Bool {
+  every at, permit in permits {
+    permit.phrase == report.permitted + at
+      and permit.phrase < book.phrases.size
+      and permit.end_packet == book.first_packets[permit.phrase + 1]
+      and permit.end_packet <= report.acknowledged
+      and pacing.keeps_minimum(permit.pause, book.phrases[permit.phrase].pause)
+  }
+}
+
+pub data Answer { packets: List<Packet>, status: Status }
+
+pub fn Stream.new(take book: Frozen<Book>, first_phrase: Size) -> Stream {
+  require first_phrase < book.phrases.size
+
+  first_packet = book.first_packets[first_phrase]
+  latest = Report {
+    serial: 0,
+    acknowledged: first_packet,
+    wanted: first_packet,
+    permitted: first_phrase,
+  }
+
+  Stream { book, first_phrase, sent: first_packet, cleared: first_phrase, latest }
+}
+
+// A report is ignored if it's repeated or overtaken, or says something that can't be true.
+pub fn Stream.accepts(self, report: Report) -> Bool {
+  report.serial > @latest.serial
+    and @latest.acknowledged <= report.acknowledged <= @sent
+    and @latest.permitted <= report.permitted <= @cleared
+    and @latest.overrun <= report.overrun
+    and not (report.playing is some(phrase) and phrase >= report.permitted)
+    and report.missing.all(packet => report.acknowledged <= packet < @sent)
+}
+
+pub fn Stream.answer(edit self, report: Report) -> Answer? {
+  claim (result is not none) == (old self).accepts(report)
+  claim identical(@book, old @book)
+  claim if result is none { identical(self, old self) }
+  claim if result is some(answer) { are_earned(answer.status.permits, report, @book) }
+
+  // A listener that lies still can't get a permit for a phrase that hadn't all been sent.
+  claim if result is some(answer) {
+    every permit in answer.status.permits { permit.end_packet <= old @sent }
+  }
+
+  // No phrase that has been acknowledged is kept waiting, unless the status is full.
+  claim if result is some(answer) and answer.status.permits.size < max_permits {
+    next = report.permitted + answer.status.permits.size
+    next == @book.phrases.size or @book.first_packets[next + 1] > report.acknowledged
+  }
+
+  // Every packet has the recording's own samples, and every one that was asked for is sent again.
+  claim if result is some(answer) {
+    report.missing.size <= answer.packets.size <= max_burst
+      and every at, number in report.missing { answer.packets[at].number == number }
+      and every packet in answer.packets { @book.is_packet(packet.number, packet.samples) }
+  }
+
+  // The rest are new, and come in order with none left out.
+  claim if result is some(answer) {
+    fresh = answer.packets[report.missing.size..]
+    @sent == old @sent + fresh.size
+      and every at, packet in fresh { packet.number == old @sent + at }
+  }
+
+  if not @accepts(report) { return none }
+  @unconfirmed.remove_range(0, report.permitted - @latest.permitted)
+  @lag += report.overrun - @latest.overrun
+  @latest = report
+  while @can_clear_next() { @clear_next() }
+
+  packets = @next_packets()
+  Answer { packets, status: Status { serial: report.serial, sent: @sent, permits: @unconfirmed } }
+}
+
+fn Stream.can_clear_next(self) -> Bool {
+  @cleared < @book.phrases.size
+    and @book.first_packets[@cleared + 1] <= @latest.acknowledged
+    and @unconfirmed.size < max_permits
+}
+
+fn Stream.clear_next(edit self) {
+  proved require @can_clear_next()
+
+  phrase = @book.phrases[@cleared]
+
+  // The report's buffer leaves out the permits that hadn't arrived when it was written.
+  in_transit = @unconfirmed.sum(permit => permit.pause + @book.phrases[permit.phrase].size())
+  outlook = Outlook {
+    buffered: @latest.buffered + in_transit + phrase.pause + phrase.size(),
+    narrated: phrase.end - @book.phrases[@first_phrase].start,
+    lag: @lag,
+  }
+
+  pause = pacing.choose_pause(phrase.pause, outlook)
+  @lag += pause - phrase.pause
+  @unconfirmed.push(Permit {
+    phrase: @cleared,
+    pause,
+    end_packet: @book.first_packets[@cleared + 1],
+  })
+
+  @cleared += 1
+}
+
+// Repairs come first, since a phrase is waiting for each of them.
+fn Stream.next_packets(edit self) -> List<Packet> {
+  var packets = @latest.missing.map(number => Packet { number, samples: copy @book.packet(number) })
+  while packets.size < max_burst and @sent < min(@latest.wanted, @book.packet_count()) {
+    packets.push(Packet { number: @sent, samples: copy @book.packet(@sent) })
+    @sent += 1
+  }
+
+  packets
+}
