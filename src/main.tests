@@ -1,11 +1,12 @@
 // These tests run the real main on a simulated network, disk and clock.
+import tasks
 import server/scenarios {
   checkpoint, run_command, write_file, send_sigterm, udp_connect_to, write_bytes,
 }
 import ./fixtures
 import ./sound { Sample }
 import ./wav
-import ./wire { Open, Reply, Request }
+import ./wire { Open, Opened, Packet, Permit, Place, Reply, Report, Request, Status }
 
 with scenarios
 
@@ -45,10 +46,94 @@ fn send_bytes(device: Str, bytes: [u8]) -> List<Reply> {
 
 fn send(device: Str, request: Request) -> List<Reply> { send_bytes(device, request.encode()) }
 
+fn open(device: Str, token: Str, place: Place = :bookmark, nonce: u64 = 1) -> Opened {
+  [:opened(opened)] = send(device, :open(Open { nonce, token, book: "biology", place }))[..]
+    else panic("the book wasn't opened")
+  opened
+}
+
+// The first report of a stream, which asks for its first phrase.
+fn first_report(opened: Opened) -> Request {
+  first = opened.first_packet
+  :report(opened.stream, Report {
+    serial: 1,
+    acknowledged: first,
+    wanted: first + 2,
+    permitted: opened.first_phrase,
+  })
+}
+
+test "a phrase is sent, repaired on request, and cleared once it's acknowledged" {
+  with_server(() => {
+    opened = open("phone", ann)
+    id = opened.stream
+    head = Reply.audio(id, Packet { number: 0, samples: biology[..512] })
+    tail = Reply.audio(id, Packet { number: 1, samples: biology[512..1_000] })
+    status = Status { serial: 1, sent: 2, permits: [] }
+    expect send("phone", first_report(opened)) == [head, tail, :status(id, status)]
+    expect send("phone", first_report(opened)).is_empty()
+
+    report = Report { serial: 2, acknowledged: 1, wanted: 2, permitted: 0, missing: [1] }
+    expect send("phone", :report(id, report)) == [tail, :status(id, Status { ..status, serial: 2 })]
+
+    permit = Permit { phrase: 0, pause: 960, end_packet: 2 }
+    expect send("phone", :report(id, Report { ..report, serial: 3, acknowledged: 2, missing: [] }))
+      == [:status(id, Status { serial: 3, sent: 2, permits: [permit] })]
+  })
+}
+
+test "a stream works only from the address that opened it" {
+  with_server(() => {
+    opened = open("phone", ann)
+    expect send("stranger", first_report(opened)) == [:unknown_stream(opened.stream)]
+    expect send("phone", first_report(opened)).size == 3
+  })
+}
+
+test "a late copy of an old request doesn't disturb the stream that replaced it" {
+  with_server(() => {
+    earlier = open("phone", ann)
+    expect open("phone", ann) == earlier
+    later = open("phone", ann, :phrase(5), nonce: 2)
+    expect send("phone", first_report(later)).size == 3
+    expect send("phone", first_report(earlier)) == [:unknown_stream(earlier.stream)]
+    _ = open("phone", ann)
+    expect open("phone", ann, :phrase(5), nonce: 2) == later
+  })
+}
+
+test "a student's ninth stream closes their most idle one, and nobody else's" {
+  with_server(() => {
+    bens = open("tablet", ben)
+    anns = List.filled_by(8, number => open("phone-{number}", ann))
+    _ = send("phone-0", first_report(anns[0]))
+    _ = open("phone-8", ann)
+    expect send("phone-1", first_report(anns[1])) == [:unknown_stream(anns[1].stream)]
+    expect send("tablet", first_report(bens)).size == 3
+  })
+}
+
+test "students who ask at the same time each get their own phrase" {
+  with_server(() => {
+    simulate(only: [], () => tasks.each_index(4, number => {
+      opened = open("phone-{number}", if number < 2 { ann } else { ben }, :phrase(number))
+      packet = Packet { number: 2 * number, samples: biology[5_000 * number..][..512] }
+      expect send("phone-{number}", first_report(opened))[0] == :audio(opened.stream, packet)
+    }))
+  })
+}
+
+test "a phrase beyond the book is refused" {
+  with_server(() => {
+    request = Open { nonce: 7, token: ann, book: "biology", place: :phrase(each(6, 0xffff_ffff)) }
+    expect send("phone", :open(request)) == [:refused(7, :no_such_phrase)]
+  })
+}
+
 test "a student begins a new book at its first phrase" {
   with_server(() => {
     replies = send("phone", :open(Open { nonce: 7, token: ann, book: "biology" }))
-    expect replies is [:opened(wire.Opened { nonce: 7, first_phrase: 0, phrase_count: 6, .. })]
+    expect replies is [:opened(Opened { nonce: 7, first_phrase: 0, phrase_count: 6, .. })]
   })
 }
 

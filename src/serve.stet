@@ -9,6 +9,7 @@ import server/config
 import server/saved_state
 import ./bookmarks { database }
 import ./requests { Library }
+import ./sessions { Sessions }
 import ./shelf
 import ./wire
 
@@ -29,7 +30,7 @@ pub fn run(options: Options) -> u8 {
     books: shelf.load(options.books.path()),
   }
 
-  with saved_state.Store = database.open() {
+  with saved_state.Store = database.open(), Sessions = sessions.new() {
     database.upkeep().run(() => serve(library, options.listen))
   }
 }

@@ -28,7 +28,10 @@ pub data Open {
   nonce: u64,  // The listener's choice, which is the same each time that it repeats the request.
   token: ShortText,
   book: ShortText,
+  place: Place = :bookmark,
 }
+
+pub type Place = bookmark | phrase(Number)
 
 // All that the server needs to know of a listener, so that a lost report needn't be repeated.
 pub data Report {
@@ -49,7 +52,13 @@ pub type Reply =
   | status(stream: Uuid, status: Status)
   | unknown_stream(Uuid)
 
-pub data Opened { nonce: u64, first_phrase: Number, phrase_count: Number }
+pub data Opened {
+  nonce: u64,
+  stream: Uuid,
+  first_phrase: Number,
+  first_packet: Number,
+  phrase_count: Number,
+}
 
 pub data Packet { number: Number, samples: PacketSamples }
 
@@ -68,6 +77,7 @@ pub table Refusal | code: u8 | message: Literal {
   bad_token       | 1        | "the server doesn't know that token"
   try_later       | 2        | "the server is busy"
   no_such_book    | 3        | "the server has no such book"
+  no_such_phrase  | 4        | "the book has no such phrase"
 }
 
 // A datagram that's damaged, or belongs to some other protocol.
@@ -83,6 +93,7 @@ pub fn Request.encode(self) -> List<u8> {
       out.put_be64(open.nonce)
       put_text(edit out, open.token)
       put_text(edit out, open.book)
+      put_place(edit out, open.place)
     }
     :report(stream, report) => {
       put_stream(edit out, 'R', stream)
@@ -101,9 +112,9 @@ pub fn Reply.encode(self) -> List<u8> {
   var out = copy magic.bytes
   match self {
     :opened(opened) => {
-      out.push('o')
+      put_stream(edit out, 'o', opened.stream)
       out.put_be64(opened.nonce)
-      put_numbers(edit out, [opened.first_phrase, opened.phrase_count])
+      put_numbers(edit out, [opened.first_phrase, opened.first_packet, opened.phrase_count])
     }
     :refused(nonce, reason) => {
       out.push('x')
@@ -126,6 +137,16 @@ pub fn Reply.encode(self) -> List<u8> {
   }
 
   with_checksum(out)
+}
+
+fn put_place(edit out: List<u8>, place: Place) {
+  match place {
+    :bookmark => out.push('B')
+    :phrase(phrase) => {
+      out.push('P')
+      put_numbers(edit out, [phrase])
+    }
+  }
 }
 
 fn put_stream(edit out: List<u8>, kind: u8, stream: Uuid) {
@@ -170,6 +191,7 @@ fn read_request(edit body: Cursor) -> Request {
       nonce: body.be64(),
       token: read_text(edit body),
       book: read_text(edit body),
+      place: read_place(edit body),
     })
     'R' => :report(read_stream(edit body), read_report(edit body))
     else => fail Malformed {}
@@ -179,14 +201,24 @@ fn read_request(edit body: Cursor) -> Request {
 fn read_reply(edit body: Cursor) -> Reply {
   match body.u8() {
     'o' => :opened(Opened {
+      stream: read_stream(edit body),
       nonce: body.be64(),
       first_phrase: body.be32(),
+      first_packet: body.be32(),
       phrase_count: body.be32(),
     })
     'x' => :refused(body.be64(), read_refusal(edit body))
     'a' => :audio(read_stream(edit body), read_packet(edit body))
     's' => :status(read_stream(edit body), read_status(edit body))
     'u' => :unknown_stream(read_stream(edit body))
+    else => fail Malformed {}
+  }
+}
+
+fn read_place(edit body: Cursor) -> Place {
+  match body.u8() {
+    'B' => :bookmark
+    'P' => :phrase(body.be32())
     else => fail Malformed {}
   }
 }
