@@ -55,6 +55,19 @@ fn number_packets(spoken: [Phrase]) -> List<Size> {
   first_packets
 }
 
+// Returns the phrase that's being spoken at this sample, or else the next one, if there is one.
+pub fn Book.phrase_at(self, sample: Size) -> Size? {
+  claim if result is some(number) { number < @phrases.size }
+
+  // So a bookmark leads back to the phrase that it was made from.
+  claim every number, phrase in @phrases {
+    if phrase.start == sample { result == number }
+  }
+
+  number = @phrases.partition_point(phrase => phrase.end <= sample)
+  if number < @phrases.size { number } else { none }
+}
+
 pub fn Book.packet_count(self) -> Size { @first_packets[@phrases.size] }
 
 // A phrase's packets hold its samples from the recording, in order, and the last has what's left.

@@ -24,3 +24,10 @@ test "a phrase's packets join up to its samples" (sizes: [PhraseSize; 4]) {
     start += size + 4_000
   }
 }
+
+test "a sample in a pause belongs to the phrase after it" {
+  book = Book.new(recording([1_000, 1_000]))
+  expect book.phrase_at(each(0, 999)) == 0
+  expect book.phrase_at(each(1_000, 5_000, 5_999)) == 1
+  expect book.phrase_at(6_000) is none
+}

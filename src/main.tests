@@ -1,7 +1,8 @@
 // These tests run the real main on a simulated network, disk and clock.
 import tasks
 import server/scenarios {
-  checkpoint, run_command, write_file, send_sigterm, udp_connect_to, write_bytes,
+  checkpoint, power_loss, set_disk_fault, start, wait, run_command, write_file, send_sigterm,
+  udp_connect_to, write_bytes,
 }
 import ./fixtures
 import ./sound { Sample }
@@ -176,5 +177,94 @@ test "the server stops promptly when it's told to" {
     since = checkpoint()
     send_sigterm()
     expect since.exit_codes() == [0] and checkpoint().at - since.at < 1000
+  })
+}
+
+// ## Bookmarks
+
+// Fetches a phrase, and says that it has begun to play.
+fn hear(device: Str, token: Str, phrase: Size) {
+  opened = open(device, token, :phrase(phrase), nonce: u64(100 + phrase))
+  _ = send(device, first_report(opened))
+  end = opened.first_packet + 2
+  report = Report { serial: 2, acknowledged: end, wanted: end, permitted: phrase }
+  _ = send(device, :report(opened.stream, report))
+  playing = Report { ..report, serial: 3, permitted: phrase + 1, playing: phrase }
+  expect send(device, :report(opened.stream, playing)) is [:status(_, _)]
+}
+
+fn resumes_at(token: Str) -> Int {
+  open("laptop", token, nonce: u64(checkpoint().at)).first_phrase
+}
+
+test "each student resumes at their own last phrase, even after a power loss" {
+  with_server(() => {
+    _ = simulate(
+      only: [],
+      () => tasks.all(() => hear("phone", ann, 4), () => hear("tablet", ben, 2)),
+    )
+    expect resumes_at(ann) == 4 and resumes_at(ben) == 2
+
+    wait(2s)
+    power_loss()
+    start([])
+    expect resumes_at(ann) == 4 and resumes_at(ben) == 2
+  })
+}
+
+test "a phrase that was only fetched doesn't move the bookmark" {
+  with_server(() => {
+    hear("phone", ann, 1)
+    _ = send("phone", first_report(open("phone", ann, :phrase(5))))
+    expect resumes_at(ann) == 1
+  })
+}
+
+test "a full disk doesn't stop the book, and a shutdown saves what was waiting" {
+  with_server(() => {
+    set_disk_fault(:full)
+    hear("phone", ann, 5)
+    wait(3s)
+    hear("phone", ann, 3)
+    expect resumes_at(ann) == 3
+
+    set_disk_fault(:ok)
+    send_sigterm()
+    start([])
+    expect resumes_at(ann) == 3
+  })
+}
+
+test "a bookmark that moves during a slow save isn't lost" {
+  with_server(() => {
+    set_disk_fault(:slow(3s))
+    hear("phone", ann, 5)
+    wait(1s)
+    hear("phone", ann, 3)
+    wait(30s)
+    set_disk_fault(:ok)
+    power_loss()
+    start([])
+    expect resumes_at(ann) == 3
+  })
+}
+
+test "whatever fails during a save, the bookmark is the old one or the new" {
+  with_server(() => {
+    hear("phone", ann, 2)
+    wait(2s)
+    hear("phone", ann, 3)
+    simulate(() => wait(2s))
+    expect resumes_at(ann) is 2 | 3
+  })
+}
+
+test "a bookmark beyond a shortened recording resumes at its last phrase" {
+  with_server(() => {
+    hear("phone", ann, 5)
+    send_sigterm()
+    write_file("books/biology.wav", wav.encode(fixtures.recording([1_000; 3])))
+    start([])
+    expect resumes_at(ann) == 2
   })
 }

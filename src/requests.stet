@@ -8,7 +8,7 @@ import server/config
 import server/rate
 import ./book { Book }
 import ./bookmarks
-import ./delivery { Stream }
+import ./delivery { Answer, Stream }
 import ./sessions { Session, Sessions }
 import ./shelf { Shelf }
 import ./wire { Open, Opened, Place, Refusal, Reply, Report, Request }
@@ -62,7 +62,12 @@ fn identify(students: config.Tokens, sender: Endpoint, token: Str) -> Text fails
 
 fn first_phrase(book: Book, place: Place, key: bookmarks.Key) -> Size fails Refusal {
   match place {
-    :bookmark => bookmarks.find(key) else 0
+    :bookmark => {
+      bookmark = bookmarks.find(key) else return 0
+
+      // The recording may have been replaced by a shorter one.
+      book.phrase_at(bookmark.sample) else (book.phrases.size - 1)
+    }
     :phrase(phrase) => if phrase < book.phrases.size { phrase } else { fail :no_such_phrase }
   }
 }
@@ -73,7 +78,9 @@ fn answer_report(stream: Uuid, sender: Endpoint, report: Report) -> List<Reply> 
   if not rate.spend(request_rate, student, 1) { return [] }
 
   now = Clock.monotonic()
-  given = shared_state.change(Sessions, (state, _) => state.report(stream, sender, report, now))
+  outcome = shared_state.change(Sessions, (state, _) => state.report(stream, sender, report, now))
     else return []
-  given.packets.map(packet => Reply.audio(stream, packet)) + [:status(stream, given.status)]
+  if outcome.moved is some((key, bookmark)) { bookmarks.move(key, bookmark) }
+  Answer { packets, status } = outcome.answer
+  packets.map(packet => Reply.audio(stream, packet)) + [:status(stream, status)]
 }

@@ -7,7 +7,7 @@ import system
 import tasks
 import server/config
 import server/saved_state
-import ./bookmarks { database }
+import ./bookmarks { Unsaved, database }
 import ./requests { Library }
 import ./sessions { Sessions }
 import ./shelf
@@ -30,7 +30,9 @@ pub fn run(options: Options) -> u8 {
     books: shelf.load(options.books.path()),
   }
 
-  with saved_state.Store = database.open(), Sessions = sessions.new() {
+  with saved_state.Store = database.open(),
+      Sessions = sessions.new(),
+      Unsaved = bookmarks.no_moves() {
     database.upkeep().run(() => serve(library, options.listen))
   }
 }
@@ -41,8 +43,11 @@ fn serve(library: Library, address: net.Address) -> u8 {
   port = LocalPort.of_socket(socket) else panic("an open UDP socket has a port")
   Console.line("listening on {address.line_with_port(port)}")
 
-  was_told_to_stop =
-    tasks.cancel_when(() => answer_datagrams(library, socket), () => { _ = Signal.wait_for_term() })
+  was_told_to_stop = tasks.cancel_when(
+    () => answer_datagrams(library, socket),
+    () => tasks.cancel_when(() => { _ = Signal.wait_for_term() }, bookmarks.keep_saving),
+  )
+  bookmarks.save()
   if was_told_to_stop { 0 } else { io.report(1, "the socket failed") }
 }
 

@@ -3,6 +3,7 @@
 import addr { Endpoint }
 import shared_state { SharedState, Table, Visitor }
 import uuid { Uuid }
+import ./bookmarks { Bookmark }
 import ./delivery { Answer, Stream }
 import ./wire { Opened, Report }
 
@@ -69,17 +70,28 @@ pub fn State.owner(self, id: Uuid, sender: Endpoint) -> Text? {
   if session.address == sender { session.student } else { none }
 }
 
+pub data Outcome {
+  answer: Answer,
+  moved: (bookmarks.Key, Bookmark)?,  // the student's new place, if another phrase has begun
+}
+
+fn Session.bookmark(self, phrase: Size) -> (bookmarks.Key, Bookmark) {
+  ((@student, @book_name), Bookmark { sample: @stream.book.phrases[phrase].start })
+}
+
 pub fn State.report(
   edit self,
   id: Uuid,
   sender: Endpoint,
   report: Report,
   now: MonotonicTime,
-) -> Answer? {
+) -> Outcome? {
   student = try @owner(id, sender)
   edit session = @sessions.at_to_edit(id)
+  has_moved = report.playing != session.stream.latest.playing
   answer = try session.stream.answer(report)
   session.last_heard = now
+  moved = if has_moved { report.playing.map(phrase => session.bookmark(phrase)) } else { none }
 
   // A listener that uses a new stream has left its earlier ones, whose late reports mustn't count.
   for earlier in copy @by_student.at(student) {
@@ -87,7 +99,7 @@ pub fn State.report(
     if @sessions.at(earlier).address == sender { @close(earlier) }
   }
 
-  answer
+  Outcome { answer, moved }
 }
 
 fn State.close(edit self, id: Uuid) {
