@@ -1,4 +1,4 @@
-// A recording that's ready to send: its phrases, and the numbered packets that carry each one.
+// A recording that's ready to send: its phrases, its headings and its numbered packets.
 import ./phrases { Phrase }
 import ./sound { Recording, Sample }
 
@@ -8,6 +8,7 @@ pub const packet_size = 512
 pub type Book {
   pub readonly samples: Recording,
   pub readonly phrases: List<Phrase>,
+  pub readonly headings: List<Size> = [],  // the phrases in which the narrator reads one
 
   // Packets are numbered through the whole book. Phrase n has those from `first_packets[n]` up to
   // `first_packets[n + 1]`.
@@ -16,6 +17,9 @@ pub type Book {
   claim phrases.is_divided_at_pauses(@samples, @phrases)
   claim @phrases.size >= 1
   claim numbers_packets(@first_packets, @phrases)
+  claim every at, heading in @headings {
+    heading < @phrases.size and every earlier in 0..at { @headings[earlier] < heading }
+  }
 
 pub spec fn numbers_packets(first_packets: [Size], spoken: [Phrase]) -> Bool {
   first_packets.size == spoken.size + 1
@@ -29,8 +33,10 @@ pub spec fn numbers_packets(first_packets: [Size], spoken: [Phrase]) -> Bool {
     }
 }
 
-pub table Fault | message: Literal {
-  no_speech     | "the recording has no speech"
+pub table Fault        | message: Literal {
+  no_speech            | "the recording has no speech"
+  heading_too_late     | "a heading comes after the last phrase"
+  heading_out_of_order | "a heading isn't at a later phrase than the one before it"
 }
 
 pub fn Book.new(take samples: Recording) -> Book fails Fault {
@@ -88,4 +94,42 @@ pub fn Book.packet(self, packet: Size) -> [Sample] {
   phrase = @phrases[number]
   start = phrase.start + (packet - @first_packets[number]) * packet_size
   @samples[start..min(start + packet_size, phrase.end)]
+}
+
+// ## Headings
+
+// `sample` may be anywhere in the heading's phrase, or in the pause before it.
+pub fn Book.add_heading(edit self, sample: Size) fails Fault {
+  phrase = @phrase_at(sample) else fail :heading_too_late
+  if @headings.last() is some(last) and last >= phrase { fail :heading_out_of_order }
+  @headings.push(phrase)
+}
+
+// Returns the phrase that's this many headings after `from`, or before it if `count` is negative.
+// A skip goes no further than the last heading, or the start of the book.
+pub fn Book.skip(self, from: Size, count: i32) -> Size {
+  require from < @phrases.size
+  claim result < @phrases.size
+  claim @headings.has(result) or result == if count < 0 { 0 } else { from }
+
+  // A skip of one goes the right way, to the nearest heading on that side.
+  claim if count == 1 {
+    result >= from and every heading in @headings {
+      if heading > from { from < result <= heading }
+    }
+  }
+
+  claim if count == -1 {
+    result <= from and every heading in @headings {
+      if heading < from { heading <= result < from }
+    }
+  }
+
+  if count < 0 {
+    earlier = @headings[..@headings.partition_point(heading => heading < from)]
+    return earlier.get(earlier.size + count) else 0
+  }
+
+  later = @headings[@headings.partition_point(heading => heading <= from)..]
+  later.first_items(count).last() else from
 }

@@ -31,3 +31,29 @@ test "a sample in a pause belongs to the phrase after it" {
   expect book.phrase_at(each(1_000, 5_000, 5_999)) == 1
   expect book.phrase_at(6_000) is none
 }
+
+// It has ten phrases, and the headings are phrases 2, 5 and 7.
+fn book_with_headings() -> Book {
+  var book = Book.new(recording([1_000; 10]))
+  for sample in [10_000, 24_000, 35_500] { book.add_heading(sample) }
+
+  book
+}
+
+test "a skip forward stops at the last heading" {
+  book = book_with_headings()
+  expect List.filled_by(10, from => book.skip(from, 1)) == [2, 2, 5, 5, 5, 7, 7, 7, 8, 9]
+  expect book.skip(0, 2) == 5 and book.skip(0, i32.max_value()) == 7 and book.skip(3, 0) == 3
+}
+
+test "a skip back stops at the start of the book" {
+  book = book_with_headings()
+  expect List.filled_by(10, from => book.skip(from, -1)) == [0, 0, 0, 2, 2, 2, 5, 5, 7, 7]
+  expect book.skip(9, -3) == 2 and book.skip(9, i32.min_value()) == 0
+}
+
+test "each heading needs a later phrase than the last" {
+  var book = book_with_headings()
+  expect book.add_heading(each(0, 35_999)) fails :heading_out_of_order
+  expect book.add_heading(46_000) fails :heading_too_late
+}

@@ -14,7 +14,7 @@ with scenarios
 const ann = "token-of-ann-0123456789"
 const ben = "token-of-ben-0123456789"
 
-// It has six phrases, of two packets each.
+// It has six phrases, of two packets each, and the headings are phrases 0 and 2.
 const biology: List<Sample> = fixtures.recording([1_000; 6])
 
 fn with_server(scene: fn()) {
@@ -28,7 +28,10 @@ fn with_server(scene: fn()) {
       "--books",
       "books",
     ],
-    files: [("books/biology.wav", wav.encode(biology))],
+    files: [
+      ("books/biology.wav", wav.encode(biology)),
+      ("books/biology.headings", "0 Cells\n1250 Tissues\n"),
+    ],
     scene,
   )
 }
@@ -124,9 +127,17 @@ test "students who ask at the same time each get their own phrase" {
   })
 }
 
+test "a student can skip by heading, either way" {
+  with_server(() => {
+    expect open("phone", ann, :heading(1, 1)) is Opened { first_phrase: 2, first_packet: 4, .. }
+    expect open("phone", ann, :heading(5, -2), nonce: 2).first_phrase == 0
+  })
+}
+
 test "a phrase beyond the book is refused" {
   with_server(() => {
-    request = Open { nonce: 7, token: ann, book: "biology", place: :phrase(each(6, 0xffff_ffff)) }
+    place = each(Place.phrase(6), Place.phrase(0xffff_ffff), Place.heading(6, -1))
+    request = Open { nonce: 7, token: ann, book: "biology", place }
     expect send("phone", :open(request)) == [:refused(7, :no_such_phrase)]
   })
 }

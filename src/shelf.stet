@@ -1,6 +1,8 @@
-// The folder of books, in which NAME.wav is a recording.
+// The folder of books, in which NAME.wav is a recording and NAME.headings lists its headings.
 import io
 import ./book { Book }
+import ./headings { Heading }
+import ./sound { Recording }
 import ./wav
 
 // The books, by name.
@@ -27,5 +29,14 @@ fn load_book(folder: Path, name: Str) -> Book {
     fail BadBook { name, reason: "{fault.message}" }
   }
 
-  Book.new(samples) catch fault { fail BadBook { name, reason: "{fault.message}" } }
+  text = io.read_text("{folder}/{name}.headings") catch io.Error { reason: :missing, .. } { "" }
+  listed = headings.parse(text) catch e { fail BadBook { name, reason: "{e}" } }
+  build(samples, listed) catch fault { fail BadBook { name, reason: "{fault.message}" } }
+}
+
+pub fn build(take samples: Recording, listed: [Heading]) -> Book {
+  var book = Book.new(samples)
+  for heading in listed { book.add_heading(heading.sample) }
+
+  book
 }

@@ -31,7 +31,10 @@ pub data Open {
   place: Place = :bookmark,
 }
 
-pub type Place = bookmark | phrase(Number)
+pub type Place =
+  | bookmark
+  | phrase(Number)
+  | heading(from: Number, count: i32)  // this many headings after that phrase, or before it
 
 // All that the server needs to know of a listener, so that a lost report needn't be repeated.
 pub data Report {
@@ -146,6 +149,10 @@ fn put_place(edit out: List<u8>, place: Place) {
       out.push('P')
       put_numbers(edit out, [phrase])
     }
+    :heading(from, count) => {
+      out.push('H')
+      put_numbers(edit out, [from, u32.wrap(count)])
+    }
   }
 }
 
@@ -219,6 +226,7 @@ fn read_place(edit body: Cursor) -> Place {
   match body.u8() {
     'B' => :bookmark
     'P' => :phrase(body.be32())
+    'H' => :heading(body.be32(), i32.wrap(body.be32()))
     else => fail Malformed {}
   }
 }
