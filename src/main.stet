@@ -1,9 +1,19 @@
 import cli
+import io
 import ./serve
+import ./shelf
+import ./sound
+import ./wire
 
 // A talking-book server that absorbs network delays in the narrator's pauses.
 type Command =
   | serve(serve.Options)  // serve books to the students whose tokens are in STUDENTS
+  | narrate(book: wire.ShortText, NarrateOptions)  // make up a recording of a script
+
+data NarrateOptions {
+  script: cli.File,  // a paragraph on each line, with "# " before each heading
+  into: cli.File,    // the folder of books
+}
 
 Command is cli.Cli
 
@@ -11,5 +21,11 @@ fn main() -> u8 {
   command = cli.read<Command>("pauses") catch e { return cli.report(e) }
   match command {
     :serve(options) => serve.run(options)
+    :narrate(name, options) => {
+      book = shelf.add_made_up(options.into.path(), name, io.read_text(options.script.path()))
+      seconds = book.samples.size / sound.second
+      Console.print("{name}: {seconds} s, {book.phrases.size.with_noun("phrase", "phrases")}")
+      0
+    }
   }
 }

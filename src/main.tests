@@ -166,6 +166,20 @@ test "the server won't start with a book that it can't read" {
   })
 }
 
+test "a made-up book can be served, and a script with no words makes none" {
+  with_server(() => {
+    send_sigterm()
+    write_file("script", "One, two.\n# Three\n")
+    expect run_command("narrate biology --script script --into books").stdout
+      == "biology: 3 s, 3 phrases\n"
+    write_file("script", " \n")
+    expect run_command("narrate biology --script script --into books").exit_code == 1
+
+    start([])
+    expect open("phone", ann, :heading(0, 1)) is Opened { first_phrase: 2, phrase_count: 3, .. }
+  })
+}
+
 test "a stranger is refused, and can't keep guessing" {
   with_server(() => {
     guess = Request.open(Open { nonce: 7, token: "guess", book: "biology" })

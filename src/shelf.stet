@@ -2,6 +2,7 @@
 import io
 import ./book { Book }
 import ./headings { Heading }
+import ./narrator { Narration }
 import ./sound { Recording }
 import ./wav
 
@@ -38,5 +39,17 @@ pub fn build(take samples: Recording, listed: [Heading]) -> Book {
   var book = Book.new(samples)
   for heading in listed { book.add_heading(heading.sample) }
 
+  book
+}
+
+// Makes up a recording of the script, and puts it on the shelf in place of any of that name.
+pub fn add_made_up(folder: Path, name: Str, script: Str) -> Book {
+  Narration { samples, headings: listed } = narrator.narrate(script)
+  recording = Recording.of(samples)
+    else fail BadBook { name, reason: "it's too long for a WAV file" }
+  book = build(recording, listed) catch fault { fail BadBook { name, reason: "{fault.message}" } }
+  io.make_folders(folder)
+  io.save("{folder}/{name}.headings", headings.format(listed))
+  io.save("{folder}/{name}.wav", wav.encode(book.samples))
   book
 }
