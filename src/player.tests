@@ -1,0 +1,35 @@
+fn player_with_two_phrases() -> Player {
+  var player = Player.new()
+  player.add(Cleared { phrase: 0, pause: 5, samples: [1, 2, 3] })
+  player.add(Cleared { phrase: 1, pause: 2, samples: [4, 5] })
+  player
+}
+
+test "phrases play with their pauses between them" {
+  var player = player_with_two_phrases()
+  expect player.play(5) == [1, 2, 3, 0, 0] and player.playing == 0
+  expect player.play(3) == [4, 5, 0] and player.playing == 1
+  expect player.is_dry() and player.overrun == 0
+}
+
+test "the buffer falls by one with each sample" {
+  var player = player_with_two_phrases()
+  played = each(0..8)
+  _ = player.play(played)
+  expect player.buffered() == 7 - played
+}
+
+test "a late phrase's pause includes the wait for it" {
+  var player = player_with_two_phrases()
+  _ = player.play(7 + 10)
+  player.add(Cleared { phrase: 2, pause: 4, samples: [6] })
+  expect player.play(1) == [6] and player.overrun == 6
+}
+
+test "a skip finishes the phrase, and still leaves a pause" {
+  var player = player_with_two_phrases()
+  _ = player.play(1)
+  player.skip()
+  player.add(Cleared { phrase: 9, pause: 3, samples: [9] })
+  expect player.play(6) == [2, 3, 0, 0, 0, 9]
+}
