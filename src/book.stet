@@ -108,8 +108,8 @@ pub fn Book.add_heading(edit self, sample: Size) fails Fault {
 // Returns the phrase that's this many headings after `from`, or before it if `count` is negative.
 // A skip goes no further than the last heading, or the start of the book.
 pub fn Book.skip(self, from: Size, count: i32) -> Size {
-  require from < @phrases.size
-  claim result < @phrases.size
+  require from <= @phrases.size
+  claim result < @phrases.size or result == from
   claim @headings.has(result) or result == if count < 0 { 0 } else { from }
 
   // A skip of one goes the right way, to the nearest heading on that side.

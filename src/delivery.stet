@@ -34,8 +34,10 @@ pub spec fn are_earned(permits: [Permit], report: Report, book: Book) -> Bool {
 
 pub data Answer { packets: List<Packet>, status: Status }
 
+// A stream may begin at the end of the book. A listener that already has the last phrases uses such
+// a stream to say which is playing.
 pub fn Stream.new(take book: Frozen<Book>, first_phrase: Size) -> Stream {
-  require first_phrase < book.phrases.size
+  require first_phrase <= book.phrases.size
 
   first_packet = book.first_packets[first_phrase]
   latest = Report {

@@ -136,7 +136,7 @@ test "a student can skip by heading, either way" {
 
 test "a phrase beyond the book is refused" {
   with_server(() => {
-    place = each(Place.phrase(6), Place.phrase(0xffff_ffff), Place.heading(6, -1))
+    place = each(Place.phrase(7), Place.phrase(0xffff_ffff), Place.heading(7, -1))
     request = Open { nonce: 7, token: ann, book: "biology", place }
     expect send("phone", :open(request)) == [:refused(7, :no_such_phrase)]
   })
@@ -234,6 +234,16 @@ test "each student resumes at their own last phrase, even after a power loss" {
     power_loss()
     start([])
     expect resumes_at(ann) == 4 and resumes_at(ben) == 2
+  })
+}
+
+test "a stream at the end of the book has nothing to send, but still moves the bookmark" {
+  with_server(() => {
+    id = open("phone", ann, :phrase(6)).stream
+    report = Report { serial: 1, acknowledged: 12, wanted: 20, permitted: 6, playing: 4 }
+    expect send("phone", :report(id, report))
+      == [:status(id, Status { serial: 1, sent: 12, permits: [] })]
+    expect resumes_at(ann) == 4
   })
 }
 

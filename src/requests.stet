@@ -68,7 +68,7 @@ fn first_phrase(book: Book, place: Place, key: bookmarks.Key) -> Size fails Refu
       // The recording may have been replaced by a shorter one.
       book.phrase_at(bookmark.sample) else (book.phrases.size - 1)
     }
-    :phrase(phrase) | :heading(phrase, _) if phrase >= book.phrases.size => fail :no_such_phrase
+    :phrase(phrase) | :heading(phrase, _) if phrase > book.phrases.size => fail :no_such_phrase
     :phrase(phrase) => phrase
     :heading(from, count) => book.skip(from, count)
   }
