@@ -1,7 +1,8 @@
 // Delivers a book to one listener. The server has no timers: it sends only in answer to a report.
+import uuid { Uuid }
 import ./book { Book }
 import ./pacing { Outlook }
-import ./wire { Packet, Permit, Report, Status, max_burst, max_permits }
+import ./wire { Packet, Permit, Reply, Report, Status, max_burst, max_permits }
 
 // One run through a book, from some phrase onward.
 pub type Stream {
@@ -33,6 +34,11 @@ pub spec fn are_earned(permits: [Permit], report: Report, book: Book) -> Bool {
 }
 
 pub data Answer { packets: List<Packet>, status: Status }
+
+// The status goes last, so that a listener can take the packets that it lacks by then as lost.
+pub fn Answer.replies(self, stream: Uuid) -> List<Reply> {
+  @packets.map(packet => Reply.audio(stream, packet)) + [:status(stream, @status)]
+}
 
 // A stream may begin at the end of the book. A listener that already has the last phrases uses such
 // a stream to say which is playing.

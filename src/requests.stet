@@ -8,7 +8,7 @@ import server/config
 import server/rate
 import ./book { Book }
 import ./bookmarks
-import ./delivery { Answer, Stream }
+import ./delivery { Stream }
 import ./sessions { Session, Sessions }
 import ./shelf { Shelf }
 import ./wire { Open, Opened, Place, Refusal, Reply, Report, Request }
@@ -83,6 +83,5 @@ fn answer_report(stream: Uuid, sender: Endpoint, report: Report) -> List<Reply> 
   outcome = shared_state.change(Sessions, (state, _) => state.report(stream, sender, report, now))
     else return []
   if outcome.moved is some((key, bookmark)) { bookmarks.move(key, bookmark) }
-  Answer { packets, status } = outcome.answer
-  packets.map(packet => Reply.audio(stream, packet)) + [:status(stream, status)]
+  outcome.answer.replies(stream)
 }

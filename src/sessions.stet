@@ -31,7 +31,9 @@ fn State.visit_tables(edit self, edit visitor: Visitor) {
   @by_student.visit(edit visitor)
 }
 
-pub fn new() -> SharedState<State> { shared_state.new(State {}, State.visit_tables) }
+pub fn State.new() -> State { State {} }
+
+pub fn new() -> SharedState<State> { shared_state.new(State.new(), State.visit_tables) }
 
 // A request that's repeated gets the stream that it got the first time.
 pub fn State.open(edit self, new_id: Uuid, take session: Session) -> Opened {

@@ -1,0 +1,81 @@
+// A student's side of the protocol, with no network or clock. Whoever drives it sends
+// `next_request` once in each tick, passes it the replies, and plays its sound.
+import ./player { Player }
+import ./receiver { Receiver }
+import ./sound { Sample, millisecond, second }
+import ./wire { Open, Place, Refusal, Reply, Report, Request }
+
+pub const tick_size = 100 * millisecond
+
+// This is also the longest outage that goes unheard.
+const full_buffer = 30 * second
+
+pub type Listener {
+  open: Open,
+  pub readonly receiver: Receiver? = none,  // It's none until the server has answered `open`.
+  pub readonly player: Player = Player.new(),
+  earlier_overrun: Size = 0,  // the part of the player's that came before this stream
+  pending_skip: i32 = 0,
+}
+
+pub fn Listener.new(take open: Open) -> Listener { Listener { open } }
+
+// Skips this many headings, or back if it's negative. Skips that come close together add up.
+pub fn Listener.skip(edit self, count: i32) { @pending_skip += count }
+
+pub fn Listener.play_tick(edit self) -> List<Sample> { @player.play(tick_size) }
+
+pub fn Listener.is_finished(self) -> Bool {
+  @player.is_dry() and @receiver is some(receiver) and receiver.has_whole_book()
+}
+
+pub fn Listener.next_request(edit self) -> Request {
+  // Until a stream is open, we don't know where a skip would count from.
+  if @pending_skip != 0 and @receiver is some(current) {
+    from = @player.playing else @player.queue.first()?.phrase else current.permitted
+    @player.skip()
+    @reopen(:heading(from, replace(edit @pending_skip, 0)))
+  }
+
+  edit receiver = @receiver else return :open(@open)
+  buffered = @player.buffered()
+  report = Report {
+    ..receiver.next_report(buffered < full_buffer),
+    buffered,
+    overrun: @player.overrun - @earlier_overrun,
+    playing: @player.playing.map(phrase => wire.Number(phrase)),
+  }
+
+  :report(receiver.opened.stream, report)
+}
+
+// Replies that belong to an earlier request or stream are dropped.
+pub fn Listener.receive(edit self, reply: Reply) fails Refusal {
+  edit receiver = @receiver else return @receive_while_opening(reply)
+  stream = receiver.opened.stream
+  match reply {
+    :audio(id, packet) if id == stream => receiver.receive_packet(packet)
+    :status(id, status) if id == stream => {
+      for cleared in receiver.receive_status(status) { @player.add(cleared) }
+    }
+
+    // The server has restarted, or our address has changed. What's been cleared goes on playing.
+    :unknown_stream(id) if id == stream => @reopen(:phrase(receiver.permitted))
+    else => {}
+  }
+}
+
+fn Listener.receive_while_opening(edit self, reply: Reply) fails Refusal {
+  match reply {
+    :opened(opened) if opened.nonce == @open.nonce => @receiver = Receiver.new(opened)
+    :refused(nonce, reason) if nonce == @open.nonce and reason is not :try_later => fail reason
+    else => {}
+  }
+}
+
+fn Listener.reopen(edit self, place: Place) {
+  @open.nonce +%= 1
+  @open.place = place
+  @receiver = none
+  @earlier_overrun = @player.overrun
+}

@@ -1,0 +1,120 @@
+// These tests judge what the student hears against the recording itself.
+import ./book { Book }
+import ./fixtures { recording }
+import ./simulated_link { Lesson, Quality }
+
+const natural = 4_000
+
+// The phrases last from half a second to three seconds.
+fn phrase_sizes(count: Size) -> List<Size> {
+  List.filled_by(count, number => 4_000 + number * 7_919 % 20_000)
+}
+
+fn start_of(phrase: Size) -> Size { phrase_sizes(phrase).sum() + phrase * natural }
+
+// Every tenth phrase is a heading.
+fn new_lesson(count: Size, quality: Quality, seed: u32 = 0) -> Lesson {
+  var book = Book.new(recording(phrase_sizes(count), natural))
+  for phrase in 0..count by 10 { book.add_heading(start_of(phrase)) }
+
+  Lesson.new(book, quality, seed)
+}
+
+fn numbers(from: Size, to: Size) -> List<Size> { List.filled_by(to - from, at => from + at) }
+
+// Expects just these phrases to have been heard, each whole and unchanged, with pauses that keep
+// their minimum. Returns the pauses. No sample of a fixture is 0, and the player's silence is.
+fn expect_heard(lesson: Lesson, phrases: [Size]) -> List<Int> {
+  var rest = lesson.heard[..], pauses = List<Int>()
+  for phrase in phrases {
+    pause = rest.find_where(sample => sample != 0) else panic("a phrase was never heard")
+    speech = lesson.book.samples[start_of(phrase)..start_of(phrase + 1) - natural]
+    is_unchanged = rest[pause..].first_items(speech.size) == speech
+    expect is_unchanged
+    pauses.push(pause)
+    rest = rest[pause + speech.size..]
+  }
+
+  expect rest.all(sample => sample == 0)
+  expect pauses[1..].all(pause => pause >= natural / 2)
+  pauses[1..]
+}
+
+test "on a good connection, every pause is the narrator's own" {
+  var lesson = new_lesson(30, Quality { delay: each(0, 1) })
+  lesson.finish()
+  expect expect_heard(lesson, numbers(0, 30)) == [natural; 29]
+}
+
+test "a slow spell stretches pauses, and later ones make up exactly that time" {
+  var lesson = new_lesson(120, Quality { delay: 1, speed: 1_100 })
+  lesson.run(400)
+  lesson.quality.speed = 10_000
+  lesson.finish()
+  pauses = expect_heard(lesson, numbers(0, 120))
+  expect pauses[..10].sum() > 2 * 10 * natural and pauses.has(natural / 2)
+  expect pauses.sum() == 119 * natural
+}
+
+test "an outage is heard only if it outlasts the buffer, and then as one long pause" {
+  (seconds, long_pauses) = each((20, 0), (60, 1))
+  var lesson = new_lesson(40, Quality {})
+  lesson.run(200)
+  lesson.quality.loss = 100
+  lesson.run(10 * seconds)
+  lesson.quality.loss = 0
+  lesson.finish()
+  expect expect_heard(lesson, numbers(0, 40)).count(pause => pause > 2 * second) == long_pauses
+}
+
+test "a phrase that's longer than the buffer still plays" {
+  var lesson = Lesson.new(Book.new(recording([100 * second])), Quality { loss: 10 })
+  lesson.finish()
+  is_unchanged = lesson.heard.filter(sample => sample != 0) == lesson.book.samples
+  expect is_unchanged
+}
+
+test "a restart of the server isn't heard, even once the whole book has been cleared" {
+  var lesson = new_lesson(30, Quality { delay: 1 })
+  lesson.run(each(100, 600))
+  lesson.restart_server()
+  lesson.finish()
+  expect expect_heard(lesson, numbers(0, 30)) == [natural; 29]
+}
+
+test "skips add up, and each lets the phrase finish" {
+  var lesson =
+    new_lesson(25, Quality { loss: 20, repeats: 20, delay: 2, jitter: 3 }, u32(each(0..5)))
+  while lesson.listener.player.playing != 2 { lesson.run(1) }
+
+  for _ in 0..2 {
+    lesson.listener.skip(1)
+    lesson.run(1)
+  }
+
+  while lesson.listener.player.playing != 21 { lesson.run(1) }
+
+  lesson.listener.skip(-1)
+  lesson.finish()
+  _ = expect_heard(lesson, [0, 1, 2, 20, 21, 20, 21, 22, 23, 24])
+}
+
+type Percent = Int where 0 <= it <= 70
+type Ticks = Int where 0 <= it <= 40
+type Speed = Int where 300 <= it <= 10_000
+
+test "however bad the link, every phrase is heard whole, unchanged and in order" (
+  loss: Percent,
+  repeats: Percent,
+  delay: Ticks,
+  jitter: Ticks,
+  speed: Speed,
+  restart: u8,
+  seed: u32,
+) {
+  var lesson = new_lesson(6, Quality { loss, repeats, delay, jitter, speed }, seed)
+  lesson.run(restart)
+  lesson.restart_server()
+  lesson.finish()
+  _ = expect_heard(lesson, numbers(0, 6))
+}
