@@ -12,6 +12,7 @@ const full_buffer = 30 * second
 
 pub type Listener {
   open: Open,
+  open_count: Size = 0,                     // how many times it has been sent
   pub readonly receiver: Receiver? = none,  // It's none until the server has answered `open`.
   pub readonly player: Player = Player.new(),
   earlier_overrun: Size = 0,  // the part of the player's that came before this stream
@@ -37,7 +38,11 @@ pub fn Listener.next_request(edit self) -> Request {
     @reopen(:heading(from, replace(edit @pending_skip, 0)))
   }
 
-  edit receiver = @receiver else return :open(@open)
+  edit receiver = @receiver else {
+    @open_count += 1
+    return :open(@open)
+  }
+
   buffered = @player.buffered()
   report = Report {
     ..receiver.next_report(buffered < full_buffer),
@@ -67,7 +72,7 @@ pub fn Listener.receive(edit self, reply: Reply) fails Refusal {
 
 fn Listener.receive_while_opening(edit self, reply: Reply) fails Refusal {
   match reply {
-    :opened(opened) if opened.nonce == @open.nonce => @receiver = Receiver.new(opened)
+    :opened(opened) if opened.nonce == @open.nonce => @receiver = Receiver.new(opened, @open_count)
     :refused(nonce, reason) if nonce == @open.nonce and reason is not :try_later => fail reason
     else => {}
   }
@@ -76,6 +81,7 @@ fn Listener.receive_while_opening(edit self, reply: Reply) fails Refusal {
 fn Listener.reopen(edit self, place: Place) {
   @open.nonce +%= 1
   @open.place = place
+  @open_count = 0
   @receiver = none
   @earlier_overrun = @player.overrun
 }

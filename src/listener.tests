@@ -56,6 +56,25 @@ test "a slow spell stretches pauses, and later ones make up exactly that time" {
   expect pauses.sum() == 119 * natural
 }
 
+test "when a link slows a little, pauses stretch before the buffer is empty" {
+  var lesson = new_lesson(80, Quality { delay: 1 })
+  lesson.run(30)
+  lesson.quality.speed = 1_200
+  lesson.finish()
+
+  // The buffer covers the first thirty phrases or so.
+  pauses = expect_heard(lesson, numbers(0, 80))
+  expect pauses[..25] == [natural; 25] and pauses.all(pause => pause >= natural)
+  expect pauses.last_items(50).count(pause => pause > natural) > 25
+  expect lesson.listener.player.overrun == 0
+}
+
+test "a link that's only just fast enough isn't swamped" {
+  var lesson = new_lesson(40, Quality { speed: 1_500 })
+  lesson.finish()
+  expect expect_heard(lesson, numbers(0, 40)).all(pause => pause <= 2 * second)
+}
+
 test "an outage is heard only if it outlasts the buffer, and then as one long pause" {
   (seconds, long_pauses) = each((20, 0), (60, 1))
   var lesson = new_lesson(40, Quality {})
@@ -97,6 +116,18 @@ test "skips add up, and each lets the phrase finish" {
   lesson.listener.skip(-1)
   lesson.finish()
   _ = expect_heard(lesson, [0, 1, 2, 20, 21, 20, 21, 22, 23, 24])
+}
+
+test "a link that's long, lossy and narrow at once still gets through" {
+  quality = each(
+    Quality { loss: 60, delay: 29, jitter: 36, speed: 300 },
+    Quality { loss: 70, delay: 40, jitter: 40, speed: 300 },
+    Quality { loss: 70, delay: 0, jitter: 40, speed: 300 },
+  )
+  var lesson = new_lesson(6, quality)
+  lesson.finish()
+  expect lesson.heard.size <= 3_600 * second
+  _ = expect_heard(lesson, numbers(0, 6))
 }
 
 type Percent = Int where 0 <= it <= 70

@@ -6,13 +6,10 @@ fn packet(number: Size) -> Packet { Packet { number, samples: [i16(number)] } }
 
 // Packets 10 to 12 were sent, and 11 was lost.
 fn receiver_with_a_gap() -> Receiver {
-  var receiver = Receiver.new(Opened {
-    nonce: 0,
-    stream: uuid.nil,
-    first_phrase: 4,
-    first_packet: 10,
-    phrase_count: 9,
-  })
+  var receiver = Receiver.new(
+    Opened { nonce: 0, stream: uuid.nil, first_phrase: 4, first_packet: 10, phrase_count: 9 },
+    1,
+  )
 
   _ = receiver.next_report(true)
   for number in [12, 10, 10] { receiver.receive_packet(packet(number)) }
@@ -46,6 +43,6 @@ test "a faulty server can't clear a phrase that has a gap" {
 
 test "a full listener asks for repairs, but nothing new" {
   var receiver = receiver_with_a_gap()
-  expect receiver.next_report(false) is Report { wanted: 58, missing: [11], .. }
-  expect receiver.next_report(true).wanted == 60
+  expect receiver.next_report(false) is Report { wanted: 20, missing: [11], .. }
+  expect receiver.next_report(true).wanted == 22
 }

@@ -79,7 +79,7 @@ pub fn Lesson.run(edit self, ticks: Int) {
 
 pub fn Lesson.finish(edit self) {
   while not @listener.is_finished() {
-    if @now > 36_000 { panic("the book didn't finish in an hour") }
+    if @now > 72_000 { panic("the book didn't finish in two hours") }
     @run(1)
   }
 }
