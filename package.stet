@@ -5,3 +5,4 @@ limits src/main.stet
   may listen on $--listen
   may read $BACKUP_SENT, $--books, $--script
   may edit $DATA, data, $--into
+  may connect to $--server

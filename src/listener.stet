@@ -16,6 +16,7 @@ pub type Listener {
   pub readonly receiver: Receiver? = none,  // It's none until the server has answered `open`.
   pub readonly player: Player = Player.new(),
   earlier_overrun: Size = 0,  // the part of the player's that came before this stream
+  moved_after: Size = 0,      // this stream's last report before the current phrase began
   pending_skip: i32 = 0,
 }
 
@@ -24,7 +25,17 @@ pub fn Listener.new(take open: Open) -> Listener { Listener { open } }
 // Skips this many headings, or back if it's negative. Skips that come close together add up.
 pub fn Listener.skip(edit self, count: i32) { @pending_skip += count }
 
-pub fn Listener.play_tick(edit self) -> List<Sample> { @player.play(tick_size) }
+pub fn Listener.play_tick(edit self) -> List<Sample> {
+  before = @player.playing
+  samples = @player.play(tick_size)
+  if @player.playing != before { @moved_after = @receiver?.serial else 0 }
+  samples
+}
+
+// Whether the server knows which phrase is playing.
+pub fn Listener.is_bookmarked(self) -> Bool {
+  @player.playing is none or (@receiver is some(receiver) and receiver.answered > @moved_after)
+}
 
 pub fn Listener.is_finished(self) -> Bool {
   @player.is_dry() and @receiver is some(receiver) and receiver.has_whole_book()
@@ -82,6 +93,7 @@ fn Listener.reopen(edit self, place: Place) {
   @open.nonce +%= 1
   @open.place = place
   @open_count = 0
+  @moved_after = 0
   @receiver = none
   @earlier_overrun = @player.overrun
 }

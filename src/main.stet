@@ -1,5 +1,6 @@
 import cli
 import io
+import ./listen
 import ./serve
 import ./shelf
 import ./sound
@@ -8,6 +9,7 @@ import ./wire
 // A talking-book server that absorbs network delays in the narrator's pauses.
 type Command =
   | serve(serve.Options)  // serve books to the students whose tokens are in STUDENTS
+  | listen(book: wire.ShortText, listen.Options)  // play a book, as the student in TOKEN
   | narrate(book: wire.ShortText, NarrateOptions)  // make up a recording of a script
 
 data NarrateOptions {
@@ -21,6 +23,7 @@ fn main() -> u8 {
   command = cli.read<Command>("pauses") catch e { return cli.report(e) }
   match command {
     :serve(options) => serve.run(options)
+    :listen(name, options) => listen.run(name, options)
     :narrate(name, options) => {
       book = shelf.add_made_up(options.into.path(), name, io.read_text(options.script.path()))
       seconds = book.samples.size / sound.second

@@ -1,8 +1,8 @@
 // These tests run the real main on a simulated network, disk and clock.
 import tasks
 import server/scenarios {
-  checkpoint, power_loss, set_disk_fault, start, wait, run_command, write_file, send_sigterm,
-  udp_connect_to, write_bytes,
+  checkpoint, start_command, HostProcess, power_loss, set_disk_fault, start, wait, run_command,
+  write_file, send_sigterm, udp_connect_to, write_bytes,
 }
 import ./fixtures
 import ./sound { Sample }
@@ -301,5 +301,63 @@ test "a bookmark beyond a shortened recording resumes at its last phrase" {
     write_file("books/biology.wav", wav.encode(fixtures.recording([1_000; 3])))
     start([])
     expect resumes_at(ann) == 2
+  })
+}
+
+// ## The listener
+
+fn start_listener(arguments: Str, token: Str = ann) -> HostProcess {
+  start_command("TOKEN={token} listen --server 127.0.0.1:8090 {arguments}")
+}
+
+// Returns the stretches of sound that it played, once it has ended.
+fn phrases_heard(listener: HostProcess) -> List<List<Sample>> {
+  expect listener.wait_for_exit(1m) == 0
+  expect listener.stderr() == ""
+  samples = sound.from_bytes(listener.stdout_bytes()[44..]) else panic("half a sample was written")
+  samples
+    .split_where(sample => sample == 0)
+    .filter(part => not part.is_empty())
+    .map(part => copy part)
+}
+
+fn speech(phrases: [Int]) -> List<List<Sample>> {
+  phrases.map(phrase => copy biology[5_000 * phrase..][..1_000])
+}
+
+test "a student quits, resumes at that phrase, and can start again" {
+  with_server(() => {
+    first = start_listener("biology")
+    wait(2_300ms)
+    first.type_text("q\n")
+    expect phrases_heard(first) == speech([0, 1, 2, 3])
+    expect phrases_heard(start_listener("biology")) == speech([3, 4, 5])
+    expect resumes_at(ann) == 5
+    expect phrases_heard(start_listener("biology --from-start")) == speech([0, 1, 2, 3, 4, 5])
+  })
+}
+
+test "one student skips back and forth while another listens straight through" {
+  with_server(() => {
+    anns = start_listener("biology")
+    bens = start_listener("biology", ben)
+    bens.close_input()
+    wait(400ms)
+    anns.type_text("n\n")
+    wait(1_300ms)
+    anns.type_text("p\n")
+    expect phrases_heard(anns) == speech([0, 2, 3, 2, 3, 4, 5])
+    expect phrases_heard(bens) == speech([0, 1, 2, 3, 4, 5])
+  })
+}
+
+test "a listener says why it can't play" {
+  with_server(() => {
+    lost = start_listener("history")
+    expect lost.wait_for_exit(1s) == 1 and lost.stderr() == "the server has no such book\n"
+
+    send_sigterm()
+    alone = start_listener("biology")
+    expect alone.wait_for_exit(3m) == 1 and alone.stderr() == "the server isn't answering\n"
   })
 }

@@ -1,0 +1,136 @@
+// Runs a listener in real time. It writes sound to standard output, and reads keys from standard
+// input.
+import cli
+import clock
+import io
+import net
+import queue
+import settings
+import tasks
+import ./listener { Listener, tick_size }
+import ./sound
+import ./wav
+import ./wire { Open, ShortText }
+
+const tick: Duration = Duration.from_ms(tick_size / sound.millisecond)
+
+// Sound is written this far ahead of the clock, so that whatever plays it never runs short.
+const lead = 300ms
+
+// How long to wait for a silent server, and for it to take the last bookmark.
+const patience = 2m
+const parting_patience = 3s
+
+// Any more wait for the next tick, so that a flood can't hold up the sound.
+const max_replies_per_tick = 256
+
+pub data Options {
+  server: settings.Peer,  // the server's UDP address
+  from_start: Bool,       // ignore the bookmark
+}
+
+pub Options is cli.Cli
+
+type Key = next | previous | quit
+
+shared port Keyboard = queue.Queue<Key> { handle }
+
+fn keyboard(take request: queue.Request<Key>) -> queue.Response<Key> { Keyboard.handle(request) }
+
+// Returns the exit code.
+pub fn run(book: ShortText, options: Options) -> u8 {
+  secret = settings.secret("TOKEN") else return io.report(2, "set TOKEN to the student's token")
+  token = ShortText.of(copy Str(secret.expose())) else return io.report(2, "TOKEN is too long")
+  :ok(socket) = Udp.connect(options.server.host, options.server.port)
+    else return io.report(1, "can't reach the server")
+
+  nonce = u64(clock.random_id(Int.max_value()))
+  open = Open { nonce, token, book, place: if options.from_start { :phrase(0) } else { :bookmark } }
+  with Keyboard = queue.Queue<Key>.new(16) {
+    tasks.cancel_when(() => play(socket, open), read_keys) catch wire.Refusal(refusal) {
+      io.report(1, "{refusal.message}")
+    }
+  }
+}
+
+fn play(socket: net.Socket, open: Open) -> u8 {
+  // The length isn't known yet, so the header gives the largest, as a stream's usually does.
+  io.write_stdout(wav.header(sound.max_recording_size))
+
+  var listener = Listener.new(open), last_heard = Clock.monotonic(), due = last_heard - lead
+  while obey_keys(edit listener) and not listener.is_finished() {
+    // If the output was held up, go on from now instead of racing to make up the time.
+    due = max(due + tick, Clock.monotonic() - lead)
+    if exchange(edit listener, socket, due) { last_heard = Clock.monotonic() }
+    if listener.player.is_dry() and Clock.monotonic() - last_heard > patience {
+      return io.report(1, "the server isn't answering")
+    }
+
+    io.write_stdout(sound.to_bytes(listener.play_tick()))
+  }
+
+  if not leave_bookmark(edit listener, socket) {
+    Log.line("the server may have missed your last phrase")
+  }
+
+  0
+}
+
+// Sends one request, and takes the replies that have come by the deadline. Returns whether any did.
+fn exchange(edit listener: Listener, socket: net.Socket, deadline: MonotonicTime) -> Bool {
+  _ = Udp.write(socket, listener.next_request().encode())  // If it's lost, the next one will do.
+  _ = tasks.sleep(deadline - Clock.monotonic())
+
+  var has_heard = false
+  for _ in 0..max_replies_per_tick {
+    var bytes = List<u8>()
+    if Udp.receive_now(socket, edit bytes, wire.max_datagram_size) is not :ok(_, _) { break }
+    listener.receive(wire.decode_reply(bytes) else continue)
+    has_heard = true
+  }
+
+  has_heard
+}
+
+// Reports until the server has answered a report that names the last phrase.
+fn leave_bookmark(edit listener: Listener, socket: net.Socket) -> Bool {
+  deadline = Clock.monotonic() + parting_patience
+  while not listener.is_bookmarked() {
+    if Clock.monotonic() >= deadline { return false }
+    _ = exchange(edit listener, socket, Clock.monotonic() + tick)
+  }
+
+  true
+}
+
+// Returns false if the student has quit.
+fn obey_keys(edit listener: Listener) -> Bool {
+  for key in queue.drain(keyboard) {
+    match key {
+      :next => listener.skip(1)
+      :previous => listener.skip(-1)
+      :quit => return false
+    }
+  }
+
+  true
+}
+
+fn read_keys() {
+  io.each_stdin_line(line => {
+    for letter in line {
+      if key_for(letter) is some(key) { _ = queue.put(keyboard, key) }
+    }
+  }) catch e {
+    if not tasks.is_canceled() { Log.line("can't read the keys: {e}") }
+  }
+
+  _ = tasks.sleep(forever)  // The book goes on after the input has ended.
+}
+
+table key_for(letter: u8) -> Key? {
+  'n'  => :next
+  'p'  => :previous
+  'q'  => :quit
+  else => none
+}
