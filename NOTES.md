@@ -12,3 +12,18 @@
 4. **I hear the narrator's own samples, in order,** with none changed, left out or repeated.
 5. **I'm hurried only to make up time that was lost.**
 6. **I come back to the phrase that I was last hearing,** and nobody else can move my place.
+
+## Other rules that a user would notice
+- A pause is at least 200 ms in which no sample is beyond ±330. The phrase on each side keeps 40 ms of it, and pauses are measured without those.
+- A pause's room noise isn't sent, so it plays as pure silence. The quiet after the last phrase isn't played, and a listener's very first phrase doesn't wait for its pause.
+- Pauses stretch while the listener has under 6 s to play, or early in a stream, under half of what has come. They shorten only while it has over 10 s.
+- A pause also lasts for as long as the next phrase takes to arrive. That time is made up later too.
+- A skip, a resume or a restart of the server forgets any time that hadn't been made up.
+- Skipping back goes to the current section's heading, or from a heading to the one before, or else to the start. Skipping forward with no heading left repeats the current phrase.
+- After a skip, the heading keeps its own pause. The start of a book has at least half a second.
+- Quitting stops the sound at once, and resuming repeats that phrase. A finished book resumes at its last phrase.
+- Bookmarks are saved each second and at shutdown, so a crash can lose the latest second's moves. A failing disk doesn't stop the book.
+- If a student plays a book on two devices, the latest phrase to begin is the bookmark.
+- A student may make 100 requests a second and have 8 streams. A ninth closes the most idle.
+- The listener buffers about 30 s. It gives up when it has nothing to play and the server has been silent for 2 minutes.
+- The server won't start if a book is unreadable, has no speech, or has headings out of order.

@@ -1,6 +1,6 @@
 import ./fixtures { recording }
 
-// Each phrase has two packets, and a pause of 4,000 samples before it, apart from the first.
+// Each phrase has two packets, and a pause of 4,000 samples before it.
 fn new_stream(first_phrase: Size = 0) -> Stream {
   Stream.new(Frozen.of(Book.new(recording([1_000; 60]))), first_phrase)
 }
@@ -39,7 +39,7 @@ test "a phrase waits for the repair of its last packet" {
   expect repair.numbers() == [1, 5, 8, 9, 10, 11, 12, 13] and repair.packets[0] == first.packets[1]
   expect first.status.permits.is_empty() and repair.status.permits.is_empty()
   expect stream.tell(Report { ..stream.next_report(), acknowledged: 5 }).status.permits == [
-    Permit { phrase: 0, pause: 960, end_packet: 2 },
+    Permit { phrase: 0, pause: 4_000, end_packet: 2 },
     Permit { phrase: 1, pause: 4_000, end_packet: 4 },
   ]
 }

@@ -38,7 +38,10 @@ pub fn Listener.is_bookmarked(self) -> Bool {
 }
 
 pub fn Listener.is_finished(self) -> Bool {
-  @player.is_dry() and @receiver is some(receiver) and receiver.has_whole_book()
+  @pending_skip == 0
+    and @player.is_dry()
+    and @receiver is some(receiver)
+    and receiver.has_whole_book()
 }
 
 pub fn Listener.next_request(edit self) -> Request {

@@ -118,6 +118,14 @@ test "skips add up, and each lets the phrase finish" {
   _ = expect_heard(lesson, [0, 1, 2, 20, 21, 20, 21, 22, 23, 24])
 }
 
+test "a skip back just as the book ends isn't lost" {
+  var lesson = new_lesson(2, Quality {})
+  lesson.finish()
+  lesson.listener.skip(-1)
+  lesson.finish()
+  _ = expect_heard(lesson, [0, 1, 0, 1])
+}
+
 test "a link that's long, lossy and narrow at once still gets through" {
   quality = each(
     Quality { loss: 60, delay: 29, jitter: 36, speed: 300 },

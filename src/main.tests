@@ -80,7 +80,7 @@ test "a phrase is sent, repaired on request, and cleared once it's acknowledged"
     report = Report { serial: 2, acknowledged: 1, wanted: 2, permitted: 0, missing: [1] }
     expect send("phone", :report(id, report)) == [tail, :status(id, Status { ..status, serial: 2 })]
 
-    permit = Permit { phrase: 0, pause: 960, end_packet: 2 }
+    permit = Permit { phrase: 0, pause: 4_000, end_packet: 2 }
     expect send("phone", :report(id, Report { ..report, serial: 3, acknowledged: 2, missing: [] }))
       == [:status(id, Status { serial: 3, sent: 2, permits: [permit] })]
   })
@@ -177,6 +177,18 @@ test "a made-up book can be served, and a script with no words makes none" {
 
     start([])
     expect open("phone", ann, :heading(0, 1)) is Opened { first_phrase: 2, phrase_count: 3, .. }
+  })
+}
+
+test "a student who floods the server is held back, and the others aren't" {
+  with_server(() => {
+    replies = tasks.map_index(151, number => {
+      request = Open { nonce: 7, token: if number < 150 { ben } else { ann }, book: "biology" }
+      send("phone-{number}", :open(request))
+    })
+
+    expect replies.count(reply => reply == [:refused(7, :try_later)]) == 50
+    expect replies[150] is [:opened(_)]
   })
 }
 

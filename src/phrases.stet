@@ -10,6 +10,9 @@ const margin = 40 * millisecond
 // A shorter gap than this, between the margins, may be inside a word.
 pub const shortest_pause = 120 * millisecond
 
+// Even the first phrase needs a pause, since a student can skip to it from another.
+const opening_pause = 500 * millisecond
+
 pub type Pause = Size where it >= shortest_pause
 
 pub data Phrase {
@@ -58,8 +61,7 @@ pub fn find(samples: [Sample]) -> List<Phrase> {
     start = max(at - margin, 0)
     end = min(at + 1 + margin, samples.size)
     if found.is_empty() {
-      // Even the first phrase needs a pause, since a student can skip to it from another.
-      found.push(Phrase { pause: max(start, shortest_pause), start, end })
+      found.push(Phrase { pause: max(start, opening_pause), start, end })
       continue
     }
 

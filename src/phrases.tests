@@ -7,14 +7,14 @@ test "a recording with no speech has no phrases" {
 
 test "one sample above the room's noise is speech" {
   samples = steady(2_000, 0) + steady(1, each(-32_768, -331, 331, 32_767)) + steady(2_000, 0)
-  expect find(samples) == [Phrase { pause: 1_680, start: 1_680, end: 2_321 }]
+  expect find(samples) == [Phrase { pause: 4_000, start: 1_680, end: 2_321 }]
 }
 
 test "200 ms of quiet is a pause, and one sample less is inside a phrase" {
   word = steady(800, 9_000)
-  expect find(word + steady(1_599, 0) + word) == [Phrase { pause: 960, start: 0, end: 3_199 }]
+  expect find(word + steady(1_599, 0) + word) == [Phrase { pause: 4_000, start: 0, end: 3_199 }]
   expect find(word + steady(1_600, 0) + word) == [
-    Phrase { pause: 960, start: 0, end: 1_120 },
+    Phrase { pause: 4_000, start: 0, end: 1_120 },
     Phrase { pause: 960, start: 2_080, end: 3_200 },
   ]
 }

@@ -1,0 +1,52 @@
+# The protocol
+A listener opens a stream, and then sends a report every 100 ms. The server sends only in answer to a request.
+
+    listener                                server
+    open "biology" at my bookmark       ->
+                                        <-  opened at phrase 4, packet 10
+    report: have < 10, room for < 13    ->
+                                        <-  audio 10, audio 11 (lost), audio 12
+                                        <-  status: sent < 13
+    report: have < 11, missing 11       ->
+                                        <-  audio 11, status
+    report: have < 13, buffer is low    ->
+                                        <-  status: play phrase 4 after 900 ms of silence
+
+## Datagrams
+Each is `WAP1`, a letter for its kind, its fields, and a CRC-32 (as in zip) of all of that. Anything else, or anything over 1,200 bytes, is dropped.
+
+Numbers are big-endian and unsigned, and take 4 bytes unless a size is given. Text is a byte for its length, and then UTF-8. Lengths of time are in samples, at 8,000 a second. Phrases and packets are numbered from 0 through the whole book.
+
+| Kind | From | Fields |
+|-|-|-|
+| `O` open | listener | nonce (8), token (text), book (text), place |
+| `o` opened | server | stream (16), nonce (8), first phrase, first packet, number of phrases in the book |
+| `x` refused | server | nonce (8), reason (1): 1 bad token, 2 try later, 3 no such book, 4 no such phrase |
+| `R` report | listener | stream (16), serial, acknowledged, wanted, permitted, buffered, overrun, playing, missing |
+| `a` audio | server | stream (16), packet, and 1 to 512 samples, which are signed, 16-bit and little-endian |
+| `s` status | server | stream (16), serial, sent, and up to 32 permits of: phrase, pause, end packet |
+| `u` unknown stream | server | stream (16) |
+
+## Opening, skipping and resuming
+Repeat an open, with the same nonce, until it's answered. To skip, open another stream with a new nonce. The place is one of:
+- `B`: the student's bookmark, or else the start.
+- `P` and a phrase. That may be the number of phrases, for a stream with nothing left to send.
+- `H`, a phrase and a signed count: that many headings after the phrase, or before it.
+
+A stream works only from the address and port that opened it, and its first report closes the earlier ones from there. After `u`, go on playing, and open a stream at the first phrase that has no permit.
+
+## Reports
+| Field | Meaning |
+|-|-|
+| serial | It rises from 1 with each report. |
+| acknowledged | Every packet below this has arrived. |
+| wanted | There's room for the packets below this. Raise it no faster than the link delivers. |
+| permitted | The permit for every phrase below this has arrived. |
+| buffered | What's left to play of those phrases and their pauses. |
+| overrun | The total by which this stream's finished pauses outlasted their permits. |
+| playing | A byte of 0, or of 1 and then the phrase that began last, which becomes the bookmark. |
+| missing | Up to 8 packets to send again. |
+
+The server answers with up to 8 packets, repairs first, and then a status with the report's serial. A packet below `sent` that hasn't arrived by then can be taken as lost. A report that's repeated or overtaken, or that can't be true, gets no answer.
+
+A permit clears a phrase, whose packets run from the last phrase's end up to `end packet`. Play it once there has been at least `pause` of silence, counting any time spent waiting for it. Each status repeats the permits that the listener hasn't confirmed.
