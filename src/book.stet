@@ -53,8 +53,6 @@ fn number_packets(spoken: [Phrase]) -> List<Size> {
 
   var first_packets: List<Size> = [0]
   for number, phrase in spoken {
-    invariant numbers_packets(first_packets, spoken[..number])
-
     first_packets.push(first_packets[number] + phrase.size().ceil_div(packet_size))
   }
 

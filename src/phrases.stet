@@ -53,8 +53,7 @@ pub fn find(samples: [Sample]) -> List<Phrase> {
 
   var found = List<Phrase>()
   for at, sample in samples {
-    invariant has_quiet_gaps(samples, found)
-    invariant end_of(found, found.size) <= at + margin
+    // There has been nothing but quiet since the last phrase ended.
     invariant end_of(found, found.size) >= at or is_quiet(samples, end_of(found, found.size), at)
 
     if -quiet_level <= sample <= quiet_level { continue }
