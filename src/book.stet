@@ -15,6 +15,7 @@ pub type Book {
   pub readonly first_packets: List<Size>,
 }
   claim phrases.is_divided_at_pauses(@samples, @phrases)
+  claim phrases.is_fully_divided(@samples, @phrases)
   claim @phrases.size >= 1
   claim numbers_packets(@first_packets, @phrases)
   claim every at, heading in @headings {
@@ -41,6 +42,7 @@ pub table Fault        | message: Literal {
 
 pub fn Book.new(take samples: Recording) -> Book fails Fault {
   claim if succeeds { result.samples == old samples }
+  claim fails == phrases.is_quiet(old samples, 0, old samples.size)
 
   spoken = phrases.find(samples)
   if spoken.is_empty() { fail :no_speech }
