@@ -37,6 +37,9 @@ pub data Answer { packets: List<Packet>, status: Status }
 
 // The status goes last, so that a listener can take the packets that it lacks by then as lost.
 pub fn Answer.replies(self, stream: Uuid) -> List<Reply> {
+  claim result.size == @packets.size + 1 and result[@packets.size] == :status(stream, @status)
+  claim every at, packet in @packets { result[at] == :audio(stream, packet) }
+
   @packets.map(packet => Reply.audio(stream, packet)) + [:status(stream, @status)]
 }
 
@@ -44,6 +47,10 @@ pub fn Answer.replies(self, stream: Uuid) -> List<Reply> {
 // a stream to say which is playing.
 pub fn Stream.new(take book: Frozen<Book>, first_phrase: Size) -> Stream {
   require first_phrase <= book.phrases.size
+  claim identical(result.book, old book)
+  claim result.first_phrase == result.cleared == result.latest.permitted == first_phrase
+  claim result.sent == result.latest.acknowledged == result.book.first_packets[first_phrase]
+  claim result.latest is Report { serial: 0, overrun: 0, playing: none, .. }
 
   first_packet = book.first_packets[first_phrase]
   latest = Report {
@@ -56,8 +63,27 @@ pub fn Stream.new(take book: Frozen<Book>, first_phrase: Size) -> Stream {
   Stream { book, first_phrase, sent: first_packet, cleared: first_phrase, latest }
 }
 
-// A report is ignored if it's repeated or overtaken, or says something that can't be true.
-pub fn Stream.accepts(self, report: Report) -> Bool {
+// These are the only reasons to ignore a report. The claims use this in place of `accepts`, so that
+// a slip there can't change them too.
+pub spec fn Stream.is_stale_or_false(self, report: Report) -> Bool {
+  is_overtaken = report.serial <= @latest.serial
+  takes_back = report.acknowledged < @latest.acknowledged
+    or report.permitted < @latest.permitted
+    or report.overrun < @latest.overrun
+  has_what_was_never_sent = report.acknowledged > @sent or report.permitted > @cleared
+  plays_without_permit = report.playing is some(phrase) and phrase >= report.permitted
+  misses_what_was_never_lost = any packet in report.missing {
+    packet < report.acknowledged or packet >= @sent
+  }
+
+  is_overtaken
+    or takes_back
+    or has_what_was_never_sent
+    or plays_without_permit
+    or misses_what_was_never_lost
+}
+
+fn Stream.accepts(self, report: Report) -> Bool {
   report.serial > @latest.serial
     and @latest.acknowledged <= report.acknowledged <= @sent
     and @latest.permitted <= report.permitted <= @cleared
@@ -67,9 +93,16 @@ pub fn Stream.accepts(self, report: Report) -> Bool {
 }
 
 pub fn Stream.answer(edit self, report: Report) -> Answer? {
-  claim (result is not none) == (old self).accepts(report)
-  claim identical(@book, old @book)
+  claim (result is none) == (old self).is_stale_or_false(report)
+  claim identical(@book, old @book) and @first_phrase == old @first_phrase
   claim if result is none { identical(self, old self) }
+  claim if result is some(answer) {
+    @latest == report
+      and answer.status.serial == report.serial
+      and answer.status.sent == @sent
+      and answer.status.permits == @unconfirmed
+  }
+
   claim if result is some(answer) { are_earned(answer.status.permits, report, @book) }
 
   // A listener that lies still can't get a permit for a phrase that hadn't all been sent.
@@ -78,7 +111,7 @@ pub fn Stream.answer(edit self, report: Report) -> Answer? {
   }
 
   // No phrase that has been acknowledged is kept waiting, unless the status is full.
-  claim if result is some(answer) and answer.status.permits.size < max_permits {
+  claim if result is some(answer) and answer.status.permits.size < 32 {
     next = report.permitted + answer.status.permits.size
     next == @book.phrases.size or @book.first_packets[next + 1] > report.acknowledged
   }
@@ -95,6 +128,12 @@ pub fn Stream.answer(edit self, report: Report) -> Answer? {
     fresh = answer.packets[report.missing.size..]
     @sent == old @sent + fresh.size
       and every at, packet in fresh { packet.number == old @sent + at }
+  }
+
+  // It sends all that the listener has room for, up to 8 packets, and nothing beyond that.
+  claim if result is some(answer) {
+    room = max(min(report.wanted, @book.packet_count()) - old @sent, 0)
+    answer.packets.size == min(report.missing.size + room, 8)
   }
 
   if not @accepts(report) { return none }
