@@ -15,11 +15,58 @@ pub type Stream {
 
   // The newest permits, which are sent again, unchanged, until the listener says that it has them.
   pub readonly unconfirmed: List<Permit> = [],
+
+  // Every permit that the stream has given, from its first phrase on.
+  pub readonly given: ProofOnly<List<Permit>> = proof_only([]),
 }
   claim @first_phrase <= @cleared <= @book.phrases.size
   claim @latest.acknowledged <= @sent <= @book.packet_count()
   claim @cleared == @latest.permitted + @unconfirmed.size and @unconfirmed.size <= max_permits
   claim are_earned(@unconfirmed, @latest, @book)
+  claim @given.size == @cleared - @first_phrase and @first_phrase <= @latest.permitted
+  claim @unconfirmed == @given[@latest.permitted - @first_phrase..]
+
+  // A permit never changes once it has been given.
+  claim every method { (old @given).is_prefix_of(@given) }
+
+  // The time lost is what the listener waited beyond its permits, and what they added to the
+  // narrator's pauses. It's never negative, so nobody is hurried ahead of the narrator.
+  claim @lag == @latest.overrun + time_added(@given, @book)
+
+  // A listener's very first phrase doesn't wait, so stretching its pause would count time that was
+  // never lost.
+  claim if @given.first() is some(first) { first.pause <= @book.phrases[@first_phrase].pause }
+
+// How much longer these permits' pauses are than the narrator's, less what they make up.
+pub spec fn time_added(permits: [Permit], book: Book) -> Int {
+  permits.sum(permit => permit.pause - (book.phrases.get(permit.phrase)?.pause else 0))
+}
+
+// How long these permits' phrases take to play, with their pauses.
+pub spec fn playing_time(permits: [Permit], book: Book) -> Int {
+  permits.sum(permit => permit.pause + speaking_time(permit.phrase, book))
+}
+
+pub spec fn speaking_time(number: Int, book: Book) -> Int {
+  if book.phrases.get(number) is some(phrase) { phrase.end - phrase.start } else { 0 }
+}
+
+// The pause of the unconfirmed permit at this position suits the latest report, given the permits
+// that come before it.
+pub spec fn Stream.is_paced(self, at: Int) -> Bool {
+  0 <= at < @unconfirmed.size
+    and @book.phrases.get(@latest.permitted + at) is some(phrase)
+    and pacing.is_paced(
+      @unconfirmed[at].pause,
+      natural: phrase.pause,
+      buffered: @latest.buffered
+        + playing_time(@unconfirmed[..at], @book)
+        + phrase.pause
+        + (phrase.end - phrase.start),
+      narrated: phrase.end - @book.phrases[@first_phrase].start,
+      lag: @latest.overrun + time_added(@given[..@latest.permitted + at - @first_phrase], @book),
+    )
+}
 
 // The permits are for the next phrases that the listener needs, in order. It has acknowledged all
 // of each one's packets, and each pause keeps its minimum.
@@ -105,6 +152,13 @@ pub fn Stream.answer(edit self, report: Report) -> Answer? {
 
   claim if result is some(answer) { are_earned(answer.status.permits, report, @book) }
 
+  // A permit that's repeated is unchanged, and each new one is paced by the real buffer and lag.
+  claim if result is some(answer) {
+    repeated = (old @unconfirmed)[report.permitted - old @latest.permitted..]
+    repeated.is_prefix_of(answer.status.permits)
+      and every at in repeated.size..answer.status.permits.size { @is_paced(at) }
+  }
+
   // A listener that lies still can't get a permit for a phrase that hadn't all been sent.
   claim if result is some(answer) {
     every permit in answer.status.permits { permit.end_packet <= old @sent }
@@ -140,7 +194,14 @@ pub fn Stream.answer(edit self, report: Report) -> Answer? {
   @unconfirmed.remove_range(0, report.permitted - @latest.permitted)
   @lag += report.overrun - @latest.overrun
   @latest = report
-  while @can_clear_next() { @clear_next() }
+  spec kept = @unconfirmed
+  while @can_clear_next() {
+    // These aren't needed, but they save a long search.
+    invariant kept.is_prefix_of(@unconfirmed)
+    invariant every at in kept.size..@unconfirmed.size { @is_paced(at) }
+
+    @clear_next()
+  }
 
   packets = @next_packets()
   Answer { packets, status: Status { serial: report.serial, sent: @sent, permits: @unconfirmed } }
@@ -154,6 +215,7 @@ fn Stream.can_clear_next(self) -> Bool {
 
 fn Stream.clear_next(edit self) {
   proved require @can_clear_next()
+  claim @is_paced(old @unconfirmed.size)
 
   phrase = @book.phrases[@cleared]
 
@@ -167,12 +229,9 @@ fn Stream.clear_next(edit self) {
 
   pause = pacing.choose_pause(phrase.pause, outlook)
   @lag += pause - phrase.pause
-  @unconfirmed.push(Permit {
-    phrase: @cleared,
-    pause,
-    end_packet: @book.first_packets[@cleared + 1],
-  })
-
+  permit = Permit { phrase: @cleared, pause, end_packet: @book.first_packets[@cleared + 1] }
+  @unconfirmed.push(permit)
+  @given = proof_only(@given + [permit])
   @cleared += 1
 }
 

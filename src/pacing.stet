@@ -29,17 +29,22 @@ pub spec fn keeps_minimum(pause: Int, natural: Int) -> Bool {
   2 * pause >= natural and pause >= 120 * millisecond
 }
 
+// When a pause may differ from the narrator's, and by how much. The last three are an `Outlook`'s.
+pub spec fn is_paced(pause: Int, natural: Int, buffered: Int, narrated: Int, lag: Int) -> Bool {
+  is_low = buffered < 6 * second and buffered < narrated / 2
+  can_catch_up = lag > 0 and buffered > 10 * second and natural > 120 * millisecond
+  (pause > natural) == is_low
+    and (pause < natural) == can_catch_up
+    and pause <= natural + 1_500 * millisecond
+    // Nobody is hurried past where the narrator would be, or into running out of speech.
+    and natural - pause <= lag
+    and (pause >= natural or buffered - (natural - pause) >= 10 * second)
+}
+
 // Each pause corrects half of what's wrong with the buffer, so that the change is spread out.
 pub fn choose_pause(natural: Pause, outlook: Outlook) -> Size {
   claim keeps_minimum(result, natural)
-  claim result <= natural + 1_500 * millisecond
-  claim (result > natural) == (outlook.shortfall() > 0)
-  claim (result < natural)
-    == (outlook.lag > 0 and outlook.buffered > 10 * second and natural > 120 * millisecond)
-
-  // Nobody is hurried past where the narrator would be, or into running out of speech.
-  claim natural - result <= outlook.lag
-  claim if result < natural { outlook.buffered - (natural - result) >= 10 * second }
+  claim is_paced(result, natural, outlook.buffered, outlook.narrated, outlook.lag)
 
   shortfall = outlook.shortfall()
   if shortfall > 0 { return natural + min(shortfall.ceil_div(2), max_stretch) }
