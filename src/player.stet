@@ -12,13 +12,37 @@ pub type Player {
   pub readonly playing: Size? = none,      // its number, unless the student has skipped since
   pub readonly overrun: Size = 0,          // all the silence beyond what permits asked for
 } where position <= speech.size
+  claim @position == @speech.size or @silence == 0
+  claim @playing is none or not @speech.is_empty()
+
+// All that's left to play: the rest of this phrase, and then each pause and phrase in the queue.
+pub spec fn Player.upcoming(self) -> [Sample] {
+  rest = @speech[@position..]
+  next = @queue.first() else return rest
+  wait = if @speech.is_empty() { 0 } else { next.pause - @silence }
+  rest + zeros(wait) + next.samples + @queue[1..].flat_map(with_pause)
+}
+
+pub spec fn with_pause(cleared: Cleared) -> [Sample] { zeros(cleared.pause) + cleared.samples }
+
+pub spec fn zeros(count: Int) -> [Sample] {
+  claim result.size == max(count, 0) and every sample in result { sample == 0 }
+
+  if count <= 0 { [] } else { zeros(count - 1) + [0] }
+}
 
 pub fn Player.new() -> Player { Player {} }
 
-pub fn Player.add(edit self, take cleared: Cleared) { @queue.push(cleared) }
+pub fn Player.add(edit self, take cleared: Cleared) {
+  claim self == Player { ..old self, queue: @queue } and @queue == old @queue + [old cleared]
+
+  @queue.push(cleared)
+}
 
 // Drops the phrases that haven't begun. The wait that follows isn't time to be made up.
 pub fn Player.skip(edit self) {
+  claim self == Player { ..old self, queue: [], playing: none }
+
   @queue.clear()
   @playing = none
 }
@@ -29,6 +53,8 @@ pub fn Player.is_dry(self) -> Bool { @queue.is_empty() and not @is_speaking() }
 
 // How long it could play without being given any more.
 pub fn Player.buffered(self) -> Size {
+  claim result == @upcoming().size
+
   queued = @queue.sum(cleared => cleared.pause + cleared.samples.size)
   pause_played = if @queue.first() is some(next) { next.pause - @pause_left(next) } else { 0 }
   @speech.size - @position + queued - pause_played
@@ -57,12 +83,19 @@ pub fn Player.next_sample(edit self) -> Sample {
         and @position == 1
         and @silence == 0
         and @queue == before.queue[1..]
+        and @playing == next.phrase
+        // Only a wait beyond the permit counts as lost time, and not one at the start or a skip.
+        and @overrun
+          == before.overrun + if before.playing is none { 0 } else { before.silence - next.pause }
     } else {
       result == 0
         and @silence == before.silence + 1
         and self == Player { ..before, silence: @silence }
     }
   }
+
+  claim result == (before.upcoming().first() else 0)
+  claim @upcoming() == before.upcoming()[min(1, before.upcoming().size)..]
 
   if not @is_speaking() and @queue.first() is some(next) and @pause_left(next) == 0 {
     @begin_next()
@@ -86,6 +119,37 @@ fn Player.begin_next(edit self) {
   @playing = phrase
 }
 
+// Some phrases from the front of the earlier queue have begun, and the last of them is playing.
+// Only the first can have been late, since the rest were there in time.
+pub spec fn Player.follows(self, earlier: Player) -> Bool {
+  begun = earlier.queue.size - @queue.size
+  if begun < 0 or @queue != earlier.queue[begun..] { return false }
+  if begun == 0 {
+    return @playing == earlier.playing and @speech == earlier.speech and @overrun == earlier.overrun
+  }
+
+  latest = earlier.queue[begun - 1]
+  late = if earlier.playing is none { 0 } else { max(earlier.silence - earlier.queue[0].pause, 0) }
+  @playing == latest.phrase and @speech == latest.samples and @overrun == earlier.overrun + late
+}
+
 pub fn Player.play(edit self, count: Size) -> List<Sample> {
-  List.filled_by(count, _ => @next_sample())
+  spec due = (old self).upcoming()
+  claim result.size == count and every at, sample in result { sample == (due.get(at) else 0) }
+  claim @upcoming() == due[min(count, due.size)..]
+  claim @follows(old self)
+
+  List.filled_by(count, at => {
+    invariant @upcoming() == due[min(at, due.size)..]
+    invariant @follows(old self)
+    invariant if @queue.size == old @queue.size and @queue.first() is some(next) {
+      max(@silence - next.pause, 0) == max(old @silence - next.pause, 0) or @speech.is_empty()
+    }
+
+    invariant if @queue.size < old @queue.size and @queue.first() is some(next) {
+      @silence <= next.pause
+    }
+
+    @next_sample()
+  })
 }
