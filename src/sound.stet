@@ -12,7 +12,20 @@ pub const max_recording_size = (0xffff_ffff - 36) / 2
 pub type Recording = List<Sample> where it.size <= max_recording_size
 
 // Both files and packets have the low byte of each sample first.
+pub spec fn bytes_of(samples: [Sample]) -> List<u8> {
+  claim result.size == 2 * samples.size
+  claim every at, sample in samples {
+    Int(result[2 * at]) + 256 * Int(result[2 * at + 1]) == Int(sample).floor_mod(65_536)
+  }
+
+  last = samples.last() else return []
+  bits = Int(last).floor_mod(65_536)
+  bytes_of(samples[..samples.size - 1]) + [u8(bits % 256), u8(bits / 256)]
+}
+
 pub fn to_bytes(samples: [Sample]) -> List<u8> {
+  claim result == bytes_of(samples)
+
   var bytes = List<u8>()
   bytes.reserve(2 * samples.size)
   for sample in samples { bytes.put_le16(u16.wrap(sample)) }
@@ -21,6 +34,10 @@ pub fn to_bytes(samples: [Sample]) -> List<u8> {
 }
 
 pub fn from_bytes(bytes: [u8]) -> List<Sample>? {
+  claim every samples: List<Sample> {
+    if bytes == bytes_of(samples) { result == samples }
+  }
+
   if bytes.size % 2 != 0 { return none }
   List.filled_by(bytes.size / 2, at => i16.wrap(Int(bytes[2 * at]) + 256 * Int(bytes[2 * at + 1])))
 }

@@ -1,4 +1,6 @@
 // The protocol's messages, and their bytes. PROTOCOL.md describes both.
+part wire_layout
+
 import crc
 import cursor { Cursor }
 import uuid { Uuid }
@@ -112,6 +114,9 @@ pub fn Request.encode(self) -> List<u8> {
 }
 
 pub fn Reply.encode(self) -> List<u8> {
+  claim result == framed(reply_bytes(self))
+  claim result.size <= max_datagram_size
+
   var out = copy magic.bytes
   match self {
     :opened(opened) => {
@@ -132,14 +137,21 @@ pub fn Reply.encode(self) -> List<u8> {
     :status(stream, status) => {
       put_stream(edit out, 's', stream)
       put_numbers(edit out, [status.serial, status.sent])
-      for permit in status.permits {
-        put_numbers(edit out, [permit.phrase, permit.pause, permit.end_packet])
-      }
+      put_permits(edit out, status.permits)
     }
     :unknown_stream(stream) => put_stream(edit out, 'u', stream)
   }
 
   with_checksum(out)
+}
+
+fn put_permits(edit out: List<u8>, permits: [Permit]) {
+  claim out == old out + permits.flat_map(permit_bytes)
+  claim out.size == old out.size + 12 * permits.size
+
+  for permit in permits {
+    put_numbers(edit out, [permit.phrase, permit.pause, permit.end_packet])
+  }
 }
 
 fn put_place(edit out: List<u8>, place: Place) {
@@ -157,11 +169,15 @@ fn put_place(edit out: List<u8>, place: Place) {
 }
 
 fn put_stream(edit out: List<u8>, kind: u8, stream: Uuid) {
+  claim out == old out + [kind] + stream_bytes(stream)
+
   out.push(kind)
   out.extend(stream.bytes())
 }
 
 fn put_numbers(edit out: List<u8>, numbers: [Number]) {
+  claim out == old out + numbers.flat_map(number_bytes)
+
   for number in numbers { out.put_be32(u32(number)) }
 }
 
@@ -179,7 +195,13 @@ fn with_checksum(take bytes: List<u8>) -> List<u8> {
 
 pub fn decode_request(datagram: [u8]) -> Request? { decode(datagram, read_request) }
 
-pub fn decode_reply(datagram: [u8]) -> Reply? { decode(datagram, read_reply) }
+pub fn decode_reply(datagram: [u8]) -> Reply? {
+  claim every reply: Reply {
+    if datagram == framed(reply_bytes(reply)) { result == reply }
+  }
+
+  decode(datagram, read_reply)
+}
 
 fn decode<T: Owned>(
   datagram: [u8],
@@ -206,6 +228,10 @@ fn read_request(edit body: Cursor) -> Request {
 }
 
 fn read_reply(edit body: Cursor) -> Reply {
+  claim every reply: Reply {
+    if old body.rest == reply_bytes(reply) { succeeds and result == reply and body.rest.is_empty() }
+  }
+
   match body.u8() {
     'o' => :opened(Opened {
       stream: read_stream(edit body),
@@ -231,7 +257,15 @@ fn read_place(edit body: Cursor) -> Place {
   }
 }
 
-fn read_stream(edit body: Cursor) -> Uuid { Uuid { high: body.be64(), low: body.be64() } }
+fn read_stream(edit body: Cursor) -> Uuid {
+  claim every stream: Uuid {
+    if (old body.rest).starts_with(stream_bytes(stream)) {
+      succeeds and result == stream and old body.rest == stream_bytes(stream) + body.rest
+    }
+  }
+
+  Uuid { high: body.be64(), low: body.be64() }
+}
 
 fn read_report(edit body: Cursor) -> Report {
   Report {
@@ -262,20 +296,65 @@ fn read_missing(edit body: Cursor) -> PacketNumbers {
 }
 
 fn read_packet(edit body: Cursor) -> Packet {
+  claim every packet: Packet {
+    if old body.rest == packet_bytes(packet) {
+      succeeds and result == packet and body.rest.is_empty()
+    }
+  }
+
   number = body.be32()
   samples = sound.from_bytes(body.bytes(body.remaining())) else fail Malformed {}
   Packet { number, samples: PacketSamples.of(samples) else fail Malformed {} }
 }
 
 fn read_status(edit body: Cursor) -> Status {
-  serial = body.be32()
-  sent = body.be32()
-  var permits = List<Permit>()
-  while not body.is_at_end() {
-    permits.push(Permit { phrase: body.be32(), pause: body.be32(), end_packet: body.be32() })
+  claim every status: Status {
+    if old body.rest == status_bytes(status) {
+      succeeds and result == status and body.rest.is_empty()
+    }
   }
 
-  Status { serial, sent, permits: Permits.of(permits) else fail Malformed {} }
+  Status { serial: body.be32(), sent: body.be32(), permits: read_permits(edit body) }
+}
+
+fn read_permits(edit body: Cursor) -> Permits {
+  claim every written: Permits {
+    if old body.rest == written.flat_map(permit_bytes) {
+      succeeds and result == written and body.rest.is_empty()
+    }
+  }
+
+  var permits = List<Permit>()
+  while not body.is_at_end() {
+    invariant every written: Permits {
+      if old body.rest == written.flat_map(permit_bytes) {
+        permits.is_prefix_of(written)
+          and body.rest == written[permits.size..].flat_map(permit_bytes)
+      }
+    }
+
+    prove every written: Permits {
+      if permits.size < written.size {
+        written[permits.size..].flat_map(permit_bytes)
+          == permit_bytes(written[permits.size])
+            + written[permits.size + 1..].flat_map(permit_bytes)
+      }
+    }
+
+    permits.push(read_permit(edit body))
+  }
+
+  Permits.of(permits) else fail Malformed {}
+}
+
+fn read_permit(edit body: Cursor) -> Permit {
+  claim every permit: Permit {
+    if (old body.rest).starts_with(permit_bytes(permit)) {
+      succeeds and result == permit and old body.rest == permit_bytes(permit) + body.rest
+    }
+  }
+
+  Permit { phrase: body.be32(), pause: body.be32(), end_packet: body.be32() }
 }
 
 fn read_text(edit body: Cursor) -> ShortText {

@@ -1,0 +1,58 @@
+// The bytes of each message, as PROTOCOL.md gives them. Each writer in wire.stet claims to write
+// these, and each reader claims that if they come next, it returns the same value.
+part of wire
+
+// Reading a reply undoes writing it.
+pub proof fn reply_reads_back(reply: Reply) { claim decode_reply(reply.encode()) == reply }
+
+spec fn framed(body: [u8]) -> List<u8> {
+  checked = "WAP1".bytes + body
+  checked + big_endian_bytes(Int(crc.crc32_of(0, checked)), 4)
+}
+
+spec fn number_bytes(number: Number) -> List<u8> { big_endian_bytes(number, 4) }
+
+spec fn long_bytes(number: u64) -> List<u8> { big_endian_bytes(Int(number), 8) }
+
+spec fn stream_bytes(stream: Uuid) -> List<u8> { long_bytes(stream.high) + long_bytes(stream.low) }
+
+// ## Replies
+
+spec fn reply_bytes(reply: Reply) -> List<u8> {
+  match reply {
+    :opened(opened) => ['o'] + opened_bytes(opened)
+    :refused(nonce, reason) => ['x'] + long_bytes(nonce) + [refusal_byte(reason)]
+    :audio(stream, packet) => ['a'] + stream_bytes(stream) + packet_bytes(packet)
+    :status(stream, status) => ['s'] + stream_bytes(stream) + status_bytes(status)
+    :unknown_stream(stream) => ['u'] + stream_bytes(stream)
+  }
+}
+
+spec fn opened_bytes(opened: Opened) -> List<u8> {
+  stream_bytes(opened.stream)
+    + long_bytes(opened.nonce)
+    + number_bytes(opened.first_phrase)
+    + number_bytes(opened.first_packet)
+    + number_bytes(opened.phrase_count)
+}
+
+spec fn refusal_byte(reason: Refusal) -> u8 {
+  match reason {
+    :bad_token => 1
+    :try_later => 2
+    :no_such_book => 3
+    :no_such_phrase => 4
+  }
+}
+
+spec fn packet_bytes(packet: Packet) -> List<u8> {
+  number_bytes(packet.number) + sound.bytes_of(packet.samples)
+}
+
+spec fn status_bytes(status: Status) -> List<u8> {
+  number_bytes(status.serial) + number_bytes(status.sent) + status.permits.flat_map(permit_bytes)
+}
+
+spec fn permit_bytes(permit: Permit) -> List<u8> {
+  number_bytes(permit.phrase) + number_bytes(permit.pause) + number_bytes(permit.end_packet)
+}
