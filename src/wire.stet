@@ -91,6 +91,9 @@ type Malformed {}
 // ## Writing
 
 pub fn Request.encode(self) -> List<u8> {
+  claim result == framed(request_bytes(self))
+  claim result.size <= max_datagram_size
+
   var out = copy magic.bytes
   match self {
     :open(open) => {
@@ -155,6 +158,8 @@ fn put_permits(edit out: List<u8>, permits: [Permit]) {
 }
 
 fn put_place(edit out: List<u8>, place: Place) {
+  claim out == old out + place_bytes(place)
+
   match place {
     :bookmark => out.push('B')
     :phrase(phrase) => {
@@ -177,11 +182,14 @@ fn put_stream(edit out: List<u8>, kind: u8, stream: Uuid) {
 
 fn put_numbers(edit out: List<u8>, numbers: [Number]) {
   claim out == old out + numbers.flat_map(number_bytes)
+  claim out.size == old out.size + 4 * numbers.size
 
   for number in numbers { out.put_be32(u32(number)) }
 }
 
 fn put_text(edit out: List<u8>, text: ShortText) {
+  claim out == old out + text_bytes(text)
+
   out.push(u8(text.size))
   out.extend(text)
 }
@@ -193,7 +201,13 @@ fn with_checksum(take bytes: List<u8>) -> List<u8> {
 
 // ## Reading
 
-pub fn decode_request(datagram: [u8]) -> Request? { decode(datagram, read_request) }
+pub fn decode_request(datagram: [u8]) -> Request? {
+  claim every request: Request {
+    if datagram == framed(request_bytes(request)) { result == request }
+  }
+
+  decode(datagram, read_request)
+}
 
 pub fn decode_reply(datagram: [u8]) -> Reply? {
   claim every reply: Reply {
@@ -215,6 +229,12 @@ fn decode<T: Owned>(
 }
 
 fn read_request(edit body: Cursor) -> Request {
+  claim every request: Request {
+    if old body.rest == request_bytes(request) {
+      succeeds and result == request and body.rest.is_empty()
+    }
+  }
+
   match body.u8() {
     'O' => :open(Open {
       nonce: body.be64(),
@@ -249,6 +269,12 @@ fn read_reply(edit body: Cursor) -> Reply {
 }
 
 fn read_place(edit body: Cursor) -> Place {
+  claim every place: Place {
+    if (old body.rest).starts_with(place_bytes(place)) {
+      succeeds and result == place and old body.rest == place_bytes(place) + body.rest
+    }
+  }
+
   match body.u8() {
     'B' => :bookmark
     'P' => :phrase(body.be32())
@@ -268,6 +294,12 @@ fn read_stream(edit body: Cursor) -> Uuid {
 }
 
 fn read_report(edit body: Cursor) -> Report {
+  claim every report: Report {
+    if old body.rest == report_bytes(report) {
+      succeeds and result == report and body.rest.is_empty()
+    }
+  }
+
   Report {
     serial: body.be32(),
     acknowledged: body.be32(),
@@ -281,6 +313,12 @@ fn read_report(edit body: Cursor) -> Report {
 }
 
 fn read_optional(edit body: Cursor) -> Number? {
+  claim every number: Number? {
+    if (old body.rest).starts_with(optional_bytes(number)) {
+      succeeds and result == number and old body.rest == optional_bytes(number) + body.rest
+    }
+  }
+
   match body.u8() {
     0 => none
     1 => Number(body.be32())
@@ -289,8 +327,31 @@ fn read_optional(edit body: Cursor) -> Number? {
 }
 
 fn read_missing(edit body: Cursor) -> PacketNumbers {
+  claim every written: PacketNumbers {
+    if old body.rest == written.flat_map(number_bytes) {
+      succeeds and result == written and body.rest.is_empty()
+    }
+  }
+
   var missing = List<Number>()
-  while not body.is_at_end() { missing.push(body.be32()) }
+  while not body.is_at_end() {
+    invariant every written: PacketNumbers {
+      if old body.rest == written.flat_map(number_bytes) {
+        missing.is_prefix_of(written)
+          and body.rest == written[missing.size..].flat_map(number_bytes)
+      }
+    }
+
+    prove every written: PacketNumbers {
+      if missing.size < written.size {
+        written[missing.size..].flat_map(number_bytes)
+          == number_bytes(written[missing.size])
+            + written[missing.size + 1..].flat_map(number_bytes)
+      }
+    }
+
+    missing.push(body.be32())
+  }
 
   PacketNumbers.of(missing) else fail Malformed {}
 }
@@ -358,6 +419,12 @@ fn read_permit(edit body: Cursor) -> Permit {
 }
 
 fn read_text(edit body: Cursor) -> ShortText {
+  claim every text: ShortText {
+    if (old body.rest).starts_with(text_bytes(text)) {
+      succeeds and result == text and old body.rest == text_bytes(text) + body.rest
+    }
+  }
+
   size = body.u8()
   body.bytes(size).utf8() else fail Malformed {}
 }

@@ -2,7 +2,11 @@
 // these, and each reader claims that if they come next, it returns the same value.
 part of wire
 
-// Reading a reply undoes writing it.
+// Reading a message undoes writing it.
+pub proof fn request_reads_back(request: Request) {
+  claim decode_request(request.encode()) == request
+}
+
 pub proof fn reply_reads_back(reply: Reply) { claim decode_reply(reply.encode()) == reply }
 
 spec fn framed(body: [u8]) -> List<u8> {
@@ -55,4 +59,43 @@ spec fn status_bytes(status: Status) -> List<u8> {
 
 spec fn permit_bytes(permit: Permit) -> List<u8> {
   number_bytes(permit.phrase) + number_bytes(permit.pause) + number_bytes(permit.end_packet)
+}
+
+// ## Requests
+
+spec fn request_bytes(request: Request) -> List<u8> {
+  match request {
+    :open(open) => ['O'] + open_bytes(open)
+    :report(stream, report) => ['R'] + stream_bytes(stream) + report_bytes(report)
+  }
+}
+
+spec fn open_bytes(open: Open) -> List<u8> {
+  long_bytes(open.nonce) + text_bytes(open.token) + text_bytes(open.book) + place_bytes(open.place)
+}
+
+spec fn text_bytes(text: ShortText) -> List<u8> { [u8(text.size)] + text.bytes }
+
+spec fn place_bytes(place: Place) -> List<u8> {
+  match place {
+    :bookmark => ['B']
+    :phrase(phrase) => ['P'] + number_bytes(phrase)
+    :heading(from, count) =>
+      ['H'] + number_bytes(from) + number_bytes(Int(count).floor_mod(1 << 32))
+  }
+}
+
+spec fn report_bytes(report: Report) -> List<u8> {
+  number_bytes(report.serial)
+    + number_bytes(report.acknowledged)
+    + number_bytes(report.wanted)
+    + number_bytes(report.permitted)
+    + number_bytes(report.buffered)
+    + number_bytes(report.overrun)
+    + optional_bytes(report.playing)
+    + report.missing.flat_map(number_bytes)
+}
+
+spec fn optional_bytes(number: Number?) -> List<u8> {
+  if number is some(present) { [1] + number_bytes(present) } else { [0] }
 }
