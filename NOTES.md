@@ -21,7 +21,7 @@
 - A skip, a resume or a restart of the server forgets any time that hadn't been made up.
 - Skipping back goes to the current section's heading, or from a heading to the one before, or else to the start. Skipping forward with no heading left repeats the current phrase.
 - After a skip, the heading keeps its own pause. The start of a book has at least half a second.
-- Quitting stops the sound at once, and resuming repeats that phrase. A finished book resumes at its last phrase.
+- Quitting stops the sound at once, and resuming repeats that phrase, even if a skip was waiting for it to end. A finished book resumes at its last phrase.
 - Bookmarks are saved each second and at shutdown, so a crash can lose the latest second's moves. A failing disk doesn't stop the book.
 - If a student plays a book on two devices, the latest phrase to begin is the bookmark.
 - A student may make 100 requests a second and have 8 streams. A ninth closes the most idle.

@@ -94,6 +94,7 @@ fn exchange(edit listener: Listener, socket: net.Socket, deadline: MonotonicTime
 
 // Reports until the server has answered a report that names the last phrase.
 fn leave_bookmark(edit listener: Listener, socket: net.Socket) -> Bool {
+  listener.quit()
   deadline = Clock.monotonic() + parting_patience
   while not listener.is_bookmarked() {
     if Clock.monotonic() >= deadline { return false }

@@ -15,8 +15,9 @@ pub type Listener {
   open_count: Size = 0,                     // how many times it has been sent
   pub readonly receiver: Receiver? = none,  // It's none until the server has answered `open`.
   pub readonly player: Player = Player.new(),
-  earlier_overrun: Size = 0,  // the part of the player's that came before this stream
-  moved_after: Size = 0,      // this stream's last report before the current phrase began
+  earlier_overrun: Size = 0,               // the part of the player's that came before this stream
+  pub readonly last_phrase: Size? = none,  // the latest to begin, even if a skip has come since
+  moved_after: Size = 0,                   // this stream's last report that didn't name that phrase
   pending_skip: i32 = 0,
 }
 
@@ -25,16 +26,29 @@ pub fn Listener.new(take open: Open) -> Listener { Listener { open } }
 // Skips this many headings, or back if it's negative. Skips that come close together add up.
 pub fn Listener.skip(edit self, count: i32) { @pending_skip += count }
 
+// Calls off any skip, so that the reports can name the phrase that the student was hearing.
+pub fn Listener.quit(edit self) {
+  @pending_skip = 0
+  if @player.playing is none and @last_phrase is some(phrase) {
+    @player.skip()
+    @reopen(:phrase(phrase + 1))
+  }
+}
+
 pub fn Listener.play_tick(edit self) -> List<Sample> {
   before = @player.playing
   samples = @player.play(tick_size)
-  if @player.playing != before { @moved_after = @receiver?.serial else 0 }
+  if @player.playing != before {
+    @last_phrase = @player.playing
+    @moved_after = @receiver?.serial else 0
+  }
+
   samples
 }
 
-// Whether the server knows which phrase is playing.
+// Whether the server knows which phrase began last.
 pub fn Listener.is_bookmarked(self) -> Bool {
-  @player.playing is none or (@receiver is some(receiver) and receiver.answered > @moved_after)
+  @last_phrase is none or (@receiver is some(receiver) and receiver.answered > @moved_after)
 }
 
 pub fn Listener.is_finished(self) -> Bool {
@@ -62,9 +76,15 @@ pub fn Listener.next_request(edit self) -> Request {
     ..receiver.next_report(buffered < full_buffer),
     buffered,
     overrun: @player.overrun - @earlier_overrun,
-    playing: @player.playing.map(phrase => wire.Number(phrase)),
+    // After a skip back, the server wouldn't believe a phrase that's beyond the new stream's.
+    playing: if @last_phrase is some(phrase) and phrase < receiver.permitted {
+      phrase
+    } else {
+      none
+    },
   }
 
+  if report.playing is none { @moved_after = report.serial }
   :report(receiver.opened.stream, report)
 }
 

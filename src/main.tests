@@ -349,6 +349,19 @@ test "a student quits, resumes at that phrase, and can start again" {
   })
 }
 
+test "a student who skips and then quits resumes at the phrase that they were hearing" {
+  with_server(() => {
+    // A phrase begins about every six ticks, so one of these is before it has been reported.
+    first = start_listener("biology")
+    wait(100ms * each(14..21))
+    first.type_text(each("n\n", "p\n"))
+    wait(each(0ms, 100ms))
+    first.type_text("q\n")
+    last = phrases_heard(first).last() else panic("nothing was heard")
+    expect speech([resumes_at(ann)])[0].starts_with(last)
+  })
+}
+
 test "one student skips back and forth while another listens straight through" {
   with_server(() => {
     anns = start_listener("biology")
