@@ -3,7 +3,16 @@
 import ./book { Book }
 import ./pacing
 import ./player { Cleared }
-import ./wire { Opened, Permit }
+import ./wire { Opened, Permit, Reply }
+
+pub spec fn is_true_reply(reply: Reply, book: Book) -> Bool {
+  match reply {
+    :opened(opened) => is_true_opening(opened, book)
+    :audio(_, packet) => book.is_packet(packet.number, packet.samples)
+    :status(_, status) => every permit in status.permits { is_true_permit(permit, book) }
+    :refused(_, _) | :unknown_stream(_) => true
+  }
+}
 
 pub spec fn is_true_opening(opened: Opened, book: Book) -> Bool {
   opened.first_phrase <= opened.phrase_count

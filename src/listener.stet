@@ -1,5 +1,7 @@
 // A student's side of the protocol, with no network or clock. Whoever drives it sends
 // `next_request` once in each tick, passes it the replies, and plays its sound.
+import ./book { Book }
+import ./fidelity { is_true_phrase, is_true_reply }
 import ./player { Player }
 import ./receiver { Receiver }
 import ./sound { Sample, millisecond, second }
@@ -20,8 +22,47 @@ pub type Listener {
   moved_after: Size = 0,                   // this stream's last report that didn't name that phrase
   pending_skip: i32 = 0,
 }
+  claim @player.playing is none or @player.playing == @last_phrase
 
-pub fn Listener.new(take open: Open) -> Listener { Listener { open } }
+  // Only a reply can bring in a wrong phrase, or one that's out of order.
+  claim every method except [receive, receive_while_opening, reopen] {
+    (not (old self).is_in_order() or @is_in_order())
+      and every book: Book { not (old self).is_true_to(book) or @is_true_to(book) }
+  }
+
+// What's playing, and all that's waiting to play, is from this book.
+pub spec fn Listener.is_true_to(self, book: Book) -> Bool {
+  is_playing_it = match @last_phrase {
+    some(number) => book.phrases.get(number) is some(phrase)
+      and @player.speech == book.samples[phrase.start..phrase.end]
+    none => @player.speech.is_empty()
+  }
+
+  is_playing_it
+    and every cleared in @player.queue { is_true_phrase(cleared, book) }
+    and if @receiver is some(receiver) { receiver.is_true_to(book) } else { true }
+}
+
+// Since the latest skip, no phrase has been left out or repeated: the one that's playing, those in
+// the queue and the next to be fetched follow one another.
+pub spec fn Listener.is_in_order(self) -> Bool {
+  next = @next_to_fetch() else return @player.playing is none and @player.queue.is_empty()
+  first = next - @player.queue.size
+  every at, cleared in @player.queue { cleared.phrase == first + at }
+    and not (@player.playing is some(phrase) and phrase + 1 != first)
+}
+
+// It's none while the server has yet to say where a bookmark or a heading is.
+pub spec fn Listener.next_to_fetch(self) -> Int? {
+  if @receiver is some(receiver) { return receiver.permitted }
+  if @open.place is :phrase(phrase) { phrase } else { none }
+}
+
+pub fn Listener.new(take open: Open) -> Listener {
+  claim result.is_in_order() and every book: Book { result.is_true_to(book) }
+
+  Listener { open }
+}
 
 // Skips this many headings, or back if it's negative. Skips that come close together add up.
 pub fn Listener.skip(edit self, count: i32) { @pending_skip += count }
@@ -36,6 +77,10 @@ pub fn Listener.quit(edit self) {
 }
 
 pub fn Listener.play_tick(edit self) -> List<Sample> {
+  spec due = (old @player).upcoming()
+  claim result.size == tick_size and every at, sample in result { sample == (due.get(at) else 0) }
+  claim @player.upcoming() == due[min(tick_size, due.size)..] and @player.follows(old @player)
+
   before = @player.playing
   samples = @player.play(tick_size)
   if @player.playing != before {
@@ -59,6 +104,9 @@ pub fn Listener.is_finished(self) -> Bool {
 }
 
 pub fn Listener.next_request(edit self) -> Request {
+  // Nothing is dropped from the queue unless the student has skipped.
+  claim old @pending_skip != 0 or @player == old @player
+
   // Until a stream is open, we don't know where a skip would count from.
   if @pending_skip != 0 and @receiver is some(current) {
     from = @player.playing else @player.queue.first()?.phrase else current.permitted
@@ -90,6 +138,27 @@ pub fn Listener.next_request(edit self) -> Request {
 
 // Replies that belong to an earlier request or stream are dropped.
 pub fn Listener.receive(edit self, reply: Reply) fails Refusal {
+  claim @player.extends(old @player)
+  claim every cleared in @player.queue[old @player.queue.size..] {
+    reply is :status(_, status) and any permit in status.permits {
+      permit.phrase == cleared.phrase and permit.pause == cleared.pause
+    }
+  }
+
+  claim every book: Book {
+    if (old self).is_true_to(book) and is_true_reply(reply, book) { @is_true_to(book) }
+  }
+
+  // The order is kept, even through a restart of the server, if a stream opens where it was asked
+  // to.
+  claim if (old self).is_in_order() {
+    @is_in_order()
+      or (reply is :opened(opened)
+        and opened.nonce == @open.nonce
+        and @open.place is :phrase(asked)
+        and opened.first_phrase != asked)
+  }
+
   edit receiver = @receiver else return @receive_while_opening(reply)
   stream = receiver.opened.stream
   match reply {

@@ -33,8 +33,13 @@ pub spec fn zeros(count: Int) -> [Sample] {
 
 pub fn Player.new() -> Player { Player {} }
 
+// It's the earlier player, but for any phrases that have joined its queue.
+pub spec fn Player.extends(self, earlier: Player) -> Bool {
+  self == Player { ..earlier, queue: @queue } and earlier.queue.is_prefix_of(@queue)
+}
+
 pub fn Player.add(edit self, take cleared: Cleared) {
-  claim self == Player { ..old self, queue: @queue } and @queue == old @queue + [old cleared]
+  claim @extends(old self) and @queue == old @queue + [old cleared]
 
   @queue.push(cleared)
 }
