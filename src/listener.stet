@@ -21,8 +21,22 @@ pub type Listener {
   pub readonly last_phrase: Size? = none,  // the latest to begin, even if a skip has come since
   moved_after: Size = 0,                   // this stream's last report that didn't name that phrase
   pending_skip: i32 = 0,
+
+  // The phrase that each of this stream's reports named, in order.
+  named: ProofOnly<List<wire.Number?>> = proof_only([]),
 }
+  claim @named.size == (@receiver?.serial else 0) and @moved_after <= @named.size
+  claim every phrase in @named[@moved_after..] { phrase == @last_phrase }
   claim @player.playing is none or @player.playing == @last_phrase
+
+  // A stream is told only of the waiting since it was asked for, so none is made up twice.
+  claim every method {
+    @earlier_overrun
+      == if @open.nonce == old @open.nonce { old @earlier_overrun } else { @player.overrun }
+  }
+
+  // Only hearing a phrase changes the one that's reported.
+  claim every method except [play_tick] { @last_phrase == old @last_phrase }
 
   // Only a reply can bring in a wrong phrase, or one that's out of order.
   claim every method except [receive, receive_while_opening, reopen] {
@@ -69,6 +83,11 @@ pub fn Listener.skip(edit self, count: i32) { @pending_skip += count }
 
 // Calls off any skip, so that the reports can name the phrase that the student was hearing.
 pub fn Listener.quit(edit self) {
+  claim @pending_skip == 0
+  claim if (old self).is_in_order() and @last_phrase is some(phrase) {
+    @next_to_fetch() is some(next) and phrase < next
+  }
+
   @pending_skip = 0
   if @player.playing is none and @last_phrase is some(phrase) {
     @player.skip()
@@ -80,6 +99,7 @@ pub fn Listener.play_tick(edit self) -> List<Sample> {
   spec due = (old @player).upcoming()
   claim result.size == tick_size and every at, sample in result { sample == (due.get(at) else 0) }
   claim @player.upcoming() == due[min(tick_size, due.size)..] and @player.follows(old @player)
+  claim @last_phrase == (@player.playing else old @last_phrase)
 
   before = @player.playing
   samples = @player.play(tick_size)
@@ -93,6 +113,12 @@ pub fn Listener.play_tick(edit self) -> List<Sample> {
 
 // Whether the server knows which phrase began last.
 pub fn Listener.is_bookmarked(self) -> Bool {
+  claim if result and @last_phrase is not none {
+    @receiver is some(receiver)
+      and receiver.answered > 0
+      and @named[receiver.answered - 1] == @last_phrase
+  }
+
   @last_phrase is none or (@receiver is some(receiver) and receiver.answered > @moved_after)
 }
 
@@ -106,6 +132,20 @@ pub fn Listener.is_finished(self) -> Bool {
 pub fn Listener.next_request(edit self) -> Request {
   // Nothing is dropped from the queue unless the student has skipped.
   claim old @pending_skip != 0 or @player == old @player
+
+  // A report tells the truth, and names the last phrase whenever the server would believe it.
+  claim if result is :report(stream, report) {
+    @receiver is some(receiver)
+      and stream == receiver.opened.stream
+      and report.serial == receiver.serial
+      and report.acknowledged == receiver.acknowledged
+      and report.permitted == receiver.permitted
+      and report.buffered == @player.upcoming().size
+      and report.overrun == @player.overrun - @earlier_overrun
+      and report.playing
+        == if (@last_phrase else 0) < report.permitted { @last_phrase } else { none }
+      and @named == old @named + [report.playing]
+  }
 
   // Until a stream is open, we don't know where a skip would count from.
   if @pending_skip != 0 and @receiver is some(current) {
@@ -133,6 +173,7 @@ pub fn Listener.next_request(edit self) -> Request {
   }
 
   if report.playing is none { @moved_after = report.serial }
+  @named = proof_only(@named + [report.playing])
   :report(receiver.opened.stream, report)
 }
 
@@ -174,6 +215,8 @@ pub fn Listener.receive(edit self, reply: Reply) fails Refusal {
 }
 
 fn Listener.receive_while_opening(edit self, reply: Reply) fails Refusal {
+  proved require @receiver is none
+
   match reply {
     :opened(opened) if opened.nonce == @open.nonce => @receiver = Receiver.new(opened, @open_count)
     :refused(nonce, reason) if nonce == @open.nonce and reason is not :try_later => fail reason
@@ -186,6 +229,7 @@ fn Listener.reopen(edit self, place: Place) {
   @open.place = place
   @open_count = 0
   @moved_after = 0
+  @named = proof_only([])
   @receiver = none
   @earlier_overrun = @player.overrun
 }
