@@ -1,6 +1,7 @@
 // Delivers a book to one listener. The server has no timers: it sends only in answer to a report.
 import uuid { Uuid }
 import ./book { Book }
+import ./fidelity { is_true_permit, is_true_reply }
 import ./pacing { Outlook }
 import ./wire { Packet, Permit, Reply, Report, Status, max_burst, max_permits }
 
@@ -82,10 +83,20 @@ pub spec fn are_earned(permits: [Permit], report: Report, book: Book) -> Bool {
 
 pub data Answer { packets: List<Packet>, status: Status }
 
+pub spec fn Answer.is_true_to(self, book: Book) -> Bool {
+  every packet in @packets { book.is_packet(packet.number, packet.samples) }
+    and every permit in @status.permits { is_true_permit(permit, book) }
+}
+
 // The status goes last, so that a listener can take the packets that it lacks by then as lost.
 pub fn Answer.replies(self, stream: Uuid) -> List<Reply> {
   claim result.size == @packets.size + 1 and result[@packets.size] == :status(stream, @status)
   claim every at, packet in @packets { result[at] == :audio(stream, packet) }
+  claim every book: Book {
+    if @is_true_to(book) {
+      every reply in result { is_true_reply(reply, book) }
+    }
+  }
 
   @packets.map(packet => Reply.audio(stream, packet)) + [:status(stream, @status)]
 }

@@ -5,6 +5,7 @@ import shared_state { SharedState, Table, Visitor }
 import uuid { Uuid }
 import ./bookmarks { Bookmark }
 import ./delivery { Answer, Stream }
+import ./fidelity { is_true_opening }
 import ./wire { Opened, Report }
 
 // This bounds the server's memory, so an idle stream never has to expire.
@@ -22,8 +23,23 @@ pub data Session {
 }
 
 pub type State {
-  sessions: Table<Uuid, Session> = Table(),
+  pub readonly sessions: Table<Uuid, Session> = Table(),
   by_student: Table<Text, List<Uuid>> = Table(),  // in the order that they were opened
+}
+  // A student's list has only their own streams.
+  claim every student: Text {
+    if @by_student.get(student) is some(ids) {
+      every id in ids { @sessions.get(id)?.student == student }
+    }
+  }
+
+// Nobody else's streams have been opened, changed or closed.
+pub spec fn State.differs_only_for(self, student: Str, earlier: State) -> Bool {
+  every id: Uuid {
+    (was, now) = (earlier.sessions.get(id), @sessions.get(id))
+    identical(now, was)
+      or ((was?.student else student) == student and (now?.student else student) == student)
+  }
 }
 
 fn State.visit_tables(edit self, edit visitor: Visitor) {
@@ -37,6 +53,17 @@ pub fn new() -> SharedState<State> { shared_state.new(State.new(), State.visit_t
 
 // A request that's repeated gets the stream that it got the first time.
 pub fn State.open(edit self, new_id: Uuid, take session: Session) -> Opened {
+  claim @differs_only_for(old session.student, old self)
+
+  // The stream is the caller's own: this one, or else the one that the same request opened.
+  claim @sessions.get(result.stream) is some(own)
+    and own.student == old session.student
+    and own.address == old session.address
+    and own.nonce == old session.nonce == result.nonce
+    and result.first_phrase == own.stream.first_phrase
+    and is_true_opening(result, own.stream.book)
+    and identical(own, (old @sessions).get(result.stream) else old session)
+
   ids = copy @by_student.get_or_insert(session.student, [])
   for id in ids {
     earlier = @sessions.at(id)
@@ -45,6 +72,7 @@ pub fn State.open(edit self, new_id: Uuid, take session: Session) -> Opened {
     }
   }
 
+  if @sessions.has(new_id) { panic("a stream's random id is already in use") }
   if ids.size >= max_streams_per_student {
     @close(ids.min_by(id => @sessions.at(id).last_heard) else panic("a full list isn't empty"))
   }
@@ -68,6 +96,9 @@ fn Session.opened(self, id: Uuid) -> Opened {
 // A stream works only from the address that was told its id. So a forged sender can't have sound
 // sent to someone who never asked for it.
 pub fn State.owner(self, id: Uuid, sender: Endpoint) -> Text? {
+  claim (result is not none) == (@sessions.get(id)?.address == sender)
+  claim result is none or result == @sessions.get(id)?.student
+
   session = try @sessions.get(id)
   if session.address == sender { session.student } else { none }
 }
@@ -88,23 +119,75 @@ pub fn State.report(
   report: Report,
   now: MonotonicTime,
 ) -> Outcome? {
+  spec found = (old @sessions).get(id)
+
+  // A report counts just when it's fresh, and comes from the address that opened its stream.
+  claim (result is not none)
+    == (found is some(session)
+      and session.address == sender
+      and not session.stream.is_stale_or_false(report))
+  claim if found is some(session) and session.address == sender {
+    @differs_only_for(session.student, old self)
+  } else {
+    identical(self, old self)
+  }
+
+  // It moves only its own student's bookmark in its own book, just when it names a new phrase, and
+  // to where that phrase starts.
+  claim if result is some(outcome) and found is some(session) {
+    if report.playing is some(phrase) and report.playing != session.stream.latest.playing {
+      outcome.moved is some((key, bookmark))
+        and key == (session.student, session.book_name)
+        and bookmark.sample == session.stream.book.phrases[phrase].start
+    } else {
+      outcome.moved is none
+    }
+  }
+
+  // The answer is from that book, and the stream goes on from this report.
+  claim if result is some(outcome) and found is some(session) {
+    outcome.answer.is_true_to(session.stream.book)
+      and delivery.are_earned(outcome.answer.status.permits, report, session.stream.book)
+      and @sessions.get(id) is some(after)
+      and identical(after, Session { ..session, stream: after.stream, last_heard: now })
+      and identical(after.stream.book, session.stream.book)
+      and after.stream.latest == report
+  }
+
   student = try @owner(id, sender)
   edit session = @sessions.at_to_edit(id)
   has_moved = report.playing != session.stream.latest.playing
   answer = try session.stream.answer(report)
   session.last_heard = now
   moved = if has_moved { report.playing.map(phrase => session.bookmark(phrase)) } else { none }
+  @close_earlier(id, student, sender)
+  Outcome { answer, moved }
+}
 
-  // A listener that uses a new stream has left its earlier ones, whose late reports mustn't count.
+// A listener that uses a new stream has left its earlier ones, whose late reports mustn't count.
+fn State.close_earlier(edit self, id: Uuid, student: Str, sender: Endpoint) {
+  // It closes nothing but that student's other streams from that address.
+  claim every other: Uuid {
+    identical(@sessions.get(other), (old @sessions).get(other))
+      or (other != id
+        and @sessions.get(other) is none
+        and (old @sessions).get(other) is some(closed)
+        and closed.student == student
+        and closed.address == sender)
+  }
+
   for earlier in copy @by_student.at(student) {
     if earlier == id { break }
     if @sessions.at(earlier).address == sender { @close(earlier) }
   }
-
-  Outcome { answer, moved }
 }
 
 fn State.close(edit self, id: Uuid) {
+  claim @sessions.get(id) is none
+  claim every other: Uuid {
+    other == id or identical(@sessions.get(other), (old @sessions).get(other))
+  }
+
   @by_student.at_to_edit(@sessions.at(id).student).retain(other => other != id)
   @sessions.remove(id)
 }
