@@ -1,10 +1,19 @@
 import cli
 import io
+import ./bookmarks
 import ./listen
+import ./requests
 import ./serve
+import ./sessions
 import ./shelf
 import ./sound
 import ./wire
+
+// Only a report moves a bookmark, and only the sign-in path opens a stream or reads one.
+claim never uses bookmarks.move except [requests.answer_report]
+claim never uses bookmarks.find except [requests.open_book]
+claim never uses bookmarks.Unsaved except [bookmarks.find, bookmarks.move, bookmarks.save]
+claim never uses sessions.State.open except [requests.open_book]
 
 // A talking-book server that absorbs network delays in the narrator's pauses.
 type Command =

@@ -9,7 +9,7 @@ import server/rate
 import ./book { Book }
 import ./bookmarks
 import ./delivery { Stream }
-import ./sessions { Session, Sessions }
+import ./sessions { Outcome, Session, Sessions }
 import ./shelf { Shelf }
 import ./wire { Open, Opened, Place, Refusal, Reply, Report, Request }
 
@@ -20,6 +20,20 @@ const request_rate: rate.Rate = rate.Rate { name: "requests", n: 100, per: 1s, b
 pub data Library { students: config.Tokens, books: Shelf }
 
 pub fn answer(library: Library, sender: Endpoint, request: Request) -> List<Reply> {
+  claim before open_book(given, from, open) {
+    identical(given, library) and from == sender and request == :open(open)
+  }
+
+  claim before answer_report(stream, from, report) {
+    from == sender and request == :report(stream, report)
+  }
+
+  claim match request {
+    :open(open) => (last open_book returned opened and result == [:opened(opened)])
+      or (open_book failed _ and result is [:refused(nonce, _)] and nonce == open.nonce)
+    :report(_, _) => last answer_report returned replies and result == replies
+  }
+
   match request {
     :open(open) => {
       opened = open_book(library, sender, open) catch reason {
@@ -33,6 +47,34 @@ pub fn answer(library: Library, sender: Endpoint, request: Request) -> List<Repl
 }
 
 fn open_book(library: Library, sender: Endpoint, open: Open) -> Opened fails Refusal {
+  // The stream, and any bookmark that's looked up for it, are those of the token's own student.
+  claim before bookmarks.find(key) {
+    last identify(students, _, token) returned student
+      and identical(students, library.students)
+      and token == open.token
+      and key == (student, open.book)
+  }
+
+  claim before sessions.State.open(_, _, session) {
+    last identify(students, _, token) returned student
+      and identical(students, library.students)
+      and token == open.token
+      and session.student == student
+      and session.address == sender
+      and session.nonce == open.nonce
+      and session.book_name == open.book
+      and library.books.get(open.book) is some(book)
+      and identical(session.stream.book, book)
+      and last first_phrase(from, place, _) returned first
+      and identical(from, book)
+      and place == open.place
+      and session.stream.first_phrase == first
+  }
+
+  claim if succeeds {
+    last sessions.State.open returned opened and opened == result
+  }
+
   student = identify(library.students, sender, open.token)
   if not rate.spend(request_rate, student, 1) { fail :try_later }
   book = library.books.get(open.book) else fail :no_such_book
@@ -50,6 +92,12 @@ fn open_book(library: Library, sender: Endpoint, open: Open) -> Opened fails Ref
 }
 
 fn identify(students: config.Tokens, sender: Endpoint, token: Str) -> Text fails Refusal {
+  claim if succeeds {
+    any auth.verify_token_text(text, all) returned some(verified) {
+      text == token and identical(all, students) and verified.subject == result
+    }
+  }
+
   source = auth_throttle.from_forwarded(sender.address).unless_long_token_text(token)
   outcome =
     auth_throttle.attempt<Text>(source, () => auth.verify_token_text(token, students)?.subject)
@@ -61,6 +109,20 @@ fn identify(students: config.Tokens, sender: Endpoint, token: Str) -> Text fails
 }
 
 fn first_phrase(book: Book, place: Place, key: bookmarks.Key) -> Size fails Refusal {
+  claim fails == (place is :phrase(asked) | :heading(asked, _) and asked > book.phrases.size)
+  claim if succeeds and place is :phrase(asked) { result == asked }
+  claim if succeeds and place is :heading(from, count) { result == book.skip(from, count) }
+
+  // A bookmark leads back to the phrase that it was made from, and with none the book starts.
+  claim if succeeds and place is :bookmark {
+    last bookmarks.find(asked) returned found and asked == key and match found {
+      some(bookmark) => every number, phrase in book.phrases {
+        phrase.start != bookmark.sample or result == number
+      }
+      none => result == 0
+    }
+  }
+
   match place {
     :bookmark => {
       bookmark = bookmarks.find(key) else return 0
@@ -75,6 +137,24 @@ fn first_phrase(book: Book, place: Place, key: bookmarks.Key) -> Size fails Refu
 }
 
 fn answer_report(stream: Uuid, sender: Endpoint, report: Report) -> List<Reply> {
+  // The bookmark and the replies are the ones that `State.report` gives for this very report.
+  claim before sessions.State.report(_, id, from, told, _) {
+    id == stream and from == sender and told == report
+  }
+
+  claim before bookmarks.move(key, bookmark) {
+    last sessions.State.report returned some(outcome) and outcome.moved == (key, bookmark)
+  }
+
+  // Someone else's stream looks just like one that doesn't exist. A student's own report goes
+  // unanswered only if they're over their quota, or `State.report` ignores it.
+  claim before sessions.State.owner(_, id, from) { id == stream and from == sender }
+  claim (last sessions.State.report returned some(outcome)
+      and result == outcome.answer.replies(stream)
+      and (outcome.moved is none or bookmarks.move called))
+    or (sessions.State.owner returned none and result == [:unknown_stream(stream)])
+    or ((rate.spend returned false or sessions.State.report returned none) and result.is_empty())
+
   student = shared_state.read(Sessions, state => state.owner(stream, sender))
     else return [:unknown_stream(stream)]
   if not rate.spend(request_rate, student, 1) { return [] }

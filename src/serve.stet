@@ -71,6 +71,17 @@ fn next_datagram(socket: net.Socket) -> tasks.Next<Datagram> {
 }
 
 fn answer_datagram(library: Library, socket: net.Socket, datagram: Datagram) {
+  // Only the sender gets anything, and just the bytes of the replies to its request.
+  claim before Udp.reply(_, peer, bytes) {
+    peer == datagram.sender
+      and last requests.answer returned replies
+      and any reply in replies { bytes == reply.encode() }
+  }
+
+  claim before requests.answer(_, sender, request) {
+    datagram.sender.endpoint() == sender and wire.decode_request(datagram.bytes) == request
+  }
+
   request = wire.decode_request(datagram.bytes) else return
   sender = datagram.sender.endpoint() else panic("a UDP sender has an address")
   for reply in requests.answer(library, sender, request) {
