@@ -40,7 +40,19 @@ pub fn find(key: Key) -> Bookmark? {
 }
 
 pub fn move(key: Key, bookmark: Bookmark) {
-  shared_state.change(Unsaved, (moves, _) => moves.latest.put(key, bookmark))
+  claim before Moves.note(_, moved, to) { moved == key and to == bookmark }
+  claim Moves.note called
+
+  shared_state.change(Unsaved, (moves, _) => moves.note(key, bookmark))
+}
+
+fn Moves.note(edit self, key: Key, bookmark: Bookmark) {
+  claim @latest.get(key) == bookmark
+  claim every other: Key {
+    other == key or @latest.get(other) == (old @latest).get(other)
+  }
+
+  @latest.put(key, bookmark)
 }
 
 // Runs until it's canceled. What can't be saved is tried again.
@@ -51,19 +63,49 @@ pub fn keep_saving() {
 }
 
 pub fn save() {
-  batch = shared_state.read(
-    Unsaved,
-    moves => moves.latest.keys().map(key => (copy key, copy moves.latest.at(key))),
-  )
-  if batch.is_empty() { return }
-  database.change(rules.no_caller(), (state, _) => {
-    for (key, bookmark) in batch { state.bookmarks.put(key, bookmark) }
-  })
+  // Moves are forgotten only once the store has taken them.
+  claim before Moves.forget(_, batch) {
+    saved_state.Database<State>.change returned _
+      and any State.keep(_, kept) returned _ { kept == batch }
+  }
 
-  // A bookmark that moved again during the save is left for the next one.
-  shared_state.change(Unsaved, (moves, _) => {
-    for (key, bookmark) in batch {
-      if moves.latest.at(key) == bookmark { moves.latest.remove(key) }
+  claim before State.keep(_, batch) {
+    any Moves.batch returned waiting { waiting == batch }
+  }
+
+  batch = shared_state.read(Unsaved, moves => moves.batch())
+  if batch.is_empty() { return }
+  database.change(rules.no_caller(), (state, _) => state.keep(batch))
+  shared_state.change(Unsaved, (moves, _) => moves.forget(batch))
+}
+
+fn Moves.batch(self) -> List<(Key, Bookmark)> {
+  claim every entry in result { @latest.get(entry.0) == entry.1 }
+
+  @latest.keys().map(key => (copy key, copy @latest.at(key)))
+}
+
+fn State.keep(edit self, batch: [(Key, Bookmark)]) {
+  // Each place goes under its own key, and no other bookmark changes.
+  claim every key: Key {
+    if batch.any(entry => entry.0 == key) {
+      @bookmarks.get(key) is some(saved) and batch.has((key, saved))
+    } else {
+      @bookmarks.get(key) == (old @bookmarks).get(key)
     }
-  })
+  }
+
+  for (key, bookmark) in batch { @bookmarks.put(key, bookmark) }
+}
+
+fn Moves.forget(edit self, batch: [(Key, Bookmark)]) {
+  // A bookmark that moved again during the save is left for the next one.
+  claim every key: Key {
+    was = (old @latest).get(key)
+    @latest.get(key) == if was is some(moved) and batch.has((key, moved)) { none } else { was }
+  }
+
+  for (key, bookmark) in batch {
+    if @latest.at(key) == bookmark { @latest.remove(key) }
+  }
 }

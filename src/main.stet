@@ -1,5 +1,6 @@
 import cli
 import io
+import server/saved_state
 import ./bookmarks
 import ./listen
 import ./requests
@@ -9,10 +10,11 @@ import ./shelf
 import ./sound
 import ./wire
 
-// Only a report moves a bookmark, and only the sign-in path opens a stream or reads one.
+// Only a report moves a bookmark. Only a request with a token reads one, or opens a stream.
 claim never uses bookmarks.move except [requests.answer_report]
 claim never uses bookmarks.find except [requests.open_book]
 claim never uses bookmarks.Unsaved except [bookmarks.find, bookmarks.move, bookmarks.save]
+claim never uses saved_state.Database.change except [bookmarks.save]
 claim never uses sessions.State.open except [requests.open_book]
 
 // A talking-book server that absorbs network delays in the narrator's pauses.
