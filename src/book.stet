@@ -125,6 +125,15 @@ pub fn Book.skip(self, from: Size, count: i32) -> Size {
     }
   }
 
+  // A longer one goes on from that heading, by one more for each.
+  claim every at, heading in @headings {
+    if count > 0 and heading > from and (at == 0 or @headings[at - 1] <= from) {
+      result == @headings[min(at + count, @headings.size) - 1]
+    } else if count < 0 and heading < from and (@headings.get(at + 1) else from) >= from {
+      result == (@headings.get(at + 1 + count) else 0)
+    }
+  }
+
   if count < 0 {
     earlier = @headings[..@headings.partition_point(heading => heading < from)]
     return earlier.get(earlier.size + count) else 0

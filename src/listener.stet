@@ -113,6 +113,10 @@ pub fn Listener.play_tick(edit self) -> List<Sample> {
 
 // Whether the server knows which phrase began last.
 pub fn Listener.is_bookmarked(self) -> Bool {
+  claim if @receiver is some(receiver) and receiver.answered == receiver.serial > @moved_after {
+    result
+  }
+
   claim if result and @last_phrase is not none {
     @receiver is some(receiver)
       and receiver.answered > 0
@@ -180,12 +184,6 @@ pub fn Listener.next_request(edit self) -> Request {
 // Replies that belong to an earlier request or stream are dropped.
 pub fn Listener.receive(edit self, reply: Reply) fails Refusal {
   claim @player.extends(old @player)
-  claim every cleared in @player.queue[old @player.queue.size..] {
-    reply is :status(_, status) and any permit in status.permits {
-      permit.phrase == cleared.phrase and permit.pause == cleared.pause
-    }
-  }
-
   claim every book: Book {
     if (old self).is_true_to(book) and is_true_reply(reply, book) { @is_true_to(book) }
   }
@@ -198,6 +196,23 @@ pub fn Listener.receive(edit self, reply: Reply) fails Refusal {
         and opened.nonce == @open.nonce
         and @open.place is :phrase(asked)
         and opened.first_phrase != asked)
+  }
+
+  // It takes in each reply that's meant for it.
+  claim match (old @receiver, reply) {
+    (none, :opened(opened)) if opened.nonce == old @open.nonce => @receiver?.opened == opened
+    (some(before), :audio(id, packet)) if id == before.opened.stream => any Receiver.receive_packet(
+      _, given,
+    ) returned _ { given == packet }
+    (some(before), :status(id, status))
+      if id == before.opened.stream => any Receiver.receive_status(_, given) returned cleared {
+        given == status and @player.queue == old @player.queue + cleared
+      }
+    (some(before), :unknown_stream(id)) if id == before.opened.stream => @receiver is none
+      and @open.place is :phrase(next)
+      and next == before.permitted
+      and @open.nonce != old @open.nonce
+    else => identical(self, old self)
   }
 
   edit receiver = @receiver else return @receive_while_opening(reply)
