@@ -1,7 +1,17 @@
 // These tests judge what the student hears against the recording itself.
+import system { FakeDisk }
+import server/saved_state
 import ./book { Book }
+import ./bookmarks { Unsaved, database }
 import ./fixtures { recording }
-import ./simulated_link { Lesson, Quality }
+import ./sessions { Sessions }
+import ./simulated_link { Lesson, Quality, restart_server }
+
+with Env = simulated_link.students(),
+  Fs, Disk, FileInfo, FileControl = FakeDisk.new(),
+  saved_state.Store = database.open(),
+  Sessions = sessions.new(),
+  Unsaved = bookmarks.no_moves()
 
 const natural = 4_000
 
@@ -96,7 +106,7 @@ test "a phrase that's longer than the buffer still plays" {
 test "a restart of the server isn't heard, even once the whole book has been cleared" {
   var lesson = new_lesson(30, Quality { delay: 1 })
   lesson.run(each(100, 600))
-  lesson.restart_server()
+  restart_server()
   lesson.finish()
   expect expect_heard(lesson, numbers(0, 30)) == [natural; 29]
 }
@@ -116,6 +126,20 @@ test "skips add up, and each lets the phrase finish" {
   lesson.listener.skip(-1)
   lesson.finish()
   _ = expect_heard(lesson, [0, 1, 2, 20, 21, 20, 21, 22, 23, 24])
+}
+
+test "over a poor link, a student resumes at their last phrase, even in the middle of a skip" {
+  var lesson =
+    new_lesson(15, Quality { loss: 40, repeats: 20, delay: 3, jitter: 10 }, u32(each(0..3)))
+  while lesson.listener.last_phrase != 11 { lesson.run(1) }
+
+  lesson.listener.skip(each(0, -1))
+  lesson.run(1)
+  lesson.quit_and_resume()
+  if each(false, true) { restart_server() }
+  lesson.heard.clear()
+  lesson.finish()
+  _ = expect_heard(lesson, numbers(11, 15))
 }
 
 test "a skip back just as the book ends isn't lost" {
@@ -153,7 +177,7 @@ test "however bad the link, every phrase is heard whole, unchanged and in order"
 ) {
   var lesson = new_lesson(6, Quality { loss, repeats, delay, jitter, speed }, seed)
   lesson.run(restart)
-  lesson.restart_server()
+  restart_server()
   lesson.finish()
   _ = expect_heard(lesson, numbers(0, 6))
 }

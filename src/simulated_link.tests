@@ -1,13 +1,24 @@
-// A listener and the server's sessions, joined by a poor connection. Times here are in ticks.
+// A listener and the server's real handling of requests, joined by a poor connection. Times here
+// are in ticks. A test that uses this provides the server's ports, as listener.tests does.
 import addr
 import random { Rng }
-import uuid { Uuid }
+import shared_state
+import system { FakeEnv }
+import tasks
+import server/config
 import ./book { Book }
-import ./delivery { Stream }
+import ./bookmarks
 import ./listener { Listener }
-import ./sessions { Session }
+import ./requests { Library }
+import ./sessions { Sessions }
 import ./sound { Sample }
-import ./wire { Open, Reply, Request }
+import ./wire { Open }
+
+const token = "token-of-ann-0123456789"
+
+pub fn students() -> FakeEnv {
+  FakeEnv { vars: Map.of_pairs([("STUDENTS", "ann:{token}")]) }
+}
 
 pub data Quality {
   loss: Int = 0,     // percent
@@ -17,23 +28,25 @@ pub data Quality {
   speed: Int = 1_000_000,  // in bytes a tick, where speech needs about 1,700
 }
 
-// One direction. Like a router, it drops what it couldn't send within a second.
-type Link { rng: Rng, backlog: Int = 0, in_flight: List<(Int, List<u8>)> = [] }
+data Datagram { port: u16, bytes: List<u8> }  // The port is the listener's.
 
-fn Link.send(edit self, quality: Quality, now: Int, bytes: [u8]) {
+// One direction. Like a router, it drops what it couldn't send within a second.
+type Link { rng: Rng, backlog: Int = 0, in_flight: List<(Int, Datagram)> = [] }
+
+fn Link.send(edit self, quality: Quality, now: Int, datagram: Datagram) {
   if @backlog > 10 * quality.speed { return }
-  @backlog += bytes.size
+  @backlog += datagram.bytes.size
   if @rng.below(100) < quality.loss { return }
   copies = if @rng.below(100) < quality.repeats { 2 } else { 1 }
   for _ in 0..copies {
     due = now + @backlog / quality.speed + quality.delay + @rng.below(quality.jitter + 1)
-    @in_flight.push((due, bytes))
+    @in_flight.push((due, datagram))
   }
 }
 
-fn Link.arrivals(edit self, quality: Quality, now: Int) -> List<List<u8>> {
+fn Link.arrivals(edit self, quality: Quality, now: Int) -> List<Datagram> {
   @backlog = max(@backlog - quality.speed, 0)
-  arrived = @in_flight.filter(((due, _)) => due <= now).map(((_, bytes)) => copy bytes)
+  arrived = @in_flight.filter(((due, _)) => due <= now).map(((_, datagram)) => copy datagram)
   @in_flight.retain(((due, _)) => due > now)
   arrived
 }
@@ -41,79 +54,75 @@ fn Link.arrivals(edit self, quality: Quality, now: Int) -> List<List<u8>> {
 pub type Lesson {
   pub book: Frozen<Book>,
   pub quality: Quality,
-  pub listener: Listener = Listener.new(Open { nonce: 0, token: "", book: "" }),
-  server: sessions.State = sessions.State.new(),
+  pub listener: Listener = new_listener(),
   pub heard: List<Sample> = [],
+  library: Library,
+  port: u16 = 1,  // the listener's
   up: Link,
   down: Link,
   now: Int = 0,
 }
 
 pub fn Lesson.new(take book: Book, quality: Quality, seed: u32 = 0) -> Lesson {
+  shelved = Frozen.of(book)
   Lesson {
-    book: Frozen.of(book),
+    book: shelved,
     quality,
+    library: Library {
+      students: config.tokens_from_env("STUDENTS"),
+      books: Map.of_pairs([("biology", shelved)]),
+    },
     up: Link { rng: random.new(seed) },
     down: Link { rng: random.new(~seed) },
   }
 }
 
-pub fn Lesson.restart_server(edit self) { @server = sessions.State.new() }
+fn new_listener() -> Listener { Listener.new(Open { nonce: 0, token, book: "biology" }) }
+
+// The server saves its bookmarks as it stops, and forgets everything else.
+pub fn restart_server() {
+  bookmarks.save()
+  shared_state.change(Sessions, (state, _) => { state = sessions.State.new() })
+}
+
+// The student quits, and starts a new listener at their bookmark. The old one waits for as long as
+// the server takes to hear where it was, and its late datagrams may still arrive afterward.
+pub fn Lesson.quit_and_resume(edit self) {
+  @listener.quit()
+  while not @listener.is_bookmarked() { @exchange() }
+
+  @listener = new_listener()
+  @port += 1
+}
 
 pub fn Lesson.run(edit self, ticks: Int) {
   for _ in 0..ticks {
-    @up.send(@quality, @now, @listener.next_request().encode())
-    for bytes in @up.arrivals(@quality, @now) {
-      request = wire.decode_request(bytes) else panic("a request was malformed")
-      for reply in @answer(request) { @down.send(@quality, @now, reply.encode()) }
-    }
-
-    for bytes in @down.arrivals(@quality, @now) {
-      @listener.receive(wire.decode_reply(bytes) else panic("a reply was malformed"))
-    }
-
+    @exchange()
     @heard.append(@listener.play_tick())
-    @now += 1
   }
 }
 
 pub fn Lesson.finish(edit self) {
-  while not @listener.is_finished() {
-    if @now > 72_000 { panic("the book didn't finish in two hours") }
-    @run(1)
-  }
+  while not @listener.is_finished() { @run(1) }
 }
 
-fn Lesson.answer(edit self, request: Request) -> List<Reply> {
-  address = addr.Endpoint {
-    address: addr.parse("127.0.0.1") else panic("it's an address"),
-    port: 1,
-  }
-
-  match request {
-    :open(open) => {
-      first_phrase = match open.place {
-        :bookmark => 0
-        :phrase(phrase) => phrase
-        :heading(from, count) => @book.skip(from, count)
-      }
-
-      stream = Stream.new(@book, first_phrase)
-      session = Session {
-        student: "",
-        book_name: "",
-        address,
-        nonce: open.nonce,
-        stream,
-        last_heard: Clock.monotonic(),
-      }
-
-      [:opened(@server.open(Uuid { high: open.nonce, low: u64(@now) }, session))]
-    }
-    :report(id, report) => {
-      if @server.owner(id, address) is none { return [:unknown_stream(id)] }
-      outcome = @server.report(id, address, report, Clock.monotonic()) else return []
-      outcome.answer.replies(id)
+fn Lesson.exchange(edit self) {
+  if @now > 72_000 { panic("the book didn't finish in two hours") }
+  @up.send(@quality, @now, Datagram { port: @port, bytes: @listener.next_request().encode() })
+  for Datagram { port, bytes } in @up.arrivals(@quality, @now) {
+    request = wire.decode_request(bytes) else panic("a request was malformed")
+    sender = addr.Endpoint { address: addr.parse("127.0.0.1") else panic("it's an address"), port }
+    replies = requests.answer(@library, sender, request)
+    for reply in replies {
+      @down.send(@quality, @now, Datagram { port, bytes: reply.encode() })
     }
   }
+
+  for Datagram { port, bytes } in @down.arrivals(@quality, @now) {
+    reply = wire.decode_reply(bytes) else panic("a reply was malformed")
+    if port == @port { @listener.receive(reply) }
+  }
+
+  _ = tasks.sleep(100ms)
+  @now += 1
 }
