@@ -181,3 +181,137 @@ test "however bad the link, every phrase is heard whole, unchanged and in order"
   lesson.finish()
   _ = expect_heard(lesson, numbers(0, 6))
 }
+
+// ## Any skips, quits and faults, against a model of what the student should hear
+
+const section_count = 4
+const section_size = 3
+
+// The book begins with a phrase that isn't a heading, and then has its sections.
+fn is_heading(phrase: Int) -> Bool { phrase % section_size == 1 }
+
+const last_phrase = section_count * section_size
+
+// Goes a phrase at a time to the next heading, once for each press of the key.
+fn skipped_to(from: Int, count: Int) -> Int {
+  var phrase = from
+  for _ in 0..count.abs() {
+    var at = phrase + count.sign()
+    while 0 < at <= last_phrase and not is_heading(at) { at += count.sign() }
+
+    if 0 <= at <= last_phrase { phrase = at }
+  }
+
+  phrase
+}
+
+// It follows the sound itself, a sample at a time.
+type Student {
+  next: Size = 0,  // the phrase that should begin next
+  place: Size = 0,  // where a skip would count from
+  bookmark: Size = 0,  // the last phrase to begin
+  presses: Int = 0,  // the skips that have yet to take effect
+  unheard: List<Sample> = [],  // the rest of the current phrase, last sample first
+  silence: Int? = none,  // It's none until this listener has played something.
+  lost: Int? = none,  // the time that may be made up, or none just after a skip or a resume
+}
+
+fn Student.hear(edit self, sample: Sample, recorded: [Sample]) {
+  if @unheard.is_empty() and sample == 0 {
+    @silence = @silence.map(count => count + 1)
+    return
+  }
+
+  if @unheard.is_empty() { @begin_phrase(recorded) }
+  expect @unheard.pop() == sample
+}
+
+fn Student.begin_phrase(edit self, recorded: [Sample]) {
+  expect @next <= last_phrase
+  pause = @silence else natural
+  lost = if @lost is some(earlier) { earlier + pause - natural } else { 0 }
+  expect pause >= natural / 2 and lost >= 0
+  self = Student {
+    next: @next + 1,
+    place: @next,
+    bookmark: @next,
+    presses: @presses,
+    unheard: recorded[start_of(@next)..start_of(@next + 1) - natural].reversed(),
+    silence: 0,
+    lost,
+  }
+}
+
+fn Student.listen(edit self, edit lesson: Lesson, ticks: Int) {
+  for _ in 0..ticks {
+    // A skip waits for the server to open a stream, and counts from where the student is by then.
+    if @presses != 0 and lesson.listener.receiver is not none {
+      @place = skipped_to(@place, replace(edit @presses, 0))
+      (@next, @lost) = (@place, none)
+    }
+
+    lesson.run(1)
+    for sample in replace(edit lesson.heard, []) { @hear(sample, lesson.book.samples) }
+  }
+}
+
+type Count = i32 where -3 <= it <= 3
+type Action = wait | skip(Count) | quit_and_resume | restart_server | outage
+
+// Each action is followed by listening for that long.
+type Actions = List<(Action, Ticks)> where it.size <= 20
+
+fn follow(actions: Actions, quality: Quality, seed: u32) {
+  var book = Book.new(recording(phrase_sizes(last_phrase + 1), natural))
+  for phrase in 0..=last_phrase {
+    if is_heading(phrase) { book.add_heading(start_of(phrase)) }
+  }
+
+  var lesson = Lesson.new(book, quality, seed), student = Student {}
+  while student.next == 0 { student.listen(edit lesson, 1) }
+
+  for (action, ticks) in actions {
+    match action {
+      :wait => student.listen(edit lesson, 60)
+      :skip(count) => {
+        lesson.listener.skip(count)
+        student.presses += count
+      }
+      :quit_and_resume => {
+        lesson.quit_and_resume()
+        student = Student {
+          next: student.bookmark,
+          place: student.bookmark,
+          bookmark: student.bookmark,
+        }
+      }
+      :restart_server => restart_server()
+      :outage => lesson.quality.loss = 100
+    }
+
+    student.listen(edit lesson, ticks)
+    lesson.quality = quality
+  }
+
+  while not lesson.listener.is_finished() { student.listen(edit lesson, 1) }
+
+  expect student.next == last_phrase + 1 and student.unheard.is_empty()
+}
+
+test "whatever a student does on a good link, they hear what they asked for" (actions: Actions) {
+  set_time_limit(120s)
+  follow(actions, Quality {}, 0)
+}
+
+test "whatever a student does on a poor link, they hear what they asked for" (
+  actions: Actions,
+  loss: Percent,
+  repeats: Percent,
+  delay: Ticks,
+  jitter: Ticks,
+  speed: Speed,
+  seed: u32,
+) {
+  set_time_limit(120s)
+  follow(actions, Quality { loss, repeats, delay, jitter, speed }, seed)
+}
