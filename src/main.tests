@@ -1,5 +1,6 @@
 // These tests run the real main on a simulated network, disk and clock.
 import tasks
+import uuid
 import server/scenarios {
   checkpoint, start_command, HostProcess, power_loss, set_disk_fault, start, wait, run_command,
   write_file, send_sigterm, udp_connect_to, write_bytes,
@@ -246,6 +247,82 @@ test "each student resumes at their own last phrase, even after a power loss" {
     power_loss()
     start([])
     expect resumes_at(ann) == 4 and resumes_at(ben) == 2
+  })
+}
+
+test "nothing that another student sends can move Ann's place, or tell them where it is" {
+  with_server(() => {
+    // Each run has another secret, and has to give exactly the same replies.
+    place = each(none, some(1), some(4))
+    anns_stream = if place is some(phrase) {
+      hear("phone", ann, phrase)
+      open("phone", ann, :phrase(phrase), nonce: u64(100 + phrase)).stream
+    } else {
+      uuid.nil
+    }
+
+    wait(each(0s, 2s))  // Her bookmark is unsaved, or saved.
+    for playing in 0..6 {
+      forged = Report {
+        serial: 9,
+        acknowledged: 2 * playing + 2,
+        wanted: 12,
+        permitted: playing + 1,
+        playing,
+      }
+
+      expect send("tablet", :report(anns_stream, forged)) == [:unknown_stream(anns_stream)]
+    }
+
+    expect send("tablet", :open(Open { nonce: 7, token: "ann", book: "biology" }))
+      == [:refused(7, :bad_token)]
+    expect send("tablet", :open(Open { nonce: 7, token: ben, book: "ann" }))
+      == [:refused(7, :no_such_book)]
+
+    // Ben even borrows her device, and repeats her nonce.
+    for nonce in [u64(101), 104] {
+      bens = open("phone", ben, :bookmark, nonce)
+      expect bens
+        == Opened { nonce, stream: bens.stream, first_phrase: 0, first_packet: 0, phrase_count: 6 }
+      expect bens.stream != anns_stream
+    }
+
+    hear("phone", ben, 5)
+    expect resumes_at(ann) == (place else 0) and resumes_at(ben) == 5
+  })
+}
+
+test "a student has a separate place in each book" {
+  with_server(() => {
+    hear("phone", ann, 4)
+    send_sigterm()
+    write_file("books/physics.wav", wav.encode(biology))
+    start([])
+    expect phrases_heard(start_listener("physics")) == speech([0, 1, 2, 3, 4, 5])
+    expect resumes_at(ann) == 4
+  })
+}
+
+test "a late report from before a skip doesn't move the bookmark back" {
+  with_server(() => {
+    earlier = open("phone", ann, :phrase(2)).stream
+    hear("phone", ann, 4)
+    late = Report { serial: 1, acknowledged: 4, wanted: 4, permitted: 2, playing: 1 }
+    expect send("phone", :report(earlier, late)) == [:unknown_stream(earlier)]
+    expect resumes_at(ann) == 4
+  })
+}
+
+test "on two devices, the latest phrase to begin is the bookmark" {
+  with_server(() => {
+    id = open("phone", ann, :phrase(2)).stream
+    report = Report { serial: 1, acknowledged: 4, wanted: 4, permitted: 2, playing: 0 }
+    _ = send("phone", :report(id, report))
+    hear("tablet", ann, 4)
+    expect send("phone", :report(id, Report { ..report, serial: 2 })) is [:status(_, _)]
+    expect resumes_at(ann) == 4
+    _ = send("phone", :report(id, Report { ..report, serial: 3, playing: 1 }))
+    expect resumes_at(ann) == 1
   })
 }
 
