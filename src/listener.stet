@@ -137,6 +137,15 @@ pub fn Listener.next_request(edit self) -> Request {
   // Nothing is dropped from the queue unless the student has skipped.
   claim old @pending_skip != 0 or @player == old @player
 
+  // A skip counts from the phrase that's playing, or else from where the last skip led.
+  claim if old @pending_skip != 0 and old @receiver is some(current) and (old self).is_in_order() {
+    result is :open(Open { place: :heading(from, count), .. })
+      and count == old @pending_skip
+      and from == (old @player.playing else (current.permitted - old @player.queue.size))
+  }
+
+  claim if result is :open(open) { open == @open and @receiver is none }
+
   // A report tells the truth, and names the last phrase whenever the server would believe it.
   claim if result is :report(stream, report) {
     @receiver is some(receiver)

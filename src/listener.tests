@@ -298,6 +298,10 @@ fn follow(actions: Actions, quality: Quality, seed: u32) {
   expect student.next == last_phrase + 1 and student.unheard.is_empty()
 }
 
+test "a second skip counts from the first one's heading, however much has been fetched since" {
+  follow([(:skip(2), each(4..10)), (:skip(each(-1, 1)), 0)], Quality {}, 0)
+}
+
 test "whatever a student does on a good link, they hear what they asked for" (actions: Actions) {
   set_time_limit(120s)
   follow(actions, Quality {}, 0)
