@@ -18,6 +18,9 @@ pub type Book {
   claim phrases.is_fully_divided(@samples, @phrases)
   claim @phrases.size >= 1
   claim numbers_packets(@first_packets, @phrases)
+  // So every number and pause fits in a message.
+  claim @phrases.size <= @first_packets[@phrases.size] <= @samples.size
+  claim every phrase in @phrases { phrase.pause <= sound.max_recording_size }
   claim every at, heading in @headings {
     heading < @phrases.size and every earlier in 0..at { @headings[earlier] < heading }
   }
@@ -47,6 +50,10 @@ pub fn Book.new(take samples: Recording) -> Book fails Fault {
   spoken = phrases.find(samples)
   if spoken.is_empty() { fail :no_speech }
   first_packets = number_packets(spoken)
+  prove every count in 0..=spoken.size {
+    count <= first_packets[count] <= phrases.end_of(spoken, count)
+  }
+
   Book { samples, phrases: spoken, first_packets }
 }
 

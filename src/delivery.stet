@@ -3,6 +3,7 @@ import uuid { Uuid }
 import ./book { Book }
 import ./fidelity { is_true_permit, is_true_reply }
 import ./pacing { Outlook }
+import ./sound { millisecond }
 import ./wire { Packet, Permit, Reply, Report, Status, max_burst, max_permits }
 
 // One run through a book, from some phrase onward.
@@ -33,6 +34,7 @@ pub type Stream {
   // The time lost is what the listener waited beyond its permits, and what they added to the
   // narrator's pauses. It's never negative, so nobody is hurried ahead of the narrator.
   claim @lag == @latest.overrun + time_added(@given, @book)
+  claim @lag <= @latest.overrun + 1_500 * millisecond * @given.size
 
   // A listener's very first phrase doesn't wait, so stretching its pause would count time that was
   // never lost.
@@ -151,6 +153,8 @@ fn Stream.accepts(self, report: Report) -> Bool {
 }
 
 pub fn Stream.answer(edit self, report: Report) -> Answer? {
+  claim never panics
+
   claim (result is none) == (old self).is_stale_or_false(report)
   claim identical(@book, old @book) and @first_phrase == old @first_phrase
   claim if result is none { identical(self, old self) }

@@ -202,6 +202,8 @@ fn with_checksum(take bytes: List<u8>) -> List<u8> {
 // ## Reading
 
 pub fn decode_request(datagram: [u8]) -> Request? {
+  claim never panics
+
   claim every request: Request {
     if datagram == framed(request_bytes(request)) { result == request }
   }
@@ -210,6 +212,8 @@ pub fn decode_request(datagram: [u8]) -> Request? {
 }
 
 pub fn decode_reply(datagram: [u8]) -> Reply? {
+  claim never panics
+
   claim every reply: Reply {
     if datagram == framed(reply_bytes(reply)) { result == reply }
   }
