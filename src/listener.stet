@@ -35,8 +35,14 @@ pub type Listener {
       == if @open.nonce == old @open.nonce { old @earlier_overrun } else { @player.overrun }
   }
 
-  // Only hearing a phrase changes the one that's reported.
-  claim every method except [play_tick] { @last_phrase == old @last_phrase }
+  // Only playing moves the sound on, so nothing cuts a phrase or a pause short.
+  claim every method except [play_tick] {
+    @last_phrase == old @last_phrase
+      and @player.speech == old @player.speech
+      and @player.position == old @player.position
+      and @player.silence == old @player.silence
+      and @player.overrun == old @player.overrun
+  }
 
   // Only a reply can bring in a wrong phrase, or one that's out of order.
   claim every method except [receive, receive_while_opening, reopen] {
@@ -79,7 +85,11 @@ pub fn Listener.new(take open: Open) -> Listener {
 }
 
 // Skips this many headings, or back if it's negative. Skips that come close together add up.
-pub fn Listener.skip(edit self, count: i32) { @pending_skip += count }
+pub fn Listener.skip(edit self, count: i32) {
+  claim @pending_skip == old @pending_skip + count and @player == old @player
+
+  @pending_skip += count
+}
 
 // Calls off any skip, so that the reports can name the phrase that the student was hearing.
 pub fn Listener.quit(edit self) {

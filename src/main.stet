@@ -17,6 +17,11 @@ claim never uses bookmarks.Unsaved except [bookmarks.find, bookmarks.move, bookm
 claim never uses saved_state.Database.change except [bookmarks.save]
 claim never uses sessions.State.open except [requests.open_book]
 
+// The server sends nothing but the replies to a request.
+claim never uses Udp.reply except [serve.answer_datagram]
+claim never uses Udp.send
+claim never uses Udp.write except [listen.run]
+
 // A talking-book server that absorbs network delays in the narrator's pauses.
 type Command =
   | serve(serve.Options)  // serve books to the students whose tokens are in STUDENTS

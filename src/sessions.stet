@@ -144,7 +144,17 @@ pub fn State.report(
     }
   }
 
-  // The answer is from that book, and the stream goes on from this report.
+  // The answer is the one that its stream gives, so that the stream's claims hold of it too.
+  claim Stream.answer.calls.size <= 1
+  claim before Stream.answer(stream, told) {
+    found is some(session) and identical(stream, session.stream) and told == report
+  }
+
+  claim if result is some(outcome) {
+    last Stream.answer returned some(answer) and outcome.answer == answer
+  }
+
+  // It's from that book, and the stream goes on from this report.
   claim if result is some(outcome) and found is some(session) {
     outcome.answer.is_true_to(session.stream.book)
       and delivery.are_earned(outcome.answer.status.permits, report, session.stream.book)
@@ -152,6 +162,7 @@ pub fn State.report(
       and identical(after, Session { ..session, stream: after.stream, last_heard: now })
       and identical(after.stream.book, session.stream.book)
       and after.stream.latest == report
+      and after.stream.unconfirmed == outcome.answer.status.permits
   }
 
   student = try @owner(id, sender)
