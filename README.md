@@ -22,18 +22,34 @@ Type `n` for the next heading, `p` for the previous one or `q` to quit, and then
 - **Nothing is encrypted,** so anyone who can watch the network can read a token.
 
 ## What's proved
-- The server's answer to a report clears a phrase only if that report acknowledges all of its packets, and they had all been sent. Phrases are cleared in order, and an answer holds back none that's acknowledged unless it already has 32.
-- Everything in a recording outside its phrases is quiet, and each pause between phrases is the gap that the narrator left.
-- No permit's pause is under half of the narrator's, or under 120 ms.
-- Given the buffer and the time lost, a pause is stretched just when the buffer is low, and by at most 1.5 s. It's shortened only when the buffer can spare it, and by no more than the time lost.
-- Each packet in an answer holds the recording's own samples for its number. New packets come in order, and an answer has every repair that its report asked for.
-- The listener's player plays the phrases that it's given in order, sample for sample, and waits out each pause between them.
-- A skip of one heading goes to the nearest one on that side, and a bookmark in an unchanged recording leads back to its own phrase.
+The numbers are those of the rules in NOTES.md. A proof says what a call does if it returns.
+
+1. **No stalls.** An answer clears a phrase only if its report acknowledges all of that phrase's packets, and they had all been sent. The listener acknowledges just the packets before the first that it lacks, and plays a phrase to its end with no gap.
+2. **Only silence changes.** Everything outside a recording's phrases is quiet. Every 200 ms of quiet between two sounds is found as a pause, nothing shorter is, and each phrase keeps its 40 ms margins.
+3. **Pauses keep their minimum.** No permit's pause is under half of the narrator's, or under 120 ms, and the player waits it out before each phrase but its very first.
+4. **The narrator's samples, in order.** Each packet holds the recording's samples for its number. Every message reads back from its bytes as it was written. However such replies are lost, repeated or reordered, the listener plays only the book's own phrases, whole, and leaves none out and repeats none between skips.
+5. **Hurried only for lost time.** A stream's lost time is just the extra waiting that the listener reported, plus what its permits added, less what they made up. Each new pause is stretched just when the buffer is low, by at most 1.5 s, and shortened just when there's time to make up and the buffer can spare it, by no more than that time. A permit never changes once it's given. The listener reports its buffer and its extra waiting exactly.
+6. **My place is mine.** Only a report moves a bookmark. It has to come from the address that opened its stream, and it moves just the bookmark of that stream's student and book, to the phrase that it names. The listener names only the last phrase to begin, and takes it as bookmarked only once a report that named it has been answered. Opening a book looks up only the token's own student's bookmark, which in an unchanged recording leads back to its phrase. Opening a stream, or reporting on one, changes no other student's.
+
+These are proved too:
+- A report on a student's own stream is answered unless it's stale, can't be true or is over their quota. The answer has every repair that was asked for, and then new packets in order, as many as the listener has room for, up to 8 in all. It holds back no permit that's been earned unless it already has 32.
+- Replies go only to the request's sender, and someone else's stream gets the same reply as one that doesn't exist.
+- A skip goes that many headings from the phrase that's playing, or else from where the last skip led.
+- Reading a datagram never panics, and nor does a stream's answering a report.
+
+### Where the proofs stop
+- The server and the listener are proved apart, against the same terms, in src/fidelity.stet and src/wire_layout.stet. The listener's proofs suppose that replies arrive undamaged and come from one unchanged recording, and that a stream opens at the phrase that was asked for. The server's suppose that a listener uses a new nonce for each new place or book.
+- They don't say that a book ever gets through. Nor do they say how far a pause is stretched or shortened, within the limits above.
+- They trust Stet's libraries for tokens, quotas and the store.
 
 ## What's only tested
-- That every long quiet stretch is found, which reports are answered, and the tallies of the buffer and the time lost.
-- The bytes of datagrams and files, and the listener's putting packets together and asking for repairs.
-- The whole path. What a student hears is compared with the recording, over simulated links that lose, repeat, reorder and throttle datagrams, and with 200 students on real sockets.
-- Sign-in, quotas, and saving bookmarks through crashes and disk faults.
+- The whole path. What a student hears is compared with the recording, and with a model of their skips and resumes, over simulated links that lose, repeat, reorder and throttle datagrams while the server restarts. It's also tried with 200 students on real sockets.
+- That the server takes an honest listener's reports, that each lost packet is asked for in the end, and the size of the listener's window.
+- That damaged datagrams are dropped, and the reading of WAV and headings files.
+- The loops around the sockets: that the server sends every reply, and the `listen` command's keys, clock and output, and its leaving a bookmark as it quits.
+- That a bookmark which has moved is found again, even through crashes and disk faults, and that a late report from before a skip can't move it. It's proved only that a save changes no other bookmark, and drops no newer move.
+- That the replies to one student are the same wherever another's place is.
+- Refusing bad tokens, and the quotas.
 
-Indexes and arithmetic that aren't proved safe are checked at run time.
+## What's checked at run time
+A new stream's random id is checked against those in use, and indexes and arithmetic that aren't proved safe are checked too. If one fails during a request, the server drops just that request.
