@@ -85,6 +85,22 @@ test "a link that's only just fast enough isn't swamped" {
   expect expect_heard(lesson, numbers(0, 40)).all(pause => pause <= 2 * second)
 }
 
+test "a link that gains a second of delay each way still keeps up with the narrator" {
+  var lesson = new_lesson(150, Quality {})
+  lesson.run(50)
+  lesson.quality.delay = 10
+  lesson.finish()
+  expect expect_heard(lesson, numbers(0, 150)).count(pause => pause != natural) == 0
+}
+
+test "a book that was opened during an outage begins soon after it" {
+  var lesson = new_lesson(60, Quality { loss: 100, delay: 1, speed: 2_000 })
+  lesson.run(600)
+  lesson.quality.loss = 0
+  lesson.run(50)
+  expect lesson.listener.last_phrase is not none
+}
+
 test "an outage is heard only if it outlasts the buffer, and then as one long pause" {
   (seconds, long_pauses) = each((20, 0), (60, 1))
   var lesson = new_lesson(40, Quality {})
