@@ -198,6 +198,46 @@ test "however bad the link, every phrase is heard whole, unchanged and in order"
   _ = expect_heard(lesson, numbers(0, 6))
 }
 
+// ## Keeping up with the narrator
+
+type Delay = Int where 0 <= it <= 20
+type Jitter = Int where 0 <= it <= 3
+type AmpleSpeed = Int where 2_500 <= it <= 10_000
+
+test "however a link's delay changes, the stretching stops if it has speed to spare" (
+  delays: [Delay; 3],
+  jitter: Jitter,
+  speed: AmpleSpeed,
+  seed: u32,
+) {
+  set_time_limit(120s)
+  var lesson = new_lesson(120, Quality { jitter, speed }, seed)
+  for delay in delays {
+    lesson.quality.delay = delay
+    lesson.run(100)
+  }
+
+  lesson.finish()
+  expect expect_heard(lesson, numbers(0, 120)).last_items(20).all(pause => pause <= natural)
+}
+
+test "however long a stream took to open, that doesn't hold up its phrases" {
+  link = Quality { delay: each(0, 3, 20), speed: each(700, 2_000, 10_000) }
+  expect ticks_to_fourth_phrase(link, outage: each(30, 300, 1_100))
+    <= ticks_to_fourth_phrase(link, outage: 0) + 30
+}
+
+fn ticks_to_fourth_phrase(link: Quality, outage: Int) -> Int {
+  restart_server()
+  var lesson = new_lesson(60, Quality { ..link, loss: 100 })
+  lesson.listener.open.place = :phrase(0)
+  lesson.run(outage)
+  lesson.quality = link
+  while lesson.listener.last_phrase != 3 { lesson.run(1) }
+
+  lesson.heard.size / tick_size - outage
+}
+
 // ## Any skips, quits and faults, against a model of what the student should hear
 
 const section_count = 4
