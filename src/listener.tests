@@ -204,7 +204,7 @@ type Delay = Int where 0 <= it <= 20
 type Jitter = Int where 0 <= it <= 3
 type AmpleSpeed = Int where 2_500 <= it <= 10_000
 
-test "however a link's delay changes, the stretching stops if it has speed to spare" (
+test "however a link's delay changes, the student keeps up if it has speed to spare" (
   delays: [Delay; 3],
   jitter: Jitter,
   speed: AmpleSpeed,
@@ -218,7 +218,7 @@ test "however a link's delay changes, the stretching stops if it has speed to sp
   }
 
   lesson.finish()
-  expect expect_heard(lesson, numbers(0, 120)).last_items(20).all(pause => pause <= natural)
+  expect expect_heard(lesson, numbers(0, 120)).sum() <= 119 * natural + 60 * second
 }
 
 test "however long a stream took to open, that doesn't hold up its phrases" {

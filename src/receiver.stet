@@ -5,6 +5,9 @@ import ./player { Cleared }
 import ./sound { Sample }
 import ./wire { Number, Opened, Packet, PacketSamples, Report, Status }
 
+// A longer wait for a stream may have been an outage, so it isn't believed until a status has come.
+const max_first_round_trip = 10
+
 pub type Receiver {
   pub readonly opened: Opened,
   pub readonly serial: Size = 0,    // of the latest report
@@ -16,7 +19,8 @@ pub type Receiver {
   pub readonly wanted: Size,
   pub readonly packets: Map<Size, PacketSamples> = Map(),
   requested_in: Map<Size, Size> = Map(),  // for a lost packet, the last report that asked for it
-  round_trip: Size,  // the quickest that an answer has come, counted in requests
+  round_trip: Size,  // the quickest that an answer has come lately, counted in requests
+  timed_from: Size = 0,  // the report from which that was last measured afresh
   arrivals: List<Size> = [],  // the serial at which each packet of the last round trip came
 }
   // It acknowledges just the packets before the first that it lacks.
@@ -117,9 +121,9 @@ pub fn Receiver.receive_status(edit self, status: Status) -> List<Cleared> {
     }
 
   if status.serial > @serial or status.sent > @wanted { return [] }
+  if status.serial > @answered { @time_answer(@serial - status.serial + 1) }
   @answered = max(@answered, status.serial)
   @sent = max(@sent, status.sent)
-  @round_trip = min(@round_trip, @serial - status.serial + 1)
 
   var cleared = List<Cleared>()
   for at, permit in status.permits {
@@ -139,6 +143,18 @@ pub fn Receiver.receive_status(edit self, status: Status) -> List<Cleared> {
   }
 
   cleared
+}
+
+// A slow answer means that the link has become longer, or just that our own packets are queueing.
+// To learn which, ask for nothing new for one round trip, and take the quickest answer from then
+// on. That leaves the link idle, so it's done in at most one round trip of ten.
+fn Receiver.time_answer(edit self, delay: Size) {
+  if delay > 2 * @round_trip and @serial - @timed_from >= 10 * delay {
+    @round_trip = delay
+    @timed_from = @serial + 1
+  } else {
+    @round_trip = min(@round_trip, delay)
+  }
 }
 
 fn Receiver.take_phrase(edit self, end_packet: Size) -> List<Sample> {
@@ -203,7 +219,8 @@ pub fn Receiver.next_report(edit self, has_room: Bool) -> Report {
 
   since = @serial - @round_trip
   @arrivals.retain(serial => serial >= since)
-  if has_room { @wanted = max(@wanted, @sent - lost.size + @window()) }
+  is_timing = @answered < @timed_from
+  if has_room and not is_timing { @wanted = max(@wanted, @sent - lost.size + @window()) }
   Report {
     serial: @serial,
     acknowledged: @acknowledged,
@@ -216,7 +233,10 @@ pub fn Receiver.next_report(edit self, has_room: Bool) -> Report {
 // How many packets may be on their way or lost. It follows what the link has just carried, since
 // asking a narrow link for much more only overflows its queue, and leaves gaps in every phrase.
 // But it assumes at least a packet for each report, or a long, lossy link would never get going.
-fn Receiver.window(self) -> Size { wire.max_burst + 2 * max(@arrivals.size, @round_trip) }
+fn Receiver.window(self) -> Size {
+  round_trip = if @answered == 0 { min(@round_trip, max_first_round_trip) } else { @round_trip }
+  wire.max_burst + 2 * max(@arrivals.size, round_trip)
+}
 
 fn Receiver.choose_repairs(self, lost: [Number]) -> List<Number> {
   // A repair is sent before its report's status, so it isn't overdue until that status has come.
