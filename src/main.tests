@@ -3,7 +3,7 @@ import tasks
 import uuid
 import server/scenarios {
   checkpoint, start_command, HostProcess, power_loss, set_disk_fault, start, wait, run_command,
-  write_file, send_sigterm, udp_connect_to, write_bytes,
+  write_file, send_sigterm, udp_connect_to, write_bytes, remove_file, host, main_host,
 }
 import ./fixtures
 import ./sound { Sample }
@@ -403,6 +403,10 @@ fn start_listener(arguments: Str, token: Str = ann) -> HostProcess {
 fn phrases_heard(listener: HostProcess) -> List<List<Sample>> {
   expect listener.wait_for_exit(1m) == 0
   expect listener.stderr() == ""
+  sounds_played(listener)
+}
+
+fn sounds_played(listener: HostProcess) -> List<List<Sample>> {
   samples = sound.from_bytes(listener.stdout_bytes()[44..]) else panic("half a sample was written")
   samples
     .split_where(sample => sample == 0)
@@ -461,5 +465,34 @@ test "a listener says why it can't play" {
     send_sigterm()
     alone = start_listener("biology")
     expect alone.wait_for_exit(3m) == 1 and alone.stderr() == "the server isn't answering\n"
+  })
+}
+
+// ## Interruptions
+
+// It has twenty phrases of three seconds, which is more than a listener buffers.
+fn long_book() -> List<Sample> { fixtures.recording([24_000; 20]) }
+
+// Ann listens to it on a machine of her own.
+fn with_long_book(scene: fn(HostProcess)) {
+  with_server(() => {
+    send_sigterm()
+    write_file("books/physics.wav", wav.encode(long_book()))
+    start(["serve", "--listen", "{main_host().address()}:8090", "--books", "books"])
+    scene(
+      host("home").start_command("TOKEN={ann} listen --server {main_host().address()}:8090 physics")
+    )
+  })
+}
+
+test "a student whose book is withdrawn still hears the phrases that were cleared" {
+  with_long_book(listener => {
+    wait(12s)
+    send_sigterm()
+    remove_file("books/physics.wav")
+    start([])
+    expect listener.wait_for_exit(1m) == 1 and listener.stderr() == "the server has no such book\n"
+    sizes = sounds_played(listener).map(phrase => phrase.size)
+    expect sizes.last() == 24_000 and sizes.size >= 12
   })
 }
