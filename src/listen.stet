@@ -8,6 +8,7 @@ import queue
 import settings
 import tasks
 import ./listener { Listener, tick_size }
+import ./player { Player }
 import ./sound
 import ./wav
 import ./wire { Open, ShortText }
@@ -54,6 +55,9 @@ pub fn run(book: ShortText, options: Options) -> u8 {
 }
 
 fn play(socket: net.Socket, open: Open) -> u8 {
+  // It gives up only when there's nothing left to play.
+  claim before io.report(_, _) { last Player.is_dry returned true }
+
   // The length isn't known yet, so the header gives the largest, as a stream's usually does.
   io.write_stdout(wav.header(sound.max_recording_size))
 

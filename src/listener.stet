@@ -137,6 +137,12 @@ pub fn Listener.is_bookmarked(self) -> Bool {
 }
 
 pub fn Listener.is_finished(self) -> Bool {
+  claim if result {
+    @player.upcoming().is_empty()
+      and @receiver is some(receiver)
+      and receiver.permitted == receiver.opened.phrase_count
+  }
+
   @pending_skip == 0
     and @player.is_dry()
     and @receiver is some(receiver)
@@ -202,6 +208,9 @@ pub fn Listener.next_request(edit self) -> Request {
 
 // Replies that belong to an earlier request or stream are dropped.
 pub fn Listener.receive(edit self, reply: Reply) fails Refusal {
+  // No reply ends the book while there's something left to play.
+  claim if fails { @player.upcoming().is_empty() }
+
   claim @player.extends(old @player)
   claim every book: Book {
     if (old self).is_true_to(book) and is_true_reply(reply, book) { @is_true_to(book) }

@@ -54,7 +54,11 @@ pub fn Player.skip(edit self) {
 
 pub fn Player.is_speaking(self) -> Bool { @position < @speech.size }
 
-pub fn Player.is_dry(self) -> Bool { @queue.is_empty() and not @is_speaking() }
+pub fn Player.is_dry(self) -> Bool {
+  claim result == @upcoming().is_empty()
+
+  @queue.is_empty() and not @is_speaking()
+}
 
 // How long it could play without being given any more.
 pub fn Player.buffered(self) -> Size {
