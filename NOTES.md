@@ -27,4 +27,5 @@
 - If a recording is replaced during a restart, a listener that's still playing goes on from the same phrase number in the new one.
 - A student may make 100 requests a second and have 8 streams. A ninth closes the most idle.
 - The listener buffers about 30 s. It gives up when it has nothing to play and the server has been silent for 2 minutes.
+- If the server refuses a listener partway through a book, the phrases that were cleared are played before it stops and says why.
 - The server won't start if a book is unreadable, has no speech, or has headings out of order.

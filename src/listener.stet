@@ -208,8 +208,13 @@ pub fn Listener.next_request(edit self) -> Request {
 
 // Replies that belong to an earlier request or stream are dropped.
 pub fn Listener.receive(edit self, reply: Reply) fails Refusal {
-  // No reply ends the book while there's something left to play.
-  claim if fails { @player.upcoming().is_empty() }
+  // Only a firm refusal of its own request ends the book, and not while there's something to play.
+  claim fails
+    == (reply is :refused(nonce, reason)
+      and reason is not :try_later
+      and nonce == old @open.nonce
+      and old @receiver is none
+      and @player.upcoming().is_empty())
 
   claim @player.extends(old @player)
   claim every book: Book {
@@ -262,7 +267,10 @@ fn Listener.receive_while_opening(edit self, reply: Reply) fails Refusal {
 
   match reply {
     :opened(opened) if opened.nonce == @open.nonce => @receiver = Receiver.new(opened, @open_count)
-    :refused(nonce, reason) if nonce == @open.nonce and reason is not :try_later => fail reason
+    // What's been cleared is played first. Meanwhile we keep asking, and the answer may change.
+    :refused(nonce, reason) if nonce == @open.nonce and reason is not :try_later => {
+      if @player.is_dry() { fail reason }
+    }
     else => {}
   }
 }
