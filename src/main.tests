@@ -3,7 +3,8 @@ import tasks
 import uuid
 import server/scenarios {
   checkpoint, start_command, HostProcess, power_loss, set_disk_fault, start, wait, run_command,
-  write_file, send_sigterm, udp_connect_to, write_bytes, remove_file, host, main_host,
+  write_file, send_sigterm, udp_connect_to, write_bytes, remove_file, host, main_host, partition,
+  heal_network,
 }
 import ./fixtures
 import ./sound { Sample }
@@ -494,5 +495,18 @@ test "a student whose book is withdrawn still hears the phrases that were cleare
     expect listener.wait_for_exit(1m) == 1 and listener.stderr() == "the server has no such book\n"
     sizes = sounds_played(listener).map(phrase => phrase.size)
     expect sizes.last() == 24_000 and sizes.size >= 12
+  })
+}
+
+test "a listener that was suspended during an outage goes on afterward" {
+  with_long_book(listener => {
+    wait(12s)
+    partition([host("home")])
+    wait(50s)
+    listener.signal(:stop)
+    heal_network()
+    wait(2m)
+    listener.signal(:cont)
+    expect phrases_heard(listener).size == 20
   })
 }
