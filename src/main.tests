@@ -510,3 +510,33 @@ test "a listener that was suspended during an outage goes on afterward" {
     expect phrases_heard(listener).size == 20
   })
 }
+
+test "a listener gives up after two minutes of asking, and time that it's held up doesn't count" {
+  with_long_book(listener => {
+    wait(12s)
+    partition([host("home")])
+    before_hold = each(1s, 50s, 110s)
+    wait(before_hold)
+    listener.signal(:stop)
+    wait(each(0s, 20s, 3m))
+    listener.signal(:cont)
+    wait(118s - before_hold)
+    expect listener.exit_code() is none
+    expect listener.wait_for_exit(4s) == 1 and listener.stderr() == "the server isn't answering\n"
+  })
+}
+
+test "a listener that's held up as it quits still leaves its bookmark" {
+  with_long_book(listener => {
+    wait(12s)
+    partition([host("home")])
+    wait(10s)
+    listener.type_text("q\n")
+    wait(1s)
+    listener.signal(:stop)
+    wait(each(0s, 20s))
+    heal_network()
+    listener.signal(:cont)
+    expect listener.wait_for_exit(2s) == 0 and listener.stderr() == ""
+  })
+}
