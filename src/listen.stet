@@ -18,7 +18,8 @@ const tick: Duration = Duration.from_ms(tick_size / sound.millisecond)
 // Sound is written this far ahead of the clock, so that whatever plays it never runs short.
 const lead = 300ms
 
-// How long to wait for a silent server, and for it to take the last bookmark.
+// How long to wait for a silent server, and for it to take the last bookmark. These are counted in
+// ticks and not by the clock, since the server isn't asked while we're suspended or held up.
 const patience = 2m
 const parting_patience = 3s
 
@@ -61,12 +62,12 @@ fn play(socket: net.Socket, open: Open) -> u8 {
   // The length isn't known yet, so the header gives the largest, as a stream's usually does.
   io.write_stdout(wav.header(sound.max_recording_size))
 
-  var listener = Listener.new(open), last_heard = Clock.monotonic(), due = last_heard - lead
+  var listener = Listener.new(open), unanswered = 0s, due = Clock.monotonic() - lead
   while obey_keys(edit listener) and not listener.is_finished() {
     // If the output was held up, go on from now instead of racing to make up the time.
     due = max(due + tick, Clock.monotonic() - lead)
-    if exchange(edit listener, socket, due) { last_heard = Clock.monotonic() }
-    if listener.player.is_dry() and Clock.monotonic() - last_heard > patience {
+    unanswered = if exchange(edit listener, socket, due) { 0s } else { unanswered + tick }
+    if listener.player.is_dry() and unanswered > patience {
       return io.report(1, "the server isn't answering")
     }
 
@@ -99,10 +100,11 @@ fn exchange(edit listener: Listener, socket: net.Socket, deadline: MonotonicTime
 // Reports until the server has answered a report that names the last phrase.
 fn leave_bookmark(edit listener: Listener, socket: net.Socket) -> Bool {
   listener.quit()
-  deadline = Clock.monotonic() + parting_patience
+  var waited = 0s
   while not listener.is_bookmarked() {
-    if Clock.monotonic() >= deadline { return false }
+    if waited >= parting_patience { return false }
     _ = exchange(edit listener, socket, Clock.monotonic() + tick)
+    waited += tick
   }
 
   true
