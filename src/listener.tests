@@ -158,6 +158,23 @@ test "over a poor link, a student resumes at their last phrase, even in the midd
   _ = expect_heard(lesson, numbers(11, 15))
 }
 
+test "a late report from a student's old address doesn't move their place back" {
+  var lesson = new_lesson(8, Quality {})
+  while lesson.listener.last_phrase != 2 { lesson.run(1) }
+
+  lesson.quality.delay = 600
+  lesson.run(1)
+  lesson.change_address()
+  lesson.quality.delay = 0
+  while lesson.listener.last_phrase != 5 { lesson.run(1) }
+
+  lesson.quit_and_resume()
+  lesson.release_late_requests()
+  while lesson.listener.last_phrase is none { lesson.run(1) }
+
+  expect lesson.listener.last_phrase == 5
+}
+
 test "a skip back just as the book ends isn't lost" {
   var lesson = new_lesson(2, Quality {})
   lesson.finish()

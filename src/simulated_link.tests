@@ -95,6 +95,14 @@ pub fn Lesson.quit_and_resume(edit self) {
   @port += 1
 }
 
+// The listener moves to another network, without knowing it.
+pub fn Lesson.change_address(edit self) { @port += 1 }
+
+// Every request that's still on its way reaches the server, before any that's sent from now on.
+pub fn Lesson.release_late_requests(edit self) {
+  for edit entry in @up.in_flight { entry.0 = @now }
+}
+
 pub fn Lesson.run(edit self, ticks: Int) {
   for _ in 0..ticks {
     @exchange()
