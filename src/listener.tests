@@ -329,7 +329,14 @@ fn Student.listen(edit self, edit lesson: Lesson, ticks: Int) {
 }
 
 type Count = i32 where -3 <= it <= 3
-type Action = wait | skip(Count) | quit_and_resume | restart_server | outage
+
+type Action =
+  | wait
+  | skip(Count)
+  | quit_and_resume(after_late_requests: Bool)
+  | restart_server
+  | outage
+  | hold_up(then_changes_address: Bool)
 
 // Each action is followed by listening for that long.
 type Actions = List<(Action, Ticks)> where it.size <= 20
@@ -350,8 +357,9 @@ fn follow(actions: Actions, quality: Quality, seed: u32) {
         lesson.listener.skip(count)
         student.presses += count
       }
-      :quit_and_resume => {
+      :quit_and_resume(after_late_requests) => {
         lesson.quit_and_resume()
+        if after_late_requests { lesson.release_late_requests() }
         student = Student {
           next: student.bookmark,
           place: student.bookmark,
@@ -360,9 +368,11 @@ fn follow(actions: Actions, quality: Quality, seed: u32) {
       }
       :restart_server => restart_server()
       :outage => lesson.quality.loss = 100
+      :hold_up(_) => lesson.quality.delay = 600
     }
 
     student.listen(edit lesson, ticks)
+    if action is :hold_up(true) { lesson.change_address() }
     lesson.quality = quality
   }
 
@@ -373,6 +383,16 @@ fn follow(actions: Actions, quality: Quality, seed: u32) {
 
 test "a second skip counts from the first one's heading, however much has been fetched since" {
   follow([(:skip(2), each(4..10)), (:skip(each(-1, 1)), 0)], Quality {}, 0)
+}
+
+test "whatever follows a hold-up, its late requests don't change where a student resumes" {
+  hold_up = Action.hold_up(each(false, true))
+  next = each(Action.wait, :skip(1), :skip(-1), :hold_up(true), :restart_server)
+  follow(
+    [(hold_up, 40), (next, each(0, 1, 2)), (:wait, 0), (:quit_and_resume(true), 0)],
+    Quality {},
+    0,
+  )
 }
 
 test "whatever a student does on a good link, they hear what they asked for" (actions: Actions) {
