@@ -23,7 +23,7 @@
 - After a skip, the heading keeps its own pause. The start of a book has at least half a second.
 - Quitting stops the sound at once, and resuming repeats that phrase, even if a skip was waiting for it to end. A finished book resumes at its last phrase.
 - Bookmarks are saved each second and at shutdown, so a crash can lose the latest second's moves. A failing disk doesn't stop the book.
-- If a student plays a book on two devices, the bookmark is the latest phrase that the server heard had begun. A listener whose address changes counts as a second device, so a late report from its old address can hold the bookmark until the next phrase.
+- If a student plays a book on two devices, the bookmark is the latest phrase that the server heard had begun.
 - If a recording is replaced during a restart, a listener that's still playing goes on from the same phrase number in the new one.
 - A student may make 100 requests a second and have 8 streams. A ninth closes the most idle.
 - The listener buffers about 30 s. It gives up when it has nothing to play and the server has been silent for 2 minutes.

@@ -19,7 +19,7 @@ Numbers are big-endian and unsigned, and take 4 bytes unless a size is given. Te
 
 | Kind | From | Fields |
 |-|-|-|
-| `O` open | listener | nonce (8), token (text), book (text), place |
+| `O` open | listener | nonce (8), token (text), book (text), place, and optionally `S` and the stream (16) that it replaces |
 | `o` opened | server | stream (16), nonce (8), first phrase, first packet, number of phrases in the book |
 | `x` refused | server | nonce (8), reason (1): 1 bad token, 2 try later, 3 no such book, 4 no such phrase |
 | `R` report | listener | stream (16), serial, acknowledged, wanted, permitted, buffered, overrun, playing, missing |
@@ -34,6 +34,8 @@ Repeat an open, with the same nonce, until it's answered. To skip, open another 
 - `H`, a phrase and a signed count: that many headings after the phrase, or before it.
 
 A stream works only from the address and port that opened it, and its first report closes the earlier ones from there. After `u`, go on playing, and open a stream at the first phrase that has no permit.
+
+In each open after your first, name the last stream that you had, and the server closes it. Your address may have changed without your knowing, and a late report from the old one would move the bookmark back.
 
 ## Reports
 | Field | Meaning |

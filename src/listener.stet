@@ -35,6 +35,15 @@ pub type Listener {
       == if @open.nonce == old @open.nonce { old @earlier_overrun } else { @player.overrun }
   }
 
+  // It leaves a stream only by asking for one that replaces it, until that's answered.
+  claim every method {
+    match (old @receiver, @receiver) {
+      (some(before), some(now)) => now.opened == before.opened
+      (some(before), none) => @open.replaces == before.opened.stream
+      (none, _) => @open.replaces == old @open.replaces
+    }
+  }
+
   // Only playing moves the sound on, so nothing cuts a phrase or a pause short.
   claim every method except [play_tick] {
     @last_phrase == old @last_phrase
@@ -278,6 +287,7 @@ fn Listener.receive_while_opening(edit self, reply: Reply) fails Refusal {
 fn Listener.reopen(edit self, place: Place) {
   @open.nonce +%= 1
   @open.place = place
+  if @receiver is some(receiver) { @open.replaces = receiver.opened.stream }
   @open_count = 0
   @moved_after = 0
   @named = proof_only([])

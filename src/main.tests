@@ -108,6 +108,18 @@ test "a late copy of an old request doesn't disturb the stream that replaced it"
   })
 }
 
+test "a student can replace their own stream from anywhere, but nobody else's" {
+  with_server(() => {
+    (token, is_closed) = each((ann, true), (ben, false))
+    (left, other) = (open("phone", ann), open("laptop", ann))
+    request = Request.open(Open { nonce: 2, token, book: "biology", replaces: left.stream })
+    replies = send("tablet", request)
+    expect replies is [:opened(_)] and send("tablet", request) == replies
+    expect (send("phone", first_report(left)) == [:unknown_stream(left.stream)]) == is_closed
+    expect send("laptop", first_report(other)).size == 3
+  })
+}
+
 test "a student's ninth stream closes their most idle one, and nobody else's" {
   with_server(() => {
     bens = open("tablet", ben)

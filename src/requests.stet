@@ -55,13 +55,14 @@ fn open_book(library: Library, sender: Endpoint, open: Open) -> Opened fails Ref
       and key == (student, open.book)
   }
 
-  claim before sessions.State.open(_, _, session) {
+  claim before sessions.State.open(_, _, session, replaces) {
     last identify(students, _, token) returned student
       and identical(students, library.students)
       and token == open.token
       and session.student == student
       and session.address == sender
       and session.nonce == open.nonce
+      and replaces == open.replaces
       and session.book_name == open.book
       and library.books.get(open.book) is some(book)
       and identical(session.stream.book, book)
@@ -88,7 +89,7 @@ fn open_book(library: Library, sender: Endpoint, open: Open) -> Opened fails Ref
   }
 
   id = uuid.v4(Random.bytes(16))
-  shared_state.change(Sessions, (state, _) => state.open(id, session))
+  shared_state.change(Sessions, (state, _) => state.open(id, session, open.replaces))
 }
 
 fn identify(students: config.Tokens, sender: Endpoint, token: Str) -> Text fails Refusal {

@@ -52,7 +52,7 @@ pub fn State.new() -> State { State {} }
 pub fn new() -> SharedState<State> { shared_state.new(State.new(), State.visit_tables) }
 
 // A request that's repeated gets the stream that it got the first time.
-pub fn State.open(edit self, new_id: Uuid, take session: Session) -> Opened {
+pub fn State.open(edit self, new_id: Uuid, take session: Session, replaces: Uuid?) -> Opened {
   claim @differs_only_for(old session.student, old self)
 
   // The stream is the caller's own: this one, or else the one that the same request opened.
@@ -64,8 +64,13 @@ pub fn State.open(edit self, new_id: Uuid, take session: Session) -> Opened {
     and is_true_opening(result, own.stream.book)
     and identical(own, (old @sessions).get(result.stream) else old session)
 
-  ids = copy @by_student.get_or_insert(session.student, [])
-  for id in ids {
+  // The student's stream that a new one replaces is closed, whichever address it had, so that its
+  // late reports can't move their bookmark.
+  claim if replaces is some(left) and left != new_id and not (old @sessions).has(result.stream) {
+    @sessions.get(left)?.student != old session.student
+  }
+
+  for id in copy @by_student.get_or_insert(session.student, []) {
     earlier = @sessions.at(id)
     if earlier.nonce == session.nonce and earlier.address == session.address {
       return earlier.opened(id)
@@ -73,6 +78,9 @@ pub fn State.open(edit self, new_id: Uuid, take session: Session) -> Opened {
   }
 
   if @sessions.has(new_id) { panic("a stream's random id is already in use") }
+  if replaces is some(left) and @sessions.get(left)?.student == session.student { @close(left) }
+
+  ids = copy @by_student.at(session.student)
   if ids.size >= max_streams_per_student {
     @close(ids.min_by(id => @sessions.at(id).last_heard) else panic("a full list isn't empty"))
   }

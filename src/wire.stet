@@ -31,6 +31,7 @@ pub data Open {
   token: ShortText,
   book: ShortText,
   place: Place = :bookmark,
+  replaces: Uuid? = none,  // the stream that this listener had last
 }
 
 pub type Place =
@@ -102,6 +103,7 @@ pub fn Request.encode(self) -> List<u8> {
       put_text(edit out, open.token)
       put_text(edit out, open.book)
       put_place(edit out, open.place)
+      if open.replaces is some(stream) { put_stream(edit out, 'S', stream) }
     }
     :report(stream, report) => {
       put_stream(edit out, 'R', stream)
@@ -245,6 +247,7 @@ fn read_request(edit body: Cursor) -> Request {
       token: read_text(edit body),
       book: read_text(edit body),
       place: read_place(edit body),
+      replaces: read_replaced(edit body),
     })
     'R' => :report(read_stream(edit body), read_report(edit body))
     else => fail Malformed {}
@@ -285,6 +288,18 @@ fn read_place(edit body: Cursor) -> Place {
     'H' => :heading(body.be32(), i32.wrap(body.be32()))
     else => fail Malformed {}
   }
+}
+
+fn read_replaced(edit body: Cursor) -> Uuid? {
+  claim every stream: Uuid? {
+    if old body.rest == replaced_bytes(stream) {
+      succeeds and result == stream and body.rest.is_empty()
+    }
+  }
+
+  if body.is_at_end() { return none }
+  if body.u8() != 'S' { fail Malformed {} }
+  read_stream(edit body)
 }
 
 fn read_stream(edit body: Cursor) -> Uuid {

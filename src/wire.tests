@@ -5,6 +5,9 @@ test "the bytes are those that Python's struct and zlib make from PROTOCOL.md" {
   request = Request.open(Open { nonce: 7, token: "t", book: "bio", place: :heading(5, -1) })
   expect codec.hex(request.encode())
     == "574150314f000000000000000701740362696f4800000005ffffffff6e83eeb3"
+  again = Open { nonce: 7, token: "t", book: "bio", replaces: Uuid { high: 1, low: 2 } }
+  expect codec.hex(Request.open(again).encode())
+    == "574150314f000000000000000701740362696f4253000000000000000100000000000000020cef811d"
   reply = Reply.audio(Uuid { high: 1, low: 2 }, Packet { number: 3, samples: [1, -2] })
   expect codec.hex(reply.encode())
     == "574150316100000000000000010000000000000002000000030100feff043510ef"

@@ -71,7 +71,15 @@ spec fn request_bytes(request: Request) -> List<u8> {
 }
 
 spec fn open_bytes(open: Open) -> List<u8> {
-  long_bytes(open.nonce) + text_bytes(open.token) + text_bytes(open.book) + place_bytes(open.place)
+  long_bytes(open.nonce)
+    + text_bytes(open.token)
+    + text_bytes(open.book)
+    + place_bytes(open.place)
+    + replaced_bytes(open.replaces)
+}
+
+spec fn replaced_bytes(stream: Uuid?) -> List<u8> {
+  if stream is some(present) { ['S'] + stream_bytes(present) } else { [] }
 }
 
 spec fn text_bytes(text: ShortText) -> List<u8> { [u8(text.size)] + text.bytes }
