@@ -194,6 +194,21 @@ test "a made-up book can be served, and a script with no words makes none" {
   })
 }
 
+// Its second heading is phrase 8, and later than the end of `biology`.
+const new_edition = "# One\nTwo. Three. Four. Five. Six. Seven. Eight.\n# Nine\n"
+
+test "the server still starts after the disk fails while a book is being replaced" {
+  with_server(() => {
+    send_sigterm()
+    write_file("script", new_edition)
+    set_disk_fault(:error_after(each(0..4)))
+    expect run_command("narrate biology --script script --into books").exit_code == 1
+    set_disk_fault(:ok)
+    start([])
+    expect open("phone", ann).first_phrase == 0
+  })
+}
+
 test "a student who floods the server is held back, and the others aren't" {
   with_server(() => {
     replies = tasks.map_index(151, number => {
