@@ -209,6 +209,34 @@ test "the server still starts after the disk fails while a book is being replace
   })
 }
 
+test "whatever fails as a book is replaced, no recording gets another's headings" {
+  with_server(() => {
+    send_sigterm()
+    write_file("script", new_edition)
+    result = simulate(() => run_command("narrate biology --script script --into books"))
+    start([])
+    opened = open("phone", ann, :heading(0, 1))
+    found = (opened.phrase_count, opened.first_phrase)
+    if result.exit_code == 0 {
+      expect found == (9, 8)
+    } else {
+      expect found is (6, 2) | (6, 0) | (9, 0) | (9, 8)
+    }
+  })
+}
+
+test "a full disk leaves a book as it was" {
+  with_server(() => {
+    send_sigterm()
+    write_file("script", new_edition)
+    set_disk_fault(:full)
+    expect run_command("narrate biology --script script --into books").exit_code == 1
+    set_disk_fault(:ok)
+    start([])
+    expect open("phone", ann, :heading(0, 1)) is Opened { first_phrase: 2, phrase_count: 6, .. }
+  })
+}
+
 test "a student who floods the server is held back, and the others aren't" {
   with_server(() => {
     replies = tasks.map_index(151, number => {
