@@ -29,3 +29,4 @@
 - The listener buffers about 30 s. It gives up when it has nothing to play and the server has been silent for 2 minutes.
 - If the server refuses a listener partway through a book, the phrases that were cleared are played before it stops and says why.
 - The server won't start if a book is unreadable, has no speech, or has headings out of order.
+- If `narrate` is cut short, the book has its old recording or its new one, and that recording's headings or none. Running it again finishes the job.

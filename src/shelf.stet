@@ -49,7 +49,25 @@ pub fn add_made_up(folder: Path, name: Str, script: Str) -> Book {
     else fail BadBook { name, reason: "it's too long for a WAV file" }
   book = build(recording, listed) catch fault { fail BadBook { name, reason: "{fault.message}" } }
   io.make_folders(folder)
-  io.save("{folder}/{name}.headings", headings.format(listed))
-  io.save("{folder}/{name}.wav", wav.encode(book.samples))
+  save_book(folder, name, book.samples, listed)
   book
+}
+
+// Both files are written before either is replaced, so a full disk leaves the book as it was. The
+// old headings go first, so a crash can't leave a recording with another's.
+fn save_book(folder: Path, name: Str, samples: Recording, listed: [Heading]) {
+  recording_file: Path = "{folder}/{name}.wav"
+  headings_file: Path = "{folder}/{name}.headings"
+  recording_draft: Path = "{folder}/{name}.wav.draft"
+  headings_draft: Path = "{folder}/{name}.headings.draft"
+  write_draft(recording_file, wav.encode(samples), recording_draft)
+  write_draft(headings_file, headings.format(listed), headings_draft)
+  io.remove(headings_file)
+  io.rename(recording_draft, recording_file)
+  io.rename(headings_draft, headings_file)
+}
+
+fn write_draft(file: Path, contents: [u8], draft: Path) {
+  io.remove(draft)  // A crash may have left one.
+  io.stage(file, contents, at: draft)
 }
