@@ -68,9 +68,14 @@ fn number_packets(spoken: [Phrase]) -> List<Size> {
   first_packets
 }
 
+pub spec fn Book.is_first_to_end_after(self, number: Int, sample: Int) -> Bool {
+  0 <= number < @phrases.size and phrases.end_of(@phrases, number) <= sample < @phrases[number].end
+}
+
 // Returns the phrase that's being spoken at this sample, or else the next one, if there is one.
 pub fn Book.phrase_at(self, sample: Size) -> Size? {
-  claim if result is some(number) { number < @phrases.size }
+  claim if result is some(number) { @is_first_to_end_after(number, sample) }
+  claim (result is none) == (sample >= phrases.end_of(@phrases, @phrases.size))
 
   // So a bookmark leads back to the phrase that it was made from.
   claim every number, phrase in @phrases {
@@ -107,6 +112,12 @@ pub fn Book.packet(self, packet: Size) -> [Sample] {
 
 // `sample` may be anywhere in the heading's phrase, or in the pause before it.
 pub fn Book.add_heading(edit self, sample: Size) fails Fault {
+  claim if succeeds {
+    @headings.last() is some(added)
+      and @headings == old @headings + [added]
+      and @is_first_to_end_after(added, sample)
+  }
+
   phrase = @phrase_at(sample) else fail :heading_too_late
   if @headings.last() is some(last) and last >= phrase { fail :heading_out_of_order }
   @headings.push(phrase)
