@@ -4,6 +4,10 @@
 - **Should a skip cut off the phrase that's playing?** Most players do, but that would shorten speech. Here the phrase is finished first.
 - **What is a pause's minimum?** The spec gives none. Here it's half of what the narrator left, and never under 120 ms, so a paragraph's break still sounds longer than a comma.
 - **Who is a student?** Resuming needs a name that nobody else can use. Here the operator gives each student a token.
+- **Should a listener stop if its recording is replaced during a restart?** Here it goes on from the same phrase number in the new one, without a word. That suits a small correction, but a new edition can repeat or leave out text. The server could instead name the recording's checksum as a stream opens, and the listener stop if it changes.
+- **Should a listener keep its own copy of the student's place?** Here only the server does. So a student who stops during an outage hears up to about 30 s again. After `q` the listener tries for 3 s and then warns them. After Ctrl-C, or if its player is closed, it doesn't try.
+- **Should there be a key to pause?** Here the student can only pause their player. The bookmark follows the sound that's been written, so it can then be ahead by what the pipe holds, about 4 s, and keys wait until the player reads again.
+- **How long may a pause be?** The spec sets no limit. With a round trip of 3 s or more, the listener can ask for more than the link's queue holds, and the repairs can cause a pause of 15 s. Asking for less shortens those, but makes a long, lossy link much slower.
 
 ## Rules that must always hold
 1. **I never hear a phrase stall.** It's cleared to play only when I've acknowledged all of its packets.
@@ -20,13 +24,13 @@
 - A pause also lasts for as long as the next phrase takes to arrive. That time is made up later too.
 - A skip, a resume or a restart of the server forgets any time that hadn't been made up.
 - Skipping back goes to the current section's heading, or from a heading to the one before, or else to the start. Skipping forward with no heading left repeats the current phrase.
+- Every `n`, `p` and `q` in a typed line counts, even inside a word. Skips that come together add up, so an `n` and a `p` cancel. A skip drops what's buffered, so during an outage it's followed by silence.
 - After a skip, the heading keeps its own pause. The start of a book has at least half a second.
 - Quitting stops the sound at once, and resuming repeats that phrase, even if a skip was waiting for it to end. A finished book resumes at its last phrase.
 - Bookmarks are saved each second and at shutdown, so a crash can lose the latest second's moves. A failing disk doesn't stop the book.
 - If a student plays a book on two devices, the bookmark is the latest phrase that the server heard had begun.
-- If a recording is replaced during a restart, a listener that's still playing goes on from the same phrase number in the new one.
 - A student may make 100 requests a second and have 8 streams. A ninth closes the most idle.
-- The listener buffers about 30 s. It gives up when it has nothing to play and the server has been silent for 2 minutes.
+- The listener buffers about 30 s. It gives up when it has nothing to play and the server has been silent for 2 minutes. Time in which the listener was suspended or its output was held up doesn't count.
 - If the server refuses a listener partway through a book, the phrases that were cleared are played before it stops and says why.
 - The server won't start if a book is unreadable, has no speech, or has headings out of order.
 - If `narrate` is cut short, the book has its old recording or its new one, and that recording's headings or none. Running it again finishes the job.

@@ -24,17 +24,17 @@ Type `n` for the next heading, `p` for the previous one or `q` to quit, and then
 ## What's proved
 The numbers are those of the rules in NOTES.md. A proof says what a call does if it returns.
 
-1. **No stalls.** An answer clears a phrase only if its report acknowledges all of that phrase's packets, and they had all been sent. The listener acknowledges just the packets before the first that it lacks, and plays a phrase to its end with no gap.
+1. **No stalls.** An answer clears a phrase only if its report acknowledges all of that phrase's packets, and they had all been sent. The listener acknowledges just the packets before the first that it lacks, and plays a phrase to its end with no gap. It doesn't finish, give up on the server or accept a refusal while it has something left to play.
 2. **Only silence changes.** Everything outside a recording's phrases is quiet. Every 200 ms of quiet between two sounds is found as a pause, nothing shorter is, and each phrase keeps its 40 ms margins.
 3. **Pauses keep their minimum.** No permit's pause is under half of the narrator's, or under 120 ms, and the player waits it out before each phrase but its very first.
 4. **The narrator's samples, in order.** Each packet holds the recording's samples for its number. Every message reads back from its bytes as it was written. However such replies are lost, repeated or reordered, the listener plays only the book's own phrases, whole, and leaves none out and repeats none between skips.
 5. **Hurried only for lost time.** A stream's lost time is just the extra waiting that the listener reported, plus what its permits added, less what they made up. Each new pause is stretched just when the buffer is low, by at most 1.5 s, and shortened just when there's time to make up and the buffer can spare it, by no more than that time. A permit never changes once it's given. The listener reports its buffer and its extra waiting exactly.
-6. **My place is mine.** Only a report moves a bookmark. It has to come from the address that opened its stream, and it moves just the bookmark of that stream's student and book, to the phrase that it names. The listener names only the last phrase to begin, and takes it as bookmarked only once a report that named it has been answered. Opening a book looks up only the token's own student's bookmark, which in an unchanged recording leads back to its phrase. Opening a stream, or reporting on one, changes no other student's.
+6. **My place is mine.** Only a report moves a bookmark. It has to come from the address that opened its stream, and it moves just the bookmark of that stream's student and book, to the phrase that it names. The listener names only the last phrase to begin, and takes it as bookmarked only once a report that named it has been answered. Opening a book looks up only the token's own student's bookmark, which in an unchanged recording leads back to its phrase. Opening a stream, or reporting on one, changes no other student's. When the listener leaves a stream, it names it in asking for the next, and the server closes it as it opens that one.
 
 These are proved too:
 - A report on a student's own stream is answered unless it's stale, can't be true or is over their quota. The answer has every repair that was asked for, and then new packets in order, as many as the listener has room for, up to 8 in all. It holds back no permit that's been earned unless it already has 32.
 - Replies go only to the request's sender, and someone else's stream gets the same reply as one that doesn't exist.
-- A skip goes that many headings from the phrase that's playing, or else from where the last skip led.
+- A skip goes that many headings from the phrase that's playing, or else from where the last skip led. A heading is the phrase that's being spoken at its time, or else the next.
 - Reading a datagram never panics, and nor does a stream's answering a report.
 
 ### Where the proofs stop
@@ -43,13 +43,13 @@ These are proved too:
 - They trust Stet's libraries for tokens, quotas and the store.
 
 ## What's only tested
-- The whole path. What a student hears is compared with the recording, and with a model of their skips and resumes, over simulated links that lose, repeat, reorder and throttle datagrams while the server restarts. It's also tried with 200 students on real sockets.
-- That the server takes an honest listener's reports, that each lost packet is asked for in the end, and the size of the listener's window.
-- That damaged datagrams are dropped, and the reading of WAV and headings files.
+- The whole path. What a student hears is compared with the recording, and with a model of their skips and resumes, over simulated links that lose, repeat, reorder and throttle datagrams while the server restarts and the listener changes its address. It's also tried with 200 students on real sockets.
+- That the server takes an honest listener's reports, that each lost packet is asked for in the end, and that the listener's window keeps up with a link whose delay changes.
+- That damaged datagrams are dropped, and the reading and replacing of WAV and headings files.
 - The loops around the sockets: that the server sends every reply, and the `listen` command's keys, clock and output, and its leaving a bookmark as it quits.
 - That a bookmark which has moved is found again, even through crashes and disk faults, and that a late report from before a skip can't move it. It's proved only that a save changes no other bookmark, and drops no newer move.
 - That the replies to one student are the same wherever another's place is.
 - Refusing bad tokens, and the quotas.
 
 ## What's checked at run time
-A new stream's random id is checked against those in use, and indexes and arithmetic that aren't proved safe are checked too. If one fails during a request, the server drops just that request.
+A new stream's random id is checked against those in use, and indexes and arithmetic that aren't proved safe are checked too. If one fails during a request, the server drops just that request. If one fails in the listener, as impossible numbers from a faulty server can make it, the listener stops.
