@@ -595,3 +595,116 @@ test "a listener that's held up as it quits still leaves its bookmark" {
     expect listener.wait_for_exit(2s) == 0 and listener.stderr() == ""
   })
 }
+
+// ## A recording that's replaced
+
+// Two seconds of sound, unlike any other phrase's.
+fn lecture_phrase(number: Int) -> List<Sample> {
+  List.filled_by(16_000, at => i16(1_000 + number + at))
+}
+
+// It has the phrases with these numbers, each after half a second of silence.
+fn lecture(phrases: [Int]) -> List<Sample> {
+  phrases.flat_map(number => List.filled(4_000, i16(0)) + lecture_phrase(number))
+}
+
+fn numbers(from: Int, to: Int) -> List<Int> { List.filled_by(to - from, at => from + at) }
+
+fn serve_lecture(samples: List<Sample>, headings: Str = "0 One\n30000 Two\n") {
+  write_file("books/lecture.wav", wav.encode(samples))
+  write_file("books/lecture.headings", headings)
+  start(["serve", "--listen", "{main_host().address()}:8090", "--books", "books"])
+}
+
+fn listen_to_lecture() -> HostProcess {
+  host("home").start_command("TOKEN={ann} listen --server {main_host().address()}:8090 lecture")
+}
+
+// Ann has just begun a lecture of 25 phrases.
+fn with_lecture(scene: fn(HostProcess)) {
+  with_server(() => {
+    send_sigterm()
+    serve_lecture(lecture(numbers(0, 25)))
+    scene(listen_to_lecture())
+  })
+}
+
+fn phrases_begun(listener: HostProcess) -> List<Int> {
+  sounds_played(listener).map(samples => Int(samples[0]) - 1_000)
+}
+
+fn wait_for_phrase(listener: HostProcess, number: Int) {
+  loop {
+    expect listener.wait_for_exit(1s) is none
+    if phrases_begun(listener).has(number) { return }
+  }
+}
+
+fn next_run_begins_with() -> Int {
+  listener = listen_to_lecture()
+  wait(2s)
+  phrases_begun(listener)[0]
+}
+
+const changed_message = "the recording has changed, so your place may have moved\n"
+
+// Expects whole phrases of the old recording, in order, and then the message. Returns how many.
+fn heard_before_change(listener: HostProcess) -> Size {
+  expect listener.wait_for_exit(1m) == 1 and listener.stderr() == changed_message
+  heard = sounds_played(listener)
+  is_unchanged = heard == numbers(0, heard.size).map(lecture_phrase)
+  expect is_unchanged
+  heard.size
+}
+
+test "a new edition isn't spliced in, and the next run resumes at the same time in it" {
+  with_lecture(listener => {
+    (edition, resumed) = each((numbers(3, 25), 7), (numbers(25, 28) + numbers(0, 25), 1))
+    wait_for_phrase(listener, 4)
+    send_sigterm()
+    serve_lecture(lecture(edition))
+    expect heard_before_change(listener) == 17
+    expect next_run_begins_with() == resumed
+  })
+}
+
+test "one different sample is a change of recording" {
+  with_lecture(listener => {
+    var samples = lecture(numbers(0, 25))
+    samples[22 * 20_000 + 9_000] += 1
+    wait_for_phrase(listener, 4)
+    send_sigterm()
+    serve_lecture(samples)
+    expect heard_before_change(listener) == 17
+  })
+}
+
+test "a recording that's too short for the listener's place is a change too" {
+  with_lecture(listener => {
+    wait_for_phrase(listener, 4)
+    send_sigterm()
+    serve_lecture(lecture(numbers(0, 5)), "0 One\n")
+    expect heard_before_change(listener) == 17
+  })
+}
+
+test "the same samples in a fresh file, with new headings, aren't a change" {
+  with_lecture(listener => {
+    wait_for_phrase(listener, 4)
+    send_sigterm()
+    serve_lecture(lecture(numbers(0, 25)), "0 One\n45000 Two\n")
+    is_unchanged = phrases_heard(listener) == numbers(0, 25).map(lecture_phrase)
+    expect is_unchanged
+  })
+}
+
+test "a skip that meets a new recording finishes its phrase, and plays no other" {
+  with_lecture(listener => {
+    wait_for_phrase(listener, 4)
+    send_sigterm()
+    listener.type_text("n\n")
+    wait(300ms)
+    serve_lecture(lecture(numbers(3, 25)))
+    expect heard_before_change(listener) == 5
+  })
+}
