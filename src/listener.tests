@@ -1,4 +1,5 @@
 // These tests judge what the student hears against the recording itself.
+import sim
 import system { FakeDisk }
 import server/saved_state
 import ./book { Book }
@@ -6,6 +7,7 @@ import ./bookmarks { Unsaved, database }
 import ./fixtures { recording }
 import ./sessions { Sessions }
 import ./simulated_link { Lesson, Quality, restart_server }
+import ./wire
 
 with Env = simulated_link.students(),
   Fs, Disk, FileInfo, FileControl = FakeDisk.new(),
@@ -341,13 +343,17 @@ type Action =
 // Each action is followed by listening for that long.
 type Actions = List<(Action, Ticks)> where it.size <= 20
 
-fn follow(actions: Actions, quality: Quality, seed: u32) {
+fn book_in_sections() -> Book {
   var book = Book.new(recording(phrase_sizes(last_phrase + 1), natural))
   for phrase in 0..=last_phrase {
     if is_heading(phrase) { book.add_heading(start_of(phrase)) }
   }
 
-  var lesson = Lesson.new(book, quality, seed), student = Student {}
+  book
+}
+
+fn follow(actions: Actions, quality: Quality, seed: u32) {
+  var lesson = Lesson.new(book_in_sections(), quality, seed), student = Student {}
   while student.next == 0 { student.listen(edit lesson, 1) }
 
   for (action, ticks) in actions {
@@ -411,4 +417,60 @@ test "whatever a student does on a poor link, they hear what they asked for" (
 ) {
   set_time_limit(120s)
   follow(actions, Quality { loss, repeats, delay, jitter, speed }, seed)
+}
+
+// ## Any change to the recording
+
+// Each is made at one sample, which may be in a phrase or a pause.
+type Edit = alter | remove | repeat | cut_off
+
+fn edited(take samples: List<Sample>, change: Edit, at: Size) -> List<Sample> {
+  match change {
+    :alter => samples[at] += 1
+    :remove => _ = samples.remove(at)
+    :repeat => samples.insert(at, samples[at])
+    :cut_off => samples.truncate(max(at, 1_000))  // A book needs some speech.
+  }
+
+  samples
+}
+
+type Skips = List<(Count, Ticks)> where it.size <= 3
+
+test "however and whenever a recording changes, none of it is heard and the bookmark stays" (
+  change: Edit,
+  ticks_before: u8,
+  skips: Skips,
+  loss: Percent,
+  repeats: Percent,
+  delay: Ticks,
+  jitter: Ticks,
+  seed: u32,
+) {
+  set_time_limit(120s)
+  var lesson = Lesson.new(book_in_sections(), Quality { loss, repeats, delay, jitter }, seed)
+  var student = Student {}
+  while student.next == 0 { student.listen(edit lesson, 1) }
+
+  student.listen(edit lesson, ticks_before)
+  at = Sim.below(lesson.book.samples.size)
+  lesson.replace_book(Book.new(edited(lesson.book.samples, change, at)))
+  bookmark = bookmarks.find(("ann", "biology"))
+
+  var ending = ""
+  {
+    for (count, ticks) in skips {
+      lesson.listener.skip(count)
+      student.presses += count
+      student.listen(edit lesson, ticks)
+    }
+
+    student.listen(edit lesson, 6_000)
+  } catch wire.Refusal(reason) {
+    ending = reason.message
+  }
+
+  expect bookmarks.find(("ann", "biology")) == bookmark
+  expect ending.contains("the recording has changed")
+  expect student.unheard.is_empty() and lesson.listener.player.is_dry()
 }

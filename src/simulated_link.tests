@@ -85,6 +85,12 @@ pub fn restart_server() {
   shared_state.change(Sessions, (state, _) => { state = sessions.State.new() })
 }
 
+// The server restarts with this book. `book` is still the one that the student began.
+pub fn Lesson.replace_book(edit self, take book: Book) {
+  restart_server()
+  @library.books["biology"] = Frozen.of(book)
+}
+
 // The student quits, and starts a new listener at their bookmark. The old one waits for as long as
 // the server takes to hear where it was, and its late datagrams may still arrive afterward.
 pub fn Lesson.quit_and_resume(edit self) {
