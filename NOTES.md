@@ -4,7 +4,6 @@
 - **Should a skip cut off the phrase that's playing?** Most players do, but that would shorten speech. Here the phrase is finished first.
 - **What is a pause's minimum?** The spec gives none. Here it's half of what the narrator left, and never under 120 ms, so a paragraph's break still sounds longer than a comma.
 - **Who is a student?** Resuming needs a name that nobody else can use. Here the operator gives each student a token.
-- **Should a listener stop if its recording is replaced during a restart?** Here it goes on from the same phrase number in the new one, without a word. That suits a small correction, but a new edition can repeat or leave out text. The server could instead name the recording's checksum as a stream opens, and the listener stop if it changes.
 - **Should a listener keep its own copy of the student's place?** Here only the server does. So a student who stops during an outage hears up to about 30 s again. After `q` the listener tries for 3 s and then warns them. After Ctrl-C, or if its player is closed, it doesn't try.
 - **Should there be a key to pause?** Here the student can only pause their player. The bookmark follows the sound that's been written, so it can then be ahead by what the pipe holds, about 4 s, and keys wait until the player reads again.
 - **How long may a pause be?** The spec sets no limit. With a round trip of 3 s or more, the listener can ask for more than the link's queue holds, and the repairs can cause a pause of 15 s. Asking for less shortens those, but makes a long, lossy link much slower.
@@ -16,6 +15,7 @@
 4. **I hear the narrator's own samples, in order,** with none changed, left out or repeated.
 5. **I'm hurried only to make up time that was lost.**
 6. **I come back to the phrase that I was last hearing,** and nobody else can move my place.
+7. **In one run of the listener, all that I hear comes from one recording.**
 
 ## Other rules that a user would notice
 - A pause is at least 200 ms in which no sample is beyond ±330. The phrase on each side keeps 40 ms of it, and pauses are measured without those.
@@ -32,5 +32,6 @@
 - A student may make 100 requests a second and have 8 streams. A ninth closes the most idle.
 - The listener buffers about 30 s. It gives up when it has nothing to play and the server has been silent for 2 minutes. Time in which the listener was suspended or its output was held up doesn't count.
 - If the server refuses a listener partway through a book, the phrases that were cleared are played before it stops and says why.
+- A listener that finds its recording changed plays the phrases that were cleared, says so and exits with 1, without moving the bookmark. Any difference in the samples is a change. A fresh file or new headings alone aren't.
 - The server won't start if a book is unreadable, has no speech, or has headings out of order.
 - If `narrate` is cut short, the book has its old recording or its new one, and that recording's headings or none. Running it again finishes the job.

@@ -19,9 +19,9 @@ Numbers are big-endian and unsigned, and take 4 bytes unless a size is given. Te
 
 | Kind | From | Fields |
 |-|-|-|
-| `O` open | listener | nonce (8), token (text), book (text), place, and optionally `S` and the stream (16) that it replaces |
-| `o` opened | server | stream (16), nonce (8), first phrase, first packet, number of phrases in the book |
-| `x` refused | server | nonce (8), reason (1): 1 bad token, 2 try later, 3 no such book, 4 no such phrase |
+| `O` open | listener | nonce (8), token (text), book (text), place, and optionally `S`, the stream (16) that it replaces and that stream's recording (16) |
+| `o` opened | server | stream (16), nonce (8), first phrase, first packet, number of phrases in the book, recording (16) |
+| `x` refused | server | nonce (8), reason (1): 1 bad token, 2 try later, 3 no such book, 4 no such phrase, 5 the recording has changed |
 | `R` report | listener | stream (16), serial, acknowledged, wanted, permitted, buffered, overrun, playing, missing |
 | `a` audio | server | stream (16), packet, and 1 to 512 samples, which are signed, 16-bit and little-endian |
 | `s` status | server | stream (16), serial, sent, and up to 32 permits of: phrase, pause, end packet |
@@ -36,6 +36,11 @@ Repeat an open, with the same nonce, until it's answered. To skip, open another 
 A stream works only from the address and port that opened it, and its first report closes the earlier ones from there. After `u`, go on playing, and open a stream at the first phrase that has no permit.
 
 In each open after your first, name the last stream that you had, and the server closes it. Your address may have changed without your knowing, and a late report from the old one would move the bookmark back.
+
+## When a recording changes
+A recording is named by the first 16 bytes of the SHA-256 of all its samples, pauses included, as signed, 16-bit, little-endian numbers. The headings and the rest of the WAV file don't count.
+
+Phrase and packet numbers mean nothing in another recording. So with the stream that an open replaces, send the recording from that stream's `o`. If the book's is different, the server opens no stream, and refuses with 5. It checks that after the token and the book, and before the place. Play the phrases that have permits, and then tell the student.
 
 ## Reports
 | Field | Meaning |

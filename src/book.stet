@@ -1,12 +1,13 @@
 // A recording that's ready to send: its phrases, its headings and its numbered packets.
 import ./phrases { Phrase }
-import ./sound { Recording, Sample }
+import ./sound { Fingerprint, Recording, Sample }
 
 // The most samples in a packet, which is 64 ms. A packet never holds parts of two phrases.
 pub const packet_size = 512
 
 pub type Book {
   pub readonly samples: Recording,
+  pub readonly fingerprint: Fingerprint,
   pub readonly phrases: List<Phrase>,
   pub readonly headings: List<Size> = [],  // the phrases in which the narrator reads one
 
@@ -45,6 +46,7 @@ pub table Fault        | message: Literal {
 
 pub fn Book.new(take samples: Recording) -> Book fails Fault {
   claim if succeeds { result.samples == old samples }
+  claim if succeeds { result.fingerprint == sound.fingerprint(old samples) }
   claim fails == phrases.is_quiet(old samples, 0, old samples.size)
 
   spoken = phrases.find(samples)
@@ -54,7 +56,8 @@ pub fn Book.new(take samples: Recording) -> Book fails Fault {
     count <= first_packets[count] <= phrases.end_of(spoken, count)
   }
 
-  Book { samples, phrases: spoken, first_packets }
+  fingerprint = sound.fingerprint(samples)
+  Book { samples, fingerprint, phrases: spoken, first_packets }
 }
 
 fn number_packets(spoken: [Phrase]) -> List<Size> {

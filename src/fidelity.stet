@@ -17,6 +17,7 @@ pub spec fn is_true_reply(reply: Reply, book: Book) -> Bool {
 pub spec fn is_true_opening(opened: Opened, book: Book) -> Bool {
   opened.first_phrase <= opened.phrase_count
     and opened.phrase_count == book.phrases.size
+    and opened.recording == book.fingerprint
     and opened.first_packet == book.first_packets[opened.first_phrase]
 }
 

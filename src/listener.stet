@@ -5,7 +5,7 @@ import ./fidelity { is_true_phrase, is_true_reply }
 import ./player { Player }
 import ./receiver { Receiver }
 import ./sound { Sample, millisecond, second }
-import ./wire { Open, Place, Refusal, Reply, Report, Request }
+import ./wire { Open, Place, Refusal, Replaced, Reply, Report, Request }
 
 pub const tick_size = 100 * millisecond
 
@@ -35,11 +35,12 @@ pub type Listener {
       == if @open.nonce == old @open.nonce { old @earlier_overrun } else { @player.overrun }
   }
 
-  // It leaves a stream only by asking for one that replaces it, until that's answered.
+  // It leaves a stream only by asking for one of the same recording, until that's answered.
   claim every method {
     match (old @receiver, @receiver) {
       (some(before), some(now)) => now.opened == before.opened
-      (some(before), none) => @open.replaces == before.opened.stream
+      (some(before), none) => @open.replaces?.stream == before.opened.stream
+        and @open.replaces?.recording == before.opened.recording
       (none, _) => @open.replaces == old @open.replaces
     }
   }
@@ -287,7 +288,13 @@ fn Listener.receive_while_opening(edit self, reply: Reply) fails Refusal {
 fn Listener.reopen(edit self, place: Place) {
   @open.nonce +%= 1
   @open.place = place
-  if @receiver is some(receiver) { @open.replaces = receiver.opened.stream }
+  if @receiver is some(receiver) {
+    @open.replaces = Replaced {
+      stream: receiver.opened.stream,
+      recording: receiver.opened.recording,
+    }
+  }
+
   @open_count = 0
   @moved_after = 0
   @named = proof_only([])

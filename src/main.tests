@@ -112,7 +112,8 @@ test "a student can replace their own stream from anywhere, but nobody else's" {
   with_server(() => {
     (token, is_closed) = each((ann, true), (ben, false))
     (left, other) = (open("phone", ann), open("laptop", ann))
-    request = Request.open(Open { nonce: 2, token, book: "biology", replaces: left.stream })
+    replaces = wire.Replaced { stream: left.stream, recording: left.recording }
+    request = Request.open(Open { nonce: 2, token, book: "biology", replaces })
     replies = send("tablet", request)
     expect replies is [:opened(_)] and send("tablet", request) == replies
     expect (send("phone", first_report(left)) == [:unknown_stream(left.stream)]) == is_closed
@@ -338,8 +339,15 @@ test "nothing that another student sends can move Ann's place, or tell them wher
     // Ben even borrows her device, and repeats her nonce.
     for nonce in [u64(101), 104] {
       bens = open("phone", ben, :bookmark, nonce)
-      expect bens
-        == Opened { nonce, stream: bens.stream, first_phrase: 0, first_packet: 0, phrase_count: 6 }
+      expect bens == Opened {
+        nonce,
+        stream: bens.stream,
+        first_phrase: 0,
+        first_packet: 0,
+        phrase_count: 6,
+        recording: sound.fingerprint(biology),
+      }
+
       expect bens.stream != anns_stream
     }
 

@@ -7,7 +7,14 @@ fn packet(number: Size) -> Packet { Packet { number, samples: [i16(number)] } }
 // Packets 10 to 12 were sent, and 11 was lost.
 fn receiver_with_a_gap() -> Receiver {
   var receiver = Receiver.new(
-    Opened { nonce: 0, stream: uuid.nil, first_phrase: 4, first_packet: 10, phrase_count: 9 },
+    Opened {
+      nonce: 0,
+      stream: uuid.nil,
+      first_phrase: 4,
+      first_packet: 10,
+      phrase_count: 9,
+      recording: sound.fingerprint([]),
+    },
     1,
   )
 

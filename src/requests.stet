@@ -62,7 +62,7 @@ fn open_book(library: Library, sender: Endpoint, open: Open) -> Opened fails Ref
       and session.student == student
       and session.address == sender
       and session.nonce == open.nonce
-      and replaces == open.replaces
+      and replaces == open.replaces?.stream
       and session.book_name == open.book
       and library.books.get(open.book) is some(book)
       and identical(session.stream.book, book)
@@ -72,6 +72,11 @@ fn open_book(library: Library, sender: Endpoint, open: Open) -> Opened fails Ref
       and session.stream.first_phrase == first
   }
 
+  // A listener that has had one recording never gets a stream of another.
+  claim before sessions.State.open(_, _, session, _) {
+    open.replaces is none or open.replaces?.recording == session.stream.book.fingerprint
+  }
+
   claim if succeeds {
     last sessions.State.open returned opened and opened == result
   }
@@ -79,6 +84,10 @@ fn open_book(library: Library, sender: Endpoint, open: Open) -> Opened fails Ref
   student = identify(library.students, sender, open.token)
   if not rate.spend(request_rate, student, 1) { fail :try_later }
   book = library.books.get(open.book) else fail :no_such_book
+  if open.replaces is some(replaced) and replaced.recording != book.fingerprint {
+    fail :recording_changed
+  }
+
   session = Session {
     student,
     book_name: open.book,
@@ -89,7 +98,7 @@ fn open_book(library: Library, sender: Endpoint, open: Open) -> Opened fails Ref
   }
 
   id = uuid.v4(Random.bytes(16))
-  shared_state.change(Sessions, (state, _) => state.open(id, session, open.replaces))
+  shared_state.change(Sessions, (state, _) => state.open(id, session, open.replaces?.stream))
 }
 
 fn identify(students: config.Tokens, sender: Endpoint, token: Str) -> Text fails Refusal {

@@ -98,6 +98,7 @@ fn Session.opened(self, id: Uuid) -> Opened {
     first_phrase: @stream.first_phrase,
     first_packet: @stream.book.first_packets[@stream.first_phrase],
     phrase_count: @stream.book.phrases.size,
+    recording: @stream.book.fingerprint,
   }
 }
 

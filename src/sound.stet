@@ -1,4 +1,5 @@
 // Sound is one channel of 16-bit samples. Lengths of time are counted in samples too.
+import sha256
 
 pub type Sample = i16
 
@@ -41,6 +42,18 @@ pub fn from_bytes(bytes: [u8]) -> List<Sample>? {
   if bytes.size % 2 != 0 { return none }
   List.filled_by(bytes.size / 2, at => i16.wrap(Int(bytes[2 * at]) + 256 * Int(bytes[2 * at + 1])))
 }
+
+// Tells one recording from another. It's the first half of the SHA-256 of the samples' bytes.
+pub data Fingerprint { high: u64, low: u64 }
+
+pub fn fingerprint(samples: [Sample]) -> Fingerprint {
+  digest = sha256.sha256(to_bytes(samples))
+  (some(high), some(low)) = (digest.be64(0), digest.be64(8)) else panic("a digest has 32 bytes")
+  Fingerprint { high, low }
+}
+
+// This is from Python's hashlib.
+expect fingerprint([1, -2]) == Fingerprint { high: 0xdd8b10d263a3a65c, low: 0x4bfc3680c3378c52 }
 
 expect to_bytes([1, -2, -32_768]) == [1, 0, 0xfe, 0xff, 0, 0x80]
 expect from_bytes([1, 0, 0]) is none

@@ -5,7 +5,7 @@ import crc
 import cursor { Cursor }
 import uuid { Uuid }
 import ./book { packet_size }
-import ./sound { Sample }
+import ./sound { Fingerprint, Sample }
 
 const magic = "WAP1"
 const checksum_size = 4
@@ -31,8 +31,11 @@ pub data Open {
   token: ShortText,
   book: ShortText,
   place: Place = :bookmark,
-  replaces: Uuid? = none,  // the stream that this listener had last
+  replaces: Replaced? = none,
 }
+
+// The stream that a listener had last, and the recording that its phrase numbers belong to.
+pub data Replaced { stream: Uuid, recording: Fingerprint }
 
 pub type Place =
   | bookmark
@@ -64,6 +67,7 @@ pub data Opened {
   first_phrase: Number,
   first_packet: Number,
   phrase_count: Number,
+  recording: Fingerprint,
 }
 
 pub data Packet { number: Number, samples: PacketSamples }
@@ -79,11 +83,12 @@ pub data Status {
 // last phrase's ended.
 pub data Permit { phrase: Number, pause: Number, end_packet: Number }
 
-pub table Refusal | code: u8 | message: Literal {
-  bad_token       | 1        | "the server doesn't know that token"
-  try_later       | 2        | "the server is busy"
-  no_such_book    | 3        | "the server has no such book"
-  no_such_phrase  | 4        | "the book has no such phrase"
+pub table Refusal   | code: u8 | message: Literal {
+  bad_token         | 1        | "the server doesn't know that token"
+  try_later         | 2        | "the server is busy"
+  no_such_book      | 3        | "the server has no such book"
+  no_such_phrase    | 4        | "the book has no such phrase"
+  recording_changed | 5        | "the recording has changed, so your place may have moved"
 }
 
 // A datagram that's damaged, or belongs to some other protocol.
@@ -103,7 +108,10 @@ pub fn Request.encode(self) -> List<u8> {
       put_text(edit out, open.token)
       put_text(edit out, open.book)
       put_place(edit out, open.place)
-      if open.replaces is some(stream) { put_stream(edit out, 'S', stream) }
+      if open.replaces is some(replaced) {
+        put_stream(edit out, 'S', replaced.stream)
+        put_fingerprint(edit out, replaced.recording)
+      }
     }
     :report(stream, report) => {
       put_stream(edit out, 'R', stream)
@@ -128,6 +136,7 @@ pub fn Reply.encode(self) -> List<u8> {
       put_stream(edit out, 'o', opened.stream)
       out.put_be64(opened.nonce)
       put_numbers(edit out, [opened.first_phrase, opened.first_packet, opened.phrase_count])
+      put_fingerprint(edit out, opened.recording)
     }
     :refused(nonce, reason) => {
       out.push('x')
@@ -180,6 +189,13 @@ fn put_stream(edit out: List<u8>, kind: u8, stream: Uuid) {
 
   out.push(kind)
   out.extend(stream.bytes())
+}
+
+fn put_fingerprint(edit out: List<u8>, recording: Fingerprint) {
+  claim out == old out + fingerprint_bytes(recording)
+
+  out.put_be64(recording.high)
+  out.put_be64(recording.low)
 }
 
 fn put_numbers(edit out: List<u8>, numbers: [Number]) {
@@ -266,6 +282,7 @@ fn read_reply(edit body: Cursor) -> Reply {
       first_phrase: body.be32(),
       first_packet: body.be32(),
       phrase_count: body.be32(),
+      recording: read_fingerprint(edit body),
     })
     'x' => :refused(body.be64(), read_refusal(edit body))
     'a' => :audio(read_stream(edit body), read_packet(edit body))
@@ -290,16 +307,26 @@ fn read_place(edit body: Cursor) -> Place {
   }
 }
 
-fn read_replaced(edit body: Cursor) -> Uuid? {
-  claim every stream: Uuid? {
-    if old body.rest == replaced_bytes(stream) {
-      succeeds and result == stream and body.rest.is_empty()
+fn read_replaced(edit body: Cursor) -> Replaced? {
+  claim every replaced: Replaced? {
+    if old body.rest == replaced_bytes(replaced) {
+      succeeds and result == replaced and body.rest.is_empty()
     }
   }
 
   if body.is_at_end() { return none }
   if body.u8() != 'S' { fail Malformed {} }
-  read_stream(edit body)
+  Replaced { stream: read_stream(edit body), recording: read_fingerprint(edit body) }
+}
+
+fn read_fingerprint(edit body: Cursor) -> Fingerprint {
+  claim every recording: Fingerprint {
+    if (old body.rest).starts_with(fingerprint_bytes(recording)) {
+      succeeds and result == recording and old body.rest == fingerprint_bytes(recording) + body.rest
+    }
+  }
+
+  Fingerprint { high: body.be64(), low: body.be64() }
 }
 
 fn read_stream(edit body: Cursor) -> Uuid {

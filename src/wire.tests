@@ -5,10 +5,18 @@ test "the bytes are those that Python's struct and zlib make from PROTOCOL.md" {
   request = Request.open(Open { nonce: 7, token: "t", book: "bio", place: :heading(5, -1) })
   expect codec.hex(request.encode())
     == "574150314f000000000000000701740362696f4800000005ffffffff6e83eeb3"
-  again = Open { nonce: 7, token: "t", book: "bio", replaces: Uuid { high: 1, low: 2 } }
+  (stream, recording) = (Uuid { high: 1, low: 2 }, Fingerprint { high: 3, low: 4 })
+  again = Open { nonce: 7, token: "t", book: "bio", replaces: Replaced { stream, recording } }
   expect codec.hex(Request.open(again).encode())
-    == "574150314f000000000000000701740362696f4253000000000000000100000000000000020cef811d"
-  reply = Reply.audio(Uuid { high: 1, low: 2 }, Packet { number: 3, samples: [1, -2] })
+    == "574150314f000000000000000701740362696f425300000000000000010000000000000002"
+      + "0000000000000003000000000000000409ca89db"
+  opened = Opened { nonce: 7, stream, first_phrase: 5, first_packet: 6, phrase_count: 8, recording }
+  expect codec.hex(Reply.opened(opened).encode())
+    == "574150316f000000000000000100000000000000020000000000000007000000050000000600000008"
+      + "000000000000000300000000000000046ef9d4e6"
+  expect codec.hex(Reply.refused(7, :recording_changed).encode())
+    == "5741503178000000000000000705fc4c3940"
+  reply = Reply.audio(stream, Packet { number: 3, samples: [1, -2] })
   expect codec.hex(reply.encode())
     == "574150316100000000000000010000000000000002000000030100feff043510ef"
 }

@@ -20,6 +20,10 @@ spec fn long_bytes(number: u64) -> List<u8> { big_endian_bytes(Int(number), 8) }
 
 spec fn stream_bytes(stream: Uuid) -> List<u8> { long_bytes(stream.high) + long_bytes(stream.low) }
 
+spec fn fingerprint_bytes(recording: Fingerprint) -> List<u8> {
+  long_bytes(recording.high) + long_bytes(recording.low)
+}
+
 // ## Replies
 
 spec fn reply_bytes(reply: Reply) -> List<u8> {
@@ -38,6 +42,7 @@ spec fn opened_bytes(opened: Opened) -> List<u8> {
     + number_bytes(opened.first_phrase)
     + number_bytes(opened.first_packet)
     + number_bytes(opened.phrase_count)
+    + fingerprint_bytes(opened.recording)
 }
 
 spec fn refusal_byte(reason: Refusal) -> u8 {
@@ -46,6 +51,7 @@ spec fn refusal_byte(reason: Refusal) -> u8 {
     :try_later => 2
     :no_such_book => 3
     :no_such_phrase => 4
+    :recording_changed => 5
   }
 }
 
@@ -78,8 +84,9 @@ spec fn open_bytes(open: Open) -> List<u8> {
     + replaced_bytes(open.replaces)
 }
 
-spec fn replaced_bytes(stream: Uuid?) -> List<u8> {
-  if stream is some(present) { ['S'] + stream_bytes(present) } else { [] }
+spec fn replaced_bytes(replaced: Replaced?) -> List<u8> {
+  present = replaced else return []
+  ['S'] + stream_bytes(present.stream) + fingerprint_bytes(present.recording)
 }
 
 spec fn text_bytes(text: ShortText) -> List<u8> { [u8(text.size)] + text.bytes }
