@@ -32,6 +32,6 @@
 - A student may make 100 requests a second and have 8 streams. A ninth closes the most idle.
 - The listener buffers about 30 s. It gives up when it has nothing to play and the server has been silent for 2 minutes. Time in which the listener was suspended or its output was held up doesn't count.
 - If the server refuses a listener partway through a book, the phrases that were cleared are played before it stops and says why.
-- A listener that finds its recording changed plays the phrases that were cleared, says so and exits with 1, without moving the bookmark. Any difference in the samples is a change. A fresh file or new headings alone aren't.
+- A listener that finds its recording changed plays the phrases that were cleared, says so and exits with 1, without moving the bookmark. Any difference in the samples is a change. A fresh file or new headings alone aren't. If the old recording is put back before those phrases run out, the book goes on.
 - The server won't start if a book is unreadable, has no speech, or has headings out of order.
 - If `narrate` is cut short, the book has its old recording or its new one, and that recording's headings or none. Running it again finishes the job.

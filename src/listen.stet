@@ -67,8 +67,9 @@ fn play(socket: net.Socket, open: Open) -> u8 {
     // If the output was held up, go on from now instead of racing to make up the time.
     due = max(due + tick, Clock.monotonic() - lead)
     unanswered = if exchange(edit listener, socket, due) { 0s } else { unanswered + tick }
-    if listener.player.is_dry() and unanswered > patience {
-      return io.report(1, "the server isn't answering")
+    if listener.player.is_dry() {
+      if listener.has_recording_changed { fail wire.Refusal.recording_changed }
+      if unanswered > patience { return io.report(1, "the server isn't answering") }
     }
 
     io.write_stdout(sound.to_bytes(listener.play_tick()))

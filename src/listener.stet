@@ -22,12 +22,18 @@ pub type Listener {
   moved_after: Size = 0,                   // this stream's last report that didn't name that phrase
   pending_skip: i32 = 0,
 
+  // The server has said so, and hasn't opened a stream of the old one since.
+  pub readonly has_recording_changed: Bool = false,
+
   // The phrase that each of this stream's reports named, in order.
   named: ProofOnly<List<wire.Number?>> = proof_only([]),
 }
   claim @named.size == (@receiver?.serial else 0) and @moved_after <= @named.size
   claim every phrase in @named[@moved_after..] { phrase == @last_phrase }
   claim @player.playing is none or @player.playing == @last_phrase
+
+  // It has no stream of a changed recording, and so can't report its old phrase numbers.
+  claim @receiver is none or not @has_recording_changed
 
   // A stream is told only of the waiting since it was asked for, so none is made up twice.
   claim every method {
@@ -170,6 +176,11 @@ pub fn Listener.next_request(edit self) -> Request {
       and from == (old @player.playing else (current.permitted - old @player.queue.size))
   }
 
+  // It drops the queue even if no stream will open again.
+  claim if old @pending_skip != 0 and @has_recording_changed and (old self).is_in_order() {
+    @player.queue.is_empty()
+  }
+
   claim if result is :open(open) { open == @open and @receiver is none }
 
   // A report tells the truth, and names the last phrase whenever the server would believe it.
@@ -186,9 +197,7 @@ pub fn Listener.next_request(edit self) -> Request {
       and @named == old @named + [report.playing]
   }
 
-  // Until a stream is open, we don't know where a skip would count from.
-  if @pending_skip != 0 and @receiver is some(current) {
-    from = @player.playing else @player.queue.first()?.phrase else current.permitted
+  if @pending_skip != 0 and @skip_origin() is some(from) {
     @player.skip()
     @reopen(:heading(from, replace(edit @pending_skip, 0)))
   }
@@ -214,6 +223,17 @@ pub fn Listener.next_request(edit self) -> Request {
   if report.playing is none { @moved_after = report.serial }
   @named = proof_only(@named + [report.playing])
   :report(receiver.opened.stream, report)
+}
+
+// A skip waits until a stream is open, unless the recording has changed and so none will be.
+fn Listener.skip_origin(self) -> Size? {
+  next = match (@receiver, @open.place) {
+    (some(receiver), _) => receiver.permitted
+    (none, :phrase(phrase)) if @has_recording_changed => phrase
+    else => return none
+  }
+
+  @player.playing else @player.queue.first()?.phrase else next
 }
 
 // Replies that belong to an earlier request or stream are dropped.
@@ -244,6 +264,8 @@ pub fn Listener.receive(edit self, reply: Reply) fails Refusal {
   // It takes in each reply that's meant for it.
   claim match (old @receiver, reply) {
     (none, :opened(opened)) if opened.nonce == old @open.nonce => @receiver?.opened == opened
+    (none, :refused(nonce, :recording_changed)) if nonce == old @open.nonce =>
+      identical(self, Listener { ..old self, has_recording_changed: true })
     (some(before), :audio(id, packet)) if id == before.opened.stream => any Receiver.receive_packet(
       _, given,
     ) returned _ { given == packet }
@@ -276,9 +298,14 @@ fn Listener.receive_while_opening(edit self, reply: Reply) fails Refusal {
   proved require @receiver is none
 
   match reply {
-    :opened(opened) if opened.nonce == @open.nonce => @receiver = Receiver.new(opened, @open_count)
+    :opened(opened) if opened.nonce == @open.nonce => {
+      @receiver = Receiver.new(opened, @open_count)
+      @has_recording_changed = false
+    }
+
     // What's been cleared is played first. Meanwhile we keep asking, and the answer may change.
     :refused(nonce, reason) if nonce == @open.nonce and reason is not :try_later => {
+      if reason is :recording_changed { @has_recording_changed = true }
       if @player.is_dry() { fail reason }
     }
     else => {}

@@ -716,3 +716,38 @@ test "a skip that meets a new recording finishes its phrase, and plays no other"
     expect heard_before_change(listener) == 5
   })
 }
+
+test "a skip drops what's buffered, even once the listener knows of the change" {
+  with_lecture(listener => {
+    wait_for_phrase(listener, 4)
+    send_sigterm()
+    serve_lecture(lecture(numbers(3, 25)))
+    wait_for_phrase(listener, 6)
+    listener.type_text(each("n\n", "p\n"))
+    expect heard_before_change(listener) == 7
+  })
+}
+
+test "the student is told of a change, even if the server has gone again by then" {
+  with_lecture(listener => {
+    wait_for_phrase(listener, 4)
+    send_sigterm()
+    serve_lecture(lecture(numbers(3, 25)))
+    wait_for_phrase(listener, 6)
+    send_sigterm()
+    expect heard_before_change(listener) == 17
+  })
+}
+
+test "the book goes on if its recording is put back before the cleared phrases run out" {
+  with_lecture(listener => {
+    for (phrase, first) in [(4, 3), (6, 0)] {
+      wait_for_phrase(listener, phrase)
+      send_sigterm()
+      serve_lecture(lecture(numbers(first, 25)))
+    }
+
+    is_unchanged = phrases_heard(listener) == numbers(0, 25).map(lecture_phrase)
+    expect is_unchanged
+  })
+}
