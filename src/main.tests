@@ -751,3 +751,59 @@ test "the book goes on if its recording is put back before the cleared phrases r
     expect is_unchanged
   })
 }
+
+// ## Ways to stop
+
+// Ctrl-C reaches the player too, and so closes it.
+table Stop     | exit_code: Int | message: Str {
+  quit         | 0              | ""
+  ctrl_c       | 130            | ""
+  sigterm      | 143            | ""
+  sighup       | 129            | ""
+  close_player | 1              | "error: \"standard output\": it's closed\n"
+}
+
+fn stop(listener: HostProcess, way: Stop) {
+  match way {
+    :quit => listener.type_text("q\n")
+    :ctrl_c => {
+      listener.signal(:int)
+      listener.close_output()
+    }
+    :sigterm => listener.signal(:term)
+    :sighup => listener.signal(:hup)
+    :close_player => listener.close_output()
+  }
+}
+
+const missed_message = "the server may have missed your last phrase\n"
+
+fn stop_during_outage(listener: HostProcess, way: Stop) {
+  wait_for_phrase(listener, 2)
+  partition([host("home")])
+  wait_for_phrase(listener, 6)
+  stop(listener, way)
+}
+
+test "a student who stops during an outage keeps their place if the link soon comes back" {
+  with_lecture(listener => {
+    way = each(Stop.all)
+    stop_during_outage(listener, way)
+    wait(1s)
+    heal_network()
+    expect listener.wait_for_exit(1s) == way.exit_code and listener.stderr() == way.message
+    expect next_run_begins_with() == 6
+  })
+}
+
+test "a student who stops during a longer outage is warned" {
+  with_lecture(listener => {
+    way = each(Stop.all)
+    stop_during_outage(listener, way)
+    expect listener.wait_for_exit(2_900ms) is none
+    expect listener.wait_for_exit(500ms) == way.exit_code
+    expect listener.stderr() == missed_message + way.message
+    heal_network()
+    expect next_run_begins_with() == 2
+  })
+}
