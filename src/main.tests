@@ -807,3 +807,33 @@ test "a student who stops during a longer outage is warned" {
     expect next_run_begins_with() == 2
   })
 }
+
+type Trouble = nothing | outage | restart
+
+test "however and whenever a student stops, the sound ends and they resume at its last phrase" {
+  set_time_limit(120s)
+  with_server(() => {
+    send_sigterm()
+    serve_lecture(biology, "0 Cells\n1250 Tissues\n")
+    listener = listen_to_lecture()
+    wait(1_450ms)
+    trouble = each(Trouble.all)
+    if trouble is :outage { partition([host("home")]) }
+    if trouble is :restart { send_sigterm() }
+
+    // A phrase begins about every six ticks, so this stops in each tick of one and of its pause.
+    listener.type_text(each("", "p\n"))
+    wait(100ms * each(0..7))
+    way = each(Stop.all)
+    written = listener.stdout_bytes().size
+    stop(listener, way)
+    wait(2s)
+    if trouble is :outage { heal_network() }
+    if trouble is :restart { start([]) }
+
+    expect listener.wait_for_exit(1s) == way.exit_code and listener.stderr() == way.message
+    expect listener.stdout_bytes().size - written <= 2 * 100 * sound.millisecond
+    last = sounds_played(listener).last() else panic("nothing was heard")
+    expect phrases_heard(listen_to_lecture())[0].starts_with(last)
+  })
+}
