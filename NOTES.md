@@ -16,6 +16,7 @@
 5. **I'm hurried only to make up time that was lost.**
 6. **I come back to the phrase that I was last hearing,** and nobody else can move my place.
 7. **In one run of the listener, all that I hear comes from one recording.**
+8. **However I stop, I come back to the last phrase that began,** if the server can be reached within 3 s with the same recording. That covers `q`, Ctrl-C, SIGTERM, SIGHUP and closing my player.
 
 ## Other rules that a user would notice
 - A pause is at least 200 ms in which no sample is beyond ±330. The phrase on each side keeps 40 ms of it, and pauses are measured without those.
@@ -26,7 +27,8 @@
 - Skipping back goes to the current section's heading, or from a heading to the one before, or else to the start. Skipping forward with no heading left repeats the current phrase.
 - Every `n`, `p` and `q` in a typed line counts, even inside a word. Skips that come together add up, so an `n` and a `p` cancel. A skip drops what's buffered, so during an outage it's followed by silence.
 - After a skip, the heading keeps its own pause. The start of a book has at least half a second.
-- Quitting stops the sound at once, and resuming repeats that phrase, even if a skip was waiting for it to end. A finished book resumes at its last phrase.
+- Every way of stopping ends the sound at once, and resuming repeats that phrase, even if a skip was waiting for it to end. A finished book resumes at its last phrase.
+- A phrase has begun once its first sample has been written. Any failure to write, such as a full disk, leaves the bookmark as closing the player does.
 - Bookmarks are saved each second and at shutdown, so a crash can lose the latest second's moves. A failing disk doesn't stop the book.
 - If a student plays a book on two devices, the bookmark is the latest phrase that the server heard had begun.
 - A student may make 100 requests a second and have 8 streams. A ninth closes the most idle.

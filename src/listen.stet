@@ -6,9 +6,9 @@ import io
 import net
 import queue
 import settings
+import sockets
 import tasks
 import ./listener { Listener, tick_size }
-import ./player { Player }
 import ./sound
 import ./wav
 import ./wire { Open, ShortText }
@@ -22,6 +22,9 @@ const lead = 300ms
 // ticks and not by the clock, since the server isn't asked while we're suspended or held up.
 const patience = 2m
 const parting_patience = 3s
+
+// A signal ends the listener after this long, whatever it's waiting for.
+const signal_grace = 4_500ms
 
 // Any more wait for the next tick, so that a flood can't hold up the sound.
 const max_replies_per_tick = 256
@@ -48,38 +51,73 @@ pub fn run(book: ShortText, options: Options) -> u8 {
 
   nonce = u64(clock.random_id(Int.max_value()))
   open = Open { nonce, token, book, place: if options.from_start { :phrase(0) } else { :bookmark } }
-  with Keyboard = queue.Queue<Key>.new(16) {
-    tasks.cancel_when(() => play(socket, open), read_keys) catch wire.Refusal(refusal) {
-      io.report(1, "{refusal.message}")
+  (exit_code, received) = sockets.until_signal([:int, :term, :hup], signal_grace, () => {
+    with Keyboard = queue.Queue<Key>.new(16) {
+      tasks.cancel_when(() => play_and_leave(socket, open), read_keys) catch wire.Refusal(refusal) {
+        io.report(1, "{refusal.message}")
+      }
     }
-  }
+  })
+
+  if received is some(signal) { Signals.exit_with_signal(signal) }
+  exit_code
 }
 
-fn play(socket: net.Socket, open: Open) -> u8 {
+type Ending =
+  | stopped  // by the student, a signal or the end of the book
+  | output_failed(io.Error)
+  | unanswered
+
+fn play_and_leave(socket: net.Socket, open: Open) -> u8 {
+  // However the sound stops, it tries to leave a bookmark, unless the server has already failed it.
+  claim after play returned :stopped | :output_failed(_) { leave_bookmark called }
+  claim before io.report(_, _) { last play returned :unanswered }
+
+  var listener = Listener.new(open)
+  ending = play(edit listener, socket)
+  if ending is :unanswered { return io.report(1, "the server isn't answering") }
+
+  if not tasks.uncanceled(forever, () => leave_bookmark(edit listener, socket)) {
+    Log.line("the server may have missed your last phrase")
+  }
+
+  if ending is :output_failed(e) { fail e }
+  0
+}
+
+fn play(edit listener: Listener, socket: net.Socket) -> Ending {
   // It gives up only when there's nothing left to play.
-  claim before io.report(_, _) { last Player.is_dry returned true }
+  claim if succeeds and result is :unanswered { listener.player.is_dry() }
+
+  // Sound that couldn't be written isn't counted as played, so it can't move the bookmark.
+  claim before Listener.play_tick(_) { last io.write_stdout returned _ }
 
   // The length isn't known yet, so the header gives the largest, as a stream's usually does.
-  io.write_stdout(wav.header(sound.max_recording_size))
+  io.write_stdout(wav.header(sound.max_recording_size)) catch e { return ending_for(e) }
 
-  var listener = Listener.new(open), unanswered = 0s, due = Clock.monotonic() - lead
+  var unanswered = 0s, due = Clock.monotonic() - lead
   while obey_keys(edit listener) and not listener.is_finished() {
     // If the output was held up, go on from now instead of racing to make up the time.
     due = max(due + tick, Clock.monotonic() - lead)
     unanswered = if exchange(edit listener, socket, due) { 0s } else { unanswered + tick }
     if listener.player.is_dry() {
       if listener.has_recording_changed { fail wire.Refusal.recording_changed }
-      if unanswered > patience { return io.report(1, "the server isn't answering") }
+      if unanswered > patience { return :unanswered }
     }
 
-    io.write_stdout(sound.to_bytes(listener.play_tick()))
+    if tasks.is_canceled() { break }
+    io.write_stdout(sound.to_bytes(listener.player.peek(tick_size))) catch e {
+      return ending_for(e)
+    }
+
+    _ = listener.play_tick()
   }
 
-  if not leave_bookmark(edit listener, socket) {
-    Log.line("the server may have missed your last phrase")
-  }
+  :stopped
+}
 
-  0
+fn ending_for(take e: io.Error) -> Ending {
+  if e.reason is :canceled { :stopped } else { :output_failed(e) }
 }
 
 // Sends one request, and takes the replies that have come by the deadline. Returns whether any did.

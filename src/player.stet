@@ -162,3 +162,19 @@ pub fn Player.play(edit self, count: Size) -> List<Sample> {
     @next_sample()
   })
 }
+
+// Returns what `play` would, without moving on.
+pub fn Player.peek(self, count: Size) -> List<Sample> {
+  claim result.size == count
+  claim every at, sample in result { sample == (@upcoming().get(at) else 0) }
+
+  var samples = copy @speech[@position..].first_items(count)
+  for at, cleared in @queue {
+    pause = if at == 0 { @pause_left(cleared) } else { cleared.pause }
+    samples.grow_by(min(pause, count - samples.size), 0)
+    samples.extend(cleared.samples.first_items(count - samples.size))
+  }
+
+  samples.grow_to(count, 0)
+  samples
+}

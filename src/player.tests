@@ -33,3 +33,18 @@ test "a skip finishes the phrase, and still leaves a pause" {
   player.add(Cleared { phrase: 9, pause: 3, samples: [9] })
   expect player.play(6) == [2, 3, 0, 0, 0, 9]
 }
+
+type Count = Size where it <= 12
+type Queued = List<(Count, Count)> where it.size <= 4
+
+test "peeking gives just what then plays" (queued: Queued, counts: List<Count>) {
+  var player = Player.new()
+  for phrase, (pause, size) in queued {
+    player.add(Cleared { phrase, pause, samples: List.filled_by(size + 1, at => i16(at + 1)) })
+  }
+
+  for count in counts {
+    peeked = player.peek(count)
+    expect player.play(count) == peeked
+  }
+}
