@@ -29,11 +29,13 @@
 - After a skip, the heading keeps its own pause. The start of a book has at least half a second.
 - Every way of stopping ends the sound at once, and resuming repeats that phrase, even if a skip was waiting for it to end. A finished book resumes at its last phrase.
 - A phrase has begun once its first sample has been written. Any failure to write, such as a full disk, leaves the bookmark as closing the player does.
+- Once a signal has stopped the sound, another doesn't cut short the wait to leave the bookmark. After `q` or a closed player, two Ctrl-Cs do.
 - Bookmarks are saved each second and at shutdown, so a crash can lose the latest second's moves. A failing disk doesn't stop the book.
 - If a student plays a book on two devices, the bookmark is the latest phrase that the server heard had begun.
 - A student may make 100 requests a second and have 8 streams. A ninth closes the most idle.
 - The listener buffers about 30 s. It gives up when it has nothing to play and the server has been silent for 2 minutes. Time in which the listener was suspended or its output was held up doesn't count.
 - If the server refuses a listener partway through a book, the phrases that were cleared are played before it stops and says why.
 - A listener that finds its recording changed plays the phrases that were cleared, says so and exits with 1, without moving the bookmark. Any difference in the samples is a change. A fresh file or new headings alone aren't. If the old recording is put back before those phrases run out, the book goes on.
+- A student who stops is also told of a change that the listener has found by the time it ends, and `q` then exits with 1.
 - The server won't start if a book is unreadable, has no speech, or has headings out of order.
 - If `narrate` is cut short, the book has its old recording or its new one, and that recording's headings or none. Running it again finishes the job.

@@ -8,6 +8,7 @@ import queue
 import settings
 import sockets
 import tasks
+import unix
 import ./listener { Listener, tick_size }
 import ./sound
 import ./wav
@@ -25,6 +26,8 @@ const parting_patience = 3s
 
 // A signal ends the listener after this long, whatever it's waiting for.
 const signal_grace = 4_500ms
+
+const missed_warning: Literal = "the server may have missed your last phrase"
 
 // Any more wait for the next tick, so that a flood can't hold up the sound.
 const max_replies_per_tick = 256
@@ -77,10 +80,8 @@ fn play_and_leave(socket: net.Socket, open: Open) -> u8 {
   ending = play(edit listener, socket)
   if ending is :unanswered { return io.report(1, "the server isn't answering") }
 
-  if not tasks.uncanceled(forever, () => leave_bookmark(edit listener, socket)) {
-    Log.line("the server may have missed your last phrase")
-  }
-
+  leave_bookmark_or_warn(edit listener, socket)
+  if listener.has_recording_changed { fail wire.Refusal.recording_changed }
   if ending is :output_failed(e) { fail e }
   0
 }
@@ -134,6 +135,19 @@ fn exchange(edit listener: Listener, socket: net.Socket, deadline: MonotonicTime
   }
 
   has_heard
+}
+
+fn leave_bookmark_or_warn(edit listener: Listener, socket: net.Socket) {
+  // A second Ctrl-C would end the program at once.
+  ignored: List<unix.SignalKind> = if tasks.is_canceled() { [:int] } else { [] }
+  is_left = sockets.ignore_signals(ignored, () => {
+    tasks.uncanceled(forever, () => leave_bookmark(edit listener, socket))
+  }) catch refusal {
+    Log.line("{missed_warning}")
+    fail refusal
+  }
+
+  if not is_left { Log.line("{missed_warning}") }
 }
 
 // Reports until the server has answered a report that names the last phrase.

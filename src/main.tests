@@ -837,3 +837,39 @@ test "however and whenever a student stops, the sound ends and they resume at it
     expect phrases_heard(listen_to_lecture())[0].starts_with(last)
   })
 }
+
+test "a second signal doesn't cut short the wait to leave a bookmark" {
+  with_lecture(listener => {
+    (first, second) = each(
+      (Stop.ctrl_c, Stop.ctrl_c),
+      (:sighup, :sighup),
+      (:close_player, :ctrl_c),
+      (:quit, :sigterm),
+    )
+    stop_during_outage(listener, first)
+    wait(500ms)
+    stop(listener, second)
+    wait(500ms)
+    heal_network()
+    expect listener.wait_for_exit(1s) == second.exit_code
+    expect next_run_begins_with() == 6
+  })
+}
+
+test "a student who stops after the recording has changed is told, and their bookmark stays" {
+  set_time_limit(120s)
+  with_lecture(listener => {
+    wait_for_phrase(listener, 4)
+    partition([host("home")])
+    send_sigterm()
+    serve_lecture(lecture(numbers(3, 25)))
+    wait(each(5s, 40s))  // There's still something to play, or there isn't.
+    way = each(Stop.all)
+    stop(listener, way)
+    wait(1s)
+    heal_network()
+    expect listener.wait_for_exit(3s) == if way is :quit { 1 } else { way.exit_code }
+    expect listener.stderr() == missed_message + changed_message
+    expect next_run_begins_with() == 7
+  })
+}
