@@ -170,6 +170,8 @@ pub fn Player.peek(self, count: Size) -> List<Sample> {
 
   var samples = copy @speech[@position..].first_items(count)
   for at, cleared in @queue {
+    invariant samples == Player { ..self, queue: @queue[..at] }.upcoming().first_items(count)
+
     pause = if at == 0 { @pause_left(cleared) } else { cleared.pause }
     samples.grow_by(min(pause, count - samples.size), 0)
     samples.extend(cleared.samples.first_items(count - samples.size))
