@@ -1,13 +1,5 @@
 # Notes
 
-## Open questions about the spec
-- **Should a skip cut off the phrase that's playing?** Most players do, but that would shorten speech. Here the phrase is finished first.
-- **What is a pause's minimum?** The spec gives none. Here it's half of what the narrator left, and never under 120 ms, so a paragraph's break still sounds longer than a comma.
-- **Who is a student?** Resuming needs a name that nobody else can use. Here the operator gives each student a token.
-- **Should a listener keep its own copy of the student's place?** Here only the server does. So a student who stops during an outage hears up to about 30 s again. After `q` the listener tries for 3 s and then warns them. After Ctrl-C, or if its player is closed, it doesn't try.
-- **Should there be a key to pause?** Here the student can only pause their player. The bookmark follows the sound that's been written, so it can then be ahead by what the pipe holds, about 4 s, and keys wait until the player reads again.
-- **How long may a pause be?** The spec sets no limit. With a round trip of 3 s or more, the listener can ask for more than the link's queue holds, and the repairs can cause a pause of 15 s. Asking for less shortens those, but makes a long, lossy link much slower.
-
 ## Rules that must always hold
 1. **I never hear a phrase stall.** It's cleared to play only when I've acknowledged all of its packets.
 2. **Only silence is lengthened or shortened.** No sound in the recording is ever treated as a pause.
@@ -20,18 +12,23 @@
 
 ## Other rules that a user would notice
 - A pause is at least 200 ms in which no sample is beyond ±330. The phrase on each side keeps 40 ms of it, and pauses are measured without those.
+- A pause's minimum is half the narrator's, and at least 120 ms. It has no maximum.
 - A pause's room noise isn't sent, so it plays as pure silence. The quiet after the last phrase isn't played, and a listener's very first phrase doesn't wait for its pause.
 - Pauses stretch while the listener has under 6 s to play, or early in a stream, under half of what has come. They shorten only while it has over 10 s.
 - A pause also lasts for as long as the next phrase takes to arrive. That time is made up later too.
 - A skip, a resume or a restart of the server forgets any time that hadn't been made up.
+- A skip finishes the phrase that's playing.
 - Skipping back goes to the current section's heading, or from a heading to the one before, or else to the start. Skipping forward with no heading left repeats the current phrase.
 - Every `n`, `p` and `q` in a typed line counts, even inside a word. Skips that come together add up, so an `n` and a `p` cancel. A skip drops what's buffered, so during an outage it's followed by silence.
 - After a skip, the heading keeps its own pause. The start of a book has at least half a second.
 - Every way of stopping ends the sound at once, and resuming repeats that phrase, even if a skip was waiting for it to end. A finished book resumes at its last phrase.
 - A phrase has begun once its first sample has been written. Any failure to write, such as a full disk, leaves the bookmark as closing the player does.
 - Once a signal has stopped the sound, another doesn't cut short the wait to leave the bookmark. After `q` or a closed player, two Ctrl-Cs do.
+- There's no key to pause. Keys wait while the player isn't reading, but a signal still ends the listener within 5 s.
+- Only the server keeps a student's place.
 - Bookmarks are saved each second and at shutdown, so a crash can lose the latest second's moves. A failing disk doesn't stop the book.
 - If a student plays a book on two devices, the bookmark is the latest phrase that the server heard had begun.
+- The operator gives out tokens.
 - A student may make 100 requests a second and have 8 streams. A ninth closes the most idle.
 - The listener buffers about 30 s. It gives up when it has nothing to play and the server has been silent for 2 minutes. Time in which the listener was suspended or its output was held up doesn't count.
 - If the server refuses a listener partway through a book, the phrases that were cleared are played before it stops and says why.

@@ -16,9 +16,14 @@ Listen from another terminal. The sound is a WAV stream in real time, so to hear
 
 Type `n` for the next heading, `p` for the previous one or `q` to quit, and then Enter. The next run resumes at your last phrase, unless you add `--from-start`.
 
+Ctrl-C, SIGTERM, SIGHUP and closing your player keep your place too. Like `q`, each stops the sound at once, tries for 3 s to leave the bookmark, and warns you if it can't. The listener then ends by that signal, or with 1 if the player was closed.
+
 - **A book** is `NAME.wav` (16-bit mono at 8 kHz), and optionally `NAME.headings`, with a line such as `20000 Inside the nucleus` for each heading, in milliseconds. The made-up voice sings vowels, and not words.
 - **Books are read at startup** and kept in memory, at 58 MB for each hour. Loading one takes twice that.
 - **Bookmarks** are saved in `data/`, or the folder in `DATA`. `STUDENTS` takes more students after commas.
+- **Only the server keeps your place,** so stopping during a longer outage means hearing up to about 30 s again.
+- **There's no key to pause.** Pausing your player can put the bookmark about 4 s ahead.
+- **If a restart changes the recording,** the listener plays the phrases that were cleared, says "the recording has changed" and exits with 1. The next run resumes at the bookmark's time in the new recording, which may be another place in the text.
 - **Nothing is encrypted,** so anyone who can watch the network can read a token.
 
 ## What's proved
@@ -30,6 +35,8 @@ The numbers are those of the rules in NOTES.md. A proof says what a call does if
 4. **The narrator's samples, in order.** Each packet holds the recording's samples for its number. Every message reads back from its bytes as it was written. However such replies are lost, repeated or reordered, the listener plays only the book's own phrases, whole, and leaves none out and repeats none between skips.
 5. **Hurried only for lost time.** A stream's lost time is just the extra waiting that the listener reported, plus what its permits added, less what they made up. Each new pause is stretched just when the buffer is low, by at most 1.5 s, and shortened just when there's time to make up and the buffer can spare it, by no more than that time. A permit never changes once it's given. The listener reports its buffer and its extra waiting exactly.
 6. **My place is mine.** Only a report moves a bookmark. It has to come from the address that opened its stream, and it moves just the bookmark of that stream's student and book, to the phrase that it names. The listener names only the last phrase to begin, and takes it as bookmarked only once a report that named it has been answered. Opening a book looks up only the token's own student's bookmark, which in an unchanged recording leads back to its phrase. Opening a stream, or reporting on one, changes no other student's. When the listener leaves a stream, it names it in asking for the next, and the server closes it as it opens that one.
+7. **One recording.** Each stream is opened with the fingerprint of its book's samples. Whenever the listener leaves a stream, it names that fingerprint in asking for the next, and the server opens no stream of a book with another. Once it's told of a change, the listener sends no report until a stream opens again.
+8. **However I stop.** Sound counts as played only after a write has succeeded. If the student stops or the output fails, the listener goes on to its attempt to leave the bookmark. That the attempt works is only tested.
 
 These are proved too:
 - A report on a student's own stream is answered unless it's stale, can't be true or is over their quota. The answer has every repair that was asked for, and then new packets in order, as many as the listener has room for, up to 8 in all. It holds back no permit that's been earned unless it already has 32.
@@ -38,15 +45,17 @@ These are proved too:
 - Reading a datagram never panics, and nor does a stream's answering a report.
 
 ### Where the proofs stop
-- The server and the listener are proved apart, against the same terms, in src/fidelity.stet and src/wire_layout.stet. The listener's proofs suppose that replies arrive undamaged and come from one unchanged recording, and that a stream opens at the phrase that was asked for. The server's suppose that a listener uses a new nonce for each new place or book.
+- The server and the listener are proved apart, against the same terms, in src/fidelity.stet and src/wire_layout.stet. The listener's proofs suppose that replies arrive undamaged and come from one recording, which is what rule 7 is for, and that a stream opens at the phrase that was asked for. The server's suppose that a listener uses a new nonce for each new place or book.
 - They don't say that a book ever gets through. Nor do they say how far a pause is stretched or shortened, within the limits above.
-- They trust Stet's libraries for tokens, quotas and the store.
+- They trust Stet's libraries for tokens, quotas and the store, and that different recordings have different fingerprints, which are 128 bits of a SHA-256.
 
 ## What's only tested
 - The whole path. What a student hears is compared with the recording, and with a model of their skips and resumes, over simulated links that lose, repeat, reorder and throttle datagrams while the server restarts and the listener changes its address. It's also tried with 200 students on real sockets.
 - That the server takes an honest listener's reports, that each lost packet is asked for in the end, and that the listener's window keeps up with a link whose delay changes.
 - That damaged datagrams are dropped, and the reading and replacing of WAV and headings files.
-- The loops around the sockets: that the server sends every reply, and the `listen` command's keys, clock and output, and its leaving a bookmark as it quits.
+- The loops around the sockets: that the server sends every reply, and the `listen` command's keys, clock and output.
+- That every way of stopping leaves the bookmark, or warns, and that a signal ends a listener whose player has stopped reading.
+- That a change to any sample is noticed, that the student is told, and that new headings alone don't stop the book.
 - That a bookmark which has moved is found again, even through crashes and disk faults, and that a late report from before a skip can't move it. It's proved only that a save changes no other bookmark, and drops no newer move.
 - That the replies to one student are the same wherever another's place is.
 - Refusing bad tokens, and the quotas.
