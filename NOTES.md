@@ -9,6 +9,8 @@
 6. **I come back to the phrase that I was last hearing,** and nobody else can move my place.
 7. **In one run of the listener, all that I hear comes from one recording.**
 8. **However I stop, I come back to the last phrase that began,** if the server can be reached within 3 s with the same recording. That covers `q`, Ctrl-C, SIGTERM, SIGHUP and closing my player.
+9. **Each move counts once, in the order typed,** and leads to just the phrase that the rules give, however datagrams are lost, repeated or reordered.
+10. **A refused move, a mistyped line or a `w` never loses my place.** I hear every phrase, once each, and my bookmark follows only what I hear.
 
 ## Other rules that a user would notice
 - A pause is at least 200 ms in which no sample is beyond ±330. The phrase on each side keeps 40 ms of it, and pauses are measured without those.
@@ -16,12 +18,18 @@
 - A pause's room noise isn't sent, so it plays as pure silence. The quiet after the last phrase isn't played, and a listener's very first phrase doesn't wait for its pause.
 - Pauses stretch while the listener has under 6 s to play, or early in a stream, under half of what has come. They shorten only while it has over 10 s.
 - A pause also lasts for as long as the next phrase takes to arrive. That time is made up later too.
-- A skip, a resume or a restart of the server forgets any time that hadn't been made up.
-- A skip finishes the phrase that's playing.
-- Skipping back goes to the current section's heading, or from a heading to the one before, or else to the start. Skipping forward with no heading left repeats the current phrase.
-- Every `n`, `p` and `q` in a typed line counts, even inside a word. Skips that come together add up, so an `n` and a `p` cancel. A skip drops what's buffered, so during an outage it's followed by silence.
-- After a skip, the heading keeps its own pause. The start of a book has at least half a second.
-- Every way of stopping ends the sound at once, and resuming repeats that phrase, even if a skip was waiting for it to end. A finished book resumes at its last phrase.
+- A move, a resume or a restart of the server forgets any time that hadn't been made up.
+- Each command starts from where the last move led, if that phrase hasn't begun, and otherwise from the last phrase that had begun when it was typed. Before any has, it starts from the phrase that the run opens at.
+- A move finishes the phrase that's playing, and drops what's buffered. No phrase begins until the server has said where the move leads, so during an outage it's followed by silence.
+- After a move, the new phrase keeps its own pause. The start of a book has at least half a second.
+- A refused move keeps the buffer and the phrase to return to. If waiting for the refusal lengthens a pause, that time is made up later.
+- `p` goes to the current section's heading, or from a heading to the one before, or else to the start. `n` with no heading left repeats the current phrase.
+- `g` with any digits is a command, so `g0` and `g100000` get "no such page". `--page` leaves nothing for `r` to return to.
+- Commands are in lower case, and only spaces may come between them. A number may have leading zeros. An empty line does nothing.
+- A mistyped line is answered at once. The other messages come in the order typed, and may wait for the server. After a restart, commands follow its new headings and pages.
+- `w` cuts each title to 120 bytes, between characters, and escapes control characters. A heading with no title ends sections as any other does, but isn't named.
+- Commands before a stop, or the end of the book, are still answered during the 3 s for leaving the bookmark, but move nothing. Those after a `q` are ignored.
+- Every way of stopping ends the sound at once, and resuming repeats that phrase, even if a move was waiting for it to end. A finished book resumes at its last phrase.
 - A phrase has begun once its first sample has been written. Any failure to write, such as a full disk, leaves the bookmark as closing the player does.
 - Once a signal has stopped the sound, another doesn't cut short the wait to leave the bookmark. After `q` or a closed player, two Ctrl-Cs do.
 - There's no key to pause. Keys wait while the player isn't reading, but a signal still ends the listener within 5 s.
@@ -33,6 +41,8 @@
 - The listener buffers about 30 s. It gives up when it has nothing to play and the server has been silent for 2 minutes. Time in which the listener was suspended or its output was held up doesn't count.
 - If the server refuses a listener partway through a book, the phrases that were cleared are played before it stops and says why.
 - A listener that finds its recording changed plays the phrases that were cleared, says so and exits with 1, without moving the bookmark. Any difference in the samples is a change. A fresh file or new headings alone aren't. If the old recording is put back before those phrases run out, the book goes on.
+- Once the recording has changed, `w` gets no answer, and a move ends the book after the phrase that's playing, even a `g` to a page that the book never had.
 - A student who stops is also told of a change that the listener has found by the time it ends, and `q` then exits with 1.
-- The server won't start if a book is unreadable, has no speech, or has headings out of order.
+- The server won't start if a book is unreadable, has no speech, or has headings out of order. Nor will it if a page's number is outside 1 to 99999 or doesn't rise, or its time falls or comes after the last phrase. `narrate` refuses such a script.
+- Pages are ordered only among themselves, and so are headings. Extra spaces after a line's time, or at its end, don't count.
 - If `narrate` is cut short, the book has its old recording or its new one, and that recording's headings or none. Running it again finishes the job.
