@@ -1,15 +1,24 @@
-// A recording that's ready to send: its phrases, its headings and its numbered packets.
+// A recording that's ready to send: its phrases, its headings, its pages and its numbered packets.
 import ./phrases { Phrase }
 import ./sound { Fingerprint, Recording, Sample }
 
 // The most samples in a packet, which is 64 ms. A packet never holds parts of two phrases.
 pub const packet_size = 512
 
+pub type Level = Int where 1 <= it <= 6  // Level 1 is the outermost.
+pub type PageNumber = Int where 1 <= it <= 99_999
+
+pub data Heading { phrase: Size, level: Level, title: Text }
+
+// A print page, which begins at this sample, and so with this phrase.
+pub data Page { number: PageNumber, sample: Size, phrase: Size }
+
 pub type Book {
   pub readonly samples: Recording,
   pub readonly fingerprint: Fingerprint,
   pub readonly phrases: List<Phrase>,
-  pub readonly headings: List<Size> = [],  // the phrases in which the narrator reads one
+  pub readonly headings: List<Heading> = [],
+  pub readonly pages: List<Page> = [],
 
   // Packets are numbered through the whole book. Phrase n has those from `first_packets[n]` up to
   // `first_packets[n + 1]`.
@@ -23,8 +32,15 @@ pub type Book {
   claim @phrases.size <= @first_packets[@phrases.size] <= @samples.size
   claim every phrase in @phrases { phrase.pause <= sound.max_recording_size }
   claim every at, heading in @headings {
-    heading < @phrases.size and every earlier in 0..at { @headings[earlier] < heading }
+    heading.phrase < @phrases.size
+      and every earlier in 0..at { @headings[earlier].phrase < heading.phrase }
   }
+  claim every at, page in @pages {
+    page.phrase < @phrases.size and every earlier in 0..at {
+      @pages[earlier].number < page.number and @pages[earlier].phrase <= page.phrase
+    }
+  }
+  claim every page in @pages { @is_first_to_end_after(page.phrase, page.sample) }
 
 pub spec fn numbers_packets(first_packets: [Size], spoken: [Phrase]) -> Bool {
   first_packets.size == spoken.size + 1
@@ -42,6 +58,9 @@ pub table Fault        | message: Literal {
   no_speech            | "the recording has no speech"
   heading_too_late     | "a heading comes after the last phrase"
   heading_out_of_order | "a heading isn't at a later phrase than the one before it"
+  page_too_late        | "a page comes after the last phrase"
+  page_too_early       | "a page has an earlier time than the one before it"
+  page_out_of_order    | "a page's number isn't above the one before it"
 }
 
 pub fn Book.new(take samples: Recording) -> Book fails Fault {
@@ -114,16 +133,18 @@ pub fn Book.packet(self, packet: Size) -> [Sample] {
 // ## Headings
 
 // `sample` may be anywhere in the heading's phrase, or in the pause before it.
-pub fn Book.add_heading(edit self, sample: Size) fails Fault {
+pub fn Book.add_heading(edit self, sample: Size, level: Level = 1, title: Str = "") fails Fault {
   claim if succeeds {
     @headings.last() is some(added)
       and @headings == old @headings + [added]
-      and @is_first_to_end_after(added, sample)
+      and @is_first_to_end_after(added.phrase, sample)
+      and added.level == level
+      and added.title == title
   }
 
   phrase = @phrase_at(sample) else fail :heading_too_late
-  if @headings.last() is some(last) and last >= phrase { fail :heading_out_of_order }
-  @headings.push(phrase)
+  if @headings.last() is some(last) and last.phrase >= phrase { fail :heading_out_of_order }
+  @headings.push(Heading { phrase, level, title })
 }
 
 // Returns the phrase that's this many headings after `from`, or before it if `count` is negative.
@@ -131,35 +152,60 @@ pub fn Book.add_heading(edit self, sample: Size) fails Fault {
 pub fn Book.skip(self, from: Size, count: i32) -> Size {
   require from <= @phrases.size
   claim result < @phrases.size or result == from
-  claim @headings.has(result) or result == if count < 0 { 0 } else { from }
+  claim @headings.any(heading => heading.phrase == result)
+    or result == if count < 0 { 0 } else { from }
 
   // A skip of one goes the right way, to the nearest heading on that side.
   claim if count == 1 {
     result >= from and every heading in @headings {
-      if heading > from { from < result <= heading }
+      if heading.phrase > from { from < result <= heading.phrase }
     }
   }
 
   claim if count == -1 {
     result <= from and every heading in @headings {
-      if heading < from { heading <= result < from }
+      if heading.phrase < from { heading.phrase <= result < from }
     }
   }
 
   // A longer one goes on from that heading, by one more for each.
   claim every at, heading in @headings {
-    if count > 0 and heading > from and (at == 0 or @headings[at - 1] <= from) {
-      result == @headings[min(at + count, @headings.size) - 1]
-    } else if count < 0 and heading < from and (@headings.get(at + 1) else from) >= from {
-      result == (@headings.get(at + 1 + count) else 0)
+    if count > 0 and heading.phrase > from and (at == 0 or @headings[at - 1].phrase <= from) {
+      result == @headings[min(at + count, @headings.size) - 1].phrase
+    } else if count < 0
+        and heading.phrase < from
+        and (@headings.get(at + 1)?.phrase else from) >= from {
+      result == (@headings.get(at + 1 + count)?.phrase else 0)
     }
   }
 
   if count < 0 {
-    earlier = @headings[..@headings.partition_point(heading => heading < from)]
-    return earlier.get(earlier.size + count) else 0
+    earlier = @headings[..@headings.partition_point(heading => heading.phrase < from)]
+    return earlier.get(earlier.size + count)?.phrase else 0
   }
 
-  later = @headings[@headings.partition_point(heading => heading <= from)..]
-  later.first_items(count).last() else from
+  later = @headings[@headings.partition_point(heading => heading.phrase <= from)..]
+  later.first_items(count).last()?.phrase else from
+}
+
+// ## Pages
+
+pub fn Book.add_page(edit self, sample: Size, number: PageNumber) fails Fault {
+  claim fails
+    == (sample >= phrases.end_of(@phrases, @phrases.size)
+      or ((old @pages).last() is some(last) and (number <= last.number or sample < last.sample)))
+  claim if succeeds {
+    @pages.last() is some(added)
+      and @pages == old @pages + [added]
+      and added.number == number
+      and added.sample == sample
+  }
+
+  phrase = @phrase_at(sample) else fail :page_too_late
+  if @pages.last() is some(last) {
+    if last.number >= number { fail :page_out_of_order }
+    if last.sample > sample { fail :page_too_early }
+  }
+
+  @pages.push(Page { number, sample, phrase })
 }

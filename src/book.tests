@@ -57,3 +57,14 @@ test "each heading needs a later phrase than the last" {
   expect book.add_heading(each(0, 35_999)) fails :heading_out_of_order
   expect book.add_heading(46_000) fails :heading_too_late
 }
+
+test "pages may share a phrase, but their numbers have to rise and their times can't fall" {
+  var book = book_with_headings()
+  book.add_page(9_000, 3)
+  book.add_page(9_000, 4)
+  book.add_page(10_999, 9)
+  expect book.pages.map(page => page.phrase) == [2, 2, 2]
+  expect book.add_page(20_000, each(8, 9)) fails :page_out_of_order
+  expect book.add_page(10_998, 10) fails :page_too_early
+  expect book.add_page(46_000, 10) fails :page_too_late
+}

@@ -16,3 +16,17 @@ pub fn recording(sizes: [Size], pause: Size = 4_000) -> List<Sample> {
 
   samples
 }
+
+// In a book with a phrase every 2.5 s, these lead to phrases 2, 2, 5, 8, 10, 15, 18, 18, 20 and 25.
+pub const textbook_headings = """
+  5500 Cells
+  5500 @11
+  13000 ## Membranes
+  21000 @12
+  25500 ### Pores
+  38000 ## The nucleus
+  45200 @14
+  45300 @15
+  50500 # Tissues
+  63000 ### Skin
+  """

@@ -29,8 +29,9 @@ type Command =
   | narrate(book: wire.ShortText, NarrateOptions)  // make up a recording of a script
 
 data NarrateOptions {
-  script: cli.File,  // a paragraph on each line, with "# " before each heading
-  into: cli.File,    // the folder of books
+  // on each line a paragraph, a heading such as "## Walls" or a page such as "@8"
+  script: cli.File,
+  into: cli.File,  // the folder of books
 }
 
 Command is cli.Cli

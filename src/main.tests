@@ -873,3 +873,31 @@ test "a student who stops after the recording has changed is told, and their boo
     expect next_run_begins_with() == 7
   })
 }
+
+// ## Finding the way about a textbook
+
+test "the server won't start with a page that's out of range or out of order" {
+  scenarios.run(main, autostart: false, () => {
+    (line, changed, reason) = each(
+      ("45300 @15", "45300 @14", "a page's number isn't above the one before it"),
+      ("45300 @15", "45100 @15", "a page has an earlier time than the one before it"),
+      ("45300 @15", "45300 @100000", "page 100000 isn't from 1 to 99999"),
+      ("45300 @15", "80000 @15", "a page comes after the last phrase"),
+      ("5500 @11", "5500 @0", "page 0 isn't from 1 to 99999"),
+    )
+    write_file("books/lecture.wav", wav.encode(lecture(numbers(0, 30))))
+    write_file("books/lecture.headings", fixtures.textbook_headings.replace(line, changed))
+    result = run_command("STUDENTS=ann:{ann} serve --listen 127.0.0.1:8090 --books books")
+    expect result.exit_code == 1
+    expect result.stderr.contains("can't use the book lecture: {reason}")
+  })
+}
+
+test "a script with a bad page makes no book" {
+  scenarios.run(main, autostart: false, () => {
+    write_file("script", each("@0\nOne.", "@2\nOne.\n@2\nTwo.", "One.\n@2"))
+    result = run_command("narrate cells --script script --into books")
+    expect result.exit_code == 1 and result.stderr.contains("can't use the book cells: ")
+    expect scenarios.read_file_bytes("books/cells.wav") is none
+  })
+}

@@ -2,7 +2,7 @@
 // rhythm: short gaps between words, pauses at punctuation, and room noise throughout.
 import math { pi, tau }
 import random
-import ./headings { Heading }
+import ./headings { Entry }
 import ./sound { Sample, millisecond }
 
 const room_noise = 60
@@ -19,15 +19,15 @@ table Vowel | low: F64 | high: F64 {
   u         | 320.0    | 870.0
 }
 
-pub data Narration { samples: List<Sample> = [], headings: List<Heading> = [] }
+pub data Narration { samples: List<Sample> = [], headings: List<Entry> = [] }
 
-// Each line of the script is a paragraph, or a heading if it begins with "# ".
+// Each line of the script is a paragraph, a heading such as `## Walls` or a page such as `@8`.
 pub fn narrate(script: Str) -> Narration {
   var narration = Narration {}
   for line in script.lines() {
-    if line.strip_prefix("# ") is some(title) {
-      narration.headings.push(Heading { sample: narration.samples.size, title })
-      narration.say(title)
+    if headings.parse_mark(line) is some(mark) {
+      narration.headings.push(Entry { sample: narration.samples.size, mark })
+      if mark is :heading(_, title) { narration.say(title) }
     } else {
       narration.say(line)
     }

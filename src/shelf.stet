@@ -1,7 +1,8 @@
-// The folder of books, in which NAME.wav is a recording and NAME.headings lists its headings.
+// The folder of books, in which NAME.wav is a recording and NAME.headings lists its headings and
+// pages.
 import io
 import ./book { Book }
-import ./headings { Heading }
+import ./headings { Entry }
 import ./narrator { Narration }
 import ./sound { Recording }
 import ./wav
@@ -35,16 +36,24 @@ fn load_book(folder: Path, name: Str) -> Book {
   build(samples, listed) catch fault { fail BadBook { name, reason: "{fault.message}" } }
 }
 
-pub fn build(take samples: Recording, listed: [Heading]) -> Book {
+pub fn build(take samples: Recording, listed: [Entry]) -> Book {
   var book = Book.new(samples)
-  for heading in listed { book.add_heading(heading.sample) }
+  for entry in listed {
+    match entry.mark {
+      :heading(level, title) => book.add_heading(entry.sample, level, title)
+      :page(number) => book.add_page(entry.sample, number)
+    }
+  }
 
   book
 }
 
 // Makes up a recording of the script, and puts it on the shelf in place of any of that name.
 pub fn add_made_up(folder: Path, name: Str, script: Str) -> Book {
-  Narration { samples, headings: listed } = narrator.narrate(script)
+  Narration { samples, headings: listed } = narrator.narrate(script) catch e {
+    fail BadBook { name, reason: "{e}" }
+  }
+
   recording = Recording.of(samples)
     else fail BadBook { name, reason: "it's too long for a WAV file" }
   book = build(recording, listed) catch fault { fail BadBook { name, reason: "{fault.message}" } }
@@ -55,7 +64,7 @@ pub fn add_made_up(folder: Path, name: Str, script: Str) -> Book {
 
 // Both files are written before either is replaced, so a full disk leaves the book as it was. The
 // old headings go first, so a crash can't leave a recording with another's.
-fn save_book(folder: Path, name: Str, samples: Recording, listed: [Heading]) {
+fn save_book(folder: Path, name: Str, samples: Recording, listed: [Entry]) {
   recording_file: Path = "{folder}/{name}.wav"
   headings_file: Path = "{folder}/{name}.headings"
   recording_draft: Path = "{folder}/{name}.wav.draft"
