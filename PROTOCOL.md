@@ -21,7 +21,7 @@ Numbers are big-endian and unsigned, and take 4 bytes unless a size is given. Te
 |-|-|-|
 | `O` open | listener | nonce (8), token (text), book (text), place, and optionally `S`, the stream (16) that it replaces and that stream's recording (16) |
 | `o` opened | server | stream (16), nonce (8), first phrase, first packet, number of phrases in the book, recording (16) |
-| `x` refused | server | nonce (8), reason (1): 1 bad token, 2 try later, 3 no such book, 4 no such phrase, 5 the recording has changed |
+| `x` refused | server | nonce (8), reason (1): 1 bad token, 2 try later, 3 no such book, 4 no such phrase, 5 the recording has changed, 6 no such page |
 | `R` report | listener | stream (16), serial, acknowledged, wanted, permitted, buffered, overrun, playing, missing |
 | `a` audio | server | stream (16), packet, and 1 to 512 samples, which are signed, 16-bit and little-endian |
 | `s` status | server | stream (16), serial, sent, and up to 32 permits of: phrase, pause, end packet |
@@ -31,6 +31,7 @@ Numbers are big-endian and unsigned, and take 4 bytes unless a size is given. Te
 Repeat an open, with the same nonce, until it's answered. To skip, open another stream with a new nonce. The place is one of:
 - `B`: the student's bookmark, or else the start.
 - `P` and a phrase. That may be the number of phrases, for a stream with nothing left to send.
+- `G` and a print page's number: the phrase with which that page begins.
 - `H`, a phrase and a signed count: that many headings after the phrase, or before it.
 
 A stream works only from the address and port that opened it, and its first report closes the earlier ones from there. After `u`, go on playing, and open a stream at the first phrase that has no permit.

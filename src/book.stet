@@ -209,3 +209,14 @@ pub fn Book.add_page(edit self, sample: Size, number: PageNumber) fails Fault {
 
   @pages.push(Page { number, sample, phrase })
 }
+
+// Returns the phrase with which that page begins.
+pub fn Book.find_page(self, number: Int) -> Size? {
+  claim (result is none) == every page in @pages { page.number != number }
+  claim every page in @pages {
+    if page.number == number { result == page.phrase }
+  }
+
+  page = try @pages.get(@pages.partition_point(earlier => earlier.number < number))
+  if page.number == number { page.phrase } else { none }
+}

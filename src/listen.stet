@@ -9,10 +9,11 @@ import settings
 import sockets
 import tasks
 import unix
+import ./book { PageNumber }
 import ./listener { Listener, tick_size }
 import ./sound
 import ./wav
-import ./wire { Open, ShortText }
+import ./wire { Open, Place, ShortText }
 
 const tick: Duration = Duration.from_ms(tick_size / sound.millisecond)
 
@@ -35,9 +36,15 @@ const max_replies_per_tick = 256
 pub data Options {
   server: settings.Peer,  // the server's UDP address
   from_start: Bool,       // ignore the bookmark
-}
+  page: Int?,             // start at this print page
+} where page is none or not from_start, "--page can't be used with --from-start"
 
 pub Options is cli.Cli
+
+fn Options.place(self) -> Place {
+  number = @page else return if @from_start { :phrase(0) } else { :bookmark }
+  :page(PageNumber.of(number) else fail wire.Refusal.no_such_page)
+}
 
 type Key = next | previous | quit
 
@@ -49,11 +56,12 @@ fn keyboard(take request: queue.Request<Key>) -> queue.Response<Key> { Keyboard.
 pub fn run(book: ShortText, options: Options) -> u8 {
   secret = settings.secret("TOKEN") else return io.report(2, "set TOKEN to the student's token")
   token = ShortText.of(copy Str(secret.expose())) else return io.report(2, "TOKEN is too long")
+  place = options.place() catch refusal { return io.report(1, "{refusal.message}") }
   :ok(socket) = Udp.connect(options.server.host, options.server.port)
     else return io.report(1, "can't reach the server")
 
   nonce = u64(clock.random_id(Int.max_value()))
-  open = Open { nonce, token, book, place: if options.from_start { :phrase(0) } else { :bookmark } }
+  open = Open { nonce, token, book, place }
   (exit_code, received) = sockets.until_signal([:int, :term, :hup], signal_grace, () => {
     with Keyboard = queue.Queue<Key>.new(16) {
       tasks.cancel_when(() => play_and_leave(socket, open), read_keys) catch wire.Refusal(refusal) {

@@ -624,8 +624,9 @@ fn serve_lecture(samples: List<Sample>, headings: Str = "0 One\n30000 Two\n") {
   start(["serve", "--listen", "{main_host().address()}:8090", "--books", "books"])
 }
 
-fn listen_to_lecture() -> HostProcess {
-  host("home").start_command("TOKEN={ann} listen --server {main_host().address()}:8090 lecture")
+fn listen_to_lecture(options: Str = "") -> HostProcess {
+  server = "{main_host().address()}:8090"
+  host("home").start_command("TOKEN={ann} listen --server {server} lecture {options}")
 }
 
 // Ann has just begun a lecture of 25 phrases.
@@ -899,5 +900,34 @@ test "a script with a bad page makes no book" {
     result = run_command("narrate cells --script script --into books")
     expect result.exit_code == 1 and result.stderr.contains("can't use the book cells: ")
     expect scenarios.read_file_bytes("books/cells.wav") is none
+  })
+}
+
+// The lecture has 30 phrases, with levels and pages.
+fn with_textbook(scene: fn()) {
+  with_server(() => {
+    send_sigterm()
+    serve_lecture(lecture(numbers(0, 30)), fixtures.textbook_headings)
+    scene()
+  })
+}
+
+test "--page starts at that page, and one that's refused leaves the bookmark alone" {
+  with_textbook(() => {
+    first = listen_to_lecture()
+    wait_for_phrase(first, 3)
+    first.type_text("g14 q\n")
+    expect first.wait_for_exit(1s) == 0
+
+    for page in [13, 10, 16, 0, 100_000, (1 << 32) + 12] {
+      refused = listen_to_lecture("--page {page}")
+      expect refused.wait_for_exit(1s) == 1 and refused.stderr() == "no such page\n"
+    }
+
+    expect listen_to_lecture("--page 12 --from-start").wait_for_exit(1s) == 2
+    (options, phrase) = each(("", 3), ("--page 12", 8))
+    listener = listen_to_lecture(options)
+    wait(2s)
+    expect phrases_begun(listener) == [phrase]
   })
 }

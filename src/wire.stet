@@ -40,6 +40,7 @@ pub data Replaced { stream: Uuid, recording: Fingerprint }
 pub type Place =
   | bookmark
   | phrase(Number)
+  | page(Number)
   | heading(from: Number, count: i32)  // this many headings after that phrase, or before it
 
 // All that the server needs to know of a listener, so that a lost report needn't be repeated.
@@ -89,6 +90,7 @@ pub table Refusal   | code: u8 | message: Literal {
   no_such_book      | 3        | "the server has no such book"
   no_such_phrase    | 4        | "the book has no such phrase"
   recording_changed | 5        | "the recording has changed, so your place may have moved"
+  no_such_page      | 6        | "no such page"
 }
 
 // A datagram that's damaged, or belongs to some other protocol.
@@ -176,6 +178,10 @@ fn put_place(edit out: List<u8>, place: Place) {
     :phrase(phrase) => {
       out.push('P')
       put_numbers(edit out, [phrase])
+    }
+    :page(number) => {
+      out.push('G')
+      put_numbers(edit out, [number])
     }
     :heading(from, count) => {
       out.push('H')
@@ -302,6 +308,7 @@ fn read_place(edit body: Cursor) -> Place {
   match body.u8() {
     'B' => :bookmark
     'P' => :phrase(body.be32())
+    'G' => :page(body.be32())
     'H' => :heading(body.be32(), i32.wrap(body.be32()))
     else => fail Malformed {}
   }

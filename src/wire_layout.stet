@@ -52,6 +52,7 @@ spec fn refusal_byte(reason: Refusal) -> u8 {
     :no_such_book => 3
     :no_such_phrase => 4
     :recording_changed => 5
+    :no_such_page => 6
   }
 }
 
@@ -95,6 +96,7 @@ spec fn place_bytes(place: Place) -> List<u8> {
   match place {
     :bookmark => ['B']
     :phrase(phrase) => ['P'] + number_bytes(phrase)
+    :page(number) => ['G'] + number_bytes(number)
     :heading(from, count) =>
       ['H'] + number_bytes(from) + number_bytes(Int(count).floor_mod(1 << 32))
   }
