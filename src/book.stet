@@ -188,6 +188,32 @@ pub fn Book.skip(self, from: Size, count: i32) -> Size {
   later.first_items(count).last()?.phrase else from
 }
 
+// Returns the first heading after `from` that's no deeper than this, or else `from`.
+pub fn Book.next_heading(self, from: Size, deepest: Level) -> Size {
+  claim result == from or (result > from and @has_heading(result, deepest))
+  claim every heading in @headings {
+    if heading.level <= deepest and heading.phrase > from { from < result <= heading.phrase }
+  }
+
+  later = @headings[@headings.partition_point(heading => heading.phrase <= from)..]
+  later.first_where(heading => heading.level <= deepest)?.phrase else from
+}
+
+// Returns the last heading before `from` that's no deeper than this, or else the start.
+pub fn Book.previous_heading(self, from: Size, deepest: Level) -> Size {
+  claim result == 0 or (result < from and @has_heading(result, deepest))
+  claim every heading in @headings {
+    if heading.level <= deepest and heading.phrase < from { heading.phrase <= result }
+  }
+
+  earlier = @headings[..@headings.partition_point(heading => heading.phrase < from)]
+  earlier.last_where(heading => heading.level <= deepest)?.phrase else 0
+}
+
+pub spec fn Book.has_heading(self, phrase: Int, deepest: Int) -> Bool {
+  any heading in @headings { heading.phrase == phrase and heading.level <= deepest }
+}
+
 // ## Pages
 
 pub fn Book.add_page(edit self, sample: Size, number: PageNumber) fails Fault {

@@ -1,4 +1,7 @@
 // Recordings for the other tests.
+import ./book { Book }
+import ./headings
+import ./shelf
 import ./sound { Sample }
 
 // Makes phrases of exactly these sizes, with this pause between them. Speech is a ramp that doesn't
@@ -30,3 +33,9 @@ pub const textbook_headings = """
   50500 # Tissues
   63000 ### Skin
   """
+
+// It has 30 phrases, and those headings and pages.
+pub fn textbook() -> Book {
+  samples = List.filled(4_000, i16(0)) + recording([16_000; 30])
+  shelf.build(samples, headings.parse(textbook_headings))
+}
