@@ -25,6 +25,8 @@ Numbers are big-endian and unsigned, and take 4 bytes unless a size is given. Te
 | `R` report | listener | stream (16), serial, acknowledged, wanted, permitted, buffered, overrun, playing, missing |
 | `a` audio | server | stream (16), packet, and 1 to 512 samples, which are signed, 16-bit and little-endian |
 | `s` status | server | stream (16), serial, sent, and up to 32 permits of: phrase, pause, end packet |
+| `Q` question | listener | stream (16), and a question |
+| `f` finding | server | stream (16), and what was found |
 | `u` unknown stream | server | stream (16) |
 
 ## Opening, skipping and resuming
@@ -58,3 +60,27 @@ Phrase and packet numbers mean nothing in another recording. So with the stream 
 The server answers with up to 8 packets, repairs first, and then a status with the report's serial. A packet below `sent` that hasn't arrived by then can be taken as lost. A report that's repeated or overtaken, or that can't be true, gets no answer.
 
 A permit clears a phrase, whose packets run from the last phrase's end up to `end packet`. Play it once there has been at least `pause` of silence, counting any time spent waiting for it. Each status repeats the permits that the listener hasn't confirmed.
+
+## Questions
+A question is about its stream's book. It changes nothing, so repeat it until it's answered, and go on reporting meanwhile. It counts toward the quota and may get `u`, as a report does. One that names a phrase which the book doesn't have gets no answer.
+
+| Question | Finding |
+|-|-|
+| `M`, earlier, phrase, left, and up to 200 moves | `M`, earlier, and a destination for each move |
+| `W`, phrase | `W`, phrase, and the line that `w` prints, as up to 1,000 bytes of UTF-8 with no length |
+
+`left` and each destination are a byte of 0, or of 1 and then a phrase. The first move starts from `phrase`, and each later one from where the last led. A refused move has no destination, and counts for nothing. A move is a letter and a number:
+
+| Move | Leads to |
+|-|-|
+| `n`, 1 to 6 | The next heading of level 1 up to that one, or else the same phrase. |
+| `p`, 1 to 6 | The nearest such heading before the phrase, or else phrase 0. |
+| `g`, a page | That page's first phrase. It's refused if there's no such page. |
+| `b`, 1 to 999 | That many phrases earlier, or else phrase 0. |
+| `r`, 0 | `left`. It's refused if there's none. |
+
+A `g` or an `r` that isn't refused sets `left` to the phrase that it started from.
+
+The server only echoes `earlier`. Set it to the number of moves whose destinations you already have, and drop a finding with any other, so that each move counts once. You may add moves to a question as you repeat it, so a finding may cover just the first few.
+
+A `W` finding can be nearly as large as a packet. So that it doesn't crowd out the sound, send the question just before a report, and repeat it only once the status of that report or a later one has come.

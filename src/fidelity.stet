@@ -3,14 +3,14 @@
 import ./book { Book }
 import ./pacing
 import ./player { Cleared }
-import ./wire { Opened, Permit, Reply }
+import ./wire { Finding, Opened, Permit, Question, Reply }
 
 pub spec fn is_true_reply(reply: Reply, book: Book) -> Bool {
   match reply {
     :opened(opened) => is_true_opening(opened, book)
     :audio(_, packet) => book.is_packet(packet.number, packet.samples)
     :status(_, status) => every permit in status.permits { is_true_permit(permit, book) }
-    :refused(_, _) | :unknown_stream(_) => true
+    :refused(_, _) | :finding(_, _) | :unknown_stream(_) => true
   }
 }
 
@@ -32,4 +32,15 @@ pub spec fn is_true_phrase(cleared: Cleared, book: Book) -> Bool {
   book.phrases.get(cleared.phrase) is some(phrase)
     and cleared.samples == book.samples[phrase.start..phrase.end]
     and pacing.keeps_minimum(cleared.pause, phrase.pause)
+}
+
+// It answers this question, and gives each move's destination in this book.
+pub spec fn is_true_finding(finding: Finding, question: Question, book: Book) -> Bool {
+  match question {
+    :route(earlier, from, moves) => finding is :route(echoed, destinations)
+      and echoed == earlier
+      and destinations.size == moves.size
+      and from.is_route(moves, destinations, book)
+    :whereabouts(phrase) => finding is :whereabouts(echoed, _) and echoed == phrase
+  }
 }

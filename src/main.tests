@@ -7,9 +7,12 @@ import server/scenarios {
   heal_network,
 }
 import ./fixtures
+import ./moves { Position }
 import ./sound { Sample }
 import ./wav
-import ./wire { Open, Opened, Packet, Permit, Place, Reply, Report, Request, Status }
+import ./wire {
+  Finding, Open, Opened, Packet, Permit, Place, Question, Reply, Report, Request, Status,
+}
 
 with scenarios
 
@@ -146,6 +149,51 @@ test "a student can skip by heading, either way" {
   with_server(() => {
     expect open("phone", ann, :heading(1, 1)) is Opened { first_phrase: 2, first_packet: 4, .. }
     expect open("phone", ann, :heading(5, -2), nonce: 2).first_phrase == 0
+  })
+}
+
+test "a question is answered only on the asker's own stream, and changes nothing" {
+  with_server(() => {
+    opened = open("phone", ann)
+    (question, finding) = each(
+      (
+        Question.route(7, Position { phrase: 1 }, [:next(6), :page(1), :back(1)]),
+        Finding.route(7, [2, none, 1]),
+      ),
+      (Question.whereabouts(5), Finding.whereabouts(5, "no page: Tissues")),
+    )
+    request = Request.question(opened.stream, question)
+    expect send("stranger", request) == [:unknown_stream(opened.stream)]
+    for _ in 0..2 {
+      expect send("phone", request) == [:finding(opened.stream, finding)]
+    }
+
+    expect send("phone", first_report(opened)).size == 3 and resumes_at(ann) == 0
+  })
+}
+
+test "a question about a phrase beyond the book gets no answer" {
+  with_server(() => {
+    phrase = each(6, 7, 0xffff_ffff)
+    question = each(
+      Question.route(0, Position { phrase }, [:previous(6)]),
+      Question.route(0, Position { phrase: 0, left: phrase }, [:retrace]),
+      Question.whereabouts(phrase),
+    )
+    expect send("phone", :question(open("phone", ann).stream, question)).is_empty()
+  })
+}
+
+test "the longest description fits in a reply" {
+  with_server(() => {
+    send_sigterm()
+    lines = List.filled_by(6, at => "{625 * at} {"#".repeat(at + 1)} {"x".repeat(300)}\n")
+    write_file("books/biology.headings", "0 @99999\n{lines.join("")}")
+    start([])
+    stream = open("phone", ann).stream
+    titles = List.filled(6, "x".repeat(120)).join(", ")
+    expect send("phone", :question(stream, :whereabouts(5)))
+      == [:finding(stream, :whereabouts(5, "page 99999: {titles}"))]
   })
 }
 

@@ -16,12 +16,14 @@ pub data Position {
   left: Number? = none,  // the phrase that the latest `g` or `r` left
 }
 
+pub fn Position.is_in(self, book: Book) -> Bool {
+  @phrase < book.phrases.size and not (@left is some(left) and left >= book.phrases.size)
+}
+
 // Returns none if the move is refused.
 pub fn Position.destination(self, move: Move, book: Book) -> Number? {
   // No move leaves the book.
-  claim if @phrase < book.phrases.size and (@left else 0) < book.phrases.size {
-    (result else 0) < book.phrases.size
-  }
+  claim if @is_in(book) and result is some(phrase) { phrase < book.phrases.size }
 
   match move {
     :next(deepest) => book.next_heading(@phrase, deepest)

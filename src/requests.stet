@@ -9,9 +9,11 @@ import server/rate
 import ./book { Book }
 import ./bookmarks
 import ./delivery { Stream }
+import ./fidelity { is_true_finding }
 import ./sessions { Outcome, Session, Sessions }
 import ./shelf { Shelf }
-import ./wire { Open, Opened, Place, Refusal, Reply, Report, Request }
+import ./whereabouts
+import ./wire { Finding, Open, Opened, Place, Question, Refusal, Reply, Report, Request }
 
 // A listener needs about ten a second.
 const request_rate: rate.Rate = rate.Rate { name: "requests", n: 100, per: 1s, burst: 100 }
@@ -28,10 +30,15 @@ pub fn answer(library: Library, sender: Endpoint, request: Request) -> List<Repl
     from == sender and request == :report(stream, report)
   }
 
+  claim before answer_question(stream, from, question) {
+    from == sender and request == :question(stream, question)
+  }
+
   claim match request {
     :open(open) => (last open_book returned opened and result == [:opened(opened)])
       or (open_book failed _ and result is [:refused(nonce, _)] and nonce == open.nonce)
     :report(_, _) => last answer_report returned replies and result == replies
+    :question(_, _) => last answer_question returned replies and result == replies
   }
 
   match request {
@@ -43,6 +50,7 @@ pub fn answer(library: Library, sender: Endpoint, request: Request) -> List<Repl
       [:opened(opened)]
     }
     :report(stream, report) => answer_report(stream, sender, report)
+    :question(stream, question) => answer_question(stream, sender, question)
   }
 }
 
@@ -181,4 +189,41 @@ fn answer_report(stream: Uuid, sender: Endpoint, report: Report) -> List<Reply> 
     else return []
   if outcome.moved is some((key, bookmark)) { bookmarks.move(key, bookmark) }
   outcome.answer.replies(stream)
+}
+
+fn answer_question(stream: Uuid, sender: Endpoint, question: Question) -> List<Reply> {
+  // It's answered from the book of the sender's own stream. As with a report, someone else's stream
+  // looks just like one that doesn't exist.
+  claim before sessions.State.reading(_, id, from) { id == stream and from == sender }
+  claim before look_up(book, asked) {
+    last sessions.State.reading returned some(reading)
+      and identical(book, reading.book)
+      and asked == question
+  }
+
+  claim (last look_up returned some(finding) and result == [:finding(stream, finding)])
+    or (sessions.State.reading returned none and result == [:unknown_stream(stream)])
+    or ((rate.spend returned false or look_up returned none) and result.is_empty())
+
+  reading = shared_state.read(Sessions, state => state.reading(stream, sender))
+    else return [:unknown_stream(stream)]
+  if not rate.spend(request_rate, reading.student, 1) { return [] }
+  finding = look_up(reading.book, question) else return []
+  [:finding(stream, finding)]
+}
+
+// Returns none if the question names a phrase that the book doesn't have.
+fn look_up(book: Book, question: Question) -> Finding? {
+  claim if result is some(finding) { is_true_finding(finding, question, book) }
+  claim (result is not none) == match question {
+    :route(_, from, _) => from.phrase < book.phrases.size and (from.left else 0) < book.phrases.size
+    :whereabouts(phrase) => phrase < book.phrases.size
+  }
+
+  match question {
+    :route(earlier, from, moves) if from.is_in(book) => :route(earlier, from.route(moves, book))
+    :whereabouts(phrase) if phrase < book.phrases.size =>
+      :whereabouts(phrase, whereabouts.describe(book, phrase))
+    else => none
+  }
 }

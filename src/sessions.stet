@@ -3,6 +3,7 @@
 import addr { Endpoint }
 import shared_state { SharedState, Table, Visitor }
 import uuid { Uuid }
+import ./book { Book }
 import ./bookmarks { Bookmark }
 import ./delivery { Answer, Stream }
 import ./fidelity { is_true_opening }
@@ -110,6 +111,17 @@ pub fn State.owner(self, id: Uuid, sender: Endpoint) -> Text? {
 
   session = try @sessions.get(id)
   if session.address == sender { session.student } else { none }
+}
+
+pub data Reading { student: Text, book: Frozen<Book> }
+
+pub fn State.reading(self, id: Uuid, sender: Endpoint) -> Reading? {
+  claim (result is not none) == (@sessions.get(id)?.address == sender)
+  claim if result is some(reading) and @sessions.get(id) is some(session) {
+    reading.student == session.student and identical(reading.book, session.stream.book)
+  }
+
+  Reading { student: try @owner(id, sender), book: @sessions.at(id).stream.book }
 }
 
 pub data Outcome {

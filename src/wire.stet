@@ -4,7 +4,8 @@ part wire_layout
 import crc
 import cursor { Cursor }
 import uuid { Uuid }
-import ./book { packet_size }
+import ./book { Level, packet_size }
+import ./moves { BackCount, Move, Position }
 import ./sound { Fingerprint, Sample }
 
 const magic = "WAP1"
@@ -17,14 +18,23 @@ pub const max_datagram_size = 1_200
 pub const max_burst = 8
 pub const max_permits = 32
 
+// The most moves in one question.
+pub const max_moves = 200
+
 pub type Number = Int where 0 <= it <= 0xffff_ffff
 pub type ShortText = Text where it.size <= 255, "can have at most 255 bytes"
 
 pub type PacketNumbers = List<Number> where it.size <= max_burst
 pub type Permits = List<Permit> where it.size <= max_permits
 pub type PacketSamples = List<Sample> where 1 <= it.size <= packet_size
+pub type Moves = List<Move> where it.size <= max_moves
+pub type Destinations = List<Number?> where it.size <= max_moves
+pub type Description = Text where it.size <= 1_000
 
-pub type Request = open(Open) | report(stream: Uuid, report: Report)
+pub type Request =
+  | open(Open)
+  | report(stream: Uuid, report: Report)
+  | question(stream: Uuid, question: Question)
 
 pub data Open {
   nonce: u64,  // The listener's choice, which is the same each time that it repeats the request.
@@ -55,11 +65,22 @@ pub data Report {
   missing: PacketNumbers = [],  // the packets to send again
 }
 
+// Asking one changes nothing, so it can be repeated or overtaken.
+pub type Question =
+  // `earlier` counts the moves before these.
+  | route(earlier: Number, from: Position, moves: Moves)
+  | whereabouts(phrase: Number)
+
+pub type Finding =
+  | route(earlier: Number, destinations: Destinations)  // A refused move's is none.
+  | whereabouts(phrase: Number, description: Description)
+
 pub type Reply =
   | opened(Opened)
   | refused(nonce: u64, reason: Refusal)
   | audio(stream: Uuid, packet: Packet)
   | status(stream: Uuid, status: Status)
+  | finding(stream: Uuid, finding: Finding)
   | unknown_stream(Uuid)
 
 pub data Opened {
@@ -119,9 +140,12 @@ pub fn Request.encode(self) -> List<u8> {
       put_stream(edit out, 'R', stream)
       put_numbers(edit out, [report.serial, report.acknowledged, report.wanted, report.permitted])
       put_numbers(edit out, [report.buffered, report.overrun])
-      out.push(if report.playing is none { 0 } else { 1 })
-      if report.playing is some(phrase) { put_numbers(edit out, [phrase]) }
+      put_optional(edit out, report.playing)
       put_numbers(edit out, report.missing)
+    }
+    :question(stream, question) => {
+      put_stream(edit out, 'Q', stream)
+      put_question(edit out, question)
     }
   }
 
@@ -155,10 +179,87 @@ pub fn Reply.encode(self) -> List<u8> {
       put_numbers(edit out, [status.serial, status.sent])
       put_permits(edit out, status.permits)
     }
+    :finding(stream, finding) => {
+      put_stream(edit out, 'f', stream)
+      put_finding(edit out, finding)
+    }
     :unknown_stream(stream) => put_stream(edit out, 'u', stream)
   }
 
   with_checksum(out)
+}
+
+fn put_question(edit out: List<u8>, question: Question) {
+  claim out == old out + question_bytes(question)
+  claim out.size <= old out.size + 14 + 5 * max_moves
+
+  match question {
+    :route(earlier, from, asked) => {
+      out.push('M')
+      put_numbers(edit out, [earlier, from.phrase])
+      put_optional(edit out, from.left)
+      put_moves(edit out, asked)
+    }
+    :whereabouts(phrase) => {
+      out.push('W')
+      put_numbers(edit out, [phrase])
+    }
+  }
+}
+
+fn put_moves(edit out: List<u8>, asked: [Move]) {
+  claim out == old out + asked.flat_map(move_bytes)
+  claim out.size <= old out.size + 5 * asked.size
+
+  for move in asked { put_move(edit out, move) }
+}
+
+fn put_move(edit out: List<u8>, move: Move) {
+  claim out == old out + move_bytes(move)
+  claim out.size == old out.size + 5
+
+  (letter, number): (u8, Number) = match move {
+    :next(deepest) => ('n', deepest)
+    :previous(deepest) => ('p', deepest)
+    :page(page) => ('g', page)
+    :back(count) => ('b', count)
+    :retrace => ('r', 0)
+  }
+
+  out.push(letter)
+  put_numbers(edit out, [number])
+}
+
+fn put_finding(edit out: List<u8>, finding: Finding) {
+  claim out == old out + finding_bytes(finding)
+  claim out.size <= old out.size + 1_005
+
+  match finding {
+    :route(earlier, destinations) => {
+      out.push('M')
+      put_numbers(edit out, [earlier])
+      put_destinations(edit out, destinations)
+    }
+    :whereabouts(phrase, description) => {
+      out.push('W')
+      put_numbers(edit out, [phrase])
+      out.extend(description)
+    }
+  }
+}
+
+fn put_destinations(edit out: List<u8>, destinations: [Number?]) {
+  claim out == old out + destinations.flat_map(optional_bytes)
+  claim out.size <= old out.size + 5 * destinations.size
+
+  for destination in destinations { put_optional(edit out, destination) }
+}
+
+fn put_optional(edit out: List<u8>, number: Number?) {
+  claim out == old out + optional_bytes(number)
+
+  out.push(if number is none { 0 } else { 1 })
+  if number is some(present) { put_numbers(edit out, [present]) }
 }
 
 fn put_permits(edit out: List<u8>, permits: [Permit]) {
@@ -272,6 +373,7 @@ fn read_request(edit body: Cursor) -> Request {
       replaces: read_replaced(edit body),
     })
     'R' => :report(read_stream(edit body), read_report(edit body))
+    'Q' => :question(read_stream(edit body), read_question(edit body))
     else => fail Malformed {}
   }
 }
@@ -293,6 +395,7 @@ fn read_reply(edit body: Cursor) -> Reply {
     'x' => :refused(body.be64(), read_refusal(edit body))
     'a' => :audio(read_stream(edit body), read_packet(edit body))
     's' => :status(read_stream(edit body), read_status(edit body))
+    'f' => :finding(read_stream(edit body), read_finding(edit body))
     'u' => :unknown_stream(read_stream(edit body))
     else => fail Malformed {}
   }
@@ -469,6 +572,122 @@ fn read_permit(edit body: Cursor) -> Permit {
   }
 
   Permit { phrase: body.be32(), pause: body.be32(), end_packet: body.be32() }
+}
+
+fn read_question(edit body: Cursor) -> Question {
+  claim every question: Question {
+    if old body.rest == question_bytes(question) {
+      succeeds and result == question and body.rest.is_empty()
+    }
+  }
+
+  match body.u8() {
+    'M' => {
+      earlier = body.be32()
+      from = Position { phrase: body.be32(), left: read_optional(edit body) }
+      :route(earlier, from, read_moves(edit body))
+    }
+    'W' => :whereabouts(body.be32())
+    else => fail Malformed {}
+  }
+}
+
+fn read_moves(edit body: Cursor) -> Moves {
+  claim every written: Moves {
+    if old body.rest == written.flat_map(move_bytes) {
+      succeeds and result == written and body.rest.is_empty()
+    }
+  }
+
+  var asked = List<Move>()
+  while not body.is_at_end() {
+    invariant every written: Moves {
+      if old body.rest == written.flat_map(move_bytes) {
+        asked.is_prefix_of(written) and body.rest == written[asked.size..].flat_map(move_bytes)
+      }
+    }
+
+    prove every written: Moves {
+      if asked.size < written.size {
+        written[asked.size..].flat_map(move_bytes)
+          == move_bytes(written[asked.size]) + written[asked.size + 1..].flat_map(move_bytes)
+      }
+    }
+
+    asked.push(read_move(edit body))
+  }
+
+  Moves.of(asked) else fail Malformed {}
+}
+
+fn read_move(edit body: Cursor) -> Move {
+  claim every move: Move {
+    if (old body.rest).starts_with(move_bytes(move)) {
+      succeeds and result == move and old body.rest == move_bytes(move) + body.rest
+    }
+  }
+
+  (letter, number) = (body.u8(), Int(body.be32()))
+  match letter {
+    'n' => :next(Level.of(number) else fail Malformed {})
+    'p' => :previous(Level.of(number) else fail Malformed {})
+    'g' => :page(number)
+    'b' => :back(BackCount.of(number) else fail Malformed {})
+    'r' if number == 0 => :retrace
+    else => fail Malformed {}
+  }
+}
+
+fn read_finding(edit body: Cursor) -> Finding {
+  claim every finding: Finding {
+    if old body.rest == finding_bytes(finding) {
+      succeeds and result == finding and body.rest.is_empty()
+    }
+  }
+
+  match body.u8() {
+    'M' => :route(body.be32(), read_destinations(edit body))
+    'W' => :whereabouts(body.be32(), read_description(edit body))
+    else => fail Malformed {}
+  }
+}
+
+fn read_destinations(edit body: Cursor) -> Destinations {
+  claim every written: Destinations {
+    if old body.rest == written.flat_map(optional_bytes) {
+      succeeds and result == written and body.rest.is_empty()
+    }
+  }
+
+  var found = List<Number?>()
+  while not body.is_at_end() {
+    invariant every written: Destinations {
+      if old body.rest == written.flat_map(optional_bytes) {
+        found.is_prefix_of(written) and body.rest == written[found.size..].flat_map(optional_bytes)
+      }
+    }
+
+    prove every written: Destinations {
+      if found.size < written.size {
+        written[found.size..].flat_map(optional_bytes)
+          == optional_bytes(written[found.size])
+            + written[found.size + 1..].flat_map(optional_bytes)
+      }
+    }
+
+    found.push(read_optional(edit body))
+  }
+
+  Destinations.of(found) else fail Malformed {}
+}
+
+fn read_description(edit body: Cursor) -> Description {
+  claim every text: Description {
+    if old body.rest == text.bytes { succeeds and result == text and body.rest.is_empty() }
+  }
+
+  text = body.bytes(body.remaining()).utf8() else fail Malformed {}
+  Description.of(text) else fail Malformed {}
 }
 
 fn read_text(edit body: Cursor) -> ShortText {

@@ -21,6 +21,21 @@ test "the bytes are those that Python's struct and zlib make from PROTOCOL.md" {
     == "574150316100000000000000010000000000000002000000030100feff043510ef"
 }
 
+test "so are the bytes of questions and findings" {
+  stream = Uuid { high: 1, low: 2 }
+  asked: Moves = [:next(1), :previous(6), :page(212), :back(5), :retrace]
+  question = Question.route(3, Position { phrase: 4, left: 5 }, asked)
+  expect codec.hex(Request.question(stream, question).encode())
+    == "5741503151000000000000000100000000000000024d000000030000000401000000056e00000001"
+      + "700000000667000000d462000000057200000000a8166409"
+  expect codec.hex(Reply.finding(stream, :route(3, [7, none])).encode())
+    == "5741503166000000000000000100000000000000024d00000003010000000700ec578427"
+  expect codec.hex(Request.question(stream, :whereabouts(3)).encode())
+    == "5741503151000000000000000100000000000000025700000003713e186a"
+  expect codec.hex(Reply.finding(stream, :whereabouts(3, "page 1: A")).encode())
+    == "57415031660000000000000001000000000000000257000000037061676520313a2041b7423477"
+}
+
 test "a request reads back as it was written, and fits in a datagram" (request: Request) {
   expect decode_request(request.encode()) == request
   expect request.encode().size <= max_datagram_size
@@ -75,6 +90,14 @@ test "a report can't ask for more than eight repairs" {
   request = Request.report(uuid.nil, report)
   expect decode_request(request.encode()) == request
   expect decode_request(padded(request.encode(), 4)) is none
+}
+
+test "a question can't have more than 200 moves" {
+  question = Question.route(0, Position { phrase: 0, left: 0 }, List.filled(200, Move.retrace))
+  bytes = Request.question(uuid.nil, question).encode()
+  expect bytes.size <= max_datagram_size and decode_request(bytes) == :question(uuid.nil, question)
+  longer = concat([bytes[..bytes.size - checksum_size], "r\0\0\0\0"])
+  expect decode_request(with_checksum(longer)) is none
 }
 
 fn padded(datagram: [u8], extra: Size) -> List<u8> {

@@ -32,6 +32,7 @@ spec fn reply_bytes(reply: Reply) -> List<u8> {
     :refused(nonce, reason) => ['x'] + long_bytes(nonce) + [refusal_byte(reason)]
     :audio(stream, packet) => ['a'] + stream_bytes(stream) + packet_bytes(packet)
     :status(stream, status) => ['s'] + stream_bytes(stream) + status_bytes(status)
+    :finding(stream, finding) => ['f'] + stream_bytes(stream) + finding_bytes(finding)
     :unknown_stream(stream) => ['u'] + stream_bytes(stream)
   }
 }
@@ -68,12 +69,21 @@ spec fn permit_bytes(permit: Permit) -> List<u8> {
   number_bytes(permit.phrase) + number_bytes(permit.pause) + number_bytes(permit.end_packet)
 }
 
+spec fn finding_bytes(finding: Finding) -> List<u8> {
+  match finding {
+    :route(earlier, destinations) =>
+      ['M'] + number_bytes(earlier) + destinations.flat_map(optional_bytes)
+    :whereabouts(phrase, description) => ['W'] + number_bytes(phrase) + description.bytes
+  }
+}
+
 // ## Requests
 
 spec fn request_bytes(request: Request) -> List<u8> {
   match request {
     :open(open) => ['O'] + open_bytes(open)
     :report(stream, report) => ['R'] + stream_bytes(stream) + report_bytes(report)
+    :question(stream, question) => ['Q'] + stream_bytes(stream) + question_bytes(question)
   }
 }
 
@@ -111,6 +121,27 @@ spec fn report_bytes(report: Report) -> List<u8> {
     + number_bytes(report.overrun)
     + optional_bytes(report.playing)
     + report.missing.flat_map(number_bytes)
+}
+
+spec fn question_bytes(question: Question) -> List<u8> {
+  match question {
+    :route(earlier, from, asked) => ['M']
+      + number_bytes(earlier)
+      + number_bytes(from.phrase)
+      + optional_bytes(from.left)
+      + asked.flat_map(move_bytes)
+    :whereabouts(phrase) => ['W'] + number_bytes(phrase)
+  }
+}
+
+spec fn move_bytes(move: Move) -> List<u8> {
+  match move {
+    :next(deepest) => ['n'] + number_bytes(deepest)
+    :previous(deepest) => ['p'] + number_bytes(deepest)
+    :page(page) => ['g'] + number_bytes(page)
+    :back(count) => ['b'] + number_bytes(count)
+    :retrace => ['r'] + number_bytes(0)
+  }
 }
 
 spec fn optional_bytes(number: Number?) -> List<u8> {
