@@ -1,5 +1,5 @@
-// Runs a listener in real time. It writes sound to standard output, and reads keys from standard
-// input.
+// Runs a listener in real time. It writes sound to standard output, and reads commands from
+// standard input.
 import cli
 import clock
 import io
@@ -7,9 +7,11 @@ import net
 import queue
 import settings
 import sockets
+import system
 import tasks
 import unix
 import ./book { PageNumber }
+import ./commands { Command }
 import ./listener { Listener, tick_size }
 import ./sound
 import ./wav
@@ -46,11 +48,12 @@ fn Options.place(self) -> Place {
   :page(PageNumber.of(number) else fail wire.Refusal.no_such_page)
 }
 
-type Key = next | previous | quit
+// A line is queued whole, so that no phrase begins between its commands.
+type Line = List<Command>
 
-shared port Keyboard = queue.Queue<Key> { handle }
+shared port Keyboard = queue.Queue<Line> { handle }
 
-fn keyboard(take request: queue.Request<Key>) -> queue.Response<Key> { Keyboard.handle(request) }
+fn keyboard(take request: queue.Request<Line>) -> queue.Response<Line> { Keyboard.handle(request) }
 
 // Returns the exit code.
 pub fn run(book: ShortText, options: Options) -> u8 {
@@ -63,7 +66,7 @@ pub fn run(book: ShortText, options: Options) -> u8 {
   nonce = u64(clock.random_id(Int.max_value()))
   open = Open { nonce, token, book, place }
   (exit_code, received) = sockets.until_signal([:int, :term, :hup], signal_grace, () => {
-    with Keyboard = queue.Queue<Key>.new(16) {
+    with Keyboard = queue.Queue<Line>.new(16) {
       tasks.cancel_when(() => play_and_leave(socket, open), read_keys) catch wire.Refusal(refusal) {
         io.report(1, "{refusal.message}")
       }
@@ -96,7 +99,7 @@ fn play_and_leave(socket: net.Socket, open: Open) -> u8 {
 
 fn play(edit listener: Listener, socket: net.Socket) -> Ending {
   // It gives up only when there's nothing left to play.
-  claim if succeeds and result is :unanswered { listener.player.is_dry() }
+  claim if succeeds and result is :unanswered { listener.is_dry() }
 
   // Sound that couldn't be written isn't counted as played, so it can't move the bookmark.
   claim before Listener.play_tick(_) { last io.write_stdout returned _ }
@@ -109,15 +112,13 @@ fn play(edit listener: Listener, socket: net.Socket) -> Ending {
     // If the output was held up, go on from now instead of racing to make up the time.
     due = max(due + tick, Clock.monotonic() - lead)
     unanswered = if exchange(edit listener, socket, due) { 0s } else { unanswered + tick }
-    if listener.player.is_dry() {
+    if listener.is_dry() {
       if listener.has_recording_changed { fail wire.Refusal.recording_changed }
       if unanswered > patience { return :unanswered }
     }
 
     if tasks.is_canceled() { break }
-    io.write_stdout(sound.to_bytes(listener.player.peek(tick_size))) catch e {
-      return ending_for(e)
-    }
+    io.write_stdout(sound.to_bytes(listener.peek_tick())) catch e { return ending_for(e) }
 
     _ = listener.play_tick()
   }
@@ -129,8 +130,10 @@ fn ending_for(take e: io.Error) -> Ending {
   if e.reason is :canceled { :stopped } else { :output_failed(e) }
 }
 
-// Sends one request, and takes the replies that have come by the deadline. Returns whether any did.
+// Sends a tick's requests, takes the replies that have come by the deadline, and prints what they
+// tell the student. Returns whether any came.
 fn exchange(edit listener: Listener, socket: net.Socket, deadline: MonotonicTime) -> Bool {
+  if listener.next_question() is some(question) { _ = Udp.write(socket, question.encode()) }
   _ = Udp.write(socket, listener.next_request().encode())  // If it's lost, the next one will do.
   _ = tasks.sleep(deadline - Clock.monotonic())
 
@@ -142,6 +145,8 @@ fn exchange(edit listener: Listener, socket: net.Socket, deadline: MonotonicTime
     has_heard = true
   }
 
+  for line in listener.take_lines() { Log.line(system.unquoted_line(line)) }
+
   has_heard
 }
 
@@ -151,33 +156,36 @@ fn leave_bookmark_or_warn(edit listener: Listener, socket: net.Socket) {
   is_left = sockets.ignore_signals(ignored, () => {
     tasks.uncanceled(forever, () => leave_bookmark(edit listener, socket))
   }) catch refusal {
-    Log.line("{missed_warning}")
+    if not listener.is_bookmarked() { Log.line("{missed_warning}") }
     fail refusal
   }
 
   if not is_left { Log.line("{missed_warning}") }
 }
 
-// Reports until the server has answered a report that names the last phrase.
+// Reports until the server has answered a report that names the last phrase, and any commands that
+// were waiting. Returns whether the bookmark was left.
 fn leave_bookmark(edit listener: Listener, socket: net.Socket) -> Bool {
   listener.quit()
   var waited = 0s
-  while not listener.is_bookmarked() {
-    if waited >= parting_patience { return false }
+  while waited < parting_patience
+      and not (listener.is_bookmarked() and listener.navigator.has_said_all()) {
     _ = exchange(edit listener, socket, Clock.monotonic() + tick)
     waited += tick
   }
 
-  true
+  listener.is_bookmarked()
 }
 
 // Returns false if the student has quit.
 fn obey_keys(edit listener: Listener) -> Bool {
-  for key in queue.drain(keyboard) {
-    match key {
-      :next => listener.skip(1)
-      :previous => listener.skip(-1)
-      :quit => return false
+  for line in queue.drain(keyboard) {
+    for command in line {
+      match command {
+        :move(move) => listener.move(move)
+        :where_am_i => listener.ask_where()
+        :quit => return false
+      }
     }
   }
 
@@ -185,20 +193,15 @@ fn obey_keys(edit listener: Listener) -> Bool {
 }
 
 fn read_keys() {
-  io.each_stdin_line(line => {
-    for letter in line {
-      if key_for(letter) is some(key) { _ = queue.put(keyboard, key) }
+  io.each_stdin_line(typed => {
+    if commands.parse(typed) is some(line) {
+      _ = queue.put(keyboard, line)
+    } else {
+      Log.line("{commands.help}")
     }
   }) catch e {
     if not tasks.is_canceled() { Log.line("can't read the keys: {e}") }
   }
 
   _ = tasks.sleep(forever)  // The book goes on after the input has ended.
-}
-
-table key_for(letter: u8) -> Key? {
-  'n'  => :next
-  'p'  => :previous
-  'q'  => :quit
-  else => none
 }

@@ -1,7 +1,10 @@
 // A student's side of the protocol, with no network or clock. Whoever drives it sends
-// `next_request` once in each tick, passes it the replies, and plays its sound.
+// any `next_question` and then `next_request` in each tick, passes it the replies, prints its lines
+// and plays its sound.
 import ./book { Book }
 import ./fidelity { is_true_phrase, is_true_reply }
+import ./moves { Move }
+import ./navigator { Navigator }
 import ./player { Player }
 import ./receiver { Receiver }
 import ./sound { Sample, millisecond, second }
@@ -20,7 +23,9 @@ pub type Listener {
   earlier_overrun: Size = 0,               // the part of the player's that came before this stream
   pub readonly last_phrase: Size? = none,  // the latest to begin, even if a skip has come since
   moved_after: Size = 0,                   // this stream's last report that didn't name that phrase
-  pending_skip: i32 = 0,
+  pub readonly navigator: Navigator = Navigator.new(),
+  asked_where_in: Size = 0,  // this stream's last report that followed a `w`
+  has_quit: Bool = false,
 
   // The server has said so, and hasn't opened a stream of the old one since.
   pub readonly has_recording_changed: Bool = false,
@@ -60,6 +65,15 @@ pub type Listener {
       and @player.overrun == old @player.overrun
   }
 
+  // Only the student adds a move, and only a reply settles one.
+  claim every method except [move] { @navigator.moves == old @navigator.moves }
+  claim every method except [receive] { @navigator.settled == old @navigator.settled }
+
+  // Commands start from the phrase that's playing, until a move leads somewhere else.
+  claim if @player.playing is some(phrase) and not @navigator.has_moved {
+    @navigator.position?.phrase == phrase
+  }
+
   // Only a reply can bring in a wrong phrase, or one that's out of order.
   claim every method except [receive, receive_while_opening, reopen] {
     (not (old self).is_in_order() or @is_in_order())
@@ -88,7 +102,7 @@ pub spec fn Listener.is_in_order(self) -> Bool {
     and not (@player.playing is some(phrase) and phrase + 1 != first)
 }
 
-// It's none while the server has yet to say where a bookmark or a heading is.
+// It's none while the server has yet to say where a bookmark or a page is.
 pub spec fn Listener.next_to_fetch(self) -> Int? {
   if @receiver is some(receiver) { return receiver.permitted }
   if @open.place is :phrase(phrase) { phrase } else { none }
@@ -100,37 +114,72 @@ pub fn Listener.new(take open: Open) -> Listener {
   Listener { open }
 }
 
-// Skips this many headings, or back if it's negative. Skips that come close together add up.
-pub fn Listener.skip(edit self, count: i32) {
-  claim @pending_skip == old @pending_skip + count and @player == old @player
+pub fn Listener.move(edit self, move: Move) {
+  claim @player == old @player
 
-  @pending_skip += count
+  @navigator.move(move)
 }
 
-// Calls off any skip, so that the reports can name the phrase that the student was hearing.
+pub fn Listener.ask_where(edit self) {
+  claim identical(self, Listener { ..old self, navigator: @navigator })
+  claim @navigator.has_same_course(old @navigator)
+
+  @navigator.ask_where()
+}
+
+pub fn Listener.take_lines(edit self) -> List<Text> { @navigator.take_lines() }
+
+// Calls off any move, so that the reports can name the phrase that the student was hearing. Their
+// commands are still answered.
 pub fn Listener.quit(edit self) {
-  claim @pending_skip == 0
+  claim @has_quit
   claim if (old self).is_in_order() and @last_phrase is some(phrase) {
     @next_to_fetch() is some(next) and phrase < next
   }
 
-  @pending_skip = 0
+  @has_quit = true
   if @player.playing is none and @last_phrase is some(phrase) {
     @player.skip()
     @reopen(:phrase(phrase + 1))
   }
 }
 
+// All that it can play for now. No phrase begins while a move is waiting, but the queue is kept in
+// case the move is refused.
+pub spec fn Listener.upcoming(self) -> [Sample] {
+  if @navigator.is_moving() { @player.speech[@player.position..] } else { @player.upcoming() }
+}
+
+pub fn Listener.is_dry(self) -> Bool {
+  claim result == @upcoming().is_empty()
+
+  if @navigator.is_moving() { not @player.is_speaking() } else { @player.is_dry() }
+}
+
+// Returns what `play_tick` would, without moving on.
+pub fn Listener.peek_tick(self) -> List<Sample> {
+  claim result.size == tick_size
+  claim every at, sample in result { sample == (@upcoming().get(at) else 0) }
+
+  if @navigator.is_moving() { @player.peek_held(tick_size) } else { @player.peek(tick_size) }
+}
+
 pub fn Listener.play_tick(edit self) -> List<Sample> {
-  spec due = (old @player).upcoming()
+  spec due = (old self).upcoming()
   claim result.size == tick_size and every at, sample in result { sample == (due.get(at) else 0) }
-  claim @player.upcoming() == due[min(tick_size, due.size)..] and @player.follows(old @player)
+  claim @upcoming() == due[min(tick_size, due.size)..] and @player.follows(old @player)
   claim @last_phrase == (@player.playing else old @last_phrase)
+
+  // Until another phrase begins, commands start from the same place.
+  claim if @player.playing == old @player.playing { @navigator.has_same_course(old @navigator) }
+
+  if @navigator.is_moving() { return @player.play_held(tick_size) }
 
   before = @player.playing
   samples = @player.play(tick_size)
-  if @player.playing != before {
-    @last_phrase = @player.playing
+  if @player.playing != before and @player.playing is some(phrase) {
+    @last_phrase = phrase
+    @navigator.arrive(phrase)
     @moved_after = @receiver?.serial else 0
   }
 
@@ -155,30 +204,52 @@ pub fn Listener.is_bookmarked(self) -> Bool {
 pub fn Listener.is_finished(self) -> Bool {
   claim if result {
     @player.upcoming().is_empty()
+      and not @navigator.is_moving()
       and @receiver is some(receiver)
       and receiver.permitted == receiver.opened.phrase_count
   }
 
-  @pending_skip == 0
+  not @navigator.is_moving()
     and @player.is_dry()
     and @receiver is some(receiver)
     and receiver.has_whole_book()
 }
 
-pub fn Listener.next_request(edit self) -> Request {
-  // Nothing is dropped from the queue unless the student has skipped.
-  claim old @pending_skip != 0 or @player == old @player
-
-  // A skip counts from the phrase that's playing, or else from where the last skip led.
-  claim if old @pending_skip != 0 and old @receiver is some(current) and (old self).is_in_order() {
-    result is :open(Open { place: :heading(from, count), .. })
-      and count == old @pending_skip
-      and from == (old @player.playing else (current.permitted - old @player.queue.size))
+// This goes beside the tick's request, and not in its place, so that it can't hold up the sound.
+pub fn Listener.next_question(edit self) -> Request? {
+  claim identical(self, Listener { ..old self, asked_where_in: @asked_where_in })
+  claim if @receiver is some(receiver) and @navigator.question() is some(question) {
+    result == :question(receiver.opened.stream, question)
+      or (result is none and question is :whereabouts(_))
+  } else {
+    result is none
   }
 
-  // It drops the queue even if no stream will open again.
-  claim if old @pending_skip != 0 and @has_recording_changed and (old self).is_in_order() {
-    @player.queue.is_empty()
+  receiver = try @receiver
+  question = try @navigator.question()
+
+  // Its answer is large, so like a repair it's asked for again only once it's known to be lost.
+  if question is :whereabouts(_) {
+    if @asked_where_in > receiver.answered { return none }
+    @asked_where_in = receiver.serial + 1
+  }
+
+  :question(receiver.opened.stream, question)
+}
+
+pub fn Listener.next_request(edit self) -> Request {
+  // Once the student's moves are settled, it drops the queue and asks for the phrase that they led
+  // to. Nothing is dropped otherwise, and so not if they were all refused.
+  claim if old @navigator.has_moved
+      and @navigator.settled == @navigator.moves.size
+      and not @has_quit {
+    result is :open(Open { place: :phrase(phrase), .. })
+      and @navigator.position?.phrase == phrase
+      and @open.nonce != old @open.nonce
+      and @player.queue.is_empty()
+      and not @navigator.is_moving()
+  } else {
+    @player == old @player and @navigator.has_same_course(old @navigator)
   }
 
   claim if result is :open(open) { open == @open and @receiver is none }
@@ -197,9 +268,9 @@ pub fn Listener.next_request(edit self) -> Request {
       and @named == old @named + [report.playing]
   }
 
-  if @pending_skip != 0 and @skip_origin() is some(from) {
+  if not @has_quit and @navigator.take_destination() is some(destination) {
     @player.skip()
-    @reopen(:heading(from, replace(edit @pending_skip, 0)))
+    @reopen(:phrase(destination))
   }
 
   edit receiver = @receiver else {
@@ -225,17 +296,6 @@ pub fn Listener.next_request(edit self) -> Request {
   :report(receiver.opened.stream, report)
 }
 
-// A skip waits until a stream is open, unless the recording has changed and so none will be.
-fn Listener.skip_origin(self) -> Size? {
-  next = match (@receiver, @open.place) {
-    (some(receiver), _) => receiver.permitted
-    (none, :phrase(phrase)) if @has_recording_changed => phrase
-    else => return none
-  }
-
-  @player.playing else @player.queue.first()?.phrase else next
-}
-
 // Replies that belong to an earlier request or stream are dropped.
 pub fn Listener.receive(edit self, reply: Reply) fails Refusal {
   // Only a firm refusal of its own request ends the book, and not while there's something to play.
@@ -244,7 +304,7 @@ pub fn Listener.receive(edit self, reply: Reply) fails Refusal {
       and reason is not :try_later
       and nonce == old @open.nonce
       and old @receiver is none
-      and @player.upcoming().is_empty())
+      and @upcoming().is_empty())
 
   claim @player.extends(old @player)
   claim every book: Book {
@@ -273,6 +333,10 @@ pub fn Listener.receive(edit self, reply: Reply) fails Refusal {
       if id == before.opened.stream => any Receiver.receive_status(_, given) returned cleared {
         given == status and @player.queue == old @player.queue + cleared
       }
+    (some(before), :finding(id, finding)) if id == before.opened.stream => any Navigator.receive(
+      _, given,
+    ) returned _ { given == finding }
+      and identical(self, Listener { ..old self, navigator: @navigator })
     (some(before), :unknown_stream(id)) if id == before.opened.stream => @receiver is none
       and @open.place is :phrase(next)
       and next == before.permitted
@@ -287,6 +351,7 @@ pub fn Listener.receive(edit self, reply: Reply) fails Refusal {
     :status(id, status) if id == stream => {
       for cleared in receiver.receive_status(status) { @player.add(cleared) }
     }
+    :finding(id, finding) if id == stream => @navigator.receive(finding)
 
     // The server has restarted, or our address has changed. What's been cleared goes on playing.
     :unknown_stream(id) if id == stream => @reopen(:phrase(receiver.permitted))
@@ -301,12 +366,13 @@ fn Listener.receive_while_opening(edit self, reply: Reply) fails Refusal {
     :opened(opened) if opened.nonce == @open.nonce => {
       @receiver = Receiver.new(opened, @open_count)
       @has_recording_changed = false
+      if @navigator.position is none { @navigator.arrive(opened.first_phrase) }
     }
 
     // What's been cleared is played first. Meanwhile we keep asking, and the answer may change.
     :refused(nonce, reason) if nonce == @open.nonce and reason is not :try_later => {
       if reason is :recording_changed { @has_recording_changed = true }
-      if @player.is_dry() { fail reason }
+      if @is_dry() { fail reason }
     }
     else => {}
   }
@@ -324,6 +390,7 @@ fn Listener.reopen(edit self, place: Place) {
 
   @open_count = 0
   @moved_after = 0
+  @asked_where_in = 0
   @named = proof_only([])
   @receiver = none
   @earlier_overrun = @player.overrun

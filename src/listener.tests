@@ -32,6 +32,13 @@ fn new_lesson(count: Size, quality: Quality, seed: u32 = 0) -> Lesson {
   Lesson.new(book, quality, seed)
 }
 
+// Types `n` this many times, or `p` if it's negative.
+fn Listener.skip(edit self, count: Int) {
+  for _ in 0..count.abs() {
+    @move(if count > 0 { :next(6) } else { :previous(6) })
+  }
+}
+
 fn numbers(from: Size, to: Size) -> List<Size> { List.filled_by(to - from, at => from + at) }
 
 // Expects just these phrases to have been heard, each whole and unchanged, with pauses that keep
@@ -129,7 +136,7 @@ test "a restart of the server isn't heard, even once the whole book has been cle
   expect expect_heard(lesson, numbers(0, 30)) == [natural; 29]
 }
 
-test "skips add up, and each lets the phrase finish" {
+test "skips follow one another, and each lets the phrase finish" {
   var lesson =
     new_lesson(25, Quality { loss: 20, repeats: 20, delay: 2, jitter: 3 }, u32(each(0..5)))
   while lesson.listener.player.playing != 2 { lesson.run(1) }
@@ -285,7 +292,6 @@ type Student {
   next: Size = 0,  // the phrase that should begin next
   place: Size = 0,  // where a skip would count from
   bookmark: Size = 0,  // the last phrase to begin
-  presses: Int = 0,  // the skips that have yet to take effect
   unheard: List<Sample> = [],  // the rest of the current phrase, last sample first
   silence: Int? = none,  // It's none until this listener has played something.
   lost: Int? = none,  // the time that may be made up, or none just after a skip or a resume
@@ -310,7 +316,6 @@ fn Student.begin_phrase(edit self, recorded: [Sample]) {
     next: @next + 1,
     place: @next,
     bookmark: @next,
-    presses: @presses,
     unheard: recorded[start_of(@next)..start_of(@next + 1) - natural].reversed(),
     silence: 0,
     lost,
@@ -319,15 +324,16 @@ fn Student.begin_phrase(edit self, recorded: [Sample]) {
 
 fn Student.listen(edit self, edit lesson: Lesson, ticks: Int) {
   for _ in 0..ticks {
-    // A skip waits for the server to open a stream, and counts from where the student is by then.
-    if @presses != 0 and lesson.listener.receiver is not none {
-      @place = skipped_to(@place, replace(edit @presses, 0))
-      (@next, @lost) = (@place, none)
-    }
-
     lesson.run(1)
     for sample in replace(edit lesson.heard, []) { @hear(sample, lesson.book.samples) }
   }
+}
+
+// A skip counts from the moment that it's typed, however long the server takes to answer.
+fn Student.skip(edit self, edit lesson: Lesson, count: Int) {
+  lesson.listener.skip(count)
+  @place = skipped_to(@place, count)
+  if count != 0 { (@next, @lost) = (@place, none) }
 }
 
 type Count = i32 where -3 <= it <= 3
@@ -359,10 +365,7 @@ fn follow(actions: Actions, quality: Quality, seed: u32) {
   for (action, ticks) in actions {
     match action {
       :wait => student.listen(edit lesson, 60)
-      :skip(count) => {
-        lesson.listener.skip(count)
-        student.presses += count
-      }
+      :skip(count) => student.skip(edit lesson, count)
       :quit_and_resume(after_late_requests) => {
         lesson.quit_and_resume()
         if after_late_requests { lesson.release_late_requests() }
@@ -460,8 +463,7 @@ test "however and whenever a recording changes, none of it is heard and the book
   var ending = ""
   {
     for (count, ticks) in skips {
-      lesson.listener.skip(count)
-      student.presses += count
+      student.skip(edit lesson, count)
       student.listen(edit lesson, ticks)
     }
 
@@ -472,5 +474,5 @@ test "however and whenever a recording changes, none of it is heard and the book
 
   expect bookmarks.find(("ann", "biology")) == bookmark
   expect ending.contains("the recording has changed")
-  expect student.unheard.is_empty() and lesson.listener.player.is_dry()
+  expect student.unheard.is_empty() and lesson.listener.is_dry()
 }

@@ -6,6 +6,7 @@ import server/scenarios {
   write_file, send_sigterm, udp_connect_to, write_bytes, remove_file, host, main_host, partition,
   heal_network,
 }
+import ./commands
 import ./fixtures
 import ./moves { Position }
 import ./sound { Sample }
@@ -977,5 +978,129 @@ test "--page starts at that page, and one that's refused leaves the bookmark alo
     listener = listen_to_lecture(options)
     wait(2s)
     expect phrases_begun(listener) == [phrase]
+  })
+}
+
+// Waits until this is the latest phrase to begin, and types the line.
+fn type_during(listener: HostProcess, phrase: Int, line: Str) {
+  loop {
+    expect listener.wait_for_exit(1s) is none
+    if phrases_begun(listener).last() == phrase { return listener.type_text("{line}\n") }
+  }
+}
+
+// Expects it to end well, with just these phrases heard, each whole, and these messages.
+fn expect_run(listener: HostProcess, phrases: [Int], messages: Str = "") {
+  expect listener.wait_for_exit(2m) == 0
+  expect listener.stderr() == messages
+  expect phrases_begun(listener) == phrases
+  is_unchanged = sounds_played(listener) == phrases.map(lecture_phrase)
+  expect is_unchanged
+}
+
+test "each line lets the phrase finish, and leads where its commands do" {
+  set_time_limit(120s)
+  with_textbook(() => {
+    (line, next) = each(
+      ("n", 5),
+      ("n1", 20),
+      ("n2 n2", 15),
+      ("n1n1", 20),
+      ("n1 p2", 15),
+      ("p1p1", 0),
+      ("np", 2),
+      ("g12", 8),
+      ("g14", 18),
+      ("g15", 18),
+      ("b", 2),
+      ("b9", 0),
+      ("g14 r", 3),
+    )
+    listener = listen_to_lecture()
+    type_during(listener, 3, line)
+    expect_run(listener, numbers(0, 4) + numbers(next, 30))
+  })
+}
+
+test "a refused move or a mistyped line says so, and every phrase is still heard once" {
+  set_time_limit(120s)
+  with_textbook(() => {
+    help = "{commands.help}\n"
+    (line, messages): (Str, Str) = each(
+      ("g13", "no such page\n"),
+      ("r", "nothing to return to\n"),
+      ("g13\nr", "no such page\nnothing to return to\n"),
+      ("page 12", help),
+      ("n7", help),
+      ("b0", help),
+      ("g", help),
+      ("n x", help),
+      ("quit", help),
+    )
+    listener = listen_to_lecture()
+    type_during(listener, 3, line)
+    expect_run(listener, numbers(0, 30), messages)
+  })
+}
+
+test "the commands around a refused move still count" {
+  with_textbook(() => {
+    listener = listen_to_lecture()
+    type_during(listener, 3, each("g13 n", "n g13"))
+    expect_run(listener, numbers(0, 4) + numbers(5, 30), "no such page\n")
+  })
+}
+
+test "r returns to the phrase that the latest g or r left" {
+  with_textbook(() => {
+    listener = listen_to_lecture()
+    for (phrase, line) in [(3, "g14"), (18, "n"), (21, "r"), (4, "r")] {
+      type_during(listener, phrase, line)
+    }
+
+    expect_run(listener, [0, 1, 2, 3, 18, 20, 21, 3, 4] + numbers(21, 30))
+  })
+}
+
+test "w says where the student is" {
+  with_textbook(() => {
+    listener = listen_to_lecture()
+    for phrase in [1, 11, 16, 26] { type_during(listener, phrase, "w") }
+
+    lines = """
+      no page: no heading
+      page 12: Cells, Membranes, Pores
+      page 12: Cells, The nucleus
+      page 15: Tissues, Skin
+      """
+    expect_run(listener, numbers(0, 30), "{lines}\n")
+  })
+}
+
+test "w takes its turn among the moves" {
+  with_textbook(() => {
+    listener = listen_to_lecture()
+    type_during(listener, 3, "w g14 w")
+    expect_run(
+      listener,
+      numbers(0, 4) + numbers(18, 30),
+      "page 11: Cells\npage 15: Cells, The nucleus\n",
+    )
+  })
+}
+
+test "a narrated book has its script's pages and levels" {
+  with_server(() => {
+    send_sigterm()
+    write_file("script", "@7\n# Cells\nThey are small.\n## Walls\n@8\nThey are thin.\n")
+    expect run_command("narrate biology --script script --into books").stdout
+      .ends_with("4 phrases\n")
+    start([])
+    expect open("phone", ann, :page(8)).first_phrase == 3
+
+    listener = start_listener("biology --page 8")
+    wait(each(0ms, 500ms))
+    listener.type_text("w\n")
+    expect listener.wait_for_exit(5s) == 0 and listener.stderr() == "page 8: Cells, Walls\n"
   })
 }

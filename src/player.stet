@@ -180,3 +180,26 @@ pub fn Player.peek(self, count: Size) -> List<Sample> {
   samples.grow_to(count, 0)
   samples
 }
+
+// Plays as if the queue were empty, so the phrase finishes and no other begins.
+pub fn Player.play_held(edit self, count: Size) -> List<Sample> {
+  claim result == (old self).peek_held(count)
+  claim @position == min(old @position + count, @speech.size)
+  claim @position + @silence == old @position + old @silence + count
+  claim self == Player { ..old self, position: @position, silence: @silence }
+
+  samples = @peek_held(count)
+  spoken = min(count, @speech.size - @position)
+  @position += spoken
+  @silence += count - spoken
+  samples
+}
+
+pub fn Player.peek_held(self, count: Size) -> List<Sample> {
+  claim result.size == count
+  claim every at, sample in result { sample == (@speech[@position..].get(at) else 0) }
+
+  var samples = copy @speech[@position..].first_items(count)
+  samples.grow_to(count, 0)
+  samples
+}

@@ -34,6 +34,13 @@ test "a skip finishes the phrase, and still leaves a pause" {
   expect player.play(6) == [2, 3, 0, 0, 0, 9]
 }
 
+test "a hold finishes the phrase and keeps the next, and any extra silence is lost time" {
+  var player = player_with_two_phrases()
+  _ = player.play(1)
+  expect player.play_held(7) == [2, 3, 0, 0, 0, 0, 0]
+  expect player.play(2) == [4, 5] and player.overrun == 3
+}
+
 type Count = Size where it <= 12
 type Queued = List<(Count, Count)> where it.size <= 4
 

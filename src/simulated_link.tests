@@ -122,6 +122,10 @@ pub fn Lesson.finish(edit self) {
 
 fn Lesson.exchange(edit self) {
   if @now > 72_000 { panic("the book didn't finish in two hours") }
+  if @listener.next_question() is some(question) {
+    @up.send(@quality, @now, Datagram { port: @port, bytes: question.encode() })
+  }
+
   @up.send(@quality, @now, Datagram { port: @port, bytes: @listener.next_request().encode() })
   for Datagram { port, bytes } in @up.arrivals(@quality, @now) {
     request = wire.decode_request(bytes) else panic("a request was malformed")
