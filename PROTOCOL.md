@@ -29,12 +29,13 @@ Numbers are big-endian and unsigned, and take 4 bytes unless a size is given. Te
 | `f` finding | server | stream (16), and what was found |
 | `u` unknown stream | server | stream (16) |
 
-## Opening, skipping and resuming
-Repeat an open, with the same nonce, until it's answered. To skip, open another stream with a new nonce. The place is one of:
+## Opening, moving and resuming
+Repeat an open, with the same nonce, until it's answered. The place is one of:
 - `B`: the student's bookmark, or else the start.
 - `P` and a phrase. That may be the number of phrases, for a stream with nothing left to send.
 - `G` and a print page's number: the phrase with which that page begins.
-- `H`, a phrase and a signed count: that many headings after the phrase, or before it.
+
+To move, ask where the student's moves lead (see Questions), and begin no phrase meanwhile. Then drop what's buffered, and open another stream at that phrase, with a new nonce. If every move was refused, just go on playing.
 
 A stream works only from the address and port that opened it, and its first report closes the earlier ones from there. After `u`, go on playing, and open a stream at the first phrase that has no permit.
 

@@ -147,47 +147,6 @@ pub fn Book.add_heading(edit self, sample: Size, level: Level = 1, title: Str = 
   @headings.push(Heading { phrase, level, title })
 }
 
-// Returns the phrase that's this many headings after `from`, or before it if `count` is negative.
-// A skip goes no further than the last heading, or the start of the book.
-pub fn Book.skip(self, from: Size, count: i32) -> Size {
-  require from <= @phrases.size
-  claim result < @phrases.size or result == from
-  claim @headings.any(heading => heading.phrase == result)
-    or result == if count < 0 { 0 } else { from }
-
-  // A skip of one goes the right way, to the nearest heading on that side.
-  claim if count == 1 {
-    result >= from and every heading in @headings {
-      if heading.phrase > from { from < result <= heading.phrase }
-    }
-  }
-
-  claim if count == -1 {
-    result <= from and every heading in @headings {
-      if heading.phrase < from { heading.phrase <= result < from }
-    }
-  }
-
-  // A longer one goes on from that heading, by one more for each.
-  claim every at, heading in @headings {
-    if count > 0 and heading.phrase > from and (at == 0 or @headings[at - 1].phrase <= from) {
-      result == @headings[min(at + count, @headings.size) - 1].phrase
-    } else if count < 0
-        and heading.phrase < from
-        and (@headings.get(at + 1)?.phrase else from) >= from {
-      result == (@headings.get(at + 1 + count)?.phrase else 0)
-    }
-  }
-
-  if count < 0 {
-    earlier = @headings[..@headings.partition_point(heading => heading.phrase < from)]
-    return earlier.get(earlier.size + count)?.phrase else 0
-  }
-
-  later = @headings[@headings.partition_point(heading => heading.phrase <= from)..]
-  later.first_items(count).last()?.phrase else from
-}
-
 // Returns the first heading after `from` that's no deeper than this, or else `from`.
 pub fn Book.next_heading(self, from: Size, deepest: Level) -> Size {
   claim result == from or (result > from and @has_heading(result, deepest))

@@ -42,14 +42,13 @@ fn book_with_headings() -> Book {
 
 test "a skip forward stops at the last heading" {
   book = book_with_headings()
-  expect List.filled_by(10, from => book.skip(from, 1)) == [2, 2, 5, 5, 5, 7, 7, 7, 8, 9]
-  expect book.skip(0, 2) == 5 and book.skip(0, i32.max_value()) == 7 and book.skip(3, 0) == 3
+  expect List.filled_by(10, from => book.next_heading(from, 6)) == [2, 2, 5, 5, 5, 7, 7, 7, 8, 9]
 }
 
 test "a skip back stops at the start of the book" {
   book = book_with_headings()
-  expect List.filled_by(10, from => book.skip(from, -1)) == [0, 0, 0, 2, 2, 2, 5, 5, 7, 7]
-  expect book.skip(9, -3) == 2 and book.skip(9, i32.min_value()) == 0
+  expect List.filled_by(10, from => book.previous_heading(from, 6))
+    == [0, 0, 0, 2, 2, 2, 5, 5, 7, 7]
 }
 
 test "each heading needs a later phrase than the last" {

@@ -62,6 +62,16 @@ fn open(device: Str, token: Str, place: Place = :bookmark, nonce: u64 = 1) -> Op
   opened
 }
 
+// Returns where these moves lead from that phrase, in Ann's stream on her phone.
+fn route(from: Size, moves: wire.Moves) -> List<wire.Number?> {
+  question = Question.route(0, Position { phrase: from }, moves)
+  [:finding(_, :route(0, destinations))] = send(
+    "phone",
+    :question(open("phone", ann).stream, question),
+  )[..] else panic("the question wasn't answered")
+  destinations
+}
+
 // The first report of a stream, which asks for its first phrase.
 fn first_report(opened: Opened) -> Request {
   first = opened.first_packet
@@ -148,8 +158,9 @@ test "students who ask at the same time each get their own phrase" {
 
 test "a student can skip by heading, either way" {
   with_server(() => {
-    expect open("phone", ann, :heading(1, 1)) is Opened { first_phrase: 2, first_packet: 4, .. }
-    expect open("phone", ann, :heading(5, -2), nonce: 2).first_phrase == 0
+    expect route(1, [:next(6)]) == [2] and route(5, [:previous(6), :previous(6)]) == [2, 0]
+    expect open("phone", ann, :phrase(2), nonce: 2)
+      is Opened { first_phrase: 2, first_packet: 4, .. }
   })
 }
 
@@ -200,7 +211,7 @@ test "the longest description fits in a reply" {
 
 test "a phrase beyond the book is refused" {
   with_server(() => {
-    place = each(Place.phrase(7), Place.phrase(0xffff_ffff), Place.heading(7, -1))
+    place = each(Place.phrase(7), Place.phrase(0xffff_ffff))
     request = Open { nonce: 7, token: ann, book: "biology", place }
     expect send("phone", :open(request)) == [:refused(7, :no_such_phrase)]
   })
@@ -240,7 +251,7 @@ test "a made-up book can be served, and a script with no words makes none" {
     expect run_command("narrate biology --script script --into books").exit_code == 1
 
     start([])
-    expect open("phone", ann, :heading(0, 1)) is Opened { first_phrase: 2, phrase_count: 3, .. }
+    expect open("phone", ann).phrase_count == 3 and route(0, [:next(6)]) == [2]
   })
 }
 
@@ -265,8 +276,8 @@ test "whatever fails as a book is replaced, no recording gets another's headings
     write_file("script", new_edition)
     result = simulate(() => run_command("narrate biology --script script --into books"))
     start([])
-    opened = open("phone", ann, :heading(0, 1))
-    found = (opened.phrase_count, opened.first_phrase)
+    heading = route(0, [:next(6)])[0] else panic("a skip was refused")
+    found = (open("phone", ann).phrase_count, heading)
     if result.exit_code == 0 {
       expect found == (9, 8)
     } else {
@@ -283,7 +294,7 @@ test "a full disk leaves a book as it was" {
     expect run_command("narrate biology --script script --into books").exit_code == 1
     set_disk_fault(:ok)
     start([])
-    expect open("phone", ann, :heading(0, 1)) is Opened { first_phrase: 2, phrase_count: 6, .. }
+    expect open("phone", ann).phrase_count == 6 and route(0, [:next(6)]) == [2]
   })
 }
 

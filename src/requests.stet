@@ -129,13 +129,12 @@ fn identify(students: config.Tokens, sender: Endpoint, token: Str) -> Text fails
 fn first_phrase(book: Book, place: Place, key: bookmarks.Key) -> Size fails Refusal {
   claim fails == match place {
     :bookmark => false
-    :phrase(asked) | :heading(asked, _) => asked > book.phrases.size
+    :phrase(asked) => asked > book.phrases.size
     :page(number) => book.find_page(number) is none
   }
 
   claim if succeeds and place is :phrase(asked) { result == asked }
   claim if succeeds and place is :page(number) { book.find_page(number) == result }
-  claim if succeeds and place is :heading(from, count) { result == book.skip(from, count) }
 
   // A bookmark leads back to the phrase that it was made from, and with none the book starts.
   claim if succeeds and place is :bookmark {
@@ -154,10 +153,9 @@ fn first_phrase(book: Book, place: Place, key: bookmarks.Key) -> Size fails Refu
       // The recording may have been replaced by a shorter one.
       book.phrase_at(bookmark.sample) else (book.phrases.size - 1)
     }
-    :phrase(phrase) | :heading(phrase, _) if phrase > book.phrases.size => fail :no_such_phrase
+    :phrase(phrase) if phrase > book.phrases.size => fail :no_such_phrase
     :phrase(phrase) => phrase
     :page(number) => book.find_page(number) else fail :no_such_page
-    :heading(from, count) => book.skip(from, count)
   }
 }
 

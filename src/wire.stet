@@ -47,11 +47,7 @@ pub data Open {
 // The stream that a listener had last, and the recording that its phrase numbers belong to.
 pub data Replaced { stream: Uuid, recording: Fingerprint }
 
-pub type Place =
-  | bookmark
-  | phrase(Number)
-  | page(Number)
-  | heading(from: Number, count: i32)  // this many headings after that phrase, or before it
+pub type Place = bookmark | phrase(Number) | page(Number)
 
 // All that the server needs to know of a listener, so that a lost report needn't be repeated.
 pub data Report {
@@ -284,10 +280,6 @@ fn put_place(edit out: List<u8>, place: Place) {
       out.push('G')
       put_numbers(edit out, [number])
     }
-    :heading(from, count) => {
-      out.push('H')
-      put_numbers(edit out, [from, u32.wrap(count)])
-    }
   }
 }
 
@@ -412,7 +404,6 @@ fn read_place(edit body: Cursor) -> Place {
     'B' => :bookmark
     'P' => :phrase(body.be32())
     'G' => :page(body.be32())
-    'H' => :heading(body.be32(), i32.wrap(body.be32()))
     else => fail Malformed {}
   }
 }

@@ -2,9 +2,8 @@ import codec
 import sim
 
 test "the bytes are those that Python's struct and zlib make from PROTOCOL.md" {
-  request = Request.open(Open { nonce: 7, token: "t", book: "bio", place: :heading(5, -1) })
-  expect codec.hex(request.encode())
-    == "574150314f000000000000000701740362696f4800000005ffffffff6e83eeb3"
+  request = Request.open(Open { nonce: 7, token: "t", book: "bio", place: :page(212) })
+  expect codec.hex(request.encode()) == "574150314f000000000000000701740362696f47000000d451e928a3"
   (stream, recording) = (Uuid { high: 1, low: 2 }, Fingerprint { high: 3, low: 4 })
   again = Open { nonce: 7, token: "t", book: "bio", replaces: Replaced { stream, recording } }
   expect codec.hex(Request.open(again).encode())

@@ -107,8 +107,6 @@ spec fn place_bytes(place: Place) -> List<u8> {
     :bookmark => ['B']
     :phrase(phrase) => ['P'] + number_bytes(phrase)
     :page(number) => ['G'] + number_bytes(number)
-    :heading(from, count) =>
-      ['H'] + number_bytes(from) + number_bytes(Int(count).floor_mod(1 << 32))
   }
 }
 
