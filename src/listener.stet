@@ -278,9 +278,11 @@ pub fn Listener.next_request(edit self) -> Request {
     return :open(@open)
   }
 
+  // On a narrow link, more packets would only delay a move, which is likely to drop them.
   buffered = @player.buffered()
+  has_room = buffered < full_buffer and not @navigator.is_moving()
   report = Report {
-    ..receiver.next_report(buffered < full_buffer),
+    ..receiver.next_report(has_room),
     buffered,
     overrun: @player.overrun - @earlier_overrun,
     // After a skip back, the server wouldn't believe a phrase that's beyond the new stream's.

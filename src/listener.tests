@@ -153,6 +153,15 @@ test "skips follow one another, and each lets the phrase finish" {
   _ = expect_heard(lesson, [0, 1, 2, 20, 21, 20, 21, 22, 23, 24])
 }
 
+test "on a narrow link, a move doesn't wait behind packets that it will drop" {
+  var lesson = new_lesson(40, Quality { delay: 1, speed: 1_500 })
+  while lesson.listener.last_phrase != 3 { lesson.run(1) }
+
+  lesson.listener.skip(1)
+  lesson.run(70)
+  expect lesson.listener.last_phrase == 10
+}
+
 test "over a poor link, a student resumes at their last phrase, even in the middle of a skip" {
   var lesson =
     new_lesson(15, Quality { loss: 40, repeats: 20, delay: 3, jitter: 10 }, u32(each(0..3)))
