@@ -2,8 +2,9 @@
 import sim
 import system { FakeDisk }
 import server/saved_state
-import ./book { Book }
+import ./book { Book, Level }
 import ./bookmarks { Unsaved, database }
+import ./commands
 import ./fixtures { recording }
 import ./sessions { Sessions }
 import ./simulated_link { Lesson, Quality, restart_server }
@@ -32,11 +33,19 @@ fn new_lesson(count: Size, quality: Quality, seed: u32 = 0) -> Lesson {
   Lesson.new(book, quality, seed)
 }
 
+fn Listener.obey(edit self, line: Str) {
+  for command in commands.parse(line) else panic("the line was mistyped") {
+    match command {
+      :move(move) => @move(move)
+      :where_am_i => @ask_where()
+      :quit => @quit()
+    }
+  }
+}
+
 // Types `n` this many times, or `p` if it's negative.
 fn Listener.skip(edit self, count: Int) {
-  for _ in 0..count.abs() {
-    @move(if count > 0 { :next(6) } else { :previous(6) })
-  }
+  @obey(if count > 0 { "n".repeat(count) } else { "p".repeat(-count) })
 }
 
 fn numbers(from: Size, to: Size) -> List<Size> { List.filled_by(to - from, at => from + at) }
@@ -273,37 +282,61 @@ fn ticks_to_fourth_phrase(link: Quality, outage: Int) -> Int {
   lesson.heard.size / tick_size - outage
 }
 
-// ## Any skips, quits and faults, against a model of what the student should hear
+// ## Any commands, quits and faults, against a model of what the student should hear
 
-const section_count = 4
-const section_size = 3
+const last_phrase = 12
 
 // The book begins with a phrase that isn't a heading, and then has its sections.
-fn is_heading(phrase: Int) -> Bool { phrase % section_size == 1 }
+table level_of(phrase: Int) -> Level? {
+  1    => 1
+  4    => 3
+  7    => 2
+  10   => 1
+  else => none
+}
 
-const last_phrase = section_count * section_size
+// Each is a page's number, and its first phrase.
+const pages: List<(Int, Int)> = [(2, 1), (3, 6), (5, 6), (6, 12)]
 
-// Goes a phrase at a time to the next heading, once for each press of the key.
-fn skipped_to(from: Int, count: Int) -> Int {
-  var phrase = from
-  for _ in 0..count.abs() {
-    var at = phrase + count.sign()
-    while 0 < at <= last_phrase and not is_heading(at) { at += count.sign() }
+fn is_heading(phrase: Int, deepest: Int) -> Bool {
+  level_of(phrase) is some(level) and level <= deepest
+}
 
-    if 0 <= at <= last_phrase { phrase = at }
+// Goes a phrase at a time to the next heading.
+fn skipped_to(from: Int, step: Int, deepest: Int) -> Int {
+  var at = from + step
+  while 0 < at <= last_phrase and not is_heading(at, deepest) { at += step }
+
+  if 0 <= at <= last_phrase { at } else { from }
+}
+
+// Reads the book from its start, and closes sections as it goes.
+fn described(phrase: Int) -> Text {
+  var page = "no page", sections = List<(Int, Text)>()
+  for at in 0..=phrase {
+    for (number, first) in pages {
+      if first == at { page = "page {number}" }
+    }
+
+    level = level_of(at) else continue
+    sections.retain(((outer, _)) => outer < level)
+    sections.push((level, "Part {at}"))
   }
 
-  phrase
+  titles = sections.map(((_, title)) => copy title).join(", ")
+  if sections.is_empty() { "{page}: no heading" } else { "{page}: {titles}" }
 }
 
 // It follows the sound itself, a sample at a time.
 type Student {
   next: Size = 0,  // the phrase that should begin next
-  place: Size = 0,  // where a skip would count from
+  place: Size = 0,  // where a command would start from
+  left: Size? = none,  // where `r` would lead
+  untold: List<Text> = [],  // the lines that should be printed next
   bookmark: Size = 0,  // the last phrase to begin
   unheard: List<Sample> = [],  // the rest of the current phrase, last sample first
   silence: Int? = none,  // It's none until this listener has played something.
-  lost: Int? = none,  // the time that may be made up, or none just after a skip or a resume
+  lost: Int? = none,  // the time that may be made up, or none just after a move or a resume
 }
 
 fn Student.hear(edit self, sample: Sample, recorded: [Sample]) {
@@ -322,6 +355,7 @@ fn Student.begin_phrase(edit self, recorded: [Sample]) {
   lost = if @lost is some(earlier) { earlier + pause - natural } else { 0 }
   expect pause >= natural / 2 and lost >= 0
   self = Student {
+    ..self,
     next: @next + 1,
     place: @next,
     bookmark: @next,
@@ -335,14 +369,56 @@ fn Student.listen(edit self, edit lesson: Lesson, ticks: Int) {
   for _ in 0..ticks {
     lesson.run(1)
     for sample in replace(edit lesson.heard, []) { @hear(sample, lesson.book.samples) }
+
+    for line in lesson.listener.take_lines() { expect @untold.remove(0) == line }
   }
 }
 
-// A skip counts from the moment that it's typed, however long the server takes to answer.
+type Few = Int where 1 <= it <= 7
+type Key = n(Level) | p(Level) | g(Few) | b(Few) | r | w
+type Keys = List<Key> where it.size <= 5
+
+// A command counts from the moment that it's typed, however long the server takes to answer.
+fn Student.press(edit self, edit lesson: Lesson, key: Key) {
+  from = @place
+  match key {
+    :n(level) => {
+      lesson.listener.obey("n{level}")
+      @go_to(skipped_to(from, 1, level))
+    }
+    :p(level) => {
+      lesson.listener.obey("p{level}")
+      @go_to(skipped_to(from, -1, level))
+    }
+    :g(number) => {
+      lesson.listener.obey("g{number}")
+      @go_to(
+        pages.first_where(page => page.0 == number)?.1 else return @untold.push("no such page")
+      )
+      @left = from
+    }
+    :b(count) => {
+      lesson.listener.obey("b{count}")
+      @go_to(max(from - count, 0))
+    }
+    :r => {
+      lesson.listener.obey("r")
+      @go_to(@left else return @untold.push("nothing to return to"))
+      @left = from
+    }
+    :w => {
+      lesson.listener.obey("w")
+      @untold.push(described(from))
+    }
+  }
+}
+
+fn Student.go_to(edit self, phrase: Size) { (@place, @next, @lost) = (phrase, phrase, none) }
+
 fn Student.skip(edit self, edit lesson: Lesson, count: Int) {
-  lesson.listener.skip(count)
-  @place = skipped_to(@place, count)
-  if count != 0 { (@next, @lost) = (@place, none) }
+  for _ in 0..count.abs() {
+    @press(edit lesson, if count > 0 { :n(6) } else { :p(6) })
+  }
 }
 
 type Count = i32 where -3 <= it <= 3
@@ -350,6 +426,7 @@ type Count = i32 where -3 <= it <= 3
 type Action =
   | wait
   | skip(Count)
+  | press(Keys, is_in_outage: Bool)
   | quit_and_resume(after_late_requests: Bool)
   | restart_server
   | outage
@@ -361,8 +438,12 @@ type Actions = List<(Action, Ticks)> where it.size <= 20
 fn book_in_sections() -> Book {
   var book = Book.new(recording(phrase_sizes(last_phrase + 1), natural))
   for phrase in 0..=last_phrase {
-    if is_heading(phrase) { book.add_heading(start_of(phrase)) }
+    if level_of(phrase) is some(level) {
+      book.add_heading(start_of(phrase), level, "Part {phrase}")
+    }
   }
+
+  for (number, phrase) in pages { book.add_page(start_of(phrase), number) }
 
   book
 }
@@ -375,6 +456,10 @@ fn follow(actions: Actions, quality: Quality, seed: u32) {
     match action {
       :wait => student.listen(edit lesson, 60)
       :skip(count) => student.skip(edit lesson, count)
+      :press(keys, is_in_outage) => {
+        if is_in_outage { lesson.quality.loss = 100 }
+        for key in keys { student.press(edit lesson, key) }
+      }
       :quit_and_resume(after_late_requests) => {
         lesson.quit_and_resume()
         if after_late_requests { lesson.release_late_requests() }
@@ -394,9 +479,12 @@ fn follow(actions: Actions, quality: Quality, seed: u32) {
     lesson.quality = quality
   }
 
-  while not lesson.listener.is_finished() { student.listen(edit lesson, 1) }
+  while not (lesson.listener.is_finished() and student.untold.is_empty()) {
+    student.listen(edit lesson, 1)
+  }
 
   expect student.next == last_phrase + 1 and student.unheard.is_empty()
+  expect lesson.listener.navigator.has_said_all()
 }
 
 test "a second skip counts from the first one's heading, however much has been fetched since" {
@@ -429,6 +517,89 @@ test "whatever a student does on a poor link, they hear what they asked for" (
 ) {
   set_time_limit(120s)
   follow(actions, Quality { loss, repeats, delay, jitter, speed }, seed)
+}
+
+type Lines = List<(Keys, Ticks)> where it.size <= 20
+
+test "commands that overlap their repeated and reordered answers each count once" (
+  lines: Lines,
+  seed: u32,
+) {
+  set_time_limit(120s)
+  actions = lines.map(((keys, ticks)) => (Action.press(keys, false), ticks))
+  follow(actions, Quality { loss: 20, repeats: 50, delay: 1, jitter: 15 }, seed)
+}
+
+// ## Commands over a poor link
+
+// The student has just reached phrase 3.
+fn textbook_lesson(quality: Quality = Quality {}) -> Lesson {
+  restart_server()
+  var lesson = Lesson.new(fixtures.textbook(), quality)
+  lesson.listener.open.place = :phrase(0)
+  while lesson.listener.last_phrase != 3 { lesson.run(1) }
+
+  lesson
+}
+
+fn Lesson.has_heard(self, phrases: [Size]) -> Bool {
+  @heard.filter(sample => sample != 0) == phrases.flat_map(number => {
+    phrase = @book.phrases[number]
+    copy @book.samples[phrase.start..phrase.end]
+  })
+}
+
+test "moves that are typed during an outage count once, though every datagram then comes twice" {
+  var lesson = textbook_lesson()
+  lesson.quality.loss = 100
+  for line in ["g14", "b3", "p"] {
+    lesson.run(3)
+    lesson.listener.obey(line)
+  }
+
+  lesson.run(50)
+  lesson.quality = Quality { repeats: 100 }
+  lesson.finish()
+  expect lesson.has_heard(numbers(0, 4) + numbers(10, 30))
+}
+
+test "w changes no sample, and tells of the phrase in which it was typed" {
+  (quality, outage) = (Quality { delay: each(0, 5) }, each(0, 100))
+  var sounds = List<List<Sample>>()
+  for count in [0, 50] {
+    var lesson = textbook_lesson(quality)
+    lesson.quality.loss = 100
+    lesson.listener.obey("w".repeat(count))
+    lesson.run(outage)
+    lesson.quality = quality
+    lesson.finish()
+    expect lesson.listener.take_lines() == List.filled(count, "page 11: Cells")
+    sounds.push(lesson.heard)
+  }
+
+  is_unchanged = sounds[0] == sounds[1]
+  expect is_unchanged
+}
+
+test "w isn't asked again until its answer is known to be lost" {
+  var lesson = textbook_lesson(Quality { delay: 5 })
+  lesson.listener.obey("w")
+  expect lesson.listener.next_question() is not none
+  lesson.run(15)
+  expect lesson.listener.take_lines().is_empty()
+  lesson.run(10)
+  expect lesson.listener.take_lines() == ["page 11: Cells"]
+}
+
+test "a refused move keeps the buffer" {
+  var lesson = textbook_lesson()
+  lesson.listener.obey("g13")
+  lesson.run(1)
+  lesson.quality.loss = 100
+  lesson.listener.obey("r")
+  lesson.run(100)
+  expect lesson.listener.last_phrase == 7
+  expect lesson.listener.take_lines() == ["no such page", "nothing to return to"]
 }
 
 // ## Any change to the recording

@@ -784,7 +784,7 @@ test "a skip drops what's buffered, even once the listener knows of the change" 
     send_sigterm()
     serve_lecture(lecture(numbers(3, 25)))
     wait_for_phrase(listener, 6)
-    listener.type_text(each("n\n", "p\n"))
+    listener.type_text(each("n\n", "p\n", "b\n", "g12\n"))
     expect heard_before_change(listener) == 7
   })
 }
@@ -1113,5 +1113,84 @@ test "a narrated book has its script's pages and levels" {
     wait(each(0ms, 500ms))
     listener.type_text("w\n")
     expect listener.wait_for_exit(5s) == 0 and listener.stderr() == "page 8: Cells, Walls\n"
+  })
+}
+
+test "a line may hold more moves than a question does" {
+  with_textbook(() => {
+    listener = listen_to_lecture()
+    type_during(listener, 3, "g14 {"r".repeat(1_001)} w {"n1 b ".repeat(500)}")
+    expect_run(listener, numbers(0, 4) + numbers(19, 30), "page 11: Cells\n")
+  })
+}
+
+test "after a restart, commands follow the new headings and pages" {
+  with_textbook(() => {
+    listener = listen_to_lecture()
+    wait_for_phrase(listener, 2)
+    send_sigterm()
+    type_during(listener, 3, "w g14 g13 n w")
+    wait(5s)
+    serve_lecture(lecture(numbers(0, 30)), "0 Life\n50500 @13\n68000 ## Bones\n")
+    expect_run(
+      listener,
+      [0, 1, 2, 3, 27, 28, 29],
+      "no page: Life\nno such page\npage 13: Life, Bones\n",
+    )
+  })
+}
+
+test "w, a mistyped line or a refused r drops nothing after the recording has changed" {
+  with_lecture(listener => {
+    wait_for_phrase(listener, 4)
+    send_sigterm()
+    serve_lecture(lecture(numbers(3, 25)))
+    type_during(listener, 6, "x\nr\nw")
+    expect listener.wait_for_exit(1m) == 1 and phrases_begun(listener) == numbers(0, 17)
+    expect listener.stderr() == "{commands.help}\nnothing to return to\n{changed_message}"
+  })
+}
+
+test "the commands before a stop are answered, but don't move the bookmark" {
+  set_time_limit(120s)
+  with_textbook(() => {
+    listener = listen_to_lecture()
+    wait_for_phrase(listener, 1)
+    if each(false, true) { partition([host("home")]) }
+    type_during(listener, 3, "g14 w g13 b99 w")
+    wait(200ms)
+    way = each(Stop.all)
+    stop(listener, way)
+    wait(1s)
+    heal_network()
+    expect listener.wait_for_exit(1s) == way.exit_code
+    expect listener.stderr()
+      == "page 15: Cells, The nucleus\nno such page\nno page: no heading\n{way.message}"
+    expect next_run_begins_with() == 3
+  })
+}
+
+test "the book doesn't end while a move is waiting" {
+  with_textbook(() => {
+    (line, more, messages): (Str, List<Int>, Str) =
+      each(("b", [28, 29], ""), ("g13", [], "no such page\n"))
+    listener = listen_to_lecture("--page 15")
+    wait_for_phrase(listener, 28)
+    partition([host("home")])
+    type_during(listener, 29, line)
+    wait(10s)
+    heal_network()
+    expect_run(listener, numbers(18, 30) + more, messages)
+  })
+}
+
+test "a listener whose move is never answered gives up" {
+  with_textbook(() => {
+    listener = listen_to_lecture()
+    wait_for_phrase(listener, 2)
+    partition([host("home")])
+    type_during(listener, 3, "g14")
+    expect listener.wait_for_exit(2m) == 1 and listener.stderr() == "the server isn't answering\n"
+    expect phrases_begun(listener) == numbers(0, 4)
   })
 }
