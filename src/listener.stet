@@ -116,6 +116,7 @@ pub fn Listener.new(take open: Open) -> Listener {
 
 pub fn Listener.move(edit self, move: Move) {
   claim @player == old @player
+  claim Navigator.move.calls.size == 1 and any Navigator.move(_, given) returned _ { given == move }
 
   @navigator.move(move)
 }
@@ -127,7 +128,12 @@ pub fn Listener.ask_where(edit self) {
   @navigator.ask_where()
 }
 
-pub fn Listener.take_lines(edit self) -> List<Text> { @navigator.take_lines() }
+pub fn Listener.take_lines(edit self) -> List<Text> {
+  claim identical(self, Listener { ..old self, navigator: @navigator })
+  claim @navigator.has_same_course(old @navigator)
+
+  @navigator.take_lines()
+}
 
 // Calls off any move, so that the reports can name the phrase that the student was hearing. Their
 // commands are still answered.

@@ -22,6 +22,14 @@ pub fn Position.is_in(self, book: Book) -> Bool {
 
 // Returns none if the move is refused.
 pub fn Position.destination(self, move: Move, book: Book) -> Number? {
+  claim match move {
+    :next(deepest) => result == book.next_heading(@phrase, deepest)
+    :previous(deepest) => result == book.previous_heading(@phrase, deepest)
+    :page(number) => result == book.find_page(number)
+    :back(count) => result is some(phrase) and @phrase - phrase == min(count, @phrase)
+    :retrace => result == @left
+  }
+
   // No move leaves the book.
   claim if @is_in(book) and result is some(phrase) { phrase < book.phrases.size }
 

@@ -24,6 +24,13 @@ pub type Navigator {
     (old @moves).is_prefix_of(@moves) and @settled >= old @settled
   }
 
+  // A move that's waiting keeps its starting point, so an answer is right however late it comes.
+  claim every method {
+    if old @position is not none and @settled == old @settled < old @moves.size {
+      @position == old @position
+    }
+  }
+
 pub fn Navigator.new() -> Navigator { Navigator {} }
 
 // They differ at most in what they have to say.
@@ -43,7 +50,6 @@ pub fn Navigator.has_said_all(self) -> Bool {
 
 // The first stream has opened at this phrase, or the phrase has begun.
 pub fn Navigator.arrive(edit self, phrase: Number) {
-  // So a question has the same answer however late that comes.
   proved require @position is none or not @is_moving()
   claim @position == Position { phrase, left: (old @position)?.left }
 
@@ -116,9 +122,8 @@ pub fn Navigator.receive(edit self, finding: Finding) {
 
   match finding {
     :route(earlier, destinations) => {
-      if earlier == @settled and destinations.size <= @moves.size - @settled {
-        @follow(destinations)
-      }
+      is_awaited = earlier == @settled and destinations.size <= @moves.size - @settled
+      if is_awaited and @position is not none { @follow(destinations) }
     }
     :whereabouts(phrase, description) => {
       for at in 0..@messages.size {
@@ -129,15 +134,21 @@ pub fn Navigator.receive(edit self, finding: Finding) {
 }
 
 fn Navigator.follow(edit self, destinations: [Number?]) {
-  proved require @settled + destinations.size <= @moves.size
+  proved require @position is not none and @settled + destinations.size <= @moves.size
+  claim @settled == old @settled + destinations.size
+  claim @has_moved == (old @has_moved or destinations.any(destination => destination is not none))
 
-  for destination in destinations {
-    move = @moves[@settled]
-    @position = (@position else return).after(move, destination)
-    @settled += 1
-    if destination is none { @refuse(move) } else { @has_moved = true }
-    @place_wheres()
-  }
+  for destination in destinations { @settle(destination) }
+}
+
+fn Navigator.settle(edit self, destination: Number?) {
+  proved require @position is not none and @settled < @moves.size
+
+  move = @moves[@settled]
+  @position = @position.map(position => position.after(move, destination))
+  @settled += 1
+  if destination is none { @refuse(move) } else { @has_moved = true }
+  @place_wheres()
 }
 
 fn Navigator.refuse(edit self, move: Move) {

@@ -40,6 +40,16 @@ fn sections_at(book: Book, phrase: Size) -> List<Size> {
   begun = book.headings.partition_point(heading => heading.phrase <= phrase)
   var found = List<Size>(), deepest = 6
   for at in reverse 0..begun {
+    // A section that begins earlier holds the phrase just if it's no deeper than `deepest`.
+    invariant every later in at..begun { book.headings[later].level > deepest }
+    invariant deepest
+      == if found.first() is some(outer) { book.headings[outer].level - 1 } else { 6 }
+    invariant every other: Size {
+      found.has(other) == (other >= at and holds(book.headings, other, phrase))
+    }
+
+    invariant found.is_sorted() and every other in found { at <= other < begun }
+
     level = book.headings[at].level
     if level <= deepest {
       found.insert(0, at)
