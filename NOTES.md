@@ -27,7 +27,7 @@
 - `g` with any digits is a command, so `g0` and `g100000` get "no such page". `--page` leaves nothing for `r` to return to.
 - Commands are in lower case, and only spaces may come between them. A number may have leading zeros. An empty line does nothing.
 - A mistyped line is answered at once. The other messages come in the order typed, and may wait for the server. After a restart, commands follow its new headings and pages.
-- `w` cuts each title to 120 bytes, between characters, and escapes control characters. A heading with no title ends sections as any other does, but isn't named.
+- `w` cuts each title to 120 bytes, between characters, and escapes control characters other than tabs. A heading with no title ends sections as any other does, but isn't named.
 - Commands before a stop, or the end of the book, are still answered during the 3 s for leaving the bookmark, but move nothing. Those after a `q` are ignored.
 - Every way of stopping ends the sound at once, and resuming repeats that phrase, even if a move was waiting for it to end. A finished book resumes at its last phrase.
 - A phrase has begun once its first sample has been written. Any failure to write, such as a full disk, leaves the bookmark as closing the player does.
