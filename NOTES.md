@@ -1,5 +1,8 @@
 # Notes
 
+## Open questions
+- **Should a `c` that comes early cut a pause short?** The ticket has the next phrase begin straight away, since "I've had my silence by then". But a `c` can come just after a phrase ends, or partway through a long pause, and beginning then would break rule 3 or rule 5. So those win: the silence since the last phrase counts toward the pause, and `c` waits out whatever is left of it.
+
 ## Rules that must always hold
 1. **I never hear a phrase stall.** It's cleared to play only when I've acknowledged all of its packets.
 2. **Only silence is lengthened or shortened.** No sound in the recording is ever treated as a pause.
@@ -11,6 +14,8 @@
 8. **However I stop, I come back to the last phrase that began,** if the server can be reached within 3 s with the same recording. That covers `q`, Ctrl-C, SIGTERM, SIGHUP and closing my player.
 9. **Each move counts once, in the order typed,** and leads to just the phrase that the rules give, however datagrams are lost, repeated or reordered.
 10. **A refused move, a mistyped line or a `w` never loses my place.** I hear every phrase, once each, and my bookmark follows only what I hear.
+11. **While I hold the book, no phrase begins.**
+12. **A hold never loses my place,** however long it lasts and whatever the link does meanwhile.
 
 ## Other rules that a user would notice
 - A pause is at least 200 ms in which no sample is beyond ±330. The phrase on each side keeps 40 ms of it, and pauses are measured without those.
@@ -32,16 +37,19 @@
 - Every way of stopping ends the sound at once, and resuming repeats that phrase, even if a move was waiting for it to end. A finished book resumes at its last phrase.
 - A phrase has begun once its first sample has been written. Any failure to write, such as a full disk, leaves the bookmark as closing the player does.
 - Once a signal has stopped the sound, another doesn't cut short the wait to leave the bookmark. After `q` or a closed player, two Ctrl-Cs do.
-- There's no key to pause. Keys wait while the player isn't reading, but a signal still ends the listener within 5 s.
+- A hold's silence isn't lost time, so it's never made up. Any wait for the next phrase before the `h` or after the `c` is, where those add up to more than its pause.
+- An `h` in a pause, or before the first phrase, holds the book there. Input that can't be read counts as `c`, as its end does.
+- During a hold, the listener keeps asking a server that has refused it. If the server relents, or the old recording is put back, the book goes on after `c`.
+- Keys wait while the player isn't reading, but a signal still ends the listener within 5 s.
 - Only the server keeps a student's place.
 - Bookmarks are saved each second and at shutdown, so a crash can lose the latest second's moves. A failing disk doesn't stop the book.
 - If a student plays a book on two devices, the bookmark is the latest phrase that the server heard had begun.
 - The operator gives out tokens.
 - A student may make 100 requests a second and have 8 streams. A ninth closes the most idle.
-- The listener buffers about 30 s. It gives up when it has nothing to play and the server has been silent for 2 minutes. Time in which the listener was suspended or its output was held up doesn't count.
-- If the server refuses a listener partway through a book, the phrases that were cleared are played before it stops and says why.
+- The listener buffers about 30 s. It gives up when it has nothing to play and the server has been silent for 2 minutes, but never during a hold, and each `c` that ends one starts those afresh. Time in which the listener was suspended or its output was held up doesn't count.
+- If the server refuses a listener partway through a book, the phrases that were cleared are played, and any hold ends, before it stops and says why.
 - A listener that finds its recording changed plays the phrases that were cleared, says so and exits with 1, without moving the bookmark. Any difference in the samples is a change. A fresh file or new headings alone aren't. If the old recording is put back before those phrases run out, the book goes on.
-- Once the recording has changed, `w` gets no answer, and a move ends the book after the phrase that's playing, even a `g` to a page that the book never had.
+- Once the recording has changed, `w` gets no answer, and a move ends the book after the phrase that's playing and any hold, even a `g` to a page that the book never had.
 - A student who stops is also told of a change that the listener has found by the time it ends, and `q` then exits with 1.
 - The server won't start if a book is unreadable, has no speech, or has headings out of order. Nor will it if a page's number is outside 1 to 99999 or doesn't rise, or its time falls or comes after the last phrase. `narrate` refuses such a script.
 - Pages are ordered only among themselves, and so are headings. Extra spaces after a line's time, or at its end, don't count.
