@@ -24,7 +24,8 @@ pub type Listener {
   pub readonly last_phrase: Size? = none,  // the latest to begin, even if a skip has come since
   moved_after: Size = 0,                   // this stream's last report that didn't name that phrase
   pub readonly navigator: Navigator = Navigator.new(),
-  asked_where_in: Size = 0,  // this stream's last report that followed a `w`
+  asked_where_in: Size = 0,            // this stream's last report that followed a `w`
+  pub readonly is_held: Bool = false,  // by the student
   has_quit: Bool = false,
 
   // The server has said so, and hasn't opened a stream of the old one since.
@@ -62,6 +63,7 @@ pub type Listener {
       and @player.speech == old @player.speech
       and @player.position == old @player.position
       and @player.silence == old @player.silence
+      and @player.chosen == old @player.chosen
       and @player.overrun == old @player.overrun
   }
 
@@ -135,8 +137,12 @@ pub fn Listener.take_lines(edit self) -> List<Text> {
   @navigator.take_lines()
 }
 
-// Calls off any move, so that the reports can name the phrase that the student was hearing. Their
-// commands are still answered.
+pub fn Listener.hold(edit self) { @is_held = true }
+
+pub fn Listener.go_on(edit self) { @is_held = false }
+
+// Calls off any hold or move, so that the reports can name the phrase that the student was hearing.
+// Their commands are still answered.
 pub fn Listener.quit(edit self) {
   claim @has_quit
   claim if (old self).is_in_order() and @last_phrase is some(phrase) {
@@ -144,22 +150,29 @@ pub fn Listener.quit(edit self) {
   }
 
   @has_quit = true
+  @is_held = false
   if @player.playing is none and @last_phrase is some(phrase) {
     @player.skip()
     @reopen(:phrase(phrase + 1))
   }
 }
 
-// All that it can play for now. No phrase begins while a move is waiting, but the queue is kept in
-// case the move is refused.
+// All that it can play for now. No phrase begins during a hold or while a move is waiting, but the
+// queue is kept, since the move may be refused.
 pub spec fn Listener.upcoming(self) -> [Sample] {
-  if @navigator.is_moving() { @player.speech[@player.position..] } else { @player.upcoming() }
+  if @is_held or @navigator.is_moving() {
+    @player.speech[@player.position..]
+  } else {
+    @player.upcoming()
+  }
 }
+
+fn Listener.may_begin(self) -> Bool { not @is_held and not @navigator.is_moving() }
 
 pub fn Listener.is_dry(self) -> Bool {
   claim result == @upcoming().is_empty()
 
-  if @navigator.is_moving() { not @player.is_speaking() } else { @player.is_dry() }
+  if @may_begin() { @player.is_dry() } else { not @player.is_speaking() }
 }
 
 // Returns what `play_tick` would, without moving on.
@@ -167,7 +180,7 @@ pub fn Listener.peek_tick(self) -> List<Sample> {
   claim result.size == tick_size
   claim every at, sample in result { sample == (@upcoming().get(at) else 0) }
 
-  if @navigator.is_moving() { @player.peek_held(tick_size) } else { @player.peek(tick_size) }
+  if @may_begin() { @player.peek(tick_size) } else { @player.peek_held(tick_size) }
 }
 
 pub fn Listener.play_tick(edit self) -> List<Sample> {
@@ -179,7 +192,7 @@ pub fn Listener.play_tick(edit self) -> List<Sample> {
   // Until another phrase begins, commands start from the same place.
   claim if @player.playing == old @player.playing { @navigator.has_same_course(old @navigator) }
 
-  if @navigator.is_moving() { return @player.play_held(tick_size) }
+  if not @may_begin() { return @player.play_held(tick_size, is_chosen: @is_held) }
 
   before = @player.playing
   samples = @player.play(tick_size)
@@ -210,15 +223,13 @@ pub fn Listener.is_bookmarked(self) -> Bool {
 pub fn Listener.is_finished(self) -> Bool {
   claim if result {
     @player.upcoming().is_empty()
+      and not @is_held
       and not @navigator.is_moving()
       and @receiver is some(receiver)
       and receiver.permitted == receiver.opened.phrase_count
   }
 
-  not @navigator.is_moving()
-    and @player.is_dry()
-    and @receiver is some(receiver)
-    and receiver.has_whole_book()
+  @may_begin() and @player.is_dry() and @receiver is some(receiver) and receiver.has_whole_book()
 }
 
 // This goes beside the tick's request, and not in its place, so that it can't hold up the sound.
@@ -306,12 +317,14 @@ pub fn Listener.next_request(edit self) -> Request {
 
 // Replies that belong to an earlier request or stream are dropped.
 pub fn Listener.receive(edit self, reply: Reply) fails Refusal {
-  // Only a firm refusal of its own request ends the book, and not while there's something to play.
+  // Only a firm refusal of its own request ends the book, and not during a hold or while there's
+  // something to play.
   claim fails
     == (reply is :refused(nonce, reason)
       and reason is not :try_later
       and nonce == old @open.nonce
       and old @receiver is none
+      and not @is_held
       and @upcoming().is_empty())
 
   claim @player.extends(old @player)
@@ -377,10 +390,11 @@ fn Listener.receive_while_opening(edit self, reply: Reply) fails Refusal {
       if @navigator.position is none { @navigator.arrive(opened.first_phrase) }
     }
 
-    // What's been cleared is played first. Meanwhile we keep asking, and the answer may change.
+    // Any hold ends, and what's been cleared is played, first. Meanwhile we keep asking, and the
+    // answer may change.
     :refused(nonce, reason) if nonce == @open.nonce and reason is not :try_later => {
       if reason is :recording_changed { @has_recording_changed = true }
-      if @is_dry() { fail reason }
+      if @is_dry() and not @is_held { fail reason }
     }
     else => {}
   }

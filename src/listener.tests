@@ -602,6 +602,67 @@ test "a refused move keeps the buffer" {
   expect lesson.listener.take_lines() == ["no such page", "nothing to return to"]
 }
 
+// ## Holding the book
+
+fn Lesson.hold_during(edit self, phrase: Size) {
+  while @listener.last_phrase != phrase { @run(1) }
+
+  @listener.hold()
+}
+
+test "a hold lengthens one pause, and no later one makes up for it" {
+  var lesson = new_lesson(40, Quality { delay: 1 })
+  lesson.hold_during(3)
+  lesson.run(200)
+  lesson.listener.go_on()
+  lesson.run(1)
+  expect lesson.listener.last_phrase == 4
+  lesson.finish()
+  pauses = expect_heard(lesson, numbers(0, 40))
+  expect pauses[3] > 15 * second and pauses.count(pause => pause != natural) == 1
+}
+
+test "a hold that ends before its pause would have changes no pause" {
+  var lesson = new_lesson(8, Quality {})
+  lesson.hold_during(3)
+  while lesson.listener.player.is_speaking() { lesson.run(1) }
+
+  lesson.run(each(0..4))
+  lesson.listener.go_on()
+  lesson.finish()
+  expect expect_heard(lesson, numbers(0, 8)) == [natural; 7]
+}
+
+test "the buffer fills during a hold, from wherever a move has led" {
+  var lesson = new_lesson(40, Quality { delay: 1, speed: 2_000 })
+  lesson.hold_during(1)
+  (count, next) = each((0, 2), (1, 10))
+  lesson.listener.skip(count)
+  lesson.run(600)
+  expect 30 * second <= lesson.listener.player.buffered() <= 40 * second
+  lesson.quality.loss = 100
+  lesson.listener.go_on()
+  lesson.run(300)
+  lesson.quality.loss = 0
+  lesson.finish()
+  pauses = expect_heard(lesson, [0, 1] + numbers(next, 40))
+  expect pauses[2..12].all(pause => pause <= 2 * second)
+}
+
+test "a hold keeps the place through an hour's outage, a restart and a new address" {
+  set_time_limit(120s)
+  var lesson = new_lesson(30, Quality { delay: 1 })
+  lesson.hold_during(3)
+  lesson.quality.loss = 100
+  lesson.run(36_000)
+  restart_server()
+  lesson.change_address()
+  lesson.quality.loss = 0
+  lesson.listener.go_on()
+  lesson.finish()
+  expect expect_heard(lesson, numbers(0, 30)).all(pause => pause >= natural)
+}
+
 // ## Any change to the recording
 
 // Each is made at one sample, which may be in a phrase or a pause.

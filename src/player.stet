@@ -9,10 +9,12 @@ pub type Player {
   pub readonly speech: List<Sample> = [],  // the latest phrase to begin
   pub readonly position: Size = 0,         // how much of that has been played
   pub readonly silence: Size = 0,          // how long ago it ended
+  pub readonly chosen: Size = 0,           // how much of that silence the student asked for
   pub readonly playing: Size? = none,      // its number, unless the student has skipped since
-  pub readonly overrun: Size = 0,          // all the silence beyond what permits asked for
+  pub readonly overrun: Size = 0,          // all other silence beyond what permits asked for
 } where position <= speech.size
   claim @position == @speech.size or @silence == 0
+  claim @chosen <= @silence
   claim @playing is none or not @speech.is_empty()
 
 // All that's left to play: the rest of this phrase, and then each pause and phrase in the queue.
@@ -74,6 +76,12 @@ fn Player.pause_left(self, next: Cleared) -> Size {
   if @speech.is_empty() { 0 } else { max(next.pause - @silence, 0) }
 }
 
+// Only a wait beyond the permit counts as lost time, and not one at the start or a skip, or one
+// that the student asked for.
+pub spec fn Player.time_lost(self, next: Cleared) -> Int {
+  if @playing is none { 0 } else { max(@silence - @chosen - next.pause, 0) }
+}
+
 pub fn Player.next_sample(edit self) -> Sample {
   spec before = old self
 
@@ -93,9 +101,7 @@ pub fn Player.next_sample(edit self) -> Sample {
         and @silence == 0
         and @queue == before.queue[1..]
         and @playing == next.phrase
-        // Only a wait beyond the permit counts as lost time, and not one at the start or a skip.
-        and @overrun
-          == before.overrun + if before.playing is none { 0 } else { before.silence - next.pause }
+        and @overrun == before.overrun + before.time_lost(next)
     } else {
       result == 0
         and @silence == before.silence + 1
@@ -121,9 +127,10 @@ pub fn Player.next_sample(edit self) -> Sample {
 
 fn Player.begin_next(edit self) {
   Cleared { phrase, pause, samples } = @queue.remove(0)
-  if @playing is not none { @overrun += @silence - pause }
+  if @playing is not none { @overrun += max(@silence - @chosen - pause, 0) }
   @position = 0
   @silence = 0
+  @chosen = 0
   @speech = samples
   @playing = phrase
 }
@@ -138,7 +145,7 @@ pub spec fn Player.follows(self, earlier: Player) -> Bool {
   }
 
   latest = earlier.queue[begun - 1]
-  late = if earlier.playing is none { 0 } else { max(earlier.silence - earlier.queue[0].pause, 0) }
+  late = earlier.time_lost(earlier.queue[0])
   @playing == latest.phrase and @speech == latest.samples and @overrun == earlier.overrun + late
 }
 
@@ -152,7 +159,7 @@ pub fn Player.play(edit self, count: Size) -> List<Sample> {
     invariant @upcoming() == due[min(at, due.size)..]
     invariant @follows(old self)
     invariant if @queue.size == old @queue.size and @queue.first() is some(next) {
-      max(@silence - next.pause, 0) == max(old @silence - next.pause, 0) or @speech.is_empty()
+      @time_lost(next) == (old self).time_lost(next)
     }
 
     invariant if @queue.size < old @queue.size and @queue.first() is some(next) {
@@ -182,16 +189,18 @@ pub fn Player.peek(self, count: Size) -> List<Sample> {
 }
 
 // Plays as if the queue were empty, so the phrase finishes and no other begins.
-pub fn Player.play_held(edit self, count: Size) -> List<Sample> {
+pub fn Player.play_held(edit self, count: Size, is_chosen: Bool) -> List<Sample> {
   claim result == (old self).peek_held(count)
   claim @position == min(old @position + count, @speech.size)
   claim @position + @silence == old @position + old @silence + count
-  claim self == Player { ..old self, position: @position, silence: @silence }
+  claim @chosen == old @chosen + if is_chosen { @silence - old @silence } else { 0 }
+  claim self == Player { ..old self, position: @position, silence: @silence, chosen: @chosen }
 
   samples = @peek_held(count)
   spoken = min(count, @speech.size - @position)
   @position += spoken
   @silence += count - spoken
+  if is_chosen { @chosen += count - spoken }
   samples
 }
 
