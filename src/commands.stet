@@ -3,14 +3,14 @@ import ./book { Level }
 import ./moves { BackCount, Move }
 import ./wire { Number }
 
-pub const help: Literal = "commands: n or n1 to n6 next heading, p or p1 to p6 previous heading, g212 go to a page, b or b1 to b999 back by phrases, r return, w where am I, q quit"
+pub const help: Literal = "commands: n or n1 to n6 next heading, p or p1 to p6 previous heading, g212 go to a page, b or b1 to b999 back by phrases, r return, w where am I, h hold, c continue, q quit"
 
 // It stands in for a page whose number is too large to send, and no book has it either.
 const impossible_page = 0
 
 const digit = ascii_set("0123456789")
 
-pub type Command = move(Move) | where_am_i | quit
+pub type Command = move(Move) | where_am_i | hold | go_on | quit
 
 // Returns none if the line has anything but commands and spaces.
 pub fn parse(line: [u8]) -> List<Command>? {
@@ -32,6 +32,8 @@ table alone(letter: u8) -> Command? {
   'b'  => :move(:back(1))
   'r'  => :move(:retrace)
   'w'  => :where_am_i
+  'h'  => :hold
+  'c'  => :go_on
   'q'  => :quit
   else => none
 }
@@ -49,6 +51,7 @@ fn with_number(letter: u8, digits: [u8]) -> Command? {
 
 expect parse("") == [] and parse("  ") == []
 expect parse("npbrwq") == parse(" n6 p6  b1 r w q ")
+expect parse("hc h") == [:hold, :go_on, :hold]
 
 expect parse("n1p2 g0212b999rwq") == [
   :move(:next(1)),
@@ -77,6 +80,8 @@ test "a line with anything else in it has no commands" {
     "g+12",
     "r1",
     "w1",
+    "h1",
+    "c2",
     "q1",
     "N",
     "x",

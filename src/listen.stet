@@ -98,8 +98,8 @@ fn play_and_leave(socket: net.Socket, open: Open) -> u8 {
 }
 
 fn play(edit listener: Listener, socket: net.Socket) -> Ending {
-  // It gives up only when there's nothing left to play.
-  claim if succeeds and result is :unanswered { listener.is_dry() }
+  // It gives up only when there's nothing left to play, and never during a hold.
+  claim if succeeds and result is :unanswered { listener.is_dry() and not listener.is_held }
 
   // Sound that couldn't be written isn't counted as played, so it can't move the bookmark.
   claim before Listener.play_tick(_) { last io.write_stdout returned _ }
@@ -108,11 +108,11 @@ fn play(edit listener: Listener, socket: net.Socket) -> Ending {
   io.write_stdout(wav.header(sound.max_recording_size)) catch e { return ending_for(e) }
 
   var unanswered = 0s, due = Clock.monotonic() - lead
-  while obey_keys(edit listener) and not listener.is_finished() {
+  while obey_keys(edit listener, edit unanswered) and not listener.is_finished() {
     // If the output was held up, go on from now instead of racing to make up the time.
     due = max(due + tick, Clock.monotonic() - lead)
     unanswered = if exchange(edit listener, socket, due) { 0s } else { unanswered + tick }
-    if listener.is_dry() {
+    if listener.is_dry() and not listener.is_held {
       if listener.has_recording_changed { fail wire.Refusal.recording_changed }
       if unanswered > patience { return :unanswered }
     }
@@ -177,13 +177,18 @@ fn leave_bookmark(edit listener: Listener, socket: net.Socket) -> Bool {
   listener.is_bookmarked()
 }
 
-// Returns false if the student has quit.
-fn obey_keys(edit listener: Listener) -> Bool {
+// Returns false if the student has quit. The wait for a silent server starts afresh after a hold.
+fn obey_keys(edit listener: Listener, edit unanswered: Duration) -> Bool {
   for line in queue.drain(keyboard) {
     for command in line {
       match command {
         :move(move) => listener.move(move)
         :where_am_i => listener.ask_where()
+        :hold => listener.hold()
+        :go_on => {
+          if listener.is_held { unanswered = 0s }
+          listener.go_on()
+        }
         :quit => return false
       }
     }
@@ -203,5 +208,7 @@ fn read_keys() {
     if not tasks.is_canceled() { Log.line("can't read the keys: {e}") }
   }
 
-  _ = tasks.sleep(forever)  // The book goes on after the input has ended.
+  // The book goes on after the input has ended, even if it was held.
+  _ = queue.put(keyboard, [:go_on])
+  _ = tasks.sleep(forever)
 }

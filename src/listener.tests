@@ -38,6 +38,8 @@ fn Listener.obey(edit self, line: Str) {
     match command {
       :move(move) => @move(move)
       :where_am_i => @ask_where()
+      :hold => @hold()
+      :go_on => @go_on()
       :quit => @quit()
     }
   }
