@@ -107,11 +107,17 @@ fn play(edit listener: Listener, socket: net.Socket) -> Ending {
   // The length isn't known yet, so the header gives the largest, as a stream's usually does.
   io.write_stdout(wav.header(sound.max_recording_size)) catch e { return ending_for(e) }
 
-  var unanswered = 0s, due = Clock.monotonic() - lead
-  while obey_keys(edit listener, edit unanswered) and not listener.is_finished() {
+  var unanswered = 0s, due = Clock.monotonic() - lead, typed = List<Line>()
+  while obey_keys(edit listener, edit typed, edit unanswered) and not listener.is_finished() {
     // If the output was held up, go on from now instead of racing to make up the time.
     due = max(due + tick, Clock.monotonic() - lead)
     unanswered = if exchange(edit listener, socket, due) { 0s } else { unanswered + tick }
+
+    // Keys wait for the next tick, unless there's an `h`, since a phrase could begin in this one.
+    typed = queue.drain(keyboard)
+    has_hold = typed.any(line => line.has(:hold))
+    if has_hold and not obey_keys(edit listener, edit typed, edit unanswered) { break }
+
     if listener.is_dry() and not listener.is_held {
       if listener.has_recording_changed { fail wire.Refusal.recording_changed }
       if unanswered > patience { return :unanswered }
@@ -177,16 +183,16 @@ fn leave_bookmark(edit listener: Listener, socket: net.Socket) -> Bool {
   listener.is_bookmarked()
 }
 
-// Returns false if the student has quit. The wait for a silent server starts afresh after a hold.
-fn obey_keys(edit listener: Listener, edit unanswered: Duration) -> Bool {
-  for line in queue.drain(keyboard) {
+// Obeys the lines in `typed`, and any that have come since. Returns false if the student has quit.
+fn obey_keys(edit listener: Listener, edit typed: List<Line>, edit unanswered: Duration) -> Bool {
+  for line in replace(edit typed, []) + queue.drain(keyboard) {
     for command in line {
       match command {
         :move(move) => listener.move(move)
         :where_am_i => listener.ask_where()
         :hold => listener.hold()
         :go_on => {
-          if listener.is_held { unanswered = 0s }
+          if listener.is_held { unanswered = 0s }  // The server gets its full time again.
           listener.go_on()
         }
         :quit => return false

@@ -1398,3 +1398,15 @@ test "the book goes on if it's put back during a hold" {
     expect_run(listener, numbers(0, 25))
   })
 }
+
+test "whenever h is typed, no phrase begins after it" {
+  set_time_limit(120s)
+  with_textbook(() => {
+    // This goes from the end of one phrase, through its pause, to the start of the next.
+    listener = listen_to_lecture()
+    wait(2_200ms + 50ms * each(0..16))
+    begun = phrases_begun(listener)
+    listener.type_text("h\n")
+    expect_held(listener, 5s, begun)
+  })
+}
