@@ -331,19 +331,22 @@ fn described(phrase: Int) -> Text {
 
 // It follows the sound itself, a sample at a time.
 type Student {
-  next: Size = 0,  // the phrase that should begin next
-  place: Size = 0,  // where a command would start from
-  left: Size? = none,  // where `r` would lead
-  untold: List<Text> = [],  // the lines that should be printed next
-  bookmark: Size = 0,  // the last phrase to begin
+  next: Size = 0,              // the phrase that should begin next
+  place: Size = 0,             // where a command would start from
+  left: Size? = none,          // where `r` would lead
+  untold: List<Text> = [],     // the lines that should be printed next
+  bookmark: Size = 0,          // the last phrase to begin
   unheard: List<Sample> = [],  // the rest of the current phrase, last sample first
-  silence: Int? = none,  // It's none until this listener has played something.
+  silence: Int? = none,        // It's none until this listener has played something.
+  is_holding: Bool = false,
+  held: Int = 0,      // how much of that silence was during a hold
   lost: Int? = none,  // the time that may be made up, or none just after a move or a resume
 }
 
 fn Student.hear(edit self, sample: Sample, recorded: [Sample]) {
   if @unheard.is_empty() and sample == 0 {
     @silence = @silence.map(count => count + 1)
+    if @is_holding { @held += 1 }
     return
   }
 
@@ -352,9 +355,12 @@ fn Student.hear(edit self, sample: Sample, recorded: [Sample]) {
 }
 
 fn Student.begin_phrase(edit self, recorded: [Sample]) {
-  expect @next <= last_phrase
+  expect @next <= last_phrase and not @is_holding
   pause = @silence else natural
-  lost = if @lost is some(earlier) { earlier + pause - natural } else { 0 }
+
+  // A hold isn't lost time, though it may hide a pause that the server had stretched.
+  waited = max(pause - @held, min(pause, natural + 1_500 * millisecond))
+  lost = if @lost is some(earlier) { earlier + waited - natural } else { 0 }
   expect pause >= natural / 2 and lost >= 0
   self = Student {
     ..self,
@@ -363,6 +369,7 @@ fn Student.begin_phrase(edit self, recorded: [Sample]) {
     bookmark: @next,
     unheard: recorded[start_of(@next)..start_of(@next + 1) - natural].reversed(),
     silence: 0,
+    held: 0,
     lost,
   }
 }
@@ -415,6 +422,11 @@ fn Student.press(edit self, edit lesson: Lesson, key: Key) {
   }
 }
 
+fn Student.hold(edit self, edit lesson: Lesson, is_holding: Bool) {
+  lesson.listener.obey(if is_holding { "h" } else { "c" })
+  @is_holding = is_holding
+}
+
 fn Student.go_to(edit self, phrase: Size) { (@place, @next, @lost) = (phrase, phrase, none) }
 
 fn Student.skip(edit self, edit lesson: Lesson, count: Int) {
@@ -450,11 +462,13 @@ fn book_in_sections() -> Book {
   book
 }
 
-fn follow(actions: Actions, quality: Quality, seed: u32) {
+// Before each action, `holds` may have the student type `h`, if it's true, or else `c`.
+fn follow(actions: Actions, quality: Quality, seed: u32, holds: [Bool] = []) {
   var lesson = Lesson.new(book_in_sections(), quality, seed), student = Student {}
   while student.next == 0 { student.listen(edit lesson, 1) }
 
-  for (action, ticks) in actions {
+  for at, (action, ticks) in actions {
+    if holds.get(at) is some(is_holding) { student.hold(edit lesson, is_holding) }
     match action {
       :wait => student.listen(edit lesson, 60)
       :skip(count) => student.skip(edit lesson, count)
@@ -481,6 +495,7 @@ fn follow(actions: Actions, quality: Quality, seed: u32) {
     lesson.quality = quality
   }
 
+  student.hold(edit lesson, false)
   while not (lesson.listener.is_finished() and student.untold.is_empty()) {
     student.listen(edit lesson, 1)
   }
@@ -519,6 +534,22 @@ test "whatever a student does on a poor link, they hear what they asked for" (
 ) {
   set_time_limit(120s)
   follow(actions, Quality { loss, repeats, delay, jitter, speed }, seed)
+}
+
+test "whatever happens during a hold, no phrase begins and the student keeps their place" (
+  actions: Actions,
+  holds: [Bool; 20],
+  is_poor: Bool,
+  loss: Percent,
+  repeats: Percent,
+  delay: Ticks,
+  jitter: Ticks,
+  speed: Speed,
+  seed: u32,
+) {
+  set_time_limit(120s)
+  quality = if is_poor { Quality { loss, repeats, delay, jitter, speed } } else { Quality {} }
+  follow(actions, quality, seed, holds)
 }
 
 type Lines = List<(Keys, Ticks)> where it.size <= 20
