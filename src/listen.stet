@@ -101,6 +101,9 @@ fn play(edit listener: Listener, socket: net.Socket) -> Ending {
   // It gives up only when there's nothing left to play, and never during a hold.
   claim if succeeds and result is :unanswered { listener.is_dry() and not listener.is_held }
 
+  // Nor does a refusal end it during a hold.
+  claim if fails { not listener.is_held }
+
   // Sound that couldn't be written isn't counted as played, so it can't move the bookmark.
   claim before Listener.play_tick(_) { last io.write_stdout returned _ }
 

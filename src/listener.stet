@@ -67,6 +67,16 @@ pub type Listener {
       and @player.overrun == old @player.overrun
   }
 
+  // Only the student begins or ends a hold, and no phrase begins during one.
+  claim every method except [hold, go_on, quit] { @is_held == old @is_held }
+  claim every method {
+    if old @is_held {
+      @last_phrase == old @last_phrase
+        and @player.speech == old @player.speech
+        and @player.position >= old @player.position
+    }
+  }
+
   // Only the student adds a move, and only a reply settles one.
   claim every method except [move] { @navigator.moves == old @navigator.moves }
   claim every method except [receive] { @navigator.settled == old @navigator.settled }
@@ -137,14 +147,22 @@ pub fn Listener.take_lines(edit self) -> List<Text> {
   @navigator.take_lines()
 }
 
-pub fn Listener.hold(edit self) { @is_held = true }
+pub fn Listener.hold(edit self) {
+  claim identical(self, Listener { ..old self, is_held: true })
 
-pub fn Listener.go_on(edit self) { @is_held = false }
+  @is_held = true
+}
+
+pub fn Listener.go_on(edit self) {
+  claim identical(self, Listener { ..old self, is_held: false })
+
+  @is_held = false
+}
 
 // Calls off any hold or move, so that the reports can name the phrase that the student was hearing.
 // Their commands are still answered.
 pub fn Listener.quit(edit self) {
-  claim @has_quit
+  claim @has_quit and not @is_held
   claim if (old self).is_in_order() and @last_phrase is some(phrase) {
     @next_to_fetch() is some(next) and phrase < next
   }
@@ -191,6 +209,16 @@ pub fn Listener.play_tick(edit self) -> List<Sample> {
 
   // Until another phrase begins, commands start from the same place.
   claim if @player.playing == old @player.playing { @navigator.has_same_course(old @navigator) }
+
+  // A hold's silence counts toward the pause, but is never lost time, and the queue waits for it.
+  claim if @is_held {
+    @player.position + @player.silence == old @player.position + old @player.silence + tick_size
+      and @player.silence - @player.chosen == old @player.silence - old @player.chosen
+      and @player.overrun == old @player.overrun
+      and @player.queue == old @player.queue
+  }
+
+  claim if not @is_held { @player.chosen <= old @player.chosen }
 
   if not @may_begin() { return @player.play_held(tick_size, is_chosen: @is_held) }
 
