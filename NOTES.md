@@ -37,7 +37,7 @@
 - Every way of stopping ends the sound at once, and resuming repeats that phrase, even if a move was waiting for it to end. A finished book resumes at its last phrase.
 - A phrase has begun once its first sample has been written. Any failure to write, such as a full disk, leaves the bookmark as closing the player does.
 - Once a signal has stopped the sound, another doesn't cut short the wait to leave the bookmark. After `q` or a closed player, two Ctrl-Cs do.
-- A hold's silence isn't lost time, so it's never made up. Any wait for the next phrase before the `h` or after the `c` is, where those add up to more than its pause.
+- A hold's silence isn't lost time, so it's never made up. Any wait for the next phrase before the `h` or after the `c` is, where those add up to more than its pause. So is a pause's stretch, even if a hold covered it.
 - An `h` in a pause, or before the first phrase, holds the book there. Input that can't be read counts as `c`, as its end does.
 - During a hold, the listener keeps asking a server that has refused it. If the server relents, or the old recording is put back, the book goes on after `c`.
 - Keys wait while the player isn't reading, but a signal still ends the listener within 5 s.

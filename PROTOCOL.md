@@ -54,13 +54,15 @@ Phrase and packet numbers mean nothing in another recording. So with the stream 
 | wanted | There's room for the packets below this. Raise it no faster than the link delivers. |
 | permitted | The permit for every phrase below this has arrived. |
 | buffered | What's left to play of those phrases and their pauses. |
-| overrun | The total by which this stream's finished pauses outlasted their permits. |
+| overrun | The total by which this stream's finished pauses outlasted their permits, leaving out any silence for which the student held the book. |
 | playing | A byte of 0, or of 1 and then the phrase that began last, which becomes the bookmark. |
 | missing | Up to 8 packets to send again. |
 
 The server answers with up to 8 packets, repairs first, and then a status with the report's serial. A packet below `sent` that hasn't arrived by then can be taken as lost. A report that's repeated or overtaken, or that can't be true, gets no answer.
 
 A permit clears a phrase, whose packets run from the last phrase's end up to `end packet`. Play it once there has been at least `pause` of silence, counting any time spent waiting for it. Each status repeats the permits that the listener hasn't confirmed.
+
+The server isn't told of a hold. Just begin no phrase, and go on reporting.
 
 ## Questions
 A question is about its stream's book. It changes nothing, so repeat it until it's answered, and go on reporting meanwhile. It counts toward the quota and may get `u`, as a report does. One that names a phrase which the book doesn't have gets no answer.

@@ -24,7 +24,11 @@ Type any number of these commands on a line, and then Enter. Their messages go t
 | `b`, `b5` | Goes back one phrase, or five, up to `b999`. |
 | `r` | Returns to the phrase that the latest `g` or `r` left. |
 | `w` | Says where you are, as in `page 12: Cells, Membranes, Pores`. |
+| `h` | Holds the book. The phrase that's playing finishes, and then there's silence. |
+| `c` | Continues, as soon as the next phrase has arrived and its pause has passed. The hold's silence counts toward that pause. |
 | `q` | Quits. |
+
+During a hold, the buffer goes on filling and the other commands work as usual, but a move doesn't end it. The end of the book and a refusal from the server wait for `c`, and the end of the typed input counts as one.
 
 The next run resumes at your last phrase, unless you add either `--from-start` or `--page 212`.
 
@@ -32,27 +36,29 @@ Ctrl-C, SIGTERM, SIGHUP and closing your player keep your place too. Like `q`, e
 
 - **A book** is `NAME.wav` (16-bit mono at 8 kHz), and optionally `NAME.headings`. Each line there is a time in milliseconds, and then a heading, as in `20000 Inside the nucleus`, or a print page from 1 to 99999, as in `21000 @212`. One to six `#` and a space give a heading's level, as in `25500 ## Membranes`, and any other title is level 1.
 - **A script** has a paragraph, a heading with its `#` marks or a page on each line, and no times. The made-up voice sings vowels, and not words.
-- **Only the server has the headings and pages,** so during an outage commands wait for it, and a move is followed by silence.
+- **Only the server has the headings and pages,** so during an outage `w` and the moves wait for it, and a move is followed by silence. `h` and `c` don't need it.
 - **Books are read at startup** and kept in memory, at 58 MB for each hour. Loading one takes twice that.
 - **Bookmarks** are saved in `data/`, or the folder in `DATA`. `STUDENTS` takes more students after commas.
 - **Only the server keeps your place,** so stopping during a longer outage means hearing up to about 30 s again.
-- **There's no key to pause.** Pausing your player can put the bookmark about 4 s ahead.
+- **Use `h` to pause.** Pausing your player can put the bookmark about 4 s ahead.
 - **If a restart changes the recording,** the listener plays the phrases that were cleared, says "the recording has changed" and exits with 1. The next run resumes at the bookmark's time in the new recording, which may be another place in the text.
 - **Nothing is encrypted,** so anyone who can watch the network can read a token.
 
 ## What's proved
 The numbers are those of the rules in NOTES.md. A proof says what a call does if it returns.
 
-1. **No stalls.** An answer clears a phrase only if its report acknowledges all of that phrase's packets, and they had all been sent. The listener acknowledges just the packets before the first that it lacks, and plays a phrase to its end with no gap. It doesn't finish, give up on the server or accept a refusal while it has something left to play, apart from phrases that a waiting move holds back.
+1. **No stalls.** An answer clears a phrase only if its report acknowledges all of that phrase's packets, and they had all been sent. The listener acknowledges just the packets before the first that it lacks, and plays a phrase to its end with no gap. It doesn't finish, give up on the server or accept a refusal while it has something left to play, apart from phrases that a waiting move holds back. Nor does it during a hold.
 2. **Only silence changes.** Everything outside a recording's phrases is quiet. Every 200 ms of quiet between two sounds is found as a pause, nothing shorter is, and each phrase keeps its 40 ms margins.
 3. **Pauses keep their minimum.** No permit's pause is under half of the narrator's, or under 120 ms, and the player waits it out before each phrase but its very first.
 4. **The narrator's samples, in order.** Each packet holds the recording's samples for its number. Every message reads back from its bytes as it was written. However such replies are lost, repeated or reordered, the listener plays only the book's own phrases, whole, and leaves none out and repeats none between moves.
-5. **Hurried only for lost time.** A stream's lost time is just the extra waiting that the listener reported, plus what its permits added, less what they made up. Each new pause is stretched just when the buffer is low, by at most 1.5 s, and shortened just when there's time to make up and the buffer can spare it, by no more than that time. A permit never changes once it's given. The listener reports its buffer and its extra waiting exactly.
+5. **Hurried only for lost time.** A stream's lost time is just the extra waiting that the listener reported, plus what its permits added, less what they made up. Each new pause is stretched just when the buffer is low, by at most 1.5 s, and shortened just when there's time to make up and the buffer can spare it, by no more than that time. A permit never changes once it's given. The listener reports its buffer and its extra waiting exactly, and a hold's silence is no part of that waiting.
 6. **My place is mine.** Only a report moves a bookmark. It has to come from the address that opened its stream, and it moves just the bookmark of that stream's student and book, to the phrase that it names. The listener names only the last phrase to begin, and takes it as bookmarked only once a report that named it has been answered. Opening a book looks up only the token's own student's bookmark, which in an unchanged recording leads back to its phrase. Opening a stream, or reporting on one, changes no other student's. When the listener leaves a stream, it names it in asking for the next, and the server closes it as it opens that one.
 7. **One recording.** Each stream is opened with the fingerprint of its book's samples. Whenever the listener leaves a stream, it names that fingerprint in asking for the next, and the server opens no stream of a book with another. Once it's told of a change, the listener sends no report until a stream opens again.
 8. **However I stop.** Sound counts as played only after a write has succeeded. If the student stops or the output fails, the listener goes on to its attempt to leave the bookmark. That the attempt works is only tested.
 9. **Each move once, in order.** The listener keeps its moves in the order that it was given them, and asks about the first that haven't been answered. The server gives each one's destination, from where the one before it led. The listener takes an answer only if it's about those very next moves, so a repeated or late one counts for nothing, and a true one leaves it just where they lead. Once all are answered, it drops its buffer and asks for that phrase, unless the student has stopped or all were refused. No phrase begins meanwhile.
 10. **Refusals and `w` keep my place.** A refused move changes neither where the next command starts nor the phrase to return to, and drops nothing that's buffered. Taking a `w`, asking about it and taking its answer change nothing that's played or bookmarked. That a mistyped line does nothing is only tested.
+11. **No phrase begins during a hold.** Once the listener is held, it plays the rest of its phrase and then only silence, and no reply or move ends the hold. That `h`, `c` and the end of the input reach it, and in time, is only tested.
+12. **A hold keeps my place.** Beginning or ending a hold changes nothing else. Its silence drops nothing that's buffered, and changes neither the phrase to bookmark, nor where commands start, nor where `r` leads. Rules 4, 6 and 9 hold throughout. That the book goes on afterward is only tested.
 
 These are proved too:
 - A report on a student's own stream is answered unless it's stale, can't be true or is over their quota. The answer has every repair that was asked for, and then new packets in order, as many as the listener has room for, up to 8 in all. It holds back no permit that's been earned unless it already has 32.
@@ -68,11 +74,12 @@ These are proved too:
 - They trust Stet's libraries for tokens, quotas and the store, and that different recordings have different fingerprints, which are 128 bits of a SHA-256.
 
 ## What's only tested
-- The whole path. What a student hears is compared with the recording, and with a model of their commands and resumes, over simulated links that lose, repeat, reorder and throttle datagrams while the server restarts and the listener changes its address. It's also tried with 200 students on real sockets.
+- The whole path. What a student hears is compared with the recording, and with a model of their commands, holds and resumes, over simulated links that lose, repeat, reorder and throttle datagrams while the server restarts and the listener changes its address. It's also tried with 200 students on real sockets.
 - That the server takes an honest listener's reports, that each lost packet is asked for in the end, and that the listener's window keeps up with a link whose delay changes.
 - That damaged datagrams are dropped, the reading and replacing of WAV and headings files, and the reading of scripts.
 - Reading typed lines and `--page`, and that messages come in the order typed.
 - The loops around the sockets: that the server sends every reply, and the `listen` command's keys, clock and output.
+- That the buffer fills during a hold, and that the two minutes for a silent server start afresh at `c`.
 - That every way of stopping leaves the bookmark, or warns, and that a signal ends a listener whose player has stopped reading.
 - That a change to any sample is noticed, that the student is told, and that new headings alone don't stop the book.
 - That a bookmark which has moved is found again, even through crashes and disk faults, and that a late report from an earlier stream can't move it. It's proved only that a save changes no other bookmark, and drops no newer move.
