@@ -47,7 +47,7 @@
 - The operator gives out tokens.
 - A student may make 100 requests a second and have 8 streams. A ninth closes the most idle.
 - The listener buffers about 30 s. It gives up when it has nothing to play and the server has been silent for 2 minutes, but never during a hold, and each `c` that ends one starts those afresh. Time in which the listener was suspended or its output was held up doesn't count.
-- If the server refuses a listener partway through a book, the phrases that were cleared are played, and any hold ends, before it stops and says why.
+- If the server refuses a listener partway through a book, the phrases that were cleared are played before it stops and says why. During a hold, all of that waits for `c`.
 - A listener that finds its recording changed plays the phrases that were cleared, says so and exits with 1, without moving the bookmark. Any difference in the samples is a change. A fresh file or new headings alone aren't. If the old recording is put back before those phrases run out, the book goes on.
 - Once the recording has changed, `w` gets no answer, and a move ends the book after the phrase that's playing and any hold, even a `g` to a page that the book never had.
 - A student who stops is also told of a change that the listener has found by the time it ends, and `q` then exits with 1.
