@@ -45,23 +45,25 @@ Ctrl-C, SIGTERM, SIGHUP and closing your player keep your place too. Like `q`, e
 - **Nothing is encrypted,** so anyone who can watch the network can read a token.
 
 ## What's proved
-The numbers are those of the rules in NOTES.md. A proof says what a call does if it returns.
+Each numbered item names a rule from NOTES.md, and then says which part of it is proved. A proof says what a call does if it returns.
 
-1. **No stalls.** An answer clears a phrase only if its report acknowledges all of that phrase's packets, and they had all been sent. The listener acknowledges just the packets before the first that it lacks, and plays a phrase to its end with no gap. It doesn't finish, give up on the server or accept a refusal while it has something left to play, apart from phrases that a waiting move holds back. Nor does it during a hold.
+A *stream* is one listener's run through a book from some phrase. The listener sends *reports* of what it has and what it's playing. The server answers with packets, and with *permits*, each of which clears a phrase to play and gives its pause.
+
+1. **No stalls.** The server clears a phrase only if the listener has acknowledged all of that phrase's packets, and they had all been sent. The listener acknowledges just the packets before the first that it lacks, and plays a phrase to its end with no gap. It doesn't take the book as finished, or give up on a silent server, during a hold or while it has something that it can play. A waiting move holds back the phrases that haven't begun. A refusal can't end it during a hold, or as it arrives while there's something to play. That it goes on to play all of that, even after a changed recording, is only tested.
 2. **Only silence changes.** Everything outside a recording's phrases is quiet. Every 200 ms of quiet between two sounds is found as a pause, nothing shorter is, and each phrase keeps its 40 ms margins.
 3. **Pauses keep their minimum.** No permit's pause is under half of the narrator's, or under 120 ms, and the player waits it out before each phrase but its very first.
 4. **The narrator's samples, in order.** Each packet holds the recording's samples for its number. Every message reads back from its bytes as it was written. However such replies are lost, repeated or reordered, the listener plays only the book's own phrases, whole, and leaves none out and repeats none between moves.
-5. **Hurried only for lost time.** A stream's lost time is just the extra waiting that the listener reported, plus what its permits added, less what they made up. Each new pause is stretched just when the buffer is low, by at most 1.5 s, and shortened just when there's time to make up and the buffer can spare it, by no more than that time. A permit never changes once it's given. The listener reports its buffer and its extra waiting exactly, and a hold's silence is no part of that waiting.
-6. **My place is mine.** Only a report moves a bookmark. It has to come from the address that opened its stream, and it moves just the bookmark of that stream's student and book, to the phrase that it names. The listener names only the last phrase to begin, and takes it as bookmarked only once a report that named it has been answered. Opening a book looks up only the token's own student's bookmark, which in an unchanged recording leads back to its phrase. Opening a stream, or reporting on one, changes no other student's. When the listener leaves a stream, it names it in asking for the next, and the server closes it as it opens that one.
+5. **Hurried only for lost time.** Lost time is just the extra waiting that the listener reported, plus what was added to pauses, less what was taken from them. Each new pause is stretched just when the buffer is low, by at most 1.5 s, and shortened just when there's time to make up and the buffer can spare it, by no more than that time. A permit never changes once it's given. The listener reports its buffer and its extra waiting exactly, and a hold's silence is no part of that waiting.
+6. **My place is mine.** Only a report moves a bookmark. It has to come from the address that opened its stream, and it moves just the bookmark of that stream's student and book, to the phrase that it names. A listener names only the last phrase that it began, and takes it as bookmarked only once a report that named it has been answered. Opening a book looks up only the token's own student's bookmark, which in an unchanged recording leads back to its phrase. Opening a stream, or reporting on one, changes no other student's. When the listener leaves a stream, it names it in asking for the next, and the server closes it as it opens that one.
 7. **One recording.** Each stream is opened with the fingerprint of its book's samples. Whenever the listener leaves a stream, it names that fingerprint in asking for the next, and the server opens no stream of a book with another. Once it's told of a change, the listener sends no report until a stream opens again.
-8. **However I stop.** Sound counts as played only after a write has succeeded. If the student stops or the output fails, the listener goes on to its attempt to leave the bookmark. That the attempt works is only tested.
-9. **Each move once, in order.** The listener keeps its moves in the order that it was given them, and asks about the first that haven't been answered. The server gives each one's destination, from where the one before it led. The listener takes an answer only if it's about those very next moves, so a repeated or late one counts for nothing, and a true one leaves it just where they lead. Once all are answered, it drops its buffer and asks for that phrase, unless the student has stopped or all were refused. No phrase begins meanwhile.
+8. **However I stop.** Once the listener has stopped playing, because the student stopped or the output failed, it tries to leave the bookmark. It's only tested that it notices each way of stopping, that a phrase counts as begun only once its own sound has been written, and that the attempt works.
+9. **Each move once, in order.** The listener keeps its moves in the order that it was given them, and asks about the first that haven't been answered. The server gives each one's destination, from where the one before it led. The listener takes one answer for each move and ignores any repeat, so it ends up just where the moves lead. Once all are answered, it drops its buffer and asks for that phrase, unless the student has stopped or all were refused. No phrase begins meanwhile.
 10. **Refusals and `w` keep my place.** A refused move changes neither where the next command starts nor the phrase to return to, and drops nothing that's buffered. Taking a `w`, asking about it and taking its answer change nothing that's played or bookmarked. That a mistyped line does nothing is only tested.
 11. **No phrase begins during a hold.** Once the listener is held, it plays the rest of its phrase and then only silence, and no reply or move ends the hold. That `h`, `c` and the end of the input reach it, and in time, is only tested.
-12. **A hold keeps my place.** Beginning or ending a hold changes nothing else. Its silence drops nothing that's buffered, and changes neither the phrase to bookmark, nor where commands start, nor where `r` leads. Rules 4, 6 and 9 hold throughout. That the book goes on afterward is only tested.
+12. **A hold keeps my place.** Beginning or ending a hold changes nothing else. Its silence drops nothing that's buffered, and changes neither the phrase to bookmark, nor where commands start, nor where `r` leads. What's proved under 4, 6 and 9 covers holds too. That the book goes on afterward is only tested.
 
 These are proved too:
-- A report on a student's own stream is answered unless it's stale, can't be true or is over their quota. The answer has every repair that was asked for, and then new packets in order, as many as the listener has room for, up to 8 in all. It holds back no permit that's been earned unless it already has 32.
+- A report on a student's own stream is answered unless it's stale, can't be true or is over their quota. The answer has every repair that was asked for, and then new packets in order, as many as the listener has room for, up to 8 in all. It also clears each phrase that has been acknowledged, up to 32 at a time.
 - Replies go only to the request's sender, and someone else's stream gets the same reply as one that doesn't exist.
 - A command starts from the phrase that's playing, until a move leads elsewhere. `n` and `p` go to the nearest heading that they heed, `g` to its page, `b` back by its count or to the start, and `r` to what the latest `g` or `r` left. No move leaves the book.
 - A heading or a page is the phrase that's being spoken at its time, or else the next. A book refuses a page just when its number doesn't rise, or its time falls or comes after the last phrase.
@@ -69,6 +71,8 @@ These are proved too:
 - Reading a datagram never panics, and nor does a stream's answering a report.
 
 ### Where the proofs stop
+- They don't cover two devices sharing a bookmark (rules 6, 8 and 12). A listener that's left on hold can move the bookmark back to its own phrase after you've read on elsewhere, so quit it first. See bug 1 in REVIEWS.md.
+- They begin when the listener takes a command, and go by the sound that it has written by then (rules 9 and 11). That can be about 0.4 s ahead of what you heard as you typed, so a command late in a pause can count from the next phrase. See bug 2 in REVIEWS.md.
 - The server and the listener are proved apart, against the same terms, in src/fidelity.stet and src/wire_layout.stet. The listener's proofs suppose that replies arrive undamaged and come from one recording, which is what rule 7 is for, and that a stream opens at the phrase that was asked for. The server's suppose that a listener uses a new nonce for each new place or book.
 - They don't say that a book ever gets through. Nor do they say how far a pause is stretched or shortened, within the limits above.
 - They trust Stet's libraries for tokens, quotas and the store, and that different recordings have different fingerprints, which are 128 bits of a SHA-256.
