@@ -4,7 +4,7 @@ import uuid
 import server/scenarios {
   checkpoint, start_command, HostProcess, power_loss, set_disk_fault, start, wait, run_command,
   write_file, send_sigterm, udp_connect_to, write_bytes, remove_file, host, main_host, partition,
-  heal_network,
+  heal_network, DiskFault,
 }
 import ./commands
 import ./fixtures
@@ -1408,5 +1408,32 @@ test "whenever h is typed, no phrase begins after it" {
     begun = phrases_begun(listener)
     listener.type_text("h\n")
     expect_held(listener, 5s, begun)
+  })
+}
+
+// ## A bad disk
+
+test "whatever the disk does, everyone is answered at once, and saved once it recovers" {
+  set_time_limit(120s)
+  with_server(() => {
+    faults: List<DiskFault> = [:full, :error, :slow(30s)]
+    var (anns, bens) = (0, 0)
+    for fault in [each(faults), each(faults)] {
+      set_disk_fault(fault)
+
+      // A request waits only 100 ms for its replies.
+      for _ in 0..7 {
+        (anns, bens) = ((anns + 1) % 6, (bens + 5) % 6)
+        _ = tasks.all(() => hear("phone", ann, anns), () => hear("tablet", ben, bens))
+        expect resumes_at(ann) == anns and resumes_at(ben) == bens
+        wait(15s)
+      }
+    }
+
+    set_disk_fault(:ok)
+    wait(1m)
+    power_loss()
+    start([])
+    expect resumes_at(ann) == anns and resumes_at(ben) == bens
   })
 }

@@ -38,6 +38,10 @@ pub fn run(options: Options) -> u8 {
 }
 
 fn serve(library: Library, address: net.Address) -> u8 {
+  // A call on the disk, or a wait for the store's lock, would hold up every task of this core.
+  claim never uses files
+  claim never uses saved_state.Store
+
   _serving = serving.begin()
   socket = net.listen_udp(address.host, address.port)
   port = LocalPort.of_socket(socket) else panic("an open UDP socket has a port")
