@@ -42,7 +42,7 @@
 - During a hold, the listener keeps asking a server that has refused it. If the server relents, or the old recording is put back, the book goes on after `c`.
 - Keys wait while the player isn't reading, but a signal still ends the listener within 5 s.
 - Only the server keeps a student's place.
-- Bookmarks are saved each second and at shutdown, so a crash can lose the latest second's moves. A failing disk doesn't stop the book.
+- Bookmarks are saved each second and at shutdown, so a crash can lose the latest second's moves. While the disk is slow or failing, moves wait in memory until it recovers, so a crash then loses more, and a shutdown waits for the disk.
 - If a student plays a book on two devices, the bookmark is the latest phrase that the server heard had begun.
 - The operator gives out tokens.
 - A student may make 100 requests a second and have 8 streams. A ninth closes the most idle.

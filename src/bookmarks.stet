@@ -1,5 +1,5 @@
-// Each student's place in each book. A move is noted in memory and saved soon after, so a slow disk
-// never holds up the sound. Only one task saves, so an earlier place can't overwrite a later one.
+// Each student's place in each book. All are kept in memory, so no request needs the store, and a
+// move is saved soon after. Only one task saves, so an earlier place can't overwrite a later one.
 import shared_state { SharedState, Table, Visitor }
 import tasks
 import server/rules
@@ -25,34 +25,46 @@ pub State is saved_state.Stored {
 
 pub const database = saved_state.Database<State>.new()
 
-pub shared port Unsaved = SharedState<Moves>
+pub locked port Bookmarks = SharedState<Places>
 
-pub type Moves { latest: Table<Key, Bookmark> = Table() }
+pub type Places { latest: Table<Key, Bookmark> = Table(), unsaved: Table<Key, Bookmark> = Table() }
 
-fn Moves.visit_tables(edit self, edit visitor: Visitor) { @latest.visit(edit visitor) }
+fn Places.visit_tables(edit self, edit visitor: Visitor) {
+  @latest.visit(edit visitor)
+  @unsaved.visit(edit visitor)
+}
 
-pub fn no_moves() -> SharedState<Moves> { shared_state.new(Moves {}, Moves.visit_tables) }
+pub fn Places.from_store() -> Places {
+  var places = Places {}
+  for row in database.state().bookmarks.all() { places.latest.put(row.key(), row.value()) }
+
+  places
+}
+
+pub fn load() -> SharedState<Places> { shared_state.new(Places.from_store(), Places.visit_tables) }
 
 // Returns none if the student hasn't begun the book.
 pub fn find(key: Key) -> Bookmark? {
-  shared_state.read(Unsaved, moves => copy moves.latest.get(key))
-    else database.state().bookmarks.get(key)
+  shared_state.read(Bookmarks, places => copy places.latest.get(key))
 }
 
 pub fn move(key: Key, bookmark: Bookmark) {
-  claim before Moves.note(_, moved, to) { moved == key and to == bookmark }
-  claim Moves.note called
+  claim before Places.note(_, moved, to) { moved == key and to == bookmark }
+  claim Places.note called
 
-  shared_state.change(Unsaved, (moves, _) => moves.note(key, bookmark))
+  shared_state.change(Bookmarks, (places, _) => places.note(key, bookmark))
 }
 
-fn Moves.note(edit self, key: Key, bookmark: Bookmark) {
-  claim @latest.get(key) == bookmark
+fn Places.note(edit self, key: Key, bookmark: Bookmark) {
+  claim @latest.get(key) == bookmark and @unsaved.get(key) == bookmark
   claim every other: Key {
-    other == key or @latest.get(other) == (old @latest).get(other)
+    other == key
+      or (@latest.get(other) == (old @latest).get(other)
+        and @unsaved.get(other) == (old @unsaved).get(other))
   }
 
   @latest.put(key, bookmark)
+  @unsaved.put(key, bookmark)
 }
 
 // Runs until it's canceled. What can't be saved is tried again.
@@ -64,25 +76,25 @@ pub fn keep_saving() {
 
 pub fn save() {
   // Moves are forgotten only once the store has taken them.
-  claim before Moves.forget(_, batch) {
+  claim before Places.forget(_, batch) {
     saved_state.Database<State>.change returned _
       and any State.keep(_, kept) returned _ { kept == batch }
   }
 
   claim before State.keep(_, batch) {
-    any Moves.batch returned waiting { waiting == batch }
+    any Places.batch returned waiting { waiting == batch }
   }
 
-  batch = shared_state.read(Unsaved, moves => moves.batch())
+  batch = shared_state.read(Bookmarks, places => places.batch())
   if batch.is_empty() { return }
   database.change(rules.no_caller(), (state, _) => state.keep(batch))
-  shared_state.change(Unsaved, (moves, _) => moves.forget(batch))
+  shared_state.change(Bookmarks, (places, _) => places.forget(batch))
 }
 
-fn Moves.batch(self) -> List<(Key, Bookmark)> {
-  claim every entry in result { @latest.get(entry.0) == entry.1 }
+fn Places.batch(self) -> List<(Key, Bookmark)> {
+  claim every entry in result { @unsaved.get(entry.0) == entry.1 }
 
-  @latest.keys().map(key => (copy key, copy @latest.at(key)))
+  @unsaved.keys().map(key => (copy key, copy @unsaved.at(key)))
 }
 
 fn State.keep(edit self, batch: [(Key, Bookmark)]) {
@@ -98,14 +110,16 @@ fn State.keep(edit self, batch: [(Key, Bookmark)]) {
   for (key, bookmark) in batch { @bookmarks.put(key, bookmark) }
 }
 
-fn Moves.forget(edit self, batch: [(Key, Bookmark)]) {
+fn Places.forget(edit self, batch: [(Key, Bookmark)]) {
+  claim identical(@latest, old @latest)
+
   // A bookmark that moved again during the save is left for the next one.
   claim every key: Key {
-    was = (old @latest).get(key)
-    @latest.get(key) == if was is some(moved) and batch.has((key, moved)) { none } else { was }
+    was = (old @unsaved).get(key)
+    @unsaved.get(key) == if was is some(moved) and batch.has((key, moved)) { none } else { was }
   }
 
   for (key, bookmark) in batch {
-    if @latest.at(key) == bookmark { @latest.remove(key) }
+    if @unsaved.at(key) == bookmark { @unsaved.remove(key) }
   }
 }

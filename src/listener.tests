@@ -3,7 +3,7 @@ import sim
 import system { FakeDisk }
 import server/saved_state
 import ./book { Book, Level }
-import ./bookmarks { Unsaved, database }
+import ./bookmarks { Bookmarks, database }
 import ./commands
 import ./fixtures { recording }
 import ./sessions { Sessions }
@@ -14,7 +14,7 @@ with Env = simulated_link.students(),
   Fs, Disk, FileInfo, FileControl = FakeDisk.new(),
   saved_state.Store = database.open(),
   Sessions = sessions.new(),
-  Unsaved = bookmarks.no_moves()
+  Bookmarks = bookmarks.load()
 
 const natural = 4_000
 

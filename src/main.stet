@@ -13,7 +13,7 @@ import ./wire
 // Only a report moves a bookmark. Only a request with a token reads one, or opens a stream.
 claim never uses bookmarks.move except [requests.answer_report]
 claim never uses bookmarks.find except [requests.open_book]
-claim never uses bookmarks.Unsaved except [bookmarks.find, bookmarks.move, bookmarks.save]
+claim never uses bookmarks.Bookmarks except [bookmarks.find, bookmarks.move, bookmarks.save]
 claim never uses saved_state.Database.change except [bookmarks.save]
 claim never uses sessions.State.open except [requests.open_book]
 

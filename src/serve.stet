@@ -1,5 +1,6 @@
 // Runs the server: one socket, and a task for each datagram.
 import cli
+import cores
 import io
 import net
 import serving
@@ -7,7 +8,7 @@ import system
 import tasks
 import server/config
 import server/saved_state
-import ./bookmarks { Unsaved, database }
+import ./bookmarks { Bookmarks, database }
 import ./requests { Library }
 import ./sessions { Sessions }
 import ./shelf
@@ -22,6 +23,8 @@ pub Options is cli.Cli
 
 data Datagram { sender: net.Peer, bytes: List<u8> }
 
+type SocketFailed {}
+
 // Serves until the process is told to stop, and returns the exit code.
 pub fn run(options: Options) -> u8 {
   system.private_file_modes()  // so that this machine's other users can't read the bookmarks
@@ -30,29 +33,47 @@ pub fn run(options: Options) -> u8 {
     books: shelf.load(options.books.path()),
   }
 
-  with saved_state.Store = database.open(),
-      Sessions = sessions.new(),
-      Unsaved = bookmarks.no_moves() {
-    database.upkeep().run(() => serve(library, options.listen))
+  with saved_state.Store = database.open() {
+    with Bookmarks = bookmarks.load() {
+      database.upkeep().run(() => serve_and_save(library, options.listen))
+    }
   }
 }
 
-fn serve(library: Library, address: net.Address) -> u8 {
+// The store blocks its core while it compacts itself or recovers from a failure. So it has the
+// first core, and requests are answered on a second.
+fn serve_and_save(library: Library, address: net.Address) -> u8 {
+  _serving = serving.begin()
+  tasks.cancel_when(
+    () => cores.each(2, core => {
+      if core == 1 { serve(library, address) }
+    }),
+    bookmarks.keep_saving,
+  ) catch SocketFailed(_) {
+    bookmarks.save()
+    return io.report(1, "the socket failed")
+  }
+
+  bookmarks.save()
+  0
+}
+
+fn serve(library: Library, address: net.Address) {
   // A call on the disk, or a wait for the store's lock, would hold up every task of this core.
   claim never uses files
   claim never uses saved_state.Store
 
-  _serving = serving.begin()
   socket = net.listen_udp(address.host, address.port)
   port = LocalPort.of_socket(socket) else panic("an open UDP socket has a port")
   Console.line("listening on {address.line_with_port(port)}")
 
-  was_told_to_stop = tasks.cancel_when(
-    () => answer_datagrams(library, socket),
-    () => tasks.cancel_when(() => { _ = Signal.wait_for_term() }, bookmarks.keep_saving),
-  )
-  bookmarks.save()
-  if was_told_to_stop { 0 } else { io.report(1, "the socket failed") }
+  with Sessions = sessions.new() {
+    was_told_to_stop = tasks.cancel_when(
+      () => answer_datagrams(library, socket),
+      () => { _ = Signal.wait_for_term() },
+    )
+    if not was_told_to_stop { fail SocketFailed {} }
+  }
 }
 
 // Returns true if it was canceled, and false if the socket failed.
