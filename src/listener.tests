@@ -696,6 +696,29 @@ test "a hold keeps the place through an hour's outage, a restart and a new addre
   expect expect_heard(lesson, numbers(0, 30)).all(pause => pause >= natural)
 }
 
+// ## Two devices
+
+fn Lesson.bookmark(self) -> Size? {
+  @book.phrase_at((try bookmarks.find(("ann", "biology"))).sample)
+}
+
+test "a held listener whose port changes leaves another device's bookmark alone" {
+  var held = textbook_lesson()
+  held.listener.hold()
+  held.run(5)
+  var other = held.on_second_device()
+  other.hold_during(12)
+  other.quit_and_resume()
+
+  held.change_address()
+  held.run(30)
+  resumed = each(12, 4)
+  if resumed == 4 { held.listener.go_on() }
+  held.run(5)
+  held.quit_and_resume()
+  expect held.bookmark() == resumed
+}
+
 // ## Any change to the recording
 
 // Each is made at one sample, which may be in a phrase or a pause.

@@ -2,9 +2,9 @@
 import tasks
 import uuid
 import server/scenarios {
-  checkpoint, start_command, HostProcess, power_loss, set_disk_fault, start, wait, run_command,
-  write_file, send_sigterm, udp_connect_to, write_bytes, remove_file, host, main_host, partition,
-  heal_network, DiskFault,
+  checkpoint, kill, start_command, HostProcess, power_loss, set_disk_fault, start, wait,
+  run_command, write_file, send_sigterm, udp_connect_to, write_bytes, remove_file, host, main_host,
+  partition, heal_network, DiskFault,
 }
 import ./commands
 import ./fixtures
@@ -1408,6 +1408,59 @@ test "whenever h is typed, no phrase begins after it" {
     begun = phrases_begun(listener)
     listener.type_text("h\n")
     expect_held(listener, 5s, begun)
+  })
+}
+
+// ## Two devices
+
+fn quit_quietly(listener: HostProcess) {
+  listener.type_text("q\n")
+  expect listener.wait_for_exit(1s) == 0 and listener.stderr() == ""
+}
+
+test "a held listener leaves another device's bookmark alone, until it begins a phrase" {
+  set_time_limit(120s)
+  with_textbook(() => {
+    held = listen_to_lecture()
+    type_during(held, 3, "h")
+    other = listen_to_lecture()
+    wait_for_phrase(other, 12)
+    quit_quietly(other)
+
+    is_moved = each(false, true)
+    if is_moved {
+      held.type_text("g14\n")
+    } else {
+      send_sigterm()
+      start([])
+    }
+
+    wait(3s)
+    resumed = each(12, if is_moved { 18 } else { 4 })
+    if resumed != 12 {
+      held.type_text("c\n")
+      expect_soon(held, resumed)
+    }
+
+    quit_quietly(held)
+    expect next_run_begins_with() == resumed
+  })
+}
+
+test "a held listener brings back the place that a crash lost" {
+  with_textbook(() => {
+    listener = listen_to_lecture()
+    type_during(listener, 3, "g14")
+    wait(1s)
+    set_disk_fault(:full)  // so that 18 is heard of, but not saved
+    type_during(listener, 18, "h")
+    wait(2s)
+    kill()
+    set_disk_fault(:ok)
+    start([])
+    wait(5s)
+    quit_quietly(listener)
+    expect next_run_begins_with() == 18
   })
 }
 

@@ -101,6 +101,11 @@ pub fn Lesson.quit_and_resume(edit self) {
   @port += 1
 }
 
+// The student starts a listener at their bookmark, on another device with a link of its own.
+pub fn Lesson.on_second_device(self) -> Lesson {
+  Lesson { ..Lesson.new(@book, @quality, seed: 1), port: 1_000 }
+}
+
 // The listener moves to another network, without knowing it.
 pub fn Lesson.change_address(edit self) { @port += 1 }
 
