@@ -1,13 +1,14 @@
 // These tests judge what the student hears against the recording itself.
 import sim
 import system { FakeDisk }
+import tasks
 import server/saved_state
 import ./book { Book, Level }
 import ./bookmarks { Bookmarks, database }
 import ./commands
 import ./fixtures { recording }
 import ./sessions { Sessions }
-import ./simulated_link { Lesson, Quality, restart_server }
+import ./simulated_link { Lesson, Quality, crash_server, restart_server }
 import ./wire
 
 with Env = simulated_link.students(),
@@ -717,6 +718,97 @@ test "a held listener whose port changes leaves another device's bookmark alone"
   held.run(5)
   held.quit_and_resume()
   expect held.bookmark() == resumed
+}
+
+type Devices {
+  lessons: List<Lesson>,
+  begun: List<Size> = [],  // every phrase to begin on either, in order
+  reached: Size = 0,       // how far through those the bookmark has got
+}
+
+// The bookmark may only go on to a phrase that began later.
+fn Devices.run(edit self, ticks: Int) {
+  for _ in 0..ticks {
+    tasks.each(edit @lessons, (_, edit lesson) => lesson.run(1))
+    for edit lesson in @lessons {
+      lesson.heard.clear()
+      if lesson.listener.last_phrase is some(phrase)
+          and lesson.listener.player.position <= tick_size {
+        @begun.push(phrase)
+      }
+    }
+
+    if @lessons[0].bookmark() is some(phrase) {
+      @reached += @begun[@reached..].find(phrase) else panic("the bookmark went back")
+    }
+  }
+}
+
+// With its listener gone, nothing could bring back a bookmark that a crash lost, so this saves it.
+fn Devices.quit(edit self, device: Device, quality: Quality) {
+  @lessons[device].quality = quality
+  @lessons[device].quit_and_resume()
+  bookmarks.save()
+}
+
+type Device = Int where 0 <= it <= 1
+
+type Event =
+  | listen(u8)
+  | skip(Count)
+  | quit
+  | change_address
+  | outage
+  | hold_up
+  | reconnect
+  | restart
+  | crash
+
+type Events = List<(Device, Event)> where it.size <= 16
+
+test "whatever befalls two devices, the bookmark is the last phrase that began on either" (
+  events: Events,
+  first_to_quit: Device,
+  loss: Percent,
+  repeats: Percent,
+  delay: Jitter,
+  jitter: Jitter,
+  seed: u32,
+) {
+  set_time_limit(120s)
+  quality = Quality { loss, repeats, delay, jitter }
+  first = Lesson.new(book_in_sections(), quality, seed)
+  var devices = Devices { lessons: [first.on_second_device(), first] }
+  for edit lesson in devices.lessons { lesson.listener.hold() }
+
+  opening: Events = [(0, :listen(50)), (1, :listen(100))]
+  for (device, event) in opening + events {
+    edit lesson = devices.lessons[device]
+    match event {
+      :listen(_) => lesson.listener.go_on()
+      :skip(count) => lesson.listener.skip(count)
+      :quit => devices.quit(device, quality)
+      :change_address => lesson.change_address()
+      :outage => lesson.quality.loss = 100
+      :hold_up => lesson.quality.delay = 100
+      :reconnect => lesson.quality = quality
+      :restart => restart_server()
+      :crash => {
+        crash_server()
+        devices.reached = 0
+      }
+    }
+
+    if event is :listen(ticks) { devices.run(ticks) }
+
+    // Going over to the other device takes longer than a datagram does.
+    devices.lessons[device].listener.hold()
+    devices.run(20)
+  }
+
+  for device in [first_to_quit, 1 - first_to_quit] { devices.quit(device, quality) }
+
+  expect devices.lessons[0].bookmark() == devices.begun.last()
 }
 
 // ## Any change to the recording

@@ -7,7 +7,7 @@ import system { FakeEnv }
 import tasks
 import server/config
 import ./book { Book }
-import ./bookmarks
+import ./bookmarks { Bookmarks, Places }
 import ./listener { Listener }
 import ./requests { Library }
 import ./sessions { Sessions }
@@ -82,6 +82,13 @@ fn new_listener() -> Listener { Listener.new(Open { nonce: 0, token, book: "biol
 // The server saves its bookmarks as it stops, and forgets everything else.
 pub fn restart_server() {
   bookmarks.save()
+  crash_server()
+}
+
+// It starts again with only what it had saved.
+pub fn crash_server() {
+  saved = Places.from_store()
+  shared_state.change(Bookmarks, (places, _) => { places = saved })
   shared_state.change(Sessions, (state, _) => { state = sessions.State.new() })
 }
 
