@@ -16,6 +16,7 @@
 10. **A refused move, a mistyped line or a `w` never loses my place.** I hear every phrase, once each, and my bookmark follows only what I hear.
 11. **While I hold the book, no phrase begins.**
 12. **A hold never loses my place,** however long it lasts and whatever the link does meanwhile.
+13. **Only a phrase that begins moves my bookmark,** so a listener that begins nothing new never undoes what I've read on another device.
 
 ## Other rules that a user would notice
 - A pause is at least 200 ms in which no sample is beyond ±330. The phrase on each side keeps 40 ms of it, and pauses are measured without those.
@@ -43,7 +44,6 @@
 - Keys wait while the player isn't reading, but a signal still ends the listener within 5 s.
 - Only the server keeps a student's place.
 - Bookmarks are saved each second and at shutdown, so a crash can lose the latest second's moves. While the disk is slow or failing, moves wait in memory until it recovers, so a crash then loses more, and a shutdown waits for the disk.
-- If a student plays a book on two devices, the bookmark is the latest phrase that the server heard had begun.
 - The operator gives out tokens.
 - A student may make 100 requests a second and have 8 streams. A ninth closes the most idle.
 - The listener buffers about 30 s. It gives up when it has nothing to play and the server has been silent for 2 minutes, but never during a hold, and each `c` that ends one starts those afresh. Time in which the listener was suspended or its output was held up doesn't count.

@@ -23,8 +23,10 @@ Numbers are big-endian and unsigned, and take 4 bytes unless a size is given. Te
 | `o` opened | server | stream (16), nonce (8), first phrase, first packet, number of phrases in the book, recording (16) |
 | `x` refused | server | nonce (8), reason (1): 1 bad token, 2 try later, 3 no such book, 4 no such phrase, 5 the recording has changed, 6 no such page |
 | `R` report | listener | stream (16), serial, acknowledged, wanted, permitted, buffered, overrun, playing, missing |
+| `D` dated report | listener | stream (16), began (8), and then the rest of an `R` |
 | `a` audio | server | stream (16), packet, and 1 to 512 samples, which are signed, 16-bit and little-endian |
 | `s` status | server | stream (16), serial, sent, and up to 32 permits of: phrase, pause, end packet |
+| `d` dated status | server | stream (16), time (8), and then the rest of an `s` |
 | `Q` question | listener | stream (16), and a question |
 | `f` finding | server | stream (16), and what was found |
 | `u` unknown stream | server | stream (16) |
@@ -39,7 +41,7 @@ To move, ask where the student's moves lead (see Questions), and begin no phrase
 
 A stream works only from the address and port that opened it, and its first report closes the earlier ones from there. After `u`, go on playing, and open a stream at the first phrase that has no permit.
 
-In each open after your first, name the last stream that you had, and the server closes it. Your address may have changed without your knowing, and a late report from the old one would move the bookmark back.
+In each open after your first, name the last stream that you had, and the server closes it. Your address may have changed without your knowing, and a late `R` from the old one would move the bookmark back.
 
 ## When a recording changes
 A recording is named by the first 16 bytes of the SHA-256 of all its samples, pauses included, as signed, 16-bit, little-endian numbers. The headings and the rest of the WAV file don't count.
@@ -55,7 +57,7 @@ Phrase and packet numbers mean nothing in another recording. So with the stream 
 | permitted | The permit for every phrase below this has arrived. |
 | buffered | What's left to play of those phrases and their pauses. |
 | overrun | The total by which this stream's finished pauses outlasted their permits, leaving out any silence for which the student held the book. |
-| playing | A byte of 0, or of 1 and then the phrase that began last, which becomes the bookmark. |
+| playing | A byte of 0, or of 1 and then the phrase that began last (see The bookmark). |
 | missing | Up to 8 packets to send again. |
 
 The server answers with up to 8 packets, repairs first, and then a status with the report's serial. A packet below `sent` that hasn't arrived by then can be taken as lost. A report that's repeated or overtaken, or that can't be true, gets no answer.
@@ -63,6 +65,13 @@ The server answers with up to 8 packets, repairs first, and then a status with t
 A permit clears a phrase, whose packets run from the last phrase's end up to `end packet`. Play it once there has been at least `pause` of silence, counting any time spent waiting for it. Each status repeats the permits that the listener hasn't confirmed.
 
 The server isn't told of a hold. Just begin no phrase, and go on reporting.
+
+## The bookmark
+A `D` is answered with a `d`, which gives the server's time in milliseconds. That's never earlier than the date of the student's bookmark. Count on from it by a steady clock, and catch up with any later `d` that's ahead, but never go back.
+
+As a phrase begins, give it a date just after that time, and after your last phrase's. Send that as `began`, or 0 before any phrase, and keep it unchanged until another begins, even in a new stream. `playing` becomes the bookmark only if its date is later than the bookmark's. So naming an old phrase brings back a place that a crash lost, but never undoes what was read on another device.
+
+An `R` is for listeners that don't date their phrases, and gets an `s`. Its `playing` becomes the bookmark whenever it's new to the stream, so such a listener can take the bookmark back. A date above 2^56 counts as none.
 
 ## Questions
 A question is about its stream's book. It changes nothing, so repeat it until it's answered, and go on reporting meanwhile. It counts toward the quota and may get `u`, as a report does. One that names a phrase which the book doesn't have gets no answer.

@@ -5,15 +5,22 @@ import tasks
 import server/rules
 import server/saved_state
 import server/store
+import ./wire { Time }
 
 const save_interval = 1s
+
+// A later date counts as none, or a faulty listener could leave one that no phrase can follow.
+const latest_date: Time = 1 << 56
 
 // A student's name and a book's.
 pub type Key = (Text, Text)
 
-// This is where a phrase starts in the recording. Unlike the phrase's number, it keeps its meaning
-// if the pauses are ever found differently.
-pub data Bookmark { sample: Size }
+pub data Bookmark {
+  // This is where a phrase starts in the recording. Unlike the phrase's number, it keeps its
+  // meaning if the pauses are ever found differently.
+  sample: Size,
+  began: Time = 0,  // when the student began to hear it
+}
 
 pub type State { bookmarks: store.Table<Key, Bookmark> = store.Table() }
 
@@ -48,23 +55,54 @@ pub fn find(key: Key) -> Bookmark? {
   shared_state.read(Bookmarks, places => copy places.latest.get(key))
 }
 
-pub fn move(key: Key, bookmark: Bookmark) {
-  claim before Places.note(_, moved, to) { moved == key and to == bookmark }
-  claim Places.note called
+// The time to tell this student's listeners. It's never before their bookmark's, so their next
+// phrase moves that even if the machine's clock has been put back.
+pub fn time_for(key: Key) -> Time {
+  claim last find(asked) returned found and asked == key and result >= (found?.began else 0)
 
-  shared_state.change(Bookmarks, (places, _) => places.note(key, bookmark))
+  max(machine_time(), find(key)?.began else 0)
 }
 
-fn Places.note(edit self, key: Key, bookmark: Bookmark) {
-  claim @latest.get(key) == bookmark and @unsaved.get(key) == bookmark
+fn machine_time() -> Time { Time(Clock.now().ms()) }
+
+// A listener says that the phrase at this sample began then, though it may have said so before.
+pub fn move(key: Key, sample: Size, began: Time?) {
+  claim before Places.note(_, moved, to, date, _) {
+    moved == key and to == sample and date == began
+  }
+
+  claim Places.note called
+
+  now = machine_time()
+  shared_state.change(Bookmarks, (places, _) => places.note(key, sample, began, now))
+}
+
+fn Places.note(edit self, key: Key, sample: Size, date: Time?, now: Time) {
+  spec was = (old @latest).get(key)
+
+  // A phrase becomes the bookmark just if it began after the bookmark's own, as one that has no
+  // date is taken to.
+  claim if date is some(time) and time <= 1 << 56 and was is some(kept) and time <= kept.began {
+    identical(self, old self)
+  } else {
+    @latest.get(key) is some(moved)
+      and @unsaved.get(key) == moved
+      and moved.sample == sample
+      and (was is none or moved.began > (was?.began else 0))
+      and not (date is some(time) and time <= 1 << 56 and moved.began != time)
+  }
+
   claim every other: Key {
     other == key
       or (@latest.get(other) == (old @latest).get(other)
         and @unsaved.get(other) == (old @unsaved).get(other))
   }
 
-  @latest.put(key, bookmark)
-  @unsaved.put(key, bookmark)
+  earliest = if @latest.get(key) is some(kept) { kept.began + 1 } else { 0 }
+  began = if date is some(time) and time <= latest_date { time } else { max(now, earliest) }
+  if began < earliest { return }
+  @latest.put(key, Bookmark { sample, began })
+  @unsaved.put(key, Bookmark { sample, began })
 }
 
 // Runs until it's canceled. What can't be saved is tried again.

@@ -4,7 +4,7 @@ import ./book { Book }
 import ./fidelity { is_true_permit, is_true_reply }
 import ./pacing { Outlook }
 import ./sound { millisecond }
-import ./wire { Packet, Permit, Reply, Report, Status, max_burst, max_permits }
+import ./wire { Packet, Permit, Reply, Report, Status, Time, max_burst, max_permits }
 
 // One run through a book, from some phrase onward.
 pub type Stream {
@@ -91,8 +91,9 @@ pub spec fn Answer.is_true_to(self, book: Book) -> Bool {
 }
 
 // The status goes last, so that a listener can take the packets that it lacks by then as lost.
-pub fn Answer.replies(self, stream: Uuid) -> List<Reply> {
-  claim result.size == @packets.size + 1 and result[@packets.size] == :status(stream, @status)
+pub fn Answer.replies(self, stream: Uuid, time: Time?) -> List<Reply> {
+  claim result.size == @packets.size + 1
+    and result[@packets.size] == :status(stream, Status { ..@status, time })
   claim every at, packet in @packets { result[at] == :audio(stream, packet) }
   claim every book: Book {
     if @is_true_to(book) {
@@ -100,7 +101,8 @@ pub fn Answer.replies(self, stream: Uuid) -> List<Reply> {
     }
   }
 
-  @packets.map(packet => Reply.audio(stream, packet)) + [:status(stream, @status)]
+  @packets.map(packet => Reply.audio(stream, packet))
+    + [:status(stream, Status { ..@status, time })]
 }
 
 // A stream may begin at the end of the book. A listener that already has the last phrases uses such

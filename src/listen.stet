@@ -129,6 +129,7 @@ fn play(edit listener: Listener, socket: net.Socket) -> Ending {
     if tasks.is_canceled() { break }
     io.write_stdout(sound.to_bytes(listener.peek_tick())) catch e { return ending_for(e) }
 
+    listener.note_time(Clock.monotonic())
     _ = listener.play_tick()
   }
 
@@ -150,6 +151,7 @@ fn exchange(edit listener: Listener, socket: net.Socket, deadline: MonotonicTime
   for _ in 0..max_replies_per_tick {
     var bytes = List<u8>()
     if Udp.receive_now(socket, edit bytes, wire.max_datagram_size) is not :ok(_, _) { break }
+    listener.note_time(Clock.monotonic())
     listener.receive(wire.decode_reply(bytes) else continue)
     has_heard = true
   }

@@ -1,14 +1,15 @@
 // A student's side of the protocol, with no network or clock. Whoever drives it sends
-// any `next_question` and then `next_request` in each tick, passes it the replies, prints its lines
-// and plays its sound.
+// any `next_question` and then `next_request` in each tick, passes it the time and the replies,
+// prints its lines and plays its sound.
 import ./book { Book }
 import ./fidelity { is_true_phrase, is_true_reply }
 import ./moves { Move }
 import ./navigator { Navigator }
 import ./player { Player }
 import ./receiver { Receiver }
+import ./server_clock { ServerClock }
 import ./sound { Sample, millisecond, second }
-import ./wire { Open, Place, Refusal, Replaced, Reply, Report, Request }
+import ./wire { Open, Place, Refusal, Replaced, Reply, Report, Request, Time }
 
 pub const tick_size = 100 * millisecond
 
@@ -22,7 +23,9 @@ pub type Listener {
   pub readonly player: Player = Player.new(),
   earlier_overrun: Size = 0,               // the part of the player's that came before this stream
   pub readonly last_phrase: Size? = none,  // the latest to begin, even if a skip has come since
-  moved_after: Size = 0,                   // this stream's last report that didn't name that phrase
+  began: Time = 0,                         // when that was
+  clock: ServerClock = ServerClock.new(),
+  moved_after: Size = 0,  // this stream's last report that didn't name that phrase
   pub readonly navigator: Navigator = Navigator.new(),
   asked_where_in: Size = 0,            // this stream's last report that followed a `w`
   pub readonly is_held: Bool = false,  // by the student
@@ -60,6 +63,7 @@ pub type Listener {
   // Only playing moves the sound on, so nothing cuts a phrase or a pause short.
   claim every method except [play_tick] {
     @last_phrase == old @last_phrase
+      and @began == old @began
       and @player.speech == old @player.speech
       and @player.position == old @player.position
       and @player.silence == old @player.silence
@@ -72,6 +76,7 @@ pub type Listener {
   claim every method {
     if old @is_held {
       @last_phrase == old @last_phrase
+        and @began == old @began
         and @player.speech == old @player.speech
         and @player.position >= old @player.position
     }
@@ -124,6 +129,13 @@ pub fn Listener.new(take open: Open) -> Listener {
   claim result.is_in_order() and every book: Book { result.is_true_to(book) }
 
   Listener { open }
+}
+
+// Call this after any wait, before passing on replies or playing a tick.
+pub fn Listener.note_time(edit self, now: MonotonicTime) {
+  claim identical(self, Listener { ..old self, clock: @clock })
+
+  @clock.advance(now)
 }
 
 pub fn Listener.move(edit self, move: Move) {
@@ -210,6 +222,13 @@ pub fn Listener.play_tick(edit self) -> List<Sample> {
   // Until another phrase begins, commands start from the same place.
   claim if @player.playing == old @player.playing { @navigator.has_same_course(old @navigator) }
 
+  // A phrase is dated once, as it begins, and later than any time that the server has given.
+  claim if @player.playing == old @player.playing {
+    @began == old @began
+  } else {
+    @began > old @began and @began > @clock.time()
+  }
+
   // A hold's silence counts toward the pause, but is never lost time, and the queue waits for it.
   claim if @is_held {
     @player.position + @player.silence == old @player.position + old @player.silence + tick_size
@@ -226,6 +245,7 @@ pub fn Listener.play_tick(edit self) -> List<Sample> {
   samples = @player.play(tick_size)
   if @player.playing != before and @player.playing is some(phrase) {
     @last_phrase = phrase
+    @began = max(@began, @clock.time()) + 1
     @navigator.arrive(phrase)
     @moved_after = @receiver?.serial else 0
   }
@@ -310,6 +330,7 @@ pub fn Listener.next_request(edit self) -> Request {
       and report.overrun == @player.overrun - @earlier_overrun
       and report.playing
         == if (@last_phrase else 0) < report.permitted { @last_phrase } else { none }
+      and report.began == @began
       and @named == old @named + [report.playing]
   }
 
@@ -336,6 +357,7 @@ pub fn Listener.next_request(edit self) -> Request {
     } else {
       none
     },
+    began: @began,
   }
 
   if report.playing is none { @moved_after = report.serial }
@@ -398,6 +420,7 @@ pub fn Listener.receive(edit self, reply: Reply) fails Refusal {
   match reply {
     :audio(id, packet) if id == stream => receiver.receive_packet(packet)
     :status(id, status) if id == stream => {
+      if status.time is some(time) { @clock.catch_up(time) }
       for cleared in receiver.receive_status(status) { @player.add(cleared) }
     }
     :finding(id, finding) if id == stream => @navigator.receive(finding)

@@ -1464,6 +1464,40 @@ test "a held listener brings back the place that a crash lost" {
   })
 }
 
+test "the latest phrase is the bookmark, whatever the clocks say and however long a device slept" {
+  with_textbook(() => {
+    first = listen_to_lecture()
+    type_during(first, 1, "h")
+    wait(3s)
+    first.signal(:stop)
+    machine = each(main_host(), host("home"))
+    machine.move_clock(each(-1h, 1h))
+    second = listen_to_lecture()
+    wait_for_phrase(second, 3)
+    quit_quietly(second)
+    third = listen_to_lecture()
+    wait(1s)
+    quit_quietly(third)
+    expect phrases_begun(third) == [3]
+
+    first.type_text("c\n")
+    first.signal(:cont)
+    expect_soon(first, 2)
+    quit_quietly(first)
+    expect next_run_begins_with() == 2
+  })
+}
+
+test "no date that a faulty listener gives can freeze the bookmark" {
+  with_server(() => {
+    began: wire.Time = each(0, 1 << 56, (1 << 56) + 1, 0xffff_ffff_ffff_ffff)
+    report = Report { serial: 1, acknowledged: 4, wanted: 4, permitted: 2, playing: 1, began }
+    _ = send("phone", :report(open("phone", ann, :phrase(2)).stream, report))
+    expect phrases_heard(start_listener("biology")) == speech([1, 2, 3, 4, 5])
+    expect resumes_at(ann) == 5
+  })
+}
+
 // ## A bad disk
 
 test "whatever the disk does, everyone is answered at once, and saved once it recovers" {

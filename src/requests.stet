@@ -165,16 +165,26 @@ fn answer_report(stream: Uuid, sender: Endpoint, report: Report) -> List<Reply> 
     id == stream and from == sender and told == report
   }
 
-  claim before bookmarks.move(key, bookmark) {
-    last sessions.State.report returned some(outcome) and outcome.moved == (key, bookmark)
+  claim before bookmarks.move(key, sample, began) {
+    last sessions.State.report returned some(outcome)
+      and key == outcome.key
+      and outcome.begun == sample
+      and began == report.began
+  }
+
+  claim before bookmarks.time_for(key) {
+    last sessions.State.report returned some(outcome) and key == outcome.key
   }
 
   // Someone else's stream looks just like one that doesn't exist. A student's own report goes
   // unanswered only if they're over their quota, or `State.report` ignores it.
   claim before sessions.State.owner(_, id, from) { id == stream and from == sender }
   claim (last sessions.State.report returned some(outcome)
-      and result == outcome.answer.replies(stream)
-      and (outcome.moved is none or bookmarks.move called))
+      and ((report.began is none and result == outcome.answer.replies(stream, none))
+        or (report.began is not none
+          and last bookmarks.time_for returned time
+          and result == outcome.answer.replies(stream, time)))
+      and (outcome.begun is none or bookmarks.move called))
     or (sessions.State.owner returned none and result == [:unknown_stream(stream)])
     or ((rate.spend returned false or sessions.State.report returned none) and result.is_empty())
 
@@ -185,8 +195,9 @@ fn answer_report(stream: Uuid, sender: Endpoint, report: Report) -> List<Reply> 
   now = Clock.monotonic()
   outcome = shared_state.change(Sessions, (state, _) => state.report(stream, sender, report, now))
     else return []
-  if outcome.moved is some((key, bookmark)) { bookmarks.move(key, bookmark) }
-  outcome.answer.replies(stream)
+  if outcome.begun is some(sample) { bookmarks.move(outcome.key, sample, report.began) }
+  time = if report.began is none { none } else { some(bookmarks.time_for(outcome.key)) }
+  outcome.answer.replies(stream, time)
 }
 
 fn answer_question(stream: Uuid, sender: Endpoint, question: Question) -> List<Reply> {

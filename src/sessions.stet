@@ -4,7 +4,7 @@ import addr { Endpoint }
 import shared_state { SharedState, Table, Visitor }
 import uuid { Uuid }
 import ./book { Book }
-import ./bookmarks { Bookmark }
+import ./bookmarks
 import ./delivery { Answer, Stream }
 import ./fidelity { is_true_opening }
 import ./wire { Opened, Report }
@@ -126,11 +126,8 @@ pub fn State.reading(self, id: Uuid, sender: Endpoint) -> Reading? {
 
 pub data Outcome {
   answer: Answer,
-  moved: (bookmarks.Key, Bookmark)?,  // the student's new place, if another phrase has begun
-}
-
-fn Session.bookmark(self, phrase: Size) -> (bookmarks.Key, Bookmark) {
-  ((@student, @book_name), Bookmark { sample: @stream.book.phrases[phrase].start })
+  key: bookmarks.Key,
+  begun: Size?,  // the first sample of the report's phrase, if that's news to the stream
 }
 
 pub fn State.report(
@@ -153,16 +150,17 @@ pub fn State.report(
     identical(self, old self)
   }
 
-  // It moves only its own student's bookmark in its own book, just when it names a new phrase, and
-  // to where that phrase starts.
+  // It offers a place only for its own student and book, just when it names a new phrase or date,
+  // and that's where the phrase starts.
   claim if result is some(outcome) and found is some(session) {
-    if report.playing is some(phrase) and report.playing != session.stream.latest.playing {
-      outcome.moved is some((key, bookmark))
-        and key == (session.student, session.book_name)
-        and bookmark.sample == session.stream.book.phrases[phrase].start
-    } else {
-      outcome.moved is none
-    }
+    latest = session.stream.latest
+    outcome.key == (session.student, session.book_name)
+      and if report.playing is some(phrase)
+          and (report.playing != latest.playing or report.began != latest.began) {
+            outcome.begun == session.stream.book.phrases[phrase].start
+          } else {
+            outcome.begun is none
+          }
   }
 
   // The answer is the one that its stream gives, so that the stream's claims hold of it too.
@@ -188,12 +186,19 @@ pub fn State.report(
 
   student = try @owner(id, sender)
   edit session = @sessions.at_to_edit(id)
-  has_moved = report.playing != session.stream.latest.playing
+  is_news =
+    report.playing != session.stream.latest.playing or report.began != session.stream.latest.began
   answer = try session.stream.answer(report)
   session.last_heard = now
-  moved = if has_moved { report.playing.map(phrase => session.bookmark(phrase)) } else { none }
+  key: bookmarks.Key = (session.student, session.book_name)
+  begun = if is_news {
+    report.playing.map(phrase => session.stream.book.phrases[phrase].start)
+  } else {
+    none
+  }
+
   @close_earlier(id, student, sender)
-  Outcome { answer, moved }
+  Outcome { answer, key, begun }
 }
 
 // A listener that uses a new stream has left its earlier ones, whose late reports mustn't count.

@@ -134,6 +134,7 @@ pub fn Lesson.finish(edit self) {
 
 fn Lesson.exchange(edit self) {
   if @now > 72_000 { panic("the book didn't finish in two hours") }
+  @listener.note_time(Clock.monotonic())
   if @listener.next_question() is some(question) {
     @up.send(@quality, @now, Datagram { port: @port, bytes: question.encode() })
   }

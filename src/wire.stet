@@ -22,6 +22,7 @@ pub const max_permits = 32
 pub const max_moves = 200
 
 pub type Number = Int where 0 <= it <= 0xffff_ffff
+pub type Time = u64  // in milliseconds, by the server's clock
 pub type ShortText = Text where it.size <= 255, "can have at most 255 bytes"
 
 pub type PacketNumbers = List<Number> where it.size <= max_burst
@@ -58,6 +59,7 @@ pub data Report {
   buffered: Number = 0,         // what's left to play of those phrases and their pauses
   overrun: Number = 0,          // all the silence in this stream beyond what its permits asked for
   playing: Number? = none,      // the phrase that began most recently
+  began: Time? = none,          // when that was, unless the listener doesn't date its phrases
   missing: PacketNumbers = [],  // the packets to send again
 }
 
@@ -95,6 +97,7 @@ pub data Status {
   serial: Number,  // the report's
   sent: Number,    // Every packet below this has been sent.
   permits: Permits,
+  time: Time? = none,  // It's given just if the report was dated.
 }
 
 // Clears a phrase to play, once there has been `pause` of silence. Its packets begin where the
@@ -133,7 +136,8 @@ pub fn Request.encode(self) -> List<u8> {
       }
     }
     :report(stream, report) => {
-      put_stream(edit out, 'R', stream)
+      put_stream(edit out, if report.began is none { 'R' } else { 'D' }, stream)
+      put_time(edit out, report.began)
       put_numbers(edit out, [report.serial, report.acknowledged, report.wanted, report.permitted])
       put_numbers(edit out, [report.buffered, report.overrun])
       put_optional(edit out, report.playing)
@@ -171,7 +175,8 @@ pub fn Reply.encode(self) -> List<u8> {
       out.extend(sound.to_bytes(packet.samples))
     }
     :status(stream, status) => {
-      put_stream(edit out, 's', stream)
+      put_stream(edit out, if status.time is none { 's' } else { 'd' }, stream)
+      put_time(edit out, status.time)
       put_numbers(edit out, [status.serial, status.sent])
       put_permits(edit out, status.permits)
     }
@@ -256,6 +261,12 @@ fn put_optional(edit out: List<u8>, number: Number?) {
 
   out.push(if number is none { 0 } else { 1 })
   if number is some(present) { put_numbers(edit out, [present]) }
+}
+
+fn put_time(edit out: List<u8>, time: Time?) {
+  claim out == old out + time_bytes(time)
+
+  if time is some(present) { out.put_be64(present) }
 }
 
 fn put_permits(edit out: List<u8>, permits: [Permit]) {
@@ -364,7 +375,8 @@ fn read_request(edit body: Cursor) -> Request {
       place: read_place(edit body),
       replaces: read_replaced(edit body),
     })
-    'R' => :report(read_stream(edit body), read_report(edit body))
+    'R' => :report(read_stream(edit body), read_report(edit body, began: none))
+    'D' => :report(read_stream(edit body), read_dated_report(edit body))
     'Q' => :question(read_stream(edit body), read_question(edit body))
     else => fail Malformed {}
   }
@@ -386,7 +398,8 @@ fn read_reply(edit body: Cursor) -> Reply {
     })
     'x' => :refused(body.be64(), read_refusal(edit body))
     'a' => :audio(read_stream(edit body), read_packet(edit body))
-    's' => :status(read_stream(edit body), read_status(edit body))
+    's' => :status(read_stream(edit body), read_status(edit body, time: none))
+    'd' => :status(read_stream(edit body), read_dated_status(edit body))
     'f' => :finding(read_stream(edit body), read_finding(edit body))
     'u' => :unknown_stream(read_stream(edit body))
     else => fail Malformed {}
@@ -440,9 +453,20 @@ fn read_stream(edit body: Cursor) -> Uuid {
   Uuid { high: body.be64(), low: body.be64() }
 }
 
-fn read_report(edit body: Cursor) -> Report {
+fn read_dated_report(edit body: Cursor) -> Report {
   claim every report: Report {
-    if old body.rest == report_bytes(report) {
+    if report.began is some(time) and old body.rest == long_bytes(time) + report_bytes(report) {
+      succeeds and result == report and body.rest.is_empty()
+    }
+  }
+
+  began = body.be64()
+  read_report(edit body, began)
+}
+
+fn read_report(edit body: Cursor, began: Time?) -> Report {
+  claim every report: Report {
+    if report.began == began and old body.rest == report_bytes(report) {
       succeeds and result == report and body.rest.is_empty()
     }
   }
@@ -455,6 +479,7 @@ fn read_report(edit body: Cursor) -> Report {
     buffered: body.be32(),
     overrun: body.be32(),
     playing: read_optional(edit body),
+    began,
     missing: read_missing(edit body),
   }
 }
@@ -515,14 +540,25 @@ fn read_packet(edit body: Cursor) -> Packet {
   Packet { number, samples: PacketSamples.of(samples) else fail Malformed {} }
 }
 
-fn read_status(edit body: Cursor) -> Status {
+fn read_dated_status(edit body: Cursor) -> Status {
   claim every status: Status {
-    if old body.rest == status_bytes(status) {
+    if status.time is some(told) and old body.rest == long_bytes(told) + status_bytes(status) {
       succeeds and result == status and body.rest.is_empty()
     }
   }
 
-  Status { serial: body.be32(), sent: body.be32(), permits: read_permits(edit body) }
+  time = body.be64()
+  read_status(edit body, time)
+}
+
+fn read_status(edit body: Cursor, time: Time?) -> Status {
+  claim every status: Status {
+    if status.time == time and old body.rest == status_bytes(status) {
+      succeeds and result == status and body.rest.is_empty()
+    }
+  }
+
+  Status { serial: body.be32(), sent: body.be32(), permits: read_permits(edit body), time }
 }
 
 fn read_permits(edit body: Cursor) -> Permits {

@@ -35,6 +35,17 @@ test "so are the bytes of questions and findings" {
     == "57415031660000000000000001000000000000000257000000037061676520313a2041b7423477"
 }
 
+test "so are the bytes of a dated report and its status" {
+  stream = Uuid { high: 1, low: 2 }
+  report = Report { serial: 1, acknowledged: 2, wanted: 3, permitted: 4, playing: 3, missing: [2] }
+  expect codec.hex(Request.report(stream, Report { ..report, began: 9 }).encode())
+    == "57415031440000000000000001000000000000000200000000000000090000000100000002"
+      + "00000003000000040000000000000000010000000300000002ae6b1dd7"
+  status = Status { serial: 1, sent: 3, permits: [], time: 9 }
+  expect codec.hex(Reply.status(stream, status).encode())
+    == "574150316400000000000000010000000000000002000000000000000900000001000000037d6cc91a"
+}
+
 test "a request reads back as it was written, and fits in a datagram" (request: Request) {
   expect decode_request(request.encode()) == request
   expect request.encode().size <= max_datagram_size

@@ -18,6 +18,10 @@ spec fn number_bytes(number: Number) -> List<u8> { big_endian_bytes(number, 4) }
 
 spec fn long_bytes(number: u64) -> List<u8> { big_endian_bytes(Int(number), 8) }
 
+spec fn time_bytes(time: Time?) -> List<u8> {
+  if time is some(present) { long_bytes(present) } else { [] }
+}
+
 spec fn stream_bytes(stream: Uuid) -> List<u8> { long_bytes(stream.high) + long_bytes(stream.low) }
 
 spec fn fingerprint_bytes(recording: Fingerprint) -> List<u8> {
@@ -31,7 +35,10 @@ spec fn reply_bytes(reply: Reply) -> List<u8> {
     :opened(opened) => ['o'] + opened_bytes(opened)
     :refused(nonce, reason) => ['x'] + long_bytes(nonce) + [refusal_byte(reason)]
     :audio(stream, packet) => ['a'] + stream_bytes(stream) + packet_bytes(packet)
-    :status(stream, status) => ['s'] + stream_bytes(stream) + status_bytes(status)
+    :status(stream, status) => [if status.time is none { 's' } else { 'd' }]
+      + stream_bytes(stream)
+      + time_bytes(status.time)
+      + status_bytes(status)
     :finding(stream, finding) => ['f'] + stream_bytes(stream) + finding_bytes(finding)
     :unknown_stream(stream) => ['u'] + stream_bytes(stream)
   }
@@ -82,7 +89,10 @@ spec fn finding_bytes(finding: Finding) -> List<u8> {
 spec fn request_bytes(request: Request) -> List<u8> {
   match request {
     :open(open) => ['O'] + open_bytes(open)
-    :report(stream, report) => ['R'] + stream_bytes(stream) + report_bytes(report)
+    :report(stream, report) => [if report.began is none { 'R' } else { 'D' }]
+      + stream_bytes(stream)
+      + time_bytes(report.began)
+      + report_bytes(report)
     :question(stream, question) => ['Q'] + stream_bytes(stream) + question_bytes(question)
   }
 }
