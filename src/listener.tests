@@ -285,6 +285,71 @@ fn ticks_to_fourth_phrase(link: Quality, outage: Int) -> Int {
   lesson.heard.size / tick_size - outage
 }
 
+// ## A narrow link with a long queue
+
+// Each phrase lasts 2 s, and every tenth is a heading.
+fn steady_lesson(count: Size, quality: Quality) -> Lesson {
+  restart_server()
+  var book = Book.new(recording(List.filled(count, Size(2 * second)), natural))
+  for phrase in 0..count by 10 { book.add_heading(book.phrases[phrase].start) }
+
+  var lesson = Lesson.new(book, Quality { ..quality, headers: 28 })
+  lesson.listener.open.place = :phrase(0)
+  lesson
+}
+
+// Returns how many ticks that took.
+fn Lesson.run_to_next_phrase(edit self) -> Int {
+  (before, start) = (@listener.last_phrase, @heard.size)
+  while @listener.last_phrase == before { @run(1) }
+
+  (@heard.size - start) / tick_size
+}
+
+fn Lesson.run_to_message(edit self) -> Int {
+  start = @heard.size
+  while @listener.take_lines().is_empty() { @run(1) }
+
+  (@heard.size - start) / tick_size
+}
+
+// The student types `w n` as a phrase begins, and `q` a second into the next.
+fn Lesson.expect_prompt_commands(edit self) {
+  _ = @run_to_next_phrase()
+  heading = @listener.last_phrase.map(phrase => phrase / 10 * 10 + 10)
+  @listener.obey("w n")
+  waited = @run_to_message()
+  expect waited <= 100
+  expect waited + @run_to_next_phrase() <= 350 and @listener.last_phrase == heading
+  @run(10)
+  expect @quit() <= 30 and @bookmark() == heading
+}
+
+test "at 4,000 bytes a second, sound and commands are prompt whatever the queue holds" {
+  set_time_limit(120s)
+  quality = Quality { speed: 400, delay: each(1, 2), queue: each(8, 64, 256) * 1_024 }
+  var lesson = steady_lesson(299, quality)
+  while lesson.heard.size <= 420 * second { expect lesson.run_to_next_phrase() <= 350 }
+
+  expect lesson.listener.last_phrase is some(phrase) and phrase >= 36
+  lesson.expect_prompt_commands()
+}
+
+test "commands are prompt on a long link that has slowed, though its queue has no limit" {
+  var lesson = steady_lesson(299, Quality { delay: 5, queue: Int.max_value() })
+  lesson.run(50)
+  lesson.quality.speed = 400
+  lesson.run(each(600, 4_150))
+  lesson.expect_prompt_commands()
+}
+
+test "a faster link with a long queue is kept busy" {
+  (speed, delay, count) = each((800, 1, 82), (800, 2, 82), (12_500, 5, 165))
+  var lesson = steady_lesson(299, Quality { speed, delay, queue: 64 * 1_024 })
+  lesson.run(4_200)
+  expect lesson.listener.last_phrase is some(phrase) and phrase + 1 >= count
+}
+
 // ## Any commands, quits and faults, against a model of what the student should hear
 
 const last_phrase = 12

@@ -26,16 +26,18 @@ pub data Quality {
   delay: Int = 0,
   jitter: Int = 0,
   speed: Int = 1_000_000,  // in bytes a tick, where speech needs about 1,700
+  queue: Int? = none,      // in bytes, or else a second's worth
+  headers: Int = 0,        // the bytes that each datagram takes beyond its own
 }
 
 data Datagram { port: u16, bytes: List<u8> }  // The port is the listener's.
 
-// One direction. Like a router, it drops what it couldn't send within a second.
+// One direction. Like a router, it drops what its queue can't hold.
 type Link { rng: Rng, backlog: Int = 0, in_flight: List<(Int, Datagram)> = [] }
 
 fn Link.send(edit self, quality: Quality, now: Int, datagram: Datagram) {
-  if @backlog > 10 * quality.speed { return }
-  @backlog += datagram.bytes.size
+  if @backlog > (quality.queue else (10 * quality.speed)) { return }
+  @backlog += datagram.bytes.size + quality.headers
   if @rng.below(100) < quality.loss { return }
   copies = if @rng.below(100) < quality.repeats { 2 } else { 1 }
   for _ in 0..copies {
@@ -101,11 +103,18 @@ pub fn Lesson.replace_book(edit self, take book: Book) {
 // The student quits, and starts a new listener at their bookmark. The old one waits for as long as
 // the server takes to hear where it was, and its late datagrams may still arrive afterward.
 pub fn Lesson.quit_and_resume(edit self) {
+  _ = @quit()
+  @listener = new_listener()
+  @port += 1
+}
+
+// Returns how long it took to leave the bookmark.
+pub fn Lesson.quit(edit self) -> Int {
+  start = @now
   @listener.quit()
   while not @listener.is_bookmarked() { @exchange() }
 
-  @listener = new_listener()
-  @port += 1
+  @now - start
 }
 
 // The student starts a listener at their bookmark, on another device with a link of its own.
