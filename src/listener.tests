@@ -350,6 +350,55 @@ test "a faster link with a long queue is kept busy" {
   expect lesson.listener.last_phrase is some(phrase) and phrase + 1 >= count
 }
 
+type Narrow = Int where 300 <= it <= 1_500
+type QueueSize = Int where 16 << 10 <= it <= 1 << 20
+type ShortDelay = Int where 0 <= it <= 5
+type Beginning = steady | fast | outage | shorter | longer
+type Use = listen | hold | restart | where_am_i | skip | long_line
+
+test "whatever came before, a narrow link soon queues at most 3 s, and is still kept busy" (
+  speed: Narrow,
+  delay: ShortDelay,
+  queue: QueueSize,
+  beginning: Beginning,
+  steps: [Use; 4],
+) {
+  set_time_limit(120s)
+  var lesson = steady_lesson(150, Quality { speed, delay, queue })
+  quality = lesson.quality
+  match beginning {
+    :steady => {}
+    :fast => lesson.quality.speed = 100_000
+    :outage => lesson.quality.loss = 100
+    :shorter => lesson.quality.delay = 0
+    :longer => lesson.quality.delay = 10
+  }
+
+  lesson.run(50)
+  lesson.quality = quality
+  lesson.run(900)
+
+  // A phrase takes 34,000 bytes, and the statuses take 70 a tick.
+  ticks = List.filled_by(8, _ => lesson.run_to_next_phrase()).sum()
+  expect ticks * (speed - 70) <= 10 * 34_000
+
+  for step in steps {
+    match step {
+      :listen => lesson.listener.go_on()
+      :hold => lesson.listener.hold()
+      :restart => restart_server()
+      :where_am_i => lesson.listener.ask_where()
+      :skip => lesson.listener.skip(1)
+      :long_line => lesson.listener.obey("np".repeat(300))
+    }
+
+    for _ in 0..400 {
+      lesson.run(1)
+      expect lesson.queued() <= 30
+    }
+  }
+}
+
 // ## Any commands, quits and faults, against a model of what the student should hear
 
 const last_phrase = 12

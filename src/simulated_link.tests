@@ -130,6 +130,9 @@ pub fn Lesson.release_late_requests(edit self) {
   for edit entry in @up.in_flight { entry.0 = @now }
 }
 
+// How long a reply would now wait in the link's queue.
+pub fn Lesson.queued(self) -> Int { @down.backlog / @quality.speed }
+
 pub fn Lesson.run(edit self, ticks: Int) {
   for _ in 0..ticks {
     @exchange()
