@@ -861,7 +861,9 @@ fn Devices.run(edit self, ticks: Int) {
 // With its listener gone, nothing could bring back a bookmark that a crash lost, so this saves it.
 fn Devices.quit(edit self, device: Device, quality: Quality) {
   @lessons[device].quality = quality
+  @run(150)  // It has time to notice a crash.
   @lessons[device].quit_and_resume()
+  @lessons[device].listener.hold()
   bookmarks.save()
 }
 
