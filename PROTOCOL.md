@@ -62,6 +62,8 @@ Phrase and packet numbers mean nothing in another recording. So with the stream 
 
 The server answers with up to 8 packets, repairs first, and then a status with the report's serial. A packet below `sent` that hasn't arrived by then can be taken as lost. A report that's repeated or overtaken, or that can't be true, gets no answer.
 
+Statuses and findings wait in a link's queue behind the packets. So when statuses slow down, keep fewer packets on their way, and don't take the delay for a longer link unless it lasts once they have all come.
+
 A permit clears a phrase, whose packets run from the last phrase's end up to `end packet`. Play it once there has been at least `pause` of silence, counting any time spent waiting for it. Each status repeats the permits that the listener hasn't confirmed.
 
 The server isn't told of a hold. Just begin no phrase, and go on reporting.
@@ -95,4 +97,4 @@ A `g` or an `r` that isn't refused sets `left` to the phrase that it started fro
 
 The server only echoes `earlier`. Set it to the number of moves whose destinations you already have, and drop a finding with any other, so that each move counts once. You may add moves to a question as you repeat it, so a finding may cover just the first few.
 
-A `W` finding can be nearly as large as a packet. So that it doesn't crowd out the sound, send the question just before a report, and repeat it only once the status of that report or a later one has come.
+A `W` finding can be nearly as large as a packet. So that it doesn't crowd out the sound, send the question just before a report, and repeat it only once the status of that report or a later one has come. On a slow link, do the same with an `M` of many moves.

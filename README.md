@@ -37,6 +37,7 @@ Ctrl-C, SIGTERM, SIGHUP and closing your player keep your place too. Like `q`, e
 - **A book** is `NAME.wav` (16-bit mono at 8 kHz), and optionally `NAME.headings`. Each line there is a time in milliseconds, and then a heading, as in `20000 Inside the nucleus`, or a print page from 1 to 99999, as in `21000 @212`. One to six `#` and a space give a heading's level, as in `25500 ## Membranes`, and any other title is level 1.
 - **A script** has a paragraph, a heading with its `#` marks or a page on each line, and no times. The made-up voice sings vowels, and not words.
 - **Only the server has the headings and pages,** so during an outage `w` and the moves wait for it, and a move is followed by silence. `h` and `c` don't need it.
+- **On a slow link,** the listener lets packets wait only about a second in the link's queue, or a round trip if that's longer. At the start, or when a link slows, what it had already asked for has to come first. The server's statuses alone take 700 bytes a second.
 - **Books are read at startup** and kept in memory, at 58 MB for each hour. Loading one takes twice that.
 - **Bookmarks** are saved in `data/`, or the folder in `DATA`. `STUDENTS` takes more students after commas.
 - **Only the server keeps your place,** so stopping during a longer outage means hearing up to about 30 s again.

@@ -9,17 +9,22 @@ import ./player { Player }
 import ./receiver { Receiver }
 import ./server_clock { ServerClock }
 import ./sound { Sample, millisecond, second }
-import ./wire { Open, Place, Refusal, Replaced, Reply, Report, Request, Time }
+import ./window { Window }
+import ./wire { Open, Place, Question, Refusal, Replaced, Reply, Report, Request, Time }
 
 pub const tick_size = 100 * millisecond
 
 // This is also the longest outage that goes unheard.
 const full_buffer = 30 * second
 
+// The answer to this many is about as small as a status.
+const few_moves = 8
+
 pub type Listener {
   open: Open,
   open_count: Size = 0,                     // how many times it has been sent
   pub readonly receiver: Receiver? = none,  // It's none until the server has answered `open`.
+  link_limit: Size? = none,                 // the last stream's, which the next begins with
   pub readonly player: Player = Player.new(),
   earlier_overrun: Size = 0,               // the part of the player's that came before this stream
   pub readonly last_phrase: Size? = none,  // the latest to begin, even if a skip has come since
@@ -27,7 +32,7 @@ pub type Listener {
   clock: ServerClock = ServerClock.new(),
   moved_after: Size = 0,  // this stream's last report that didn't name that phrase
   pub readonly navigator: Navigator = Navigator.new(),
-  asked_where_in: Size = 0,            // this stream's last report that followed a `w`
+  asked_in: Size = 0,                  // this stream's last report that followed a large question
   pub readonly is_held: Bool = false,  // by the student
   has_quit: Bool = false,
 
@@ -282,10 +287,10 @@ pub fn Listener.is_finished(self) -> Bool {
 
 // This goes beside the tick's request, and not in its place, so that it can't hold up the sound.
 pub fn Listener.next_question(edit self) -> Request? {
-  claim identical(self, Listener { ..old self, asked_where_in: @asked_where_in })
+  claim identical(self, Listener { ..old self, asked_in: @asked_in })
   claim if @receiver is some(receiver) and @navigator.question() is some(question) {
     result == :question(receiver.opened.stream, question)
-      or (result is none and question is :whereabouts(_))
+      or (result is none and is_large(question, receiver.window) and @asked_in > receiver.answered)
   } else {
     result is none
   }
@@ -293,13 +298,21 @@ pub fn Listener.next_question(edit self) -> Request? {
   receiver = try @receiver
   question = try @navigator.question()
 
-  // Its answer is large, so like a repair it's asked for again only once it's known to be lost.
-  if question is :whereabouts(_) {
-    if @asked_where_in > receiver.answered { return none }
-    @asked_where_in = receiver.serial + 1
+  // Like a repair, a large answer is asked for again only once it's known to be lost.
+  if is_large(question, receiver.window) {
+    if @asked_in > receiver.answered { return none }
+    @asked_in = receiver.serial + 1
   }
 
   :question(receiver.opened.stream, question)
+}
+
+// Whether answering it in every tick could fill the link.
+fn is_large(question: Question, window: Window) -> Bool {
+  match question {
+    :whereabouts(_) => true
+    :route(_, _, asked) => asked.size > few_moves and window.limit is not none
+  }
 }
 
 pub fn Listener.next_request(edit self) -> Request {
@@ -436,7 +449,7 @@ fn Listener.receive_while_opening(edit self, reply: Reply) fails Refusal {
 
   match reply {
     :opened(opened) if opened.nonce == @open.nonce => {
-      @receiver = Receiver.new(opened, @open_count)
+      @receiver = Receiver.new(opened, Window.new(@open_count, @link_limit))
       @has_recording_changed = false
       if @navigator.position is none { @navigator.arrive(opened.first_phrase) }
     }
@@ -455,6 +468,7 @@ fn Listener.reopen(edit self, place: Place) {
   @open.nonce +%= 1
   @open.place = place
   if @receiver is some(receiver) {
+    @link_limit = receiver.window.limit
     @open.replaces = Replaced {
       stream: receiver.opened.stream,
       recording: receiver.opened.recording,
@@ -463,7 +477,7 @@ fn Listener.reopen(edit self, place: Place) {
 
   @open_count = 0
   @moved_after = 0
-  @asked_where_in = 0
+  @asked_in = 0
   @named = proof_only([])
   @receiver = none
   @earlier_overrun = @player.overrun

@@ -3,10 +3,8 @@ import ./book { Book, packet_size }
 import ./fidelity { is_true_opening, is_true_permit, is_true_phrase }
 import ./player { Cleared }
 import ./sound { Sample }
+import ./window { Window }
 import ./wire { Number, Opened, Packet, PacketSamples, Report, Status }
-
-// A longer wait for a stream may have been an outage, so it isn't believed until a status has come.
-const max_first_round_trip = 10
 
 pub type Receiver {
   pub readonly opened: Opened,
@@ -19,9 +17,7 @@ pub type Receiver {
   pub readonly wanted: Size,
   pub readonly packets: Map<Size, PacketSamples> = Map(),
   requested_in: Map<Size, Size> = Map(),  // for a lost packet, the last report that asked for it
-  round_trip: Size,  // the quickest that an answer has come lately, counted in requests
-  timed_from: Size = 0,  // the report from which that was last measured afresh
-  arrivals: List<Size> = [],  // the serial at which each packet of the last round trip came
+  pub readonly window: Window,
 }
   // It acknowledges just the packets before the first that it lacks.
   claim @first_packet <= @acknowledged and not @packets.has(@acknowledged)
@@ -36,9 +32,7 @@ pub spec fn Receiver.is_true_to(self, book: Book) -> Bool {
     and every number, samples in @packets { book.is_packet(number, samples) }
 }
 
-// `round_trip` is how many requests were sent before `opened` came. That's often the best measure,
-// since later answers queue behind packets.
-pub fn Receiver.new(opened: Opened, round_trip: Size) -> Receiver {
+pub fn Receiver.new(opened: Opened, take window: Window) -> Receiver {
   claim result.opened == opened and result.permitted == opened.first_phrase
   claim result.serial == 0 and result.packets.is_empty()
   claim every book: Book {
@@ -53,7 +47,7 @@ pub fn Receiver.new(opened: Opened, round_trip: Size) -> Receiver {
     acknowledged: first,
     sent: first,
     wanted: first,
-    round_trip,
+    window,
   }
 }
 
@@ -80,7 +74,7 @@ pub fn Receiver.receive_packet(edit self, packet: Packet) {
 
   if not (@acknowledged <= packet.number < @wanted) or @packets.has(packet.number) { return }
   @packets[packet.number] = packet.samples
-  @arrivals.push(@serial)
+  @window.note_packet(@serial)
   @requested_in.swap_remove(packet.number)
   while @packets.has(@acknowledged) { @acknowledged += 1 }
 }
@@ -121,7 +115,12 @@ pub fn Receiver.receive_status(edit self, status: Status) -> List<Cleared> {
     }
 
   if status.serial > @serial or status.sent > @wanted { return [] }
-  if status.serial > @answered { @time_answer(@serial - status.serial + 1) }
+  if status.serial > @answered {
+    @window.note_answer(@serial, status.serial)
+  } else {
+    @window.note_overtaken(@answered - status.serial)
+  }
+
   @answered = max(@answered, status.serial)
   @sent = max(@sent, status.sent)
 
@@ -143,18 +142,6 @@ pub fn Receiver.receive_status(edit self, status: Status) -> List<Cleared> {
   }
 
   cleared
-}
-
-// A slow answer means that the link has become longer, or just that our own packets are queueing.
-// To learn which, ask for nothing new for one round trip, and take the quickest answer from then
-// on. That leaves the link idle, so it's done in at most one round trip of ten.
-fn Receiver.time_answer(edit self, delay: Size) {
-  if delay > 2 * @round_trip and @serial - @timed_from >= 10 * delay {
-    @round_trip = delay
-    @timed_from = @serial + 1
-  } else {
-    @round_trip = min(@round_trip, delay)
-  }
 }
 
 fn Receiver.take_phrase(edit self, end_packet: Size) -> List<Sample> {
@@ -214,13 +201,11 @@ pub fn Receiver.next_report(edit self, has_room: Bool) -> Report {
     if not @packets.has(number) { lost.push(number) }
   }
 
-  missing = @choose_repairs(lost)
+  missing: List<Number> = if @window.is_draining() { [] } else { @choose_repairs(lost) }
   for number in missing { @requested_in[number] = @serial }
 
-  since = @serial - @round_trip
-  @arrivals.retain(serial => serial >= since)
-  is_timing = @answered < @timed_from
-  if has_room and not is_timing { @wanted = max(@wanted, @sent - lost.size + @window()) }
+  room = @window.room(@serial, @answered, @wanted - @sent, lost.size)
+  if has_room { @wanted = max(@wanted, @sent + room) }
   Report {
     serial: @serial,
     acknowledged: @acknowledged,
@@ -228,14 +213,6 @@ pub fn Receiver.next_report(edit self, has_room: Bool) -> Report {
     permitted: @permitted,
     missing,
   }
-}
-
-// How many packets may be on their way or lost. It follows what the link has just carried, since
-// asking a narrow link for much more only overflows its queue, and leaves gaps in every phrase.
-// But it assumes at least a packet for each report, or a long, lossy link would never get going.
-fn Receiver.window(self) -> Size {
-  round_trip = if @answered == 0 { min(@round_trip, max_first_round_trip) } else { @round_trip }
-  wire.max_burst + 2 * max(@arrivals.size, round_trip)
 }
 
 fn Receiver.choose_repairs(self, lost: [Number]) -> List<Number> {

@@ -15,7 +15,7 @@ fn receiver_with_a_gap() -> Receiver {
       phrase_count: 9,
       recording: sound.fingerprint([]),
     },
-    1,
+    Window.new(round_trip: 1, limit: none),
   )
 
   _ = receiver.next_report(true)
