@@ -1411,6 +1411,29 @@ test "whenever h is typed, no phrase begins after it" {
   })
 }
 
+// ## Commands late in a pause
+
+// Returns this long before the first sample of phrase 5 would be written.
+fn listen_until_just_before_phrase_5(margin: Duration) -> HostProcess {
+  listener = listen_to_lecture()
+  wait(10s)
+  while phrases_begun(listener).last() != 4 { wait(10ms) }
+
+  wait(2_500ms - margin)
+  listener
+}
+
+test "a command late in a pause counts from the phrase before it" {
+  set_time_limit(120s)
+  with_textbook(() => {
+    listener = listen_until_just_before_phrase_5(each(70ms, 150ms, 30ms))
+    (line, next, messages): (Str, Int, Str) =
+      each(("n", 5, ""), ("b", 3, ""), ("w", 5, "page 11: Cells\n"))
+    listener.type_text("{line}\n")
+    expect_run(listener, numbers(0, 5) + numbers(next, 30), messages)
+  })
+}
+
 // ## Two devices
 
 fn quit_quietly(listener: HostProcess) {
