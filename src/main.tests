@@ -1434,6 +1434,34 @@ test "a command late in a pause counts from the phrase before it" {
   })
 }
 
+// The lines come alone, behind many others, or while the listener is suspended.
+type Arrival = alone | pasted | suspended
+
+test "whenever and however commands arrive, they count from the last phrase that was written" {
+  set_time_limit(120s)
+  with_server(() => {
+    send_sigterm()
+    headings = numbers(0, 6).map(phrase => "{625 * phrase} Part {phrase}\n").join("")
+    serve_lecture(biology, headings)
+    listener = listen_to_lecture()
+
+    // A phrase begins every 625 ms.
+    wait(1_010ms + 30ms * each(0..22))
+    arrival = each(Arrival.all)
+    if arrival is :suspended { listener.signal(:stop) }
+    last = sounds_played(listener).size - 1
+    listener.type_text("{"c\n".repeat(if arrival is :pasted { 1_000 } else { 0 })}w\nb\n")
+    if arrival is :suspended {
+      wait(1s)
+      listener.signal(:cont)
+    }
+
+    expect listener.wait_for_exit(1m) == 0 and listener.stderr() == "no page: Part {last}\n"
+    is_right = sounds_played(listener) == speech(numbers(0, last + 1) + numbers(last - 1, 6))
+    expect is_right
+  })
+}
+
 // ## Two devices
 
 fn quit_quietly(listener: HostProcess) {

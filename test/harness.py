@@ -65,17 +65,21 @@ def resumes_at(token):
         return struct.unpack_from(">I", line.recv(1_200), 29)[0]
 
 
+def start_listener(stdin=PIPE, stderr=PIPE):
+    return start(
+        [PROGRAM, "listen", "cells", "--server", f"127.0.0.1:{PORT}", "--from-start"],
+        env=dict(os.environ, TOKEN=ANN),
+        stdin=stdin,
+        stdout=PIPE,
+        stderr=stderr,
+    )
+
+
 class Listener:
     """Ann's listener, and a player that reads its sound while `is_playing` is set."""
 
-    def __init__(self, stdin=PIPE, stderr=PIPE):
-        self.process = start(
-            [PROGRAM, "listen", "cells", "--server", f"127.0.0.1:{PORT}", "--from-start"],
-            env=dict(os.environ, TOKEN=ANN),
-            stdin=stdin,
-            stdout=PIPE,
-            stderr=stderr,
-        )
+    def __init__(self, **streams):
+        self.process = start_listener(**streams)
         self.phrases = []  # each that has begun
         self.sizes = []  # how many samples of each have come
         self.pauses = []  # the silent samples before each
