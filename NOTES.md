@@ -17,6 +17,7 @@
 11. **While I hold the book, no phrase begins.**
 12. **A hold never loses my place,** however long it lasts and whatever the link does meanwhile.
 13. **Only a phrase that begins moves my bookmark,** so a listener that begins nothing new never undoes what I've read on another device.
+14. **A command counts from the last phrase that had begun when I typed it,** or from where my earlier moves led.
 
 ## Other rules that a user would notice
 - A pause is at least 200 ms in which no sample is beyond ±330. The phrase on each side keeps 40 ms of it, and pauses are measured without those.
@@ -25,7 +26,7 @@
 - Pauses stretch while the listener has under 6 s to play, or early in a stream, under half of what has come. They shorten only while it has over 10 s.
 - A pause also lasts for as long as the next phrase takes to arrive. That time is made up later too.
 - A move, a resume or a restart of the server forgets any time that hadn't been made up.
-- Each command starts from where the last move led, if that phrase hasn't begun, and otherwise from the last phrase that had begun when it was typed. Before any has, it starts from the phrase that the run opens at.
+- Before any phrase has begun, a command starts from the phrase that the run opens at.
 - A move finishes the phrase that's playing, and drops what's buffered. No phrase begins until the server has said where the move leads, so during an outage it's followed by silence.
 - After a move, the new phrase keeps its own pause. The start of a book has at least half a second.
 - A refused move keeps the buffer and the phrase to return to. If waiting for the refusal lengthens a pause, that time is made up later.
@@ -41,7 +42,7 @@
 - A hold's silence isn't lost time, so it's never made up. Any wait for the next phrase before the `h` or after the `c` is, where those add up to more than its pause. So is a pause's stretch, even if a hold covered it.
 - An `h` in a pause, or before the first phrase, holds the book there. Input that can't be read counts as `c`, as its end does.
 - During a hold, the listener keeps asking a server that has refused it. If the server relents, or the old recording is put back, the book goes on after `c`.
-- Keys wait while the player isn't reading, but a signal still ends the listener within 5 s.
+- Keys may wait while the player isn't reading, though never until another phrase has begun, and a signal still ends the listener within 5 s.
 - Only the server keeps a student's place.
 - Bookmarks are saved each second and at shutdown, so a crash can lose the latest second's moves. While the disk is slow or failing, moves wait in memory until it recovers, so a crash then loses more, and a shutdown waits for the disk.
 - The operator gives out tokens.

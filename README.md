@@ -41,8 +41,9 @@ Ctrl-C, SIGTERM, SIGHUP and closing your player keep your place too. Like `q`, e
 - **Books are read at startup** and kept in memory, at 58 MB for each hour. Loading one takes twice that.
 - **Bookmarks** are saved in `data/`, or the folder in `DATA`. `STUDENTS` takes more students after commas.
 - **Only the server keeps your place,** so stopping during a longer outage means hearing up to about 30 s again.
-- **On two devices,** the bookmark is the phrase that began last by the server's clock, which each listener follows, and counts on through an outage. That can misjudge two phrases that begin within a link's delay of each other. And a device doesn't count the time that it slept, so until it hears from the server again, its phrases can lose to ones read elsewhere meanwhile.
+- **On two devices,** the bookmark is the phrase that began last by the server's clock, which each listener follows, and counts on through an outage. That can misjudge two phrases that begin within a link's delay of each other. And after a device has slept, or the server's clock has been put forward, the phrases that it begins before it next hears from the server can lose to ones read elsewhere meanwhile.
 - **Upgrade the server before the listeners.** It still serves those that don't date their phrases, though they can take a bookmark back. A server from before dates can't serve newer listeners, or open newer bookmarks.
+- **A phrase begins when its first sample is written,** which is about 0.4 s before you hear it, plus your player's own delay. A command that you enter in that time counts from the new phrase.
 - **Use `h` to pause.** Pausing your player can put the bookmark about 4 s ahead.
 - **If a restart changes the recording,** the listener plays the phrases that were cleared, says "the recording has changed" and exits with 1. The next run resumes at the bookmark's time in the new recording, which may be another place in the text.
 - **Nothing is encrypted,** so anyone who can watch the network can read a token.
@@ -74,7 +75,7 @@ These are proved too:
 - Reading a datagram never panics, and nor does a stream's answering a report.
 
 ### Where the proofs stop
-- They begin when the listener takes a command, and go by the sound that it has written by then (rules 9 and 11). That can be about 0.4 s ahead of what you heard as you typed, so a command late in a pause can count from the next phrase. See bug 2 in REVIEWS.md.
+- They begin when the listener takes a command, and go by the sound that it has written by then (rules 9, 11 and 14).
 - The server and the listener are proved apart, against the same terms, in src/fidelity.stet and src/wire_layout.stet. The listener's proofs suppose that replies arrive undamaged and come from one recording, which is what rule 7 is for, and that a stream opens at the phrase that was asked for. The server's suppose that a listener uses a new nonce for each new place or book.
 - They don't say that a book ever gets through. Nor do they say how far a pause is stretched or shortened, within the limits above.
 - They trust Stet's libraries for tokens, quotas and the store, and that different recordings have different fingerprints, which are 128 bits of a SHA-256.

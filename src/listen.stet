@@ -35,6 +35,12 @@ const missed_warning: Literal = "the server may have missed your last phrase"
 // Any more wait for the next tick, so that a flood can't hold up the sound.
 const max_replies_per_tick = 256
 
+// This is as many as a full pipe can bring at once, so only a flood waits for a later tick.
+const max_waiting_lines = 65_536
+
+// Long enough to read keys that came while the listener was suspended or running late.
+const reading_time = 2ms
+
 pub data Options {
   server: settings.Peer,  // the server's UDP address
   from_start: Bool,       // ignore the bookmark
@@ -66,7 +72,7 @@ pub fn run(book: ShortText, options: Options) -> u8 {
   nonce = u64(clock.random_id(Int.max_value()))
   open = Open { nonce, token, book, place }
   (exit_code, received) = sockets.until_signal([:int, :term, :hup], signal_grace, () => {
-    with Keyboard = queue.Queue<Line>.new(16) {
+    with Keyboard = queue.Queue<Line>.new(max_waiting_lines) {
       tasks.cancel_when(() => play_and_leave(socket, open), read_keys) catch wire.Refusal(refusal) {
         io.report(1, "{refusal.message}")
       }
@@ -105,21 +111,22 @@ fn play(edit listener: Listener, socket: net.Socket) -> Ending {
   claim if fails { not listener.is_held }
 
   // Sound that couldn't be written isn't counted as played, so it can't move the bookmark.
-  claim before Listener.play_tick(_) { last io.write_stdout returned _ }
+  claim before Listener.play_tick(_) { last write_tick returned true }
 
   // The length isn't known yet, so the header gives the largest, as a stream's usually does.
   io.write_stdout(wav.header(sound.max_recording_size)) catch e { return ending_for(e) }
 
-  var unanswered = 0s, due = Clock.monotonic() - lead, typed = List<Line>()
-  while obey_keys(edit listener, edit typed, edit unanswered) and not listener.is_finished() {
-    // If the output was held up, go on from now instead of racing to make up the time.
-    due = max(due + tick, Clock.monotonic() - lead)
-    unanswered = if exchange(edit listener, socket, due) { 0s } else { unanswered + tick }
+  var unanswered = 0s, due = Clock.monotonic() - lead, is_written = true
+  while obey_keys(edit listener, edit unanswered) and not listener.is_finished() {
+    if is_written {
+      // If the output was held up, go on from now instead of racing to make up the time.
+      due = max(due + tick, Clock.monotonic() - lead)
+      unanswered = if exchange(edit listener, socket, due) { 0s } else { unanswered + tick }
 
-    // Keys wait for the next tick, unless there's an `h`, since a phrase could begin in this one.
-    typed = queue.drain(keyboard)
-    has_hold = typed.any(line => line.has(:hold))
-    if has_hold and not obey_keys(edit listener, edit typed, edit unanswered) { break }
+      // A phrase could begin in this tick, so any keys that have come go first.
+      _ = tasks.sleep(reading_time)
+      if not obey_keys(edit listener, edit unanswered) { break }
+    }
 
     if listener.is_dry() and not listener.is_held {
       if listener.has_recording_changed { fail wire.Refusal.recording_changed }
@@ -127,13 +134,39 @@ fn play(edit listener: Listener, socket: net.Socket) -> Ending {
     }
 
     if tasks.is_canceled() { break }
-    io.write_stdout(sound.to_bytes(listener.peek_tick())) catch e { return ending_for(e) }
+    is_written = write_tick(listener) catch e { return ending_for(e) }
 
     listener.note_time(Clock.monotonic())
-    _ = listener.play_tick()
+    if is_written { _ = listener.play_tick() }
   }
 
   :stopped
+}
+
+// Returns false, with nothing written, if a phrase's start was still waiting for the player when
+// keys or a signal came.
+fn write_tick(listener: Listener) -> Bool fails io.Error {
+  claim if succeeds and result {
+    io.write_stdout returned _ or Stdout.write_unbuffered returned :done
+  }
+
+  bytes = sound.to_bytes(listener.peek_tick())
+  if not listener.is_about_to_begin() {
+    io.write_stdout(bytes)
+    return true
+  }
+
+  // A write that's partly done can't be taken back, so it gets all the time that it needs.
+  outcome = tasks.cancel_when(
+    () => Stdout.write_unbuffered(bytes, forever.ms()),
+    () => { _ = queue.wait_for_item(keyboard) },
+  )
+  match outcome {
+    :done => true
+    :canceled | :timed_out => false
+    :failed(reason) => fail io.Error { path: "standard output", reason }
+    :torn(_) | :malformed => fail io.Error { path: "standard output", reason: :other }
+  }
 }
 
 fn ending_for(take e: io.Error) -> Ending {
@@ -188,9 +221,9 @@ fn leave_bookmark(edit listener: Listener, socket: net.Socket) -> Bool {
   listener.is_bookmarked()
 }
 
-// Obeys the lines in `typed`, and any that have come since. Returns false if the student has quit.
-fn obey_keys(edit listener: Listener, edit typed: List<Line>, edit unanswered: Duration) -> Bool {
-  for line in replace(edit typed, []) + queue.drain(keyboard) {
+// Obeys the lines that have been read. Returns false if the student has quit.
+fn obey_keys(edit listener: Listener, edit unanswered: Duration) -> Bool {
+  for line in queue.drain(keyboard) {
     for command in line {
       match command {
         :move(move) => listener.move(move)

@@ -210,6 +210,11 @@ pub fn Listener.is_dry(self) -> Bool {
   if @may_begin() { @player.is_dry() } else { not @player.is_speaking() }
 }
 
+// Whether a phrase begins in the next tick.
+pub fn Listener.is_about_to_begin(self) -> Bool {
+  @may_begin() and @player.begins_within(tick_size)
+}
+
 // Returns what `play_tick` would, without moving on.
 pub fn Listener.peek_tick(self) -> List<Sample> {
   claim result.size == tick_size

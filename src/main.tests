@@ -1521,8 +1521,8 @@ test "the latest phrase is the bookmark, whatever the clocks say and however lon
     type_during(first, 1, "h")
     wait(3s)
     first.signal(:stop)
-    machine = each(main_host(), host("home"))
-    machine.move_clock(each(-1h, 1h))
+    (machine, jump) = (each(main_host(), host("home")), each(-1h, 1h))
+    machine.move_clock(jump)
     second = listen_to_lecture()
     wait_for_phrase(second, 3)
     quit_quietly(second)
@@ -1531,8 +1531,10 @@ test "the latest phrase is the bookmark, whatever the clocks say and however lon
     quit_quietly(third)
     expect phrases_begun(third) == [3]
 
-    first.type_text("c\n")
+    // Only the server can tell it that the server's clock has been put forward.
     first.signal(:cont)
+    if machine == main_host() and jump > 0s { wait(300ms) }
+    first.type_text("c\n")
     expect_soon(first, 2)
     quit_quietly(first)
     expect next_run_begins_with() == 2

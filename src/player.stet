@@ -71,6 +71,10 @@ pub fn Player.buffered(self) -> Size {
   @speech.size - @position + queued - pause_played
 }
 
+pub fn Player.begins_within(self, count: Size) -> Bool {
+  @queue.first() is some(next) and @speech.size - @position + @pause_left(next) < count
+}
+
 // Nothing comes before the very first phrase, so it needn't wait.
 fn Player.pause_left(self, next: Cleared) -> Size {
   if @speech.is_empty() { 0 } else { max(next.pause - @silence, 0) }
