@@ -14,6 +14,20 @@ from subprocess import DEVNULL, PIPE
 PROGRAM, PORT = os.environ["PROGRAM"], int(os.environ["PORT"])
 ANN, BEN = "token-of-ann-0123456789", "token-of-ben-0123456789"
 
+# These lead to phrases 2, 2, 5, 8, 10, 15, 18, 18, 20 and 25.
+TEXTBOOK_HEADINGS = """\
+5500 Cells
+5500 @11
+13000 ## Membranes
+21000 @12
+25500 ### Pores
+38000 ## The nucleus
+45200 @14
+45300 @15
+50500 # Tissues
+63000 ### Skin
+"""
+
 
 def start(command, **options):
     process = subprocess.Popen(command, bufsize=0, **options)
