@@ -71,16 +71,22 @@ pub fn run(book: ShortText, options: Options) -> u8 {
 
   nonce = u64(clock.random_id(Int.max_value()))
   open = Open { nonce, token, book, place }
-  (exit_code, received) = sockets.until_signal([:int, :term, :hup], signal_grace, () => {
-    with Keyboard = queue.Queue<Line>.new(max_waiting_lines) {
-      tasks.cancel_when(() => play_and_leave(socket, open), read_keys) catch wire.Refusal(refusal) {
-        io.report(1, "{refusal.message}")
-      }
-    }
-  })
+  (exit_code, received) = sockets.until_signal([:int, :term, :hup], signal_grace, () => play_with_keys(socket, open))
 
   if received is some(signal) { Signals.exit_with_signal(signal) }
   exit_code
+}
+
+fn play_with_keys(socket: net.Socket, open: Open) -> u8 {
+  // Each of these blocks every task while nobody is reading.
+  claim never uses Log
+  claim never uses Stderr
+
+  with Keyboard = queue.Queue<Line>.new(max_waiting_lines) {
+    tasks.cancel_when(() => play_and_leave(socket, open), read_keys) catch wire.Refusal(refusal) {
+      io.report(1, "{refusal.message}")
+    }
+  }
 }
 
 type Ending =
