@@ -18,6 +18,7 @@
 12. **A hold never loses my place,** however long it lasts and whatever the link does meanwhile.
 13. **Only a phrase that begins moves my bookmark,** so a listener that begins nothing new never undoes what I've read on another device.
 14. **A command counts from the last phrase that had begun when I typed it,** or from where my earlier moves led.
+15. **Neither a waiting message nor the server's disk ever holds up the sound.**
 
 ## Other rules that a user would notice
 - A pause is at least 200 ms in which no sample is beyond ±330. The phrase on each side keeps 40 ms of it, and pauses are measured without those.
@@ -43,6 +44,7 @@
 - An `h` in a pause, or before the first phrase, holds the book there. Input that can't be read counts as `c`, as its end does.
 - During a hold, the listener keeps asking a server that has refused it. If the server relents, or the old recording is put back, the book goes on after `c`.
 - Keys may wait while the player isn't reading, though never until another phrase has begun, and a signal still ends the listener within 5 s.
+- A listener that has stopped leaves its bookmark, and then waits to print its messages, until a signal ends it. If standard error is closed, they're lost and the book goes on.
 - Only the server keeps a student's place.
 - Bookmarks are saved each second and at shutdown, so a crash can lose the latest second's moves. While the disk is slow or failing, moves wait in memory until it recovers, so a crash then loses more, and a shutdown waits for the disk.
 - The operator gives out tokens.

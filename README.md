@@ -44,6 +44,7 @@ Ctrl-C, SIGTERM, SIGHUP and closing your player keep your place too. Like `q`, e
 - **On two devices,** the bookmark is the phrase that began last by the server's clock, which each listener follows, and counts on through an outage. That can misjudge two phrases that begin within a link's delay of each other. And after a device has slept, or the server's clock has been put forward, the phrases that it begins before it next hears from the server can lose to ones read elsewhere meanwhile.
 - **Upgrade the server before the listeners.** It still serves those that don't date their phrases, though they can take a bookmark back. A server from before dates can't serve newer listeners, or open newer bookmarks.
 - **A phrase begins when its first sample is written,** which is about 0.4 s before you hear it, plus your player's own delay. A command that you enter in that time counts from the new phrase.
+- **Messages wait while standard error is blocked,** as by Ctrl-S, and the book goes on. Once 100,000 are waiting, newer ones are dropped. A signal still ends the listener within 5 s, and loses any that are left.
 - **Use `h` to pause.** Pausing your player can put the bookmark about 4 s ahead.
 - **If a restart changes the recording,** the listener plays the phrases that were cleared, says "the recording has changed" and exits with 1. The next run resumes at the bookmark's time in the new recording, which may be another place in the text.
 - **Nothing is encrypted,** so anyone who can watch the network can read a token.

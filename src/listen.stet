@@ -16,6 +16,7 @@ import ./listener { Listener, tick_size }
 import ./sound
 import ./wav
 import ./wire { Open, Place, ShortText }
+import ./messages { Messages }
 
 const tick: Duration = Duration.from_ms(tick_size / sound.millisecond)
 
@@ -71,7 +72,9 @@ pub fn run(book: ShortText, options: Options) -> u8 {
 
   nonce = u64(clock.random_id(Int.max_value()))
   open = Open { nonce, token, book, place }
-  (exit_code, received) = sockets.until_signal([:int, :term, :hup], signal_grace, () => play_with_keys(socket, open))
+  (exit_code, received) = sockets.until_signal([:int, :term, :hup], signal_grace, () => {
+    with Messages = messages.none_yet() { messages.printing(() => play_with_keys(socket, open)) }
+  })
 
   if received is some(signal) { Signals.exit_with_signal(signal) }
   exit_code
@@ -83,8 +86,11 @@ fn play_with_keys(socket: net.Socket, open: Open) -> u8 {
   claim never uses Stderr
 
   with Keyboard = queue.Queue<Line>.new(max_waiting_lines) {
-    tasks.cancel_when(() => play_and_leave(socket, open), read_keys) catch wire.Refusal(refusal) {
-      io.report(1, "{refusal.message}")
+    tasks.cancel_when(() => play_and_leave(socket, open), read_keys) catch failure {
+      match failure {
+        wire.Refusal(refusal) => messages.report(1, "{refusal.message}")
+        io.Error(e) => messages.report(1, "error: {e}")
+      }
     }
   }
 }
@@ -97,11 +103,11 @@ type Ending =
 fn play_and_leave(socket: net.Socket, open: Open) -> u8 {
   // However the sound stops, it tries to leave a bookmark, unless the server has already failed it.
   claim after play returned :stopped | :output_failed(_) { leave_bookmark called }
-  claim before io.report(_, _) { last play returned :unanswered }
+  claim before messages.report(_, _) { last play returned :unanswered }
 
   var listener = Listener.new(open)
   ending = play(edit listener, socket)
-  if ending is :unanswered { return io.report(1, "the server isn't answering") }
+  if ending is :unanswered { return messages.report(1, "the server isn't answering") }
 
   leave_bookmark_or_warn(edit listener, socket)
   if listener.has_recording_changed { fail wire.Refusal.recording_changed }
@@ -195,7 +201,7 @@ fn exchange(edit listener: Listener, socket: net.Socket, deadline: MonotonicTime
     has_heard = true
   }
 
-  for line in listener.take_lines() { Log.line(system.unquoted_line(line)) }
+  for line in listener.take_lines() { messages.say(system.unquoted_line(line)) }
 
   has_heard
 }
@@ -206,11 +212,11 @@ fn leave_bookmark_or_warn(edit listener: Listener, socket: net.Socket) {
   is_left = sockets.ignore_signals(ignored, () => {
     tasks.uncanceled(forever, () => leave_bookmark(edit listener, socket))
   }) catch refusal {
-    if not listener.is_bookmarked() { Log.line("{missed_warning}") }
+    if not listener.is_bookmarked() { messages.say("{missed_warning}") }
     fail refusal
   }
 
-  if not is_left { Log.line("{missed_warning}") }
+  if not is_left { messages.say("{missed_warning}") }
 }
 
 // Reports until the server has answered a report that names the last phrase, and any commands that
@@ -252,10 +258,10 @@ fn read_keys() {
     if commands.parse(typed) is some(line) {
       _ = queue.put(keyboard, line)
     } else {
-      Log.line("{commands.help}")
+      messages.say("{commands.help}")
     }
   }) catch e {
-    if not tasks.is_canceled() { Log.line("can't read the keys: {e}") }
+    if not tasks.is_canceled() { messages.say("can't read the keys: {e}") }
   }
 
   // The book goes on after the input has ended, even if it was held.

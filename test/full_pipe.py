@@ -4,6 +4,7 @@
 import fcntl
 import os
 import signal
+import time
 
 from harness import ANN, Listener, resumes_at, start_server, stop_server, write_book
 
@@ -25,5 +26,21 @@ listener.wait_for_phrase(6)
 listener.process.terminate()
 assert listener.wait_for_exit(5) == -signal.SIGTERM
 assert listener.longest_gap < 1 and resumes_at(ANN) == 6
+
+# Only the newest of too many messages are dropped, and the rest are printed even after a q.
+reader, writer = full_pipe()
+listener = Listener(stderr=writer)
+os.close(writer)
+listener.wait_for_phrase(0)
+listener.process.stdin.write(b"w" + b"r" * 150_000 + b"\n")
+listener.wait_for_phrase(1)
+listener.process.stdin.write(b"q\n")
+time.sleep(1)
+with open(reader, "rb") as pipe:
+    first, *rest = pipe.read().lstrip(b"\0").splitlines()
+
+assert listener.wait_for_exit(5) == 0 and listener.longest_gap < 1
+assert first == b"no page: no heading" and set(rest) == {b"nothing to return to"}
+assert 100_000 <= len(rest) < 100_100
 
 stop_server(server)

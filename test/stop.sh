@@ -34,5 +34,5 @@ for way in "${!statuses[@]}"; do
   [ "$status" = "${statuses[$way]}" ]
 done
 
-# Each has left its bookmark, so none gives a warning. A test build follows an error with a trace.
-diff <(cat ./*.log | grep -v '^  .*:[0-9]*)$') - <<< "error: \"standard output\": it's closed"
+# Each has left its bookmark, so none gives a warning.
+diff <(cat ./*.log) - <<< "error: \"standard output\": it's closed"
