@@ -29,7 +29,7 @@ const patience = 2m
 const parting_patience = 3s
 
 // A signal ends the listener after this long, whatever it's waiting for.
-const signal_grace = 4_500ms
+const signal_grace = 4s
 
 const missed_warning: Literal = "the server may have missed your last phrase"
 
