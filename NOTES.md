@@ -1,7 +1,7 @@
 # Notes
 
 ## Open questions
-- **Should a `c` that comes early cut a pause short?** The ticket has the next phrase begin straight away, since "I've had my silence by then". But a `c` can come just after a phrase ends, or partway through a long pause, and beginning then would break rule 3 or rule 5. So those win: the silence since the last phrase counts toward the pause, and `c` waits out whatever is left of it.
+There are none.
 
 ## Rules that must always hold
 1. **I never hear a phrase stall.** It's cleared to play only when I've acknowledged all of its packets.
@@ -11,7 +11,7 @@
 5. **I'm hurried only to make up time that was lost.**
 6. **I come back to the phrase that I was last hearing,** and nobody else can move my place.
 7. **In one run of the listener, all that I hear comes from one recording.**
-8. **However I stop, I come back to the last phrase that began,** if the server can be reached within 3 s with the same recording. That covers `q`, Ctrl-C, SIGTERM, SIGHUP and closing my player.
+8. **However I stop, I come back to the last phrase that began,** if the server can be reached within 3 s with the same recording. That covers `q`, Ctrl-C, SIGTERM, SIGHUP and closing my player. After a restart of the server, three round trips have to fit in that time.
 9. **Each move counts once, in the order typed,** and leads to just the phrase that the rules give, however datagrams are lost, repeated or reordered.
 10. **A refused move, a mistyped line or a `w` never loses my place.** I hear every phrase, once each, and my bookmark follows only what I hear.
 11. **While I hold the book, no phrase begins.**
@@ -34,19 +34,20 @@
 - `p` goes to the current section's heading, or from a heading to the one before, or else to the start. `n` with no heading left repeats the current phrase.
 - `g` with any digits is a command, so `g0` and `g100000` get "no such page". `--page` leaves nothing for `r` to return to.
 - Commands are in lower case, and only spaces may come between them. A number may have leading zeros. An empty line does nothing.
-- A mistyped line is answered at once. The other messages come in the order typed, and may wait for the server. After a restart, commands follow its new headings and pages.
-- `w` cuts each title to 120 bytes, between characters, and escapes control characters other than tabs. A heading with no title ends sections as any other does, but isn't named.
-- Commands before a stop, or the end of the book, are still answered during the 3 s for leaving the bookmark, but move nothing. Those after a `q` are ignored.
+- A mistyped line is answered without the server. The other messages come in the order typed, and may wait for the server. After a restart, commands follow its new headings and pages.
+- `w` cuts each title to 120 bytes, between characters, and escapes direction marks and control characters other than tabs. A heading with no title ends sections as any other does, but isn't named.
+- Commands before a stop, or the end of the book, are still answered during the 3 s for leaving the bookmark, but move nothing. Those after a `q` are ignored, and so may be one typed within 0.1 s before a signal.
 - Every way of stopping ends the sound at once, and resuming repeats that phrase, even if a move was waiting for it to end. A finished book resumes at its last phrase.
 - A phrase has begun once its first sample has been written. Any failure to write, such as a full disk, leaves the bookmark as closing the player does.
 - Once a signal has stopped the sound, another doesn't cut short the wait to leave the bookmark. After `q` or a closed player, two Ctrl-Cs do.
 - A hold's silence isn't lost time, so it's never made up. Any wait for the next phrase before the `h` or after the `c` is, where those add up to more than its pause. So is a pause's stretch, even if a hold covered it.
+- An early `c` waits out the rest of the pause.
 - An `h` in a pause, or before the first phrase, holds the book there. Input that can't be read counts as `c`, as its end does.
 - During a hold, the listener keeps asking a server that has refused it. If the server relents, or the old recording is put back, the book goes on after `c`.
 - Keys may wait while the player isn't reading, though never until another phrase has begun, and a signal still ends the listener within 5 s.
 - A listener that has stopped leaves its bookmark, and then waits to print its messages, until a signal ends it. If standard error is closed, they're lost and the book goes on.
 - Only the server keeps a student's place.
-- Bookmarks are saved each second and at shutdown, so a crash can lose the latest second's moves. While the disk is slow or failing, moves wait in memory until it recovers, so a crash then loses more, and a shutdown waits for the disk.
+- Bookmarks are saved each second, and at SIGTERM or Ctrl-C. While the disk is slow or failing, moves wait in memory until it recovers, and a shutdown waits for the disk.
 - The operator gives out tokens.
 - A student may make 100 requests a second and have 8 streams. A ninth closes the most idle.
 - The listener buffers about 30 s. It gives up when it has nothing to play and the server has been silent for 2 minutes, but never during a hold, and each `c` that ends one starts those afresh. Time in which the listener was suspended or its output was held up doesn't count.
@@ -55,5 +56,5 @@
 - Once the recording has changed, `w` gets no answer, and a move ends the book after the phrase that's playing and any hold, even a `g` to a page that the book never had.
 - A student who stops is also told of a change that the listener has found by the time it ends, and `q` then exits with 1.
 - The server won't start if a book is unreadable, has no speech, or has headings out of order. Nor will it if a page's number is outside 1 to 99999 or doesn't rise, or its time falls or comes after the last phrase. `narrate` refuses such a script.
-- Pages are ordered only among themselves, and so are headings. Extra spaces after a line's time, or at its end, don't count.
+- Pages are ordered only among themselves, and so are headings. Extra spaces after a line's time, or at its end, don't count, except that `#` marks with no title need a space after them to give a level.
 - If `narrate` is cut short, the book has its old recording or its new one, and that recording's headings or none. Running it again finishes the job.

@@ -1,4 +1,5 @@
 # Reviews
+Bugs 1, 2, 4, 5 and 7 have been fixed since. The owner chose to leave the rest, so README.md and NOTES.md give them as limits.
 
 ## 2027-01-08, of 0d27418
 I found three bugs in the built program. Unless it says otherwise, each example uses the book of the ticket for `h` and `c`: 30 phrases from 0, each 2 s of sound after 0.5 s of silence, with headings at phrases 2, 5, 10, 15, 20 and 25.
