@@ -20,26 +20,59 @@ with scenarios
 const ann = "token-of-ann-0123456789"
 const ben = "token-of-ben-0123456789"
 
-// It has six phrases, of two packets each, and the headings are phrases 0 and 2.
-const biology: List<Sample> = fixtures.recording([1_000; 6])
+// Each scene's shelf has one book, called biology, which starts as one of these two. The leaflet
+// has six phrases of two packets each, and its headings are phrases 0 and 2. The textbook has 30
+// phrases of 2 s, which is more than a listener buffers.
+type Book = leaflet | textbook
 
-fn with_server(scene: fn()) {
-  scenarios.run(
-    main,
-    settings: [
-      "STUDENTS=ann:{ann},ben:{ben}",
-      "serve",
-      "--listen",
-      "127.0.0.1:8090",
-      "--books",
-      "books",
-    ],
-    files: [
-      ("books/biology.wav", wav.encode(biology)),
-      ("books/biology.headings", "0 Cells\n1250 Tissues\n"),
-    ],
-    scene,
-  )
+const leaflet: List<Sample> = fixtures.recording([1_000; 6])
+
+fn Book.speech(self, phrase: Int) -> List<Sample> {
+  match self {
+    :leaflet => copy leaflet[5_000 * phrase..][..1_000]
+    :textbook => List.filled_by(16_000, at => i16(1_000 + phrase + at))
+  }
+}
+
+// A recording of these phrases of the textbook, each after half a second of silence.
+fn edition(phrases: [Int]) -> List<Sample> {
+  phrases.flat_map(phrase => List.filled(4_000, i16(0)) + Book.textbook.speech(phrase))
+}
+
+fn numbers(from: Int, to: Int) -> List<Int> { List.filled_by(to - from, at => from + at) }
+
+const serve_arguments = "serve --listen 0.0.0.0:8090 --books books"
+
+// The server isn't running yet, and its shelf is empty.
+fn without_server(scene: fn()) {
+  settings = ["STUDENTS=ann:{ann},ben:{ben}"] + serve_arguments.words().map(word => copy word)
+  scenarios.run(main, autostart: false, settings: settings.map(setting => setting[..]), scene)
+}
+
+fn with_server(book: Book, scene: fn()) {
+  without_server(() => {
+    shelve(book)
+    start([])
+    scene()
+  })
+}
+
+fn shelve(book: Book) {
+  match book {
+    :leaflet => write_book(leaflet, "0 Cells\n1250 Tissues\n")
+    :textbook => write_book(edition(numbers(0, 30)))
+  }
+}
+
+fn write_book(samples: List<Sample>, headings: Str = fixtures.textbook_headings) {
+  write_file("books/biology.wav", wav.encode(samples))
+  write_file("books/biology.headings", headings)
+}
+
+// Starts the server, or restarts it, with this recording.
+fn serve_book(samples: List<Sample>, headings: Str = fixtures.textbook_headings) {
+  write_book(samples, headings)
+  start([])
 }
 
 // Sends a datagram from the named device, and returns all that comes back.
@@ -84,11 +117,11 @@ fn first_report(opened: Opened) -> Request {
 }
 
 test "a phrase is sent, repaired on request, and cleared once it's acknowledged" {
-  with_server(() => {
+  with_server(:leaflet, () => {
     opened = open("phone", ann)
     id = opened.stream
-    head = Reply.audio(id, Packet { number: 0, samples: biology[..512] })
-    tail = Reply.audio(id, Packet { number: 1, samples: biology[512..1_000] })
+    head = Reply.audio(id, Packet { number: 0, samples: leaflet[..512] })
+    tail = Reply.audio(id, Packet { number: 1, samples: leaflet[512..1_000] })
     status = Status { serial: 1, sent: 2, permits: [] }
     expect send("phone", first_report(opened)) == [head, tail, :status(id, status)]
     expect send("phone", first_report(opened)).is_empty()
@@ -103,7 +136,7 @@ test "a phrase is sent, repaired on request, and cleared once it's acknowledged"
 }
 
 test "a stream works only from the address that opened it" {
-  with_server(() => {
+  with_server(:leaflet, () => {
     opened = open("phone", ann)
     expect send("stranger", first_report(opened)) == [:unknown_stream(opened.stream)]
     expect send("phone", first_report(opened)).size == 3
@@ -111,7 +144,7 @@ test "a stream works only from the address that opened it" {
 }
 
 test "a late copy of an old request doesn't disturb the stream that replaced it" {
-  with_server(() => {
+  with_server(:leaflet, () => {
     earlier = open("phone", ann)
     expect open("phone", ann) == earlier
     later = open("phone", ann, :phrase(5), nonce: 2)
@@ -123,7 +156,7 @@ test "a late copy of an old request doesn't disturb the stream that replaced it"
 }
 
 test "a student can replace their own stream from anywhere, but nobody else's" {
-  with_server(() => {
+  with_server(:leaflet, () => {
     (token, is_closed) = each((ann, true), (ben, false))
     (left, other) = (open("phone", ann), open("laptop", ann))
     replaces = wire.Replaced { stream: left.stream, recording: left.recording }
@@ -136,7 +169,7 @@ test "a student can replace their own stream from anywhere, but nobody else's" {
 }
 
 test "a student's ninth stream closes their most idle one, and nobody else's" {
-  with_server(() => {
+  with_server(:leaflet, () => {
     bens = open("tablet", ben)
     anns = List.filled_by(8, number => open("phone-{number}", ann))
     _ = send("phone-0", first_report(anns[0]))
@@ -147,17 +180,17 @@ test "a student's ninth stream closes their most idle one, and nobody else's" {
 }
 
 test "students who ask at the same time each get their own phrase" {
-  with_server(() => {
+  with_server(:leaflet, () => {
     simulate(only: [], () => tasks.each_index(4, number => {
       opened = open("phone-{number}", if number < 2 { ann } else { ben }, :phrase(number))
-      packet = Packet { number: 2 * number, samples: biology[5_000 * number..][..512] }
+      packet = Packet { number: 2 * number, samples: leaflet[5_000 * number..][..512] }
       expect send("phone-{number}", first_report(opened))[0] == :audio(opened.stream, packet)
     }))
   })
 }
 
 test "a student can skip by heading, either way" {
-  with_server(() => {
+  with_server(:leaflet, () => {
     expect route(1, [:next(6)]) == [2] and route(5, [:previous(6), :previous(6)]) == [2, 0]
     expect open("phone", ann, :phrase(2), nonce: 2)
       is Opened { first_phrase: 2, first_packet: 4, .. }
@@ -165,7 +198,7 @@ test "a student can skip by heading, either way" {
 }
 
 test "a question is answered only on the asker's own stream, and changes nothing" {
-  with_server(() => {
+  with_server(:leaflet, () => {
     opened = open("phone", ann)
     (question, finding) = each(
       (
@@ -185,7 +218,7 @@ test "a question is answered only on the asker's own stream, and changes nothing
 }
 
 test "a question about a phrase beyond the book gets no answer" {
-  with_server(() => {
+  with_server(:leaflet, () => {
     phrase = each(6, 7, 0xffff_ffff)
     question = each(
       Question.route(0, Position { phrase }, [:previous(6)]),
@@ -197,11 +230,9 @@ test "a question about a phrase beyond the book gets no answer" {
 }
 
 test "the longest description fits in a reply" {
-  with_server(() => {
-    send_sigterm()
+  without_server(() => {
     lines = List.filled_by(6, at => "{625 * at} {"#".repeat(at + 1)} {"x".repeat(300)}\n")
-    write_file("books/biology.headings", "0 @99999\n{lines.join("")}")
-    start([])
+    serve_book(leaflet, "0 @99999\n{lines.join("")}")
     stream = open("phone", ann).stream
     titles = List.filled(6, "x".repeat(120)).join(", ")
     expect send("phone", :question(stream, :whereabouts(5)))
@@ -210,7 +241,7 @@ test "the longest description fits in a reply" {
 }
 
 test "a phrase beyond the book is refused" {
-  with_server(() => {
+  with_server(:leaflet, () => {
     place = each(Place.phrase(7), Place.phrase(0xffff_ffff))
     request = Open { nonce: 7, token: ann, book: "biology", place }
     expect send("phone", :open(request)) == [:refused(7, :no_such_phrase)]
@@ -218,14 +249,14 @@ test "a phrase beyond the book is refused" {
 }
 
 test "a student begins a new book at its first phrase" {
-  with_server(() => {
+  with_server(:leaflet, () => {
     replies = send("phone", :open(Open { nonce: 7, token: ann, book: "biology" }))
     expect replies is [:opened(Opened { nonce: 7, first_phrase: 0, phrase_count: 6, .. })]
   })
 }
 
 test "a book that isn't on the shelf is refused" {
-  with_server(() => {
+  with_server(:leaflet, () => {
     replies =
       send("phone", :open(Open { nonce: 7, token: ann, book: each("", "../books/biology") }))
     expect replies == [:refused(7, :no_such_book)]
@@ -233,17 +264,17 @@ test "a book that isn't on the shelf is refused" {
 }
 
 test "the server won't start with a book that it can't read" {
-  scenarios.run(main, autostart: false, () => {
+  without_server(() => {
     write_file("books/notes.wav", "not sound")
-    result = run_command("STUDENTS=ann:{ann} serve --listen 127.0.0.1:8090 --books books")
+    result = run_command(serve_arguments)
     expect result.exit_code == 1
     expect result.stderr.contains("can't use the book notes: it isn't a WAV file")
   })
 }
 
 test "a made-up book can be served, and a script with no words makes none" {
-  with_server(() => {
-    send_sigterm()
+  without_server(() => {
+    shelve(:leaflet)
     write_file("script", "One, two.\n# Three\n")
     expect run_command("narrate biology --script script --into books").stdout
       == "biology: 3 s, 3 phrases\n"
@@ -255,12 +286,12 @@ test "a made-up book can be served, and a script with no words makes none" {
   })
 }
 
-// Its second heading is phrase 8, and later than the end of `biology`.
+// Its second heading is phrase 8, and later than the end of the leaflet.
 const new_edition = "# One\nTwo. Three. Four. Five. Six. Seven. Eight.\n# Nine\n"
 
 test "the server still starts after the disk fails while a book is being replaced" {
-  with_server(() => {
-    send_sigterm()
+  without_server(() => {
+    shelve(:leaflet)
     write_file("script", new_edition)
     set_disk_fault(:error_after(each(0..4)))
     expect run_command("narrate biology --script script --into books").exit_code == 1
@@ -271,8 +302,8 @@ test "the server still starts after the disk fails while a book is being replace
 }
 
 test "whatever fails as a book is replaced, no recording gets another's headings" {
-  with_server(() => {
-    send_sigterm()
+  without_server(() => {
+    shelve(:leaflet)
     write_file("script", new_edition)
     result = simulate(() => run_command("narrate biology --script script --into books"))
     start([])
@@ -287,8 +318,8 @@ test "whatever fails as a book is replaced, no recording gets another's headings
 }
 
 test "a full disk leaves a book as it was" {
-  with_server(() => {
-    send_sigterm()
+  without_server(() => {
+    shelve(:leaflet)
     write_file("script", new_edition)
     set_disk_fault(:full)
     expect run_command("narrate biology --script script --into books").exit_code == 1
@@ -299,7 +330,7 @@ test "a full disk leaves a book as it was" {
 }
 
 test "a student who floods the server is held back, and the others aren't" {
-  with_server(() => {
+  with_server(:leaflet, () => {
     replies = tasks.map_index(151, number => {
       request = Open { nonce: 7, token: if number < 150 { ben } else { ann }, book: "biology" }
       send("phone-{number}", :open(request))
@@ -311,7 +342,7 @@ test "a student who floods the server is held back, and the others aren't" {
 }
 
 test "a stranger is refused, and can't keep guessing" {
-  with_server(() => {
+  with_server(:leaflet, () => {
     guess = Request.open(Open { nonce: 7, token: "guess", book: "biology" })
     expect send("phone", guess) == [:refused(7, :bad_token)]
     for _ in 0..32 { _ = send("phone", guess) }
@@ -321,14 +352,14 @@ test "a stranger is refused, and can't keep guessing" {
 }
 
 test "a datagram that isn't a request gets no reply" {
-  with_server(() => {
+  with_server(:leaflet, () => {
     expect send_bytes("phone", "GET / HTTP/1.1\r\n\r\n").is_empty()
     expect send_bytes("phone", [0]).is_empty()
   })
 }
 
 test "the server stops promptly when it's told to" {
-  with_server(() => {
+  with_server(:leaflet, () => {
     since = checkpoint()
     send_sigterm()
     expect since.exit_codes() == [0] and checkpoint().at - since.at < 1000
@@ -353,7 +384,7 @@ fn resumes_at(token: Str) -> Int {
 }
 
 test "each student resumes at their own last phrase, even after a power loss" {
-  with_server(() => {
+  with_server(:leaflet, () => {
     _ = simulate(
       only: [],
       () => tasks.all(() => hear("phone", ann, 4), () => hear("tablet", ben, 2)),
@@ -368,7 +399,7 @@ test "each student resumes at their own last phrase, even after a power loss" {
 }
 
 test "nothing that another student sends can move Ann's place, or tell them where it is" {
-  with_server(() => {
+  with_server(:leaflet, () => {
     // Each run has another secret, and has to give exactly the same replies.
     place = each(none, some(1), some(4))
     anns_stream = if place is some(phrase) {
@@ -405,7 +436,7 @@ test "nothing that another student sends can move Ann's place, or tell them wher
         first_phrase: 0,
         first_packet: 0,
         phrase_count: 6,
-        recording: sound.fingerprint(biology),
+        recording: sound.fingerprint(leaflet),
       }
 
       expect bens.stream != anns_stream
@@ -417,18 +448,18 @@ test "nothing that another student sends can move Ann's place, or tell them wher
 }
 
 test "a student has a separate place in each book" {
-  with_server(() => {
+  with_server(:leaflet, () => {
     hear("phone", ann, 4)
     send_sigterm()
-    write_file("books/physics.wav", wav.encode(biology))
+    write_file("books/physics.wav", wav.encode(leaflet))
     start([])
-    expect phrases_heard(start_listener("physics")) == speech([0, 1, 2, 3, 4, 5])
+    expect_run(start_listener(book: "physics"), [0, 1, 2, 3, 4, 5], book: :leaflet)
     expect resumes_at(ann) == 4
   })
 }
 
 test "a late report from before a skip doesn't move the bookmark back" {
-  with_server(() => {
+  with_server(:leaflet, () => {
     earlier = open("phone", ann, :phrase(2)).stream
     hear("phone", ann, 4)
     late = Report { serial: 1, acknowledged: 4, wanted: 4, permitted: 2, playing: 1 }
@@ -438,7 +469,7 @@ test "a late report from before a skip doesn't move the bookmark back" {
 }
 
 test "on two devices, the latest phrase to begin is the bookmark" {
-  with_server(() => {
+  with_server(:leaflet, () => {
     id = open("phone", ann, :phrase(2)).stream
     report = Report { serial: 1, acknowledged: 4, wanted: 4, permitted: 2, playing: 0 }
     _ = send("phone", :report(id, report))
@@ -451,7 +482,7 @@ test "on two devices, the latest phrase to begin is the bookmark" {
 }
 
 test "a stream at the end of the book has nothing to send, but still moves the bookmark" {
-  with_server(() => {
+  with_server(:leaflet, () => {
     id = open("phone", ann, :phrase(6)).stream
     report = Report { serial: 1, acknowledged: 12, wanted: 20, permitted: 6, playing: 4 }
     expect send("phone", :report(id, report))
@@ -461,7 +492,7 @@ test "a stream at the end of the book has nothing to send, but still moves the b
 }
 
 test "a phrase that was only fetched doesn't move the bookmark" {
-  with_server(() => {
+  with_server(:leaflet, () => {
     hear("phone", ann, 1)
     _ = send("phone", first_report(open("phone", ann, :phrase(5))))
     expect resumes_at(ann) == 1
@@ -469,7 +500,7 @@ test "a phrase that was only fetched doesn't move the bookmark" {
 }
 
 test "a full disk doesn't stop the book, and a shutdown saves what was waiting" {
-  with_server(() => {
+  with_server(:leaflet, () => {
     set_disk_fault(:full)
     hear("phone", ann, 5)
     wait(3s)
@@ -484,7 +515,7 @@ test "a full disk doesn't stop the book, and a shutdown saves what was waiting" 
 }
 
 test "a bookmark that moves during a slow save isn't lost" {
-  with_server(() => {
+  with_server(:leaflet, () => {
     set_disk_fault(:slow(3s))
     hear("phone", ann, 5)
     wait(1s)
@@ -498,7 +529,7 @@ test "a bookmark that moves during a slow save isn't lost" {
 }
 
 test "whatever fails during a save, the bookmark is the old one or the new" {
-  with_server(() => {
+  with_server(:leaflet, () => {
     hear("phone", ann, 2)
     wait(2s)
     hear("phone", ann, 3)
@@ -508,7 +539,7 @@ test "whatever fails during a save, the bookmark is the old one or the new" {
 }
 
 test "a bookmark beyond a shortened recording resumes at its last phrase" {
-  with_server(() => {
+  with_server(:leaflet, () => {
     hear("phone", ann, 5)
     send_sigterm()
     write_file("books/biology.wav", wav.encode(fixtures.recording([1_000; 3])))
@@ -519,110 +550,125 @@ test "a bookmark beyond a shortened recording resumes at its last phrase" {
 
 // ## The listener
 
-fn start_listener(arguments: Str, token: Str = ann) -> HostProcess {
-  start_command("TOKEN={token} listen --server 127.0.0.1:8090 {arguments}")
+// It runs on a machine of its own, called home.
+fn start_listener(options: Str = "", book: Str = "biology", token: Str = ann) -> HostProcess {
+  server = "{main_host().address()}:8090"
+  host("home").start_command("TOKEN={token} listen --server {server} {book} {options}")
 }
 
-// Returns the stretches of sound that it played, once it has ended.
-fn phrases_heard(listener: HostProcess) -> List<List<Sample>> {
-  expect listener.wait_for_exit(1m) == 0
-  expect listener.stderr() == ""
-  sounds_played(listener)
+// Expects it to end well once the rest of these phrases have had time to play, with just them heard
+// and these messages.
+fn expect_run(listener: HostProcess, phrases: [Int], messages: Str = "", book: Book = :textbook) {
+  unheard = phrases.size - sounds_played(listener).size
+  expect listener.wait_for_exit(2_500ms * unheard + 5s) == 0
+  expect listener.stderr() == messages
+  expect_heard(listener, phrases, book)
 }
 
+// Expects just these phrases to have been heard so far, each whole and unchanged.
+fn expect_heard(listener: HostProcess, phrases: [Int], book: Book = :textbook) {
+  if book is :textbook { expect phrases_begun(listener) == phrases }
+  is_unchanged = sounds_played(listener) == phrases.map(phrase => book.speech(phrase))
+  expect is_unchanged
+}
+
+// These are the textbook's, whose first samples give their numbers.
+fn phrases_begun(listener: HostProcess) -> List<Int> {
+  sounds_played(listener).map(samples => Int(samples[0]) - 1_000)
+}
+
+// Waits until this is the latest phrase to begin.
+fn wait_for_phrase(listener: HostProcess, phrase: Int) {
+  loop {
+    expect listener.wait_for_exit(1s) is none
+    if phrases_begun(listener).last() == phrase { return }
+  }
+}
+
+fn type_during(listener: HostProcess, phrase: Int, line: Str) {
+  wait_for_phrase(listener, phrase)
+  listener.type_text("{line}\n")
+}
+
+// The stretches of sound between its silences.
 fn sounds_played(listener: HostProcess) -> List<List<Sample>> {
-  samples = sound.from_bytes(listener.stdout_bytes()[44..]) else panic("half a sample was written")
+  written = listener.stdout_bytes()
+  if written.is_empty() { return [] }
+  samples = sound.from_bytes(written[44..]) else panic("half a sample was written")
   samples
     .split_where(sample => sample == 0)
     .filter(part => not part.is_empty())
     .map(part => copy part)
 }
 
-fn speech(phrases: [Int]) -> List<List<Sample>> {
-  phrases.map(phrase => copy biology[5_000 * phrase..][..1_000])
-}
-
 test "a student quits, resumes at that phrase, and can start again" {
-  with_server(() => {
-    first = start_listener("biology")
+  with_server(:leaflet, () => {
+    first = start_listener()
     wait(2_300ms)
     first.type_text("q\n")
-    expect phrases_heard(first) == speech([0, 1, 2, 3])
-    expect phrases_heard(start_listener("biology")) == speech([3, 4, 5])
+    expect_run(first, [0, 1, 2, 3], book: :leaflet)
+    expect_run(start_listener(), [3, 4, 5], book: :leaflet)
     expect resumes_at(ann) == 5
-    expect phrases_heard(start_listener("biology --from-start")) == speech([0, 1, 2, 3, 4, 5])
+    expect_run(start_listener("--from-start"), [0, 1, 2, 3, 4, 5], book: :leaflet)
   })
 }
 
 test "a student who skips and then quits resumes at the phrase that they were hearing" {
-  with_server(() => {
+  with_server(:leaflet, () => {
     // A phrase begins about every six ticks, so one of these is before it has been reported.
-    first = start_listener("biology")
+    first = start_listener()
     wait(100ms * each(14..21))
     first.type_text(each("n\n", "p\n"))
     wait(each(0ms, 100ms))
     first.type_text("q\n")
-    last = phrases_heard(first).last() else panic("nothing was heard")
-    expect speech([resumes_at(ann)])[0].starts_with(last)
+    expect first.wait_for_exit(5s) == 0 and first.stderr() == ""
+    last = sounds_played(first).last() else panic("nothing was heard")
+    expect Book.leaflet.speech(resumes_at(ann)).starts_with(last)
   })
 }
 
 test "one student skips back and forth while another listens straight through" {
-  with_server(() => {
-    anns = start_listener("biology")
-    bens = start_listener("biology", ben)
+  with_server(:leaflet, () => {
+    anns = start_listener()
+    bens = start_listener(token: ben)
     bens.close_input()
     wait(400ms)
     anns.type_text("n\n")
     wait(1_300ms)
     anns.type_text("p\n")
-    expect phrases_heard(anns) == speech([0, 2, 3, 2, 3, 4, 5])
-    expect phrases_heard(bens) == speech([0, 1, 2, 3, 4, 5])
+    expect_run(anns, [0, 2, 3, 2, 3, 4, 5], book: :leaflet)
+    expect_run(bens, [0, 1, 2, 3, 4, 5], book: :leaflet)
   })
 }
 
 test "a listener says why it can't play" {
-  with_server(() => {
-    lost = start_listener("history")
+  with_server(:leaflet, () => {
+    lost = start_listener(book: "history")
     expect lost.wait_for_exit(1s) == 1 and lost.stderr() == "the server has no such book\n"
 
     send_sigterm()
-    alone = start_listener("biology")
+    alone = start_listener()
     expect alone.wait_for_exit(3m) == 1 and alone.stderr() == "the server isn't answering\n"
   })
 }
 
 // ## Interruptions
 
-// It has twenty phrases of three seconds, which is more than a listener buffers.
-fn long_book() -> List<Sample> { fixtures.recording([24_000; 20]) }
-
-// Ann listens to it on a machine of her own.
-fn with_long_book(scene: fn(HostProcess)) {
-  with_server(() => {
-    send_sigterm()
-    write_file("books/physics.wav", wav.encode(long_book()))
-    start(["serve", "--listen", "{main_host().address()}:8090", "--books", "books"])
-    scene(
-      host("home").start_command("TOKEN={ann} listen --server {main_host().address()}:8090 physics")
-    )
-  })
-}
-
 test "a student whose book is withdrawn still hears the phrases that were cleared" {
-  with_long_book(listener => {
+  with_server(:textbook, () => {
+    listener = start_listener()
     wait(12s)
     send_sigterm()
-    remove_file("books/physics.wav")
+    remove_file("books/biology.wav")
     start([])
     expect listener.wait_for_exit(1m) == 1 and listener.stderr() == "the server has no such book\n"
-    sizes = sounds_played(listener).map(phrase => phrase.size)
-    expect sizes.last() == 24_000 and sizes.size >= 12
+    expect_heard(listener, numbers(0, 17))
   })
 }
 
 test "a listener that was suspended during an outage goes on afterward" {
-  with_long_book(listener => {
+  with_server(:textbook, () => {
+    listener = start_listener()
     wait(12s)
     partition([host("home")])
     wait(50s)
@@ -630,12 +676,13 @@ test "a listener that was suspended during an outage goes on afterward" {
     heal_network()
     wait(2m)
     listener.signal(:cont)
-    expect phrases_heard(listener).size == 20
+    expect_run(listener, numbers(0, 30))
   })
 }
 
 test "a listener gives up after two minutes of asking, and time that it's held up doesn't count" {
-  with_long_book(listener => {
+  with_server(:textbook, () => {
+    listener = start_listener()
     wait(12s)
     partition([host("home")])
     before_hold = each(1s, 50s, 110s)
@@ -650,7 +697,8 @@ test "a listener gives up after two minutes of asking, and time that it's held u
 }
 
 test "a listener that's held up as it quits still leaves its bookmark" {
-  with_long_book(listener => {
+  with_server(:textbook, () => {
+    listener = start_listener()
     wait(12s)
     partition([host("home")])
     wait(10s)
@@ -666,150 +714,103 @@ test "a listener that's held up as it quits still leaves its bookmark" {
 
 // ## A recording that's replaced
 
-// Two seconds of sound, unlike any other phrase's.
-fn lecture_phrase(number: Int) -> List<Sample> {
-  List.filled_by(16_000, at => i16(1_000 + number + at))
-}
-
-// It has the phrases with these numbers, each after half a second of silence.
-fn lecture(phrases: [Int]) -> List<Sample> {
-  phrases.flat_map(number => List.filled(4_000, i16(0)) + lecture_phrase(number))
-}
-
-fn numbers(from: Int, to: Int) -> List<Int> { List.filled_by(to - from, at => from + at) }
-
-fn serve_lecture(samples: List<Sample>, headings: Str = "0 One\n30000 Two\n") {
-  write_file("books/lecture.wav", wav.encode(samples))
-  write_file("books/lecture.headings", headings)
-  start(["serve", "--listen", "{main_host().address()}:8090", "--books", "books"])
-}
-
-fn listen_to_lecture(options: Str = "") -> HostProcess {
-  server = "{main_host().address()}:8090"
-  host("home").start_command("TOKEN={ann} listen --server {server} lecture {options}")
-}
-
-// Ann has just begun a lecture of 25 phrases.
-fn with_lecture(scene: fn(HostProcess)) {
-  with_server(() => {
-    send_sigterm()
-    serve_lecture(lecture(numbers(0, 25)))
-    scene(listen_to_lecture())
-  })
-}
-
-fn phrases_begun(listener: HostProcess) -> List<Int> {
-  sounds_played(listener).map(samples => Int(samples[0]) - 1_000)
-}
-
-fn wait_for_phrase(listener: HostProcess, number: Int) {
-  loop {
-    expect listener.wait_for_exit(1s) is none
-    if phrases_begun(listener).has(number) { return }
-  }
-}
-
 fn next_run_begins_with() -> Int {
-  listener = listen_to_lecture()
+  listener = start_listener()
   wait(2s)
   phrases_begun(listener)[0]
 }
 
 const changed_message = "the recording has changed, so your place may have moved\n"
 
-// Expects whole phrases of the old recording, in order, and then the message. Returns how many.
-fn heard_before_change(listener: HostProcess) -> Size {
+// Expects this many phrases of the old recording, and then the message.
+fn expect_change_after(listener: HostProcess, count: Int) {
   expect listener.wait_for_exit(1m) == 1 and listener.stderr() == changed_message
-  heard = sounds_played(listener)
-  is_unchanged = heard == numbers(0, heard.size).map(lecture_phrase)
-  expect is_unchanged
-  heard.size
+  expect_heard(listener, numbers(0, count))
 }
 
 test "a new edition isn't spliced in, and the next run resumes at the same time in it" {
-  with_lecture(listener => {
-    (edition, resumed) = each((numbers(3, 25), 7), (numbers(25, 28) + numbers(0, 25), 1))
+  with_server(:textbook, () => {
+    listener = start_listener()
+    (phrases, resumed) = each((numbers(3, 30), 7), (numbers(30, 33) + numbers(0, 30), 1))
     wait_for_phrase(listener, 4)
-    send_sigterm()
-    serve_lecture(lecture(edition))
-    expect heard_before_change(listener) == 17
+    serve_book(edition(phrases))
+    expect_change_after(listener, 17)
     expect next_run_begins_with() == resumed
   })
 }
 
 test "one different sample is a change of recording" {
-  with_lecture(listener => {
-    var samples = lecture(numbers(0, 25))
+  with_server(:textbook, () => {
+    listener = start_listener()
+    var samples = edition(numbers(0, 30))
     samples[22 * 20_000 + 9_000] += 1
     wait_for_phrase(listener, 4)
-    send_sigterm()
-    serve_lecture(samples)
-    expect heard_before_change(listener) == 17
+    serve_book(samples)
+    expect_change_after(listener, 17)
   })
 }
 
 test "a recording that's too short for the listener's place is a change too" {
-  with_lecture(listener => {
+  with_server(:textbook, () => {
+    listener = start_listener()
     wait_for_phrase(listener, 4)
-    send_sigterm()
-    serve_lecture(lecture(numbers(0, 5)), "0 One\n")
-    expect heard_before_change(listener) == 17
+    serve_book(edition(numbers(0, 5)), "0 One\n")
+    expect_change_after(listener, 17)
   })
 }
 
 test "the same samples in a fresh file, with new headings, aren't a change" {
-  with_lecture(listener => {
+  with_server(:textbook, () => {
+    listener = start_listener()
     wait_for_phrase(listener, 4)
-    send_sigterm()
-    serve_lecture(lecture(numbers(0, 25)), "0 One\n45000 Two\n")
-    is_unchanged = phrases_heard(listener) == numbers(0, 25).map(lecture_phrase)
-    expect is_unchanged
+    serve_book(edition(numbers(0, 30)), "0 One\n45000 Two\n")
+    expect_run(listener, numbers(0, 30))
   })
 }
 
 test "a skip that meets a new recording finishes its phrase, and plays no other" {
-  with_lecture(listener => {
+  with_server(:textbook, () => {
+    listener = start_listener()
     wait_for_phrase(listener, 4)
     send_sigterm()
     listener.type_text("n\n")
     wait(300ms)
-    serve_lecture(lecture(numbers(3, 25)))
-    expect heard_before_change(listener) == 5
+    serve_book(edition(numbers(3, 30)))
+    expect_change_after(listener, 5)
   })
 }
 
 test "a skip drops what's buffered, even once the listener knows of the change" {
-  with_lecture(listener => {
+  with_server(:textbook, () => {
+    listener = start_listener()
     wait_for_phrase(listener, 4)
-    send_sigterm()
-    serve_lecture(lecture(numbers(3, 25)))
+    serve_book(edition(numbers(3, 30)))
     wait_for_phrase(listener, 6)
-    listener.type_text(each("n\n", "p\n", "b\n", "g12\n"))
-    expect heard_before_change(listener) == 7
+    listener.type_text(each("n\n", "p\n", "b\n", "g12\n", "g13\n"))
+    expect_change_after(listener, 7)
   })
 }
 
 test "the student is told of a change, even if the server has gone again by then" {
-  with_lecture(listener => {
+  with_server(:textbook, () => {
+    listener = start_listener()
     wait_for_phrase(listener, 4)
-    send_sigterm()
-    serve_lecture(lecture(numbers(3, 25)))
+    serve_book(edition(numbers(3, 30)))
     wait_for_phrase(listener, 6)
     send_sigterm()
-    expect heard_before_change(listener) == 17
+    expect_change_after(listener, 17)
   })
 }
 
 test "the book goes on if its recording is put back before the cleared phrases run out" {
-  with_lecture(listener => {
+  with_server(:textbook, () => {
+    listener = start_listener()
     for (phrase, first) in [(4, 3), (6, 0)] {
       wait_for_phrase(listener, phrase)
-      send_sigterm()
-      serve_lecture(lecture(numbers(first, 25)))
+      serve_book(edition(numbers(first, 30)))
     }
 
-    is_unchanged = phrases_heard(listener) == numbers(0, 25).map(lecture_phrase)
-    expect is_unchanged
+    expect_run(listener, numbers(0, 30))
   })
 }
 
@@ -847,7 +848,8 @@ fn stop_during_outage(listener: HostProcess, way: Stop) {
 }
 
 test "a student who stops during an outage keeps their place if the link soon comes back" {
-  with_lecture(listener => {
+  with_server(:textbook, () => {
+    listener = start_listener()
     way = each(Stop.all)
     stop_during_outage(listener, way)
     wait(1s)
@@ -858,7 +860,8 @@ test "a student who stops during an outage keeps their place if the link soon co
 }
 
 test "a student who stops during a longer outage is warned" {
-  with_lecture(listener => {
+  with_server(:textbook, () => {
+    listener = start_listener()
     way = each(Stop.all)
     stop_during_outage(listener, way)
     expect listener.wait_for_exit(2_900ms) is none
@@ -873,10 +876,8 @@ type Trouble = nothing | outage | restart
 
 test "however and whenever a student stops, the sound ends and they resume at its last phrase" {
   set_time_limit(120s)
-  with_server(() => {
-    send_sigterm()
-    serve_lecture(biology, "0 Cells\n1250 Tissues\n")
-    listener = listen_to_lecture()
+  with_server(:leaflet, () => {
+    listener = start_listener()
     wait(1_450ms)
     trouble = each(Trouble.all)
     if trouble is :outage { partition([host("home")]) }
@@ -895,12 +896,15 @@ test "however and whenever a student stops, the sound ends and they resume at it
     expect listener.wait_for_exit(1s) == way.exit_code and listener.stderr() == way.message
     expect listener.stdout_bytes().size - written <= 2 * 100 * sound.millisecond
     last = sounds_played(listener).last() else panic("nothing was heard")
-    expect phrases_heard(listen_to_lecture())[0].starts_with(last)
+    next = start_listener()
+    expect next.wait_for_exit(1m) == 0 and next.stderr() == ""
+    expect sounds_played(next)[0].starts_with(last)
   })
 }
 
 test "a second signal doesn't cut short the wait to leave a bookmark" {
-  with_lecture(listener => {
+  with_server(:textbook, () => {
+    listener = start_listener()
     (first, second) = each(
       (Stop.ctrl_c, Stop.ctrl_c),
       (:sighup, :sighup),
@@ -919,11 +923,11 @@ test "a second signal doesn't cut short the wait to leave a bookmark" {
 
 test "a student who stops after the recording has changed is told, and their bookmark stays" {
   set_time_limit(120s)
-  with_lecture(listener => {
+  with_server(:textbook, () => {
+    listener = start_listener()
     wait_for_phrase(listener, 4)
     partition([host("home")])
-    send_sigterm()
-    serve_lecture(lecture(numbers(3, 25)))
+    serve_book(edition(numbers(3, 30)))
     wait(each(5s, 40s))  // There's still something to play, or there isn't.
     way = each(Stop.all)
     stop(listener, way)
@@ -938,7 +942,7 @@ test "a student who stops after the recording has changed is told, and their boo
 // ## Finding the way about a textbook
 
 test "the server won't start with a page that's out of range or out of order" {
-  scenarios.run(main, autostart: false, () => {
+  without_server(() => {
     (line, changed, reason) = each(
       ("45300 @15", "45300 @14", "a page's number isn't above the one before it"),
       ("45300 @15", "45100 @15", "a page has an earlier time than the one before it"),
@@ -946,16 +950,15 @@ test "the server won't start with a page that's out of range or out of order" {
       ("45300 @15", "80000 @15", "a page comes after the last phrase"),
       ("5500 @11", "5500 @0", "page 0 isn't from 1 to 99999"),
     )
-    write_file("books/lecture.wav", wav.encode(lecture(numbers(0, 30))))
-    write_file("books/lecture.headings", fixtures.textbook_headings.replace(line, changed))
-    result = run_command("STUDENTS=ann:{ann} serve --listen 127.0.0.1:8090 --books books")
+    write_book(edition(numbers(0, 30)), fixtures.textbook_headings.replace(line, changed))
+    result = run_command(serve_arguments)
     expect result.exit_code == 1
-    expect result.stderr.contains("can't use the book lecture: {reason}")
+    expect result.stderr.contains("can't use the book biology: {reason}")
   })
 }
 
 test "a script with a bad page makes no book" {
-  scenarios.run(main, autostart: false, () => {
+  without_server(() => {
     write_file("script", each("@0\nOne.", "@2\nOne.\n@2\nTwo.", "One.\n@2"))
     result = run_command("narrate cells --script script --into books")
     expect result.exit_code == 1 and result.stderr.contains("can't use the book cells: ")
@@ -963,55 +966,29 @@ test "a script with a bad page makes no book" {
   })
 }
 
-// The lecture has 30 phrases, with levels and pages.
-fn with_textbook(scene: fn()) {
-  with_server(() => {
-    send_sigterm()
-    serve_lecture(lecture(numbers(0, 30)), fixtures.textbook_headings)
-    scene()
-  })
-}
-
 test "--page starts at that page, and one that's refused leaves the bookmark alone" {
-  with_textbook(() => {
-    first = listen_to_lecture()
+  with_server(:textbook, () => {
+    first = start_listener()
     wait_for_phrase(first, 3)
     first.type_text("g14 q\n")
     expect first.wait_for_exit(1s) == 0
 
     for page in [13, 10, 16, 0, 100_000, (1 << 32) + 12] {
-      refused = listen_to_lecture("--page {page}")
+      refused = start_listener("--page {page}")
       expect refused.wait_for_exit(1s) == 1 and refused.stderr() == "no such page\n"
     }
 
-    expect listen_to_lecture("--page 12 --from-start").wait_for_exit(1s) == 2
+    expect start_listener("--page 12 --from-start").wait_for_exit(1s) == 2
     (options, phrase) = each(("", 3), ("--page 12", 8))
-    listener = listen_to_lecture(options)
+    listener = start_listener(options)
     wait(2s)
     expect phrases_begun(listener) == [phrase]
   })
 }
 
-// Waits until this is the latest phrase to begin, and types the line.
-fn type_during(listener: HostProcess, phrase: Int, line: Str) {
-  loop {
-    expect listener.wait_for_exit(1s) is none
-    if phrases_begun(listener).last() == phrase { return listener.type_text("{line}\n") }
-  }
-}
-
-// Expects it to end well, with just these phrases heard, each whole, and these messages.
-fn expect_run(listener: HostProcess, phrases: [Int], messages: Str = "") {
-  expect listener.wait_for_exit(2m) == 0
-  expect listener.stderr() == messages
-  expect phrases_begun(listener) == phrases
-  is_unchanged = sounds_played(listener) == phrases.map(lecture_phrase)
-  expect is_unchanged
-}
-
 test "each line lets the phrase finish, and leads where its commands do" {
   set_time_limit(120s)
-  with_textbook(() => {
+  with_server(:textbook, () => {
     (line, next) = each(
       ("n", 5),
       ("n1", 20),
@@ -1027,7 +1004,7 @@ test "each line lets the phrase finish, and leads where its commands do" {
       ("b9", 0),
       ("g14 r", 3),
     )
-    listener = listen_to_lecture()
+    listener = start_listener()
     type_during(listener, 3, line)
     expect_run(listener, numbers(0, 4) + numbers(next, 30))
   })
@@ -1035,7 +1012,7 @@ test "each line lets the phrase finish, and leads where its commands do" {
 
 test "a refused move or a mistyped line says so, and every phrase is still heard once" {
   set_time_limit(120s)
-  with_textbook(() => {
+  with_server(:textbook, () => {
     help = "{commands.help}\n"
     (line, messages): (Str, Str) = each(
       ("g13", "no such page\n"),
@@ -1052,23 +1029,23 @@ test "a refused move or a mistyped line says so, and every phrase is still heard
       ("c2", help),
       ("h x", help),
     )
-    listener = listen_to_lecture()
+    listener = start_listener()
     type_during(listener, 3, line)
     expect_run(listener, numbers(0, 30), messages)
   })
 }
 
 test "the commands around a refused move still count" {
-  with_textbook(() => {
-    listener = listen_to_lecture()
+  with_server(:textbook, () => {
+    listener = start_listener()
     type_during(listener, 3, each("g13 n", "n g13"))
     expect_run(listener, numbers(0, 4) + numbers(5, 30), "no such page\n")
   })
 }
 
 test "r returns to the phrase that the latest g or r left" {
-  with_textbook(() => {
-    listener = listen_to_lecture()
+  with_server(:textbook, () => {
+    listener = start_listener()
     for (phrase, line) in [(3, "g14"), (18, "n"), (21, "r"), (4, "r")] {
       type_during(listener, phrase, line)
     }
@@ -1078,8 +1055,8 @@ test "r returns to the phrase that the latest g or r left" {
 }
 
 test "w says where the student is" {
-  with_textbook(() => {
-    listener = listen_to_lecture()
+  with_server(:textbook, () => {
+    listener = start_listener()
     for phrase in [1, 11, 16, 26] { type_during(listener, phrase, "w") }
 
     lines = """
@@ -1093,8 +1070,8 @@ test "w says where the student is" {
 }
 
 test "w takes its turn among the moves" {
-  with_textbook(() => {
-    listener = listen_to_lecture()
+  with_server(:textbook, () => {
+    listener = start_listener()
     type_during(listener, 3, "w g14 w")
     expect_run(
       listener,
@@ -1105,15 +1082,15 @@ test "w takes its turn among the moves" {
 }
 
 test "a narrated book has its script's pages and levels" {
-  with_server(() => {
-    send_sigterm()
+  without_server(() => {
+    shelve(:leaflet)
     write_file("script", "@7\n# Cells\nThey are small.\n## Walls\n@8\nThey are thin.\n")
     expect run_command("narrate biology --script script --into books").stdout
       .ends_with("4 phrases\n")
     start([])
     expect open("phone", ann, :page(8)).first_phrase == 3
 
-    listener = start_listener("biology --page 8")
+    listener = start_listener("--page 8")
     wait(each(0ms, 500ms))
     listener.type_text("w\n")
     expect listener.wait_for_exit(5s) == 0 and listener.stderr() == "page 8: Cells, Walls\n"
@@ -1121,21 +1098,21 @@ test "a narrated book has its script's pages and levels" {
 }
 
 test "a line may hold more moves than a question does" {
-  with_textbook(() => {
-    listener = listen_to_lecture()
+  with_server(:textbook, () => {
+    listener = start_listener()
     type_during(listener, 3, "g14 {"r".repeat(1_001)} w {"n1 b ".repeat(500)}")
     expect_run(listener, numbers(0, 4) + numbers(19, 30), "page 11: Cells\n")
   })
 }
 
 test "after a restart, commands follow the new headings and pages" {
-  with_textbook(() => {
-    listener = listen_to_lecture()
+  with_server(:textbook, () => {
+    listener = start_listener()
     wait_for_phrase(listener, 2)
     send_sigterm()
     type_during(listener, 3, "w g14 g13 n w")
     wait(5s)
-    serve_lecture(lecture(numbers(0, 30)), "0 Life\n50500 @13\n68000 ## Bones\n")
+    serve_book(edition(numbers(0, 30)), "0 Life\n50500 @13\n68000 ## Bones\n")
     expect_run(
       listener,
       [0, 1, 2, 3, 27, 28, 29],
@@ -1145,10 +1122,10 @@ test "after a restart, commands follow the new headings and pages" {
 }
 
 test "w, a mistyped line or a refused r drops nothing after the recording has changed" {
-  with_lecture(listener => {
+  with_server(:textbook, () => {
+    listener = start_listener()
     wait_for_phrase(listener, 4)
-    send_sigterm()
-    serve_lecture(lecture(numbers(3, 25)))
+    serve_book(edition(numbers(3, 30)))
     type_during(listener, 6, "x\nr\nw")
     expect listener.wait_for_exit(1m) == 1 and phrases_begun(listener) == numbers(0, 17)
     expect listener.stderr() == "{commands.help}\nnothing to return to\n{changed_message}"
@@ -1157,8 +1134,8 @@ test "w, a mistyped line or a refused r drops nothing after the recording has ch
 
 test "the commands before a stop are answered, but don't move the bookmark" {
   set_time_limit(120s)
-  with_textbook(() => {
-    listener = listen_to_lecture()
+  with_server(:textbook, () => {
+    listener = start_listener()
     wait_for_phrase(listener, 1)
     if each(false, true) { partition([host("home")]) }
     type_during(listener, 3, "g14 w g13 b99 w")
@@ -1175,10 +1152,10 @@ test "the commands before a stop are answered, but don't move the bookmark" {
 }
 
 test "the book doesn't end while a move is waiting" {
-  with_textbook(() => {
+  with_server(:textbook, () => {
     (line, more, messages): (Str, List<Int>, Str) =
       each(("b", [28, 29], ""), ("g13", [], "no such page\n"))
-    listener = listen_to_lecture("--page 15")
+    listener = start_listener("--page 15")
     wait_for_phrase(listener, 28)
     partition([host("home")])
     type_during(listener, 29, line)
@@ -1189,8 +1166,8 @@ test "the book doesn't end while a move is waiting" {
 }
 
 test "a listener whose move is never answered gives up" {
-  with_textbook(() => {
-    listener = listen_to_lecture()
+  with_server(:textbook, () => {
+    listener = start_listener()
     wait_for_phrase(listener, 2)
     partition([host("home")])
     type_during(listener, 3, "g14")
@@ -1207,8 +1184,7 @@ fn expect_held(listener: HostProcess, time: Duration, heard: [Int]) {
   expect listener.wait_for_exit(time) is none
   played = Duration.from_ms((listener.stdout_bytes().size - written) / 2 / sound.millisecond)
   expect time - 100ms <= played <= time + 100ms
-  is_unchanged = sounds_played(listener) == heard.map(lecture_phrase)
-  expect is_unchanged
+  expect_heard(listener, heard)
 }
 
 fn expect_soon(listener: HostProcess, phrase: Int) {
@@ -1217,8 +1193,8 @@ fn expect_soon(listener: HostProcess, phrase: Int) {
 }
 
 test "h holds the book until a c, or the end of the input" {
-  with_textbook(() => {
-    listener = listen_to_lecture()
+  with_server(:textbook, () => {
+    listener = start_listener()
     type_during(listener, 3, "h")
     ends_input = each(false, true)
     expect_held(listener, if ends_input { 10s } else { 20s }, numbers(0, 4))
@@ -1230,8 +1206,8 @@ test "h holds the book until a c, or the end of the input" {
 
 test "w works during a hold, and every way of stopping leaves the bookmark at what was heard" {
   set_time_limit(120s)
-  with_textbook(() => {
-    listener = listen_to_lecture()
+  with_server(:textbook, () => {
+    listener = start_listener()
     type_during(listener, 3, "h")
     wait(10s)
     listener.type_text(each("h w\n", "w g14\n", "w b2\n"))
@@ -1246,8 +1222,8 @@ test "w works during a hold, and every way of stopping leaves the bookmark at wh
 }
 
 test "moves don't end a hold, and c plays the phrase that they led to" {
-  with_textbook(() => {
-    listener = listen_to_lecture()
+  with_server(:textbook, () => {
+    listener = start_listener()
     type_during(listener, 3, "h g14")
     wait(10s)
     listener.type_text("w b3 w\n")
@@ -1261,8 +1237,8 @@ test "moves don't end a hold, and c plays the phrase that they led to" {
 }
 
 test "h and c work during an outage" {
-  with_textbook(() => {
-    listener = listen_to_lecture()
+  with_server(:textbook, () => {
+    listener = start_listener()
     wait_for_phrase(listener, 8)
     partition([host("home")])
     listener.type_text("h\n")
@@ -1276,8 +1252,8 @@ test "h and c work during an outage" {
 }
 
 test "a hold outlasts a long outage and a restart of the server" {
-  with_textbook(() => {
-    listener = listen_to_lecture()
+  with_server(:textbook, () => {
+    listener = start_listener()
     type_during(listener, 3, "h")
     partition([host("home")])
     wait(1m)
@@ -1292,9 +1268,9 @@ test "a hold outlasts a long outage and a restart of the server" {
 }
 
 test "the end of the book waits for c" {
-  with_textbook(() => {
+  with_server(:textbook, () => {
     (line, more): (Str, List<Int>) = each(("c", []), ("b c", [28, 29]))
-    listener = listen_to_lecture()
+    listener = start_listener()
     type_during(listener, 29, "h")
     expect_held(listener, 10s, numbers(0, 30))
     listener.type_text("{line}\n")
@@ -1304,9 +1280,9 @@ test "the end of the book waits for c" {
 }
 
 test "a c outside a hold, or in the phrase that was held, changes no sample" {
-  with_textbook(() => {
+  with_server(:textbook, () => {
     sounds = ["", each("c", "h c", "h\nh\nc")].map(line => {
-      listener = listen_to_lecture("--page 15")
+      listener = start_listener("--page 15")
       type_during(listener, 26, line)
       expect_run(listener, numbers(18, 30))
       listener.stdout_bytes()
@@ -1318,8 +1294,8 @@ test "a c outside a hold, or in the phrase that was held, changes no sample" {
 }
 
 test "a book can be held before its first phrase" {
-  with_textbook(() => {
-    listener = listen_to_lecture("--page 15")
+  with_server(:textbook, () => {
+    listener = start_listener("--page 15")
     listener.type_text("h w\n")
     wait(1s)  // A listener begins by getting ahead of the clock.
     expect_held(listener, 5s, [])
@@ -1331,8 +1307,8 @@ test "a book can be held before its first phrase" {
 
 test "the wait for a silent server starts afresh at a c that ends a hold, and at no other" {
   set_time_limit(120s)
-  with_textbook(() => {
-    listener = listen_to_lecture()
+  with_server(:textbook, () => {
+    listener = start_listener()
     wait_for_phrase(listener, 3)
     partition([host("home")])
     (first, gap, second, left) =
@@ -1346,24 +1322,25 @@ test "the wait for a silent server starts afresh at a c that ends a hold, and at
 }
 
 // The server restarts with another recording, or with none. Returns what the student is told.
-fn refuse_lecture(is_withdrawn: Bool) -> Str {
+fn refuse_book(is_withdrawn: Bool) -> Str {
   send_sigterm()
   if not is_withdrawn {
-    serve_lecture(lecture(numbers(3, 25)))
+    serve_book(edition(numbers(3, 30)))
     return changed_message
   }
 
-  remove_file("books/lecture.wav")
+  remove_file("books/biology.wav")
   start([])
   "the server has no such book\n"
 }
 
 test "a refusal waits for c, and then for the phrases that were cleared" {
   set_time_limit(120s)
-  with_lecture(listener => {
+  with_server(:textbook, () => {
+    listener = start_listener()
     type_during(listener, 4, "h")
     wait(5s)
-    message = refuse_lecture(is_withdrawn: each(false, true))
+    message = refuse_book(is_withdrawn: each(false, true))
     (line, count) = each(("", 18), ("n", 5))  // The buffer had filled, with phrases 5 to 17.
     listener.type_text("{line}\n")
     expect_held(listener, 1m, numbers(0, 5))
@@ -1376,10 +1353,11 @@ test "a refusal waits for c, and then for the phrases that were cleared" {
 
 test "a stop after a refusal is the same with a hold as without" {
   set_time_limit(120s)
-  with_lecture(listener => {
+  with_server(:textbook, () => {
+    listener = start_listener()
     type_during(listener, 4, each("", "h"))
     is_withdrawn = each(false, true)
-    message = refuse_lecture(is_withdrawn)
+    message = refuse_book(is_withdrawn)
     wait(5s)
     listener.type_text("q\n")
     expect listener.wait_for_exit(4s) == if is_withdrawn { 0 } else { 1 }
@@ -1388,22 +1366,22 @@ test "a stop after a refusal is the same with a hold as without" {
 }
 
 test "the book goes on if it's put back during a hold" {
-  with_lecture(listener => {
+  with_server(:textbook, () => {
+    listener = start_listener()
     type_during(listener, 4, "h")
-    _ = refuse_lecture(is_withdrawn: each(false, true))
+    _ = refuse_book(is_withdrawn: each(false, true))
     wait(1m)
-    send_sigterm()
-    serve_lecture(lecture(numbers(0, 25)))
+    serve_book(edition(numbers(0, 30)))
     listener.type_text("c\n")
-    expect_run(listener, numbers(0, 25))
+    expect_run(listener, numbers(0, 30))
   })
 }
 
 test "whenever h is typed, no phrase begins after it" {
   set_time_limit(120s)
-  with_textbook(() => {
+  with_server(:textbook, () => {
     // This goes from the end of one phrase, through its pause, to the start of the next.
-    listener = listen_to_lecture()
+    listener = start_listener()
     wait(2_200ms + 50ms * each(0..16))
     begun = phrases_begun(listener)
     listener.type_text("h\n")
@@ -1415,7 +1393,7 @@ test "whenever h is typed, no phrase begins after it" {
 
 // Returns this long before the first sample of phrase 5 would be written.
 fn listen_until_just_before_phrase_5(margin: Duration) -> HostProcess {
-  listener = listen_to_lecture()
+  listener = start_listener()
   wait(10s)
   while phrases_begun(listener).last() != 4 { wait(10ms) }
 
@@ -1425,7 +1403,7 @@ fn listen_until_just_before_phrase_5(margin: Duration) -> HostProcess {
 
 test "a command late in a pause counts from the phrase before it" {
   set_time_limit(120s)
-  with_textbook(() => {
+  with_server(:textbook, () => {
     listener = listen_until_just_before_phrase_5(each(70ms, 150ms, 30ms))
     (line, next, messages): (Str, Int, Str) =
       each(("n", 5, ""), ("b", 3, ""), ("w", 5, "page 11: Cells\n"))
@@ -1439,11 +1417,9 @@ type Arrival = alone | pasted | suspended
 
 test "whenever and however commands arrive, they count from the last phrase that was written" {
   set_time_limit(120s)
-  with_server(() => {
-    send_sigterm()
-    headings = numbers(0, 6).map(phrase => "{625 * phrase} Part {phrase}\n").join("")
-    serve_lecture(biology, headings)
-    listener = listen_to_lecture()
+  without_server(() => {
+    serve_book(leaflet, numbers(0, 6).map(phrase => "{625 * phrase} Part {phrase}\n").join(""))
+    listener = start_listener()
 
     // A phrase begins every 625 ms.
     wait(1_010ms + 30ms * each(0..22))
@@ -1456,9 +1432,8 @@ test "whenever and however commands arrive, they count from the last phrase that
       listener.signal(:cont)
     }
 
-    expect listener.wait_for_exit(1m) == 0 and listener.stderr() == "no page: Part {last}\n"
-    is_right = sounds_played(listener) == speech(numbers(0, last + 1) + numbers(last - 1, 6))
-    expect is_right
+    phrases = numbers(0, last + 1) + numbers(last - 1, 6)
+    expect_run(listener, phrases, "no page: Part {last}\n", :leaflet)
   })
 }
 
@@ -1471,10 +1446,10 @@ fn quit_quietly(listener: HostProcess) {
 
 test "a held listener leaves another device's bookmark alone, until it begins a phrase" {
   set_time_limit(120s)
-  with_textbook(() => {
-    held = listen_to_lecture()
+  with_server(:textbook, () => {
+    held = start_listener()
     type_during(held, 3, "h")
-    other = listen_to_lecture()
+    other = start_listener()
     wait_for_phrase(other, 12)
     quit_quietly(other)
 
@@ -1499,8 +1474,8 @@ test "a held listener leaves another device's bookmark alone, until it begins a 
 }
 
 test "a held listener brings back the place that a crash lost" {
-  with_textbook(() => {
-    listener = listen_to_lecture()
+  with_server(:textbook, () => {
+    listener = start_listener()
     type_during(listener, 3, "g14")
     wait(1s)
     set_disk_fault(:full)  // so that 18 is heard of, but not saved
@@ -1516,17 +1491,17 @@ test "a held listener brings back the place that a crash lost" {
 }
 
 test "the latest phrase is the bookmark, whatever the clocks say and however long a device slept" {
-  with_textbook(() => {
-    first = listen_to_lecture()
+  with_server(:textbook, () => {
+    first = start_listener()
     type_during(first, 1, "h")
     wait(3s)
     first.signal(:stop)
     (machine, jump) = (each(main_host(), host("home")), each(-1h, 1h))
     machine.move_clock(jump)
-    second = listen_to_lecture()
+    second = start_listener()
     wait_for_phrase(second, 3)
     quit_quietly(second)
-    third = listen_to_lecture()
+    third = start_listener()
     wait(1s)
     quit_quietly(third)
     expect phrases_begun(third) == [3]
@@ -1542,11 +1517,11 @@ test "the latest phrase is the bookmark, whatever the clocks say and however lon
 }
 
 test "no date that a faulty listener gives can freeze the bookmark" {
-  with_server(() => {
+  with_server(:leaflet, () => {
     began: wire.Time = each(0, 1 << 56, (1 << 56) + 1, 0xffff_ffff_ffff_ffff)
     report = Report { serial: 1, acknowledged: 4, wanted: 4, permitted: 2, playing: 1, began }
     _ = send("phone", :report(open("phone", ann, :phrase(2)).stream, report))
-    expect phrases_heard(start_listener("biology")) == speech([1, 2, 3, 4, 5])
+    expect_run(start_listener(), [1, 2, 3, 4, 5], book: :leaflet)
     expect resumes_at(ann) == 5
   })
 }
@@ -1555,7 +1530,7 @@ test "no date that a faulty listener gives can freeze the bookmark" {
 
 test "whatever the disk does, everyone is answered at once, and saved once it recovers" {
   set_time_limit(120s)
-  with_server(() => {
+  with_server(:leaflet, () => {
     faults: List<DiskFault> = [:full, :error, :slow(30s)]
     var (anns, bens) = (0, 0)
     for fault in [each(faults), each(faults)] {
