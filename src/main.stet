@@ -37,7 +37,7 @@ data NarrateOptions {
 
 Command is cli.Cli
 
-fn main() -> u8 {
+pub fn main() -> u8 {
   command = cli.read<Command>("pauses") catch e { return cli.report(e) }
   match command {
     :serve(options) => serve.run(options)

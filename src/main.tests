@@ -2,119 +2,25 @@
 import tasks
 import uuid
 import server/scenarios {
-  checkpoint, kill, start_command, HostProcess, power_loss, set_disk_fault, start, wait,
-  run_command, write_file, send_sigterm, udp_connect_to, write_bytes, remove_file, host, main_host,
-  partition, heal_network, DiskFault,
+  DiskFault, HostProcess, checkpoint, heal_network, host, kill, main_host, partition, power_loss,
+  remove_file, run_command, send_sigterm, set_disk_fault, start, wait, write_file,
 }
 import ./commands
 import ./fixtures
 import ./moves { Position }
-import ./sound { Sample }
+import ./sound
 import ./wav
 import ./wire {
   Finding, Open, Opened, Packet, Permit, Place, Question, Reply, Report, Request, Status,
 }
+import ./scenes/helpers {
+  Book, Stop, ann, ben, changed_message, edition, expect_heard, expect_held, expect_run,
+  expect_soon, first_report, hear, leaflet, missed_message, next_run_begins_with, numbers, open,
+  phrases_begun, resumes_at, route, send, send_bytes, serve_book, shelve, sounds_played,
+  start_listener, stop, type_during, wait_for_phrase, with_server, without_server, write_book,
+}
 
 with scenarios
-
-const ann = "token-of-ann-0123456789"
-const ben = "token-of-ben-0123456789"
-
-// Each scene's shelf has one book, called biology, which starts as one of these two. The leaflet
-// has six phrases of two packets each, and its headings are phrases 0 and 2. The textbook has 30
-// phrases of 2 s, which is more than a listener buffers.
-type Book = leaflet | textbook
-
-const leaflet: List<Sample> = fixtures.recording([1_000; 6])
-
-fn Book.speech(self, phrase: Int) -> List<Sample> {
-  match self {
-    :leaflet => copy leaflet[5_000 * phrase..][..1_000]
-    :textbook => List.filled_by(16_000, at => i16(1_000 + phrase + at))
-  }
-}
-
-// A recording of these phrases of the textbook, each after half a second of silence.
-fn edition(phrases: [Int]) -> List<Sample> {
-  phrases.flat_map(phrase => List.filled(4_000, i16(0)) + Book.textbook.speech(phrase))
-}
-
-fn numbers(from: Int, to: Int) -> List<Int> { List.filled_by(to - from, at => from + at) }
-
-const serve_arguments = "serve --listen 0.0.0.0:8090 --books books"
-
-// The server isn't running yet, and its shelf is empty.
-fn without_server(scene: fn()) {
-  settings = ["STUDENTS=ann:{ann},ben:{ben}"] + serve_arguments.words().map(word => copy word)
-  scenarios.run(main, autostart: false, settings: settings.map(setting => setting[..]), scene)
-}
-
-fn with_server(book: Book, scene: fn()) {
-  without_server(() => {
-    shelve(book)
-    start([])
-    scene()
-  })
-}
-
-fn shelve(book: Book) {
-  match book {
-    :leaflet => write_book(leaflet, "0 Cells\n1250 Tissues\n")
-    :textbook => write_book(edition(numbers(0, 30)))
-  }
-}
-
-fn write_book(samples: List<Sample>, headings: Str = fixtures.textbook_headings) {
-  write_file("books/biology.wav", wav.encode(samples))
-  write_file("books/biology.headings", headings)
-}
-
-// Starts the server, or restarts it, with this recording.
-fn serve_book(samples: List<Sample>, headings: Str = fixtures.textbook_headings) {
-  write_book(samples, headings)
-  start([])
-}
-
-// Sends a datagram from the named device, and returns all that comes back.
-fn send_bytes(device: Str, bytes: [u8]) -> List<Reply> {
-  udp_connect_to(device, 8090)
-  var replies = List<Reply>(), datagram = write_bytes(device, bytes, 100ms).bytes()
-  while not datagram.is_empty() {
-    replies.push(wire.decode_reply(datagram) else panic("the server sent a malformed reply"))
-    datagram = write_bytes(device, [], 100ms).bytes()
-  }
-
-  replies
-}
-
-fn send(device: Str, request: Request) -> List<Reply> { send_bytes(device, request.encode()) }
-
-fn open(device: Str, token: Str, place: Place = :bookmark, nonce: u64 = 1) -> Opened {
-  [:opened(opened)] = send(device, :open(Open { nonce, token, book: "biology", place }))[..]
-    else panic("the book wasn't opened")
-  opened
-}
-
-// Returns where these moves lead from that phrase, in Ann's stream on her phone.
-fn route(from: Size, moves: wire.Moves) -> List<wire.Number?> {
-  question = Question.route(0, Position { phrase: from }, moves)
-  [:finding(_, :route(0, destinations))] = send(
-    "phone",
-    :question(open("phone", ann).stream, question),
-  )[..] else panic("the question wasn't answered")
-  destinations
-}
-
-// The first report of a stream, which asks for its first phrase.
-fn first_report(opened: Opened) -> Request {
-  first = opened.first_packet
-  :report(opened.stream, Report {
-    serial: 1,
-    acknowledged: first,
-    wanted: first + 2,
-    permitted: opened.first_phrase,
-  })
-}
 
 test "a phrase is sent, repaired on request, and cleared once it's acknowledged" {
   with_server(:leaflet, () => {
@@ -266,7 +172,7 @@ test "a book that isn't on the shelf is refused" {
 test "the server won't start with a book that it can't read" {
   without_server(() => {
     write_file("books/notes.wav", "not sound")
-    result = run_command(serve_arguments)
+    result = run_command("serve --listen 127.0.0.1:8090 --books books")
     expect result.exit_code == 1
     expect result.stderr.contains("can't use the book notes: it isn't a WAV file")
   })
@@ -367,21 +273,6 @@ test "the server stops promptly when it's told to" {
 }
 
 // ## Bookmarks
-
-// Fetches a phrase, and says that it has begun to play.
-fn hear(device: Str, token: Str, phrase: Size) {
-  opened = open(device, token, :phrase(phrase), nonce: u64(100 + phrase))
-  _ = send(device, first_report(opened))
-  end = opened.first_packet + 2
-  report = Report { serial: 2, acknowledged: end, wanted: end, permitted: phrase }
-  _ = send(device, :report(opened.stream, report))
-  playing = Report { ..report, serial: 3, permitted: phrase + 1, playing: phrase }
-  expect send(device, :report(opened.stream, playing)) is [:status(_, _)]
-}
-
-fn resumes_at(token: Str) -> Int {
-  open("laptop", token, nonce: u64(checkpoint().at)).first_phrase
-}
 
 test "each student resumes at their own last phrase, even after a power loss" {
   with_server(:leaflet, () => {
@@ -550,57 +441,6 @@ test "a bookmark beyond a shortened recording resumes at its last phrase" {
 
 // ## The listener
 
-// It runs on a machine of its own, called home.
-fn start_listener(options: Str = "", book: Str = "biology", token: Str = ann) -> HostProcess {
-  server = "{main_host().address()}:8090"
-  host("home").start_command("TOKEN={token} listen --server {server} {book} {options}")
-}
-
-// Expects it to end well once the rest of these phrases have had time to play, with just them heard
-// and these messages.
-fn expect_run(listener: HostProcess, phrases: [Int], messages: Str = "", book: Book = :textbook) {
-  unheard = phrases.size - sounds_played(listener).size
-  expect listener.wait_for_exit(2_500ms * unheard + 5s) == 0
-  expect listener.stderr() == messages
-  expect_heard(listener, phrases, book)
-}
-
-// Expects just these phrases to have been heard so far, each whole and unchanged.
-fn expect_heard(listener: HostProcess, phrases: [Int], book: Book = :textbook) {
-  if book is :textbook { expect phrases_begun(listener) == phrases }
-  is_unchanged = sounds_played(listener) == phrases.map(phrase => book.speech(phrase))
-  expect is_unchanged
-}
-
-// These are the textbook's, whose first samples give their numbers.
-fn phrases_begun(listener: HostProcess) -> List<Int> {
-  sounds_played(listener).map(samples => Int(samples[0]) - 1_000)
-}
-
-// Waits until this is the latest phrase to begin.
-fn wait_for_phrase(listener: HostProcess, phrase: Int) {
-  loop {
-    expect listener.wait_for_exit(1s) is none
-    if phrases_begun(listener).last() == phrase { return }
-  }
-}
-
-fn type_during(listener: HostProcess, phrase: Int, line: Str) {
-  wait_for_phrase(listener, phrase)
-  listener.type_text("{line}\n")
-}
-
-// The stretches of sound between its silences.
-fn sounds_played(listener: HostProcess) -> List<List<Sample>> {
-  written = listener.stdout_bytes()
-  if written.is_empty() { return [] }
-  samples = sound.from_bytes(written[44..]) else panic("half a sample was written")
-  samples
-    .split_where(sample => sample == 0)
-    .filter(part => not part.is_empty())
-    .map(part => copy part)
-}
-
 test "a student quits, resumes at that phrase, and can start again" {
   with_server(:leaflet, () => {
     first = start_listener()
@@ -714,14 +554,6 @@ test "a listener that's held up as it quits still leaves its bookmark" {
 
 // ## A recording that's replaced
 
-fn next_run_begins_with() -> Int {
-  listener = start_listener()
-  wait(2s)
-  phrases_begun(listener)[0]
-}
-
-const changed_message = "the recording has changed, so your place may have moved\n"
-
 // Expects this many phrases of the old recording, and then the message.
 fn expect_change_after(listener: HostProcess, count: Int) {
   expect listener.wait_for_exit(1m) == 1 and listener.stderr() == changed_message
@@ -815,30 +647,6 @@ test "the book goes on if its recording is put back before the cleared phrases r
 }
 
 // ## Ways to stop
-
-// Ctrl-C reaches the player too, and so closes it.
-table Stop     | exit_code: Int | message: Str {
-  quit         | 0              | ""
-  ctrl_c       | 130            | ""
-  sigterm      | 143            | ""
-  sighup       | 129            | ""
-  close_player | 1              | "error: \"standard output\": it's closed\n"
-}
-
-fn stop(listener: HostProcess, way: Stop) {
-  match way {
-    :quit => listener.type_text("q\n")
-    :ctrl_c => {
-      listener.signal(:int)
-      listener.close_output()
-    }
-    :sigterm => listener.signal(:term)
-    :sighup => listener.signal(:hup)
-    :close_player => listener.close_output()
-  }
-}
-
-const missed_message = "the server may have missed your last phrase\n"
 
 fn stop_during_outage(listener: HostProcess, way: Stop) {
   wait_for_phrase(listener, 2)
@@ -951,7 +759,7 @@ test "the server won't start with a page that's out of range or out of order" {
       ("5500 @11", "5500 @0", "page 0 isn't from 1 to 99999"),
     )
     write_book(edition(numbers(0, 30)), fixtures.textbook_headings.replace(line, changed))
-    result = run_command(serve_arguments)
+    result = run_command("serve --listen 127.0.0.1:8090 --books books")
     expect result.exit_code == 1
     expect result.stderr.contains("can't use the book biology: {reason}")
   })
@@ -1177,20 +985,6 @@ test "a listener whose move is never answered gives up" {
 }
 
 // ## Holding the book
-
-// Waits this long, and expects silence in real time once the phrase that's playing has finished.
-fn expect_held(listener: HostProcess, time: Duration, heard: [Int]) {
-  written = listener.stdout_bytes().size
-  expect listener.wait_for_exit(time) is none
-  played = Duration.from_ms((listener.stdout_bytes().size - written) / 2 / sound.millisecond)
-  expect time - 100ms <= played <= time + 100ms
-  expect_heard(listener, heard)
-}
-
-fn expect_soon(listener: HostProcess, phrase: Int) {
-  wait(500ms)
-  expect phrases_begun(listener).last() == phrase
-}
 
 test "h holds the book until a c, or the end of the input" {
   with_server(:textbook, () => {
