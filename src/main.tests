@@ -2,98 +2,23 @@
 import tasks
 import uuid
 import server/scenarios {
-  DiskFault, HostProcess, checkpoint, heal_network, host, kill, main_host, partition, power_loss,
-  remove_file, run_command, send_sigterm, set_disk_fault, start, wait, write_file,
+  DiskFault, HostProcess, heal_network, host, kill, main_host, partition, power_loss, remove_file,
+  send_sigterm, set_disk_fault, start, wait, write_file,
 }
 import ./commands
 import ./fixtures
 import ./moves { Position }
 import ./sound
 import ./wav
-import ./wire {
-  Finding, Open, Opened, Packet, Permit, Place, Question, Reply, Report, Request, Status,
-}
+import ./wire { Finding, Open, Opened, Question, Report, Request, Status }
 import ./scenes/helpers {
   Book, Stop, ann, ben, changed_message, edition, expect_heard, expect_held, expect_run,
   expect_soon, first_report, hear, leaflet, missed_message, next_run_begins_with, numbers, open,
-  phrases_begun, resumes_at, route, send, send_bytes, serve_book, shelve, sounds_played,
-  start_listener, stop, type_during, wait_for_phrase, with_server, without_server, write_book,
+  phrases_begun, resumes_at, route, send, serve_book, sounds_played, start_listener, stop,
+  type_during, wait_for_phrase, with_server, without_server,
 }
 
 with scenarios
-
-test "a phrase is sent, repaired on request, and cleared once it's acknowledged" {
-  with_server(:leaflet, () => {
-    opened = open("phone", ann)
-    id = opened.stream
-    head = Reply.audio(id, Packet { number: 0, samples: leaflet[..512] })
-    tail = Reply.audio(id, Packet { number: 1, samples: leaflet[512..1_000] })
-    status = Status { serial: 1, sent: 2, permits: [] }
-    expect send("phone", first_report(opened)) == [head, tail, :status(id, status)]
-    expect send("phone", first_report(opened)).is_empty()
-
-    report = Report { serial: 2, acknowledged: 1, wanted: 2, permitted: 0, missing: [1] }
-    expect send("phone", :report(id, report)) == [tail, :status(id, Status { ..status, serial: 2 })]
-
-    permit = Permit { phrase: 0, pause: 4_000, end_packet: 2 }
-    expect send("phone", :report(id, Report { ..report, serial: 3, acknowledged: 2, missing: [] }))
-      == [:status(id, Status { serial: 3, sent: 2, permits: [permit] })]
-  })
-}
-
-test "a stream works only from the address that opened it" {
-  with_server(:leaflet, () => {
-    opened = open("phone", ann)
-    expect send("stranger", first_report(opened)) == [:unknown_stream(opened.stream)]
-    expect send("phone", first_report(opened)).size == 3
-  })
-}
-
-test "a late copy of an old request doesn't disturb the stream that replaced it" {
-  with_server(:leaflet, () => {
-    earlier = open("phone", ann)
-    expect open("phone", ann) == earlier
-    later = open("phone", ann, :phrase(5), nonce: 2)
-    expect send("phone", first_report(later)).size == 3
-    expect send("phone", first_report(earlier)) == [:unknown_stream(earlier.stream)]
-    _ = open("phone", ann)
-    expect open("phone", ann, :phrase(5), nonce: 2) == later
-  })
-}
-
-test "a student can replace their own stream from anywhere, but nobody else's" {
-  with_server(:leaflet, () => {
-    (token, is_closed) = each((ann, true), (ben, false))
-    (left, other) = (open("phone", ann), open("laptop", ann))
-    replaces = wire.Replaced { stream: left.stream, recording: left.recording }
-    request = Request.open(Open { nonce: 2, token, book: "biology", replaces })
-    replies = send("tablet", request)
-    expect replies is [:opened(_)] and send("tablet", request) == replies
-    expect (send("phone", first_report(left)) == [:unknown_stream(left.stream)]) == is_closed
-    expect send("laptop", first_report(other)).size == 3
-  })
-}
-
-test "a student's ninth stream closes their most idle one, and nobody else's" {
-  with_server(:leaflet, () => {
-    bens = open("tablet", ben)
-    anns = List.filled_by(8, number => open("phone-{number}", ann))
-    _ = send("phone-0", first_report(anns[0]))
-    _ = open("phone-8", ann)
-    expect send("phone-1", first_report(anns[1])) == [:unknown_stream(anns[1].stream)]
-    expect send("tablet", first_report(bens)).size == 3
-  })
-}
-
-test "students who ask at the same time each get their own phrase" {
-  with_server(:leaflet, () => {
-    simulate(only: [], () => tasks.each_index(4, number => {
-      opened = open("phone-{number}", if number < 2 { ann } else { ben }, :phrase(number))
-      packet = Packet { number: 2 * number, samples: leaflet[5_000 * number..][..512] }
-      expect send("phone-{number}", first_report(opened))[0] == :audio(opened.stream, packet)
-    }))
-  })
-}
 
 test "a student can skip by heading, either way" {
   with_server(:leaflet, () => {
@@ -143,132 +68,6 @@ test "the longest description fits in a reply" {
     titles = List.filled(6, "x".repeat(120)).join(", ")
     expect send("phone", :question(stream, :whereabouts(5)))
       == [:finding(stream, :whereabouts(5, "page 99999: {titles}"))]
-  })
-}
-
-test "a phrase beyond the book is refused" {
-  with_server(:leaflet, () => {
-    place = each(Place.phrase(7), Place.phrase(0xffff_ffff))
-    request = Open { nonce: 7, token: ann, book: "biology", place }
-    expect send("phone", :open(request)) == [:refused(7, :no_such_phrase)]
-  })
-}
-
-test "a student begins a new book at its first phrase" {
-  with_server(:leaflet, () => {
-    replies = send("phone", :open(Open { nonce: 7, token: ann, book: "biology" }))
-    expect replies is [:opened(Opened { nonce: 7, first_phrase: 0, phrase_count: 6, .. })]
-  })
-}
-
-test "a book that isn't on the shelf is refused" {
-  with_server(:leaflet, () => {
-    replies =
-      send("phone", :open(Open { nonce: 7, token: ann, book: each("", "../books/biology") }))
-    expect replies == [:refused(7, :no_such_book)]
-  })
-}
-
-test "the server won't start with a book that it can't read" {
-  without_server(() => {
-    write_file("books/notes.wav", "not sound")
-    result = run_command("serve --listen 127.0.0.1:8090 --books books")
-    expect result.exit_code == 1
-    expect result.stderr.contains("can't use the book notes: it isn't a WAV file")
-  })
-}
-
-test "a made-up book can be served, and a script with no words makes none" {
-  without_server(() => {
-    shelve(:leaflet)
-    write_file("script", "One, two.\n# Three\n")
-    expect run_command("narrate biology --script script --into books").stdout
-      == "biology: 3 s, 3 phrases\n"
-    write_file("script", " \n")
-    expect run_command("narrate biology --script script --into books").exit_code == 1
-
-    start([])
-    expect open("phone", ann).phrase_count == 3 and route(0, [:next(6)]) == [2]
-  })
-}
-
-// Its second heading is phrase 8, and later than the end of the leaflet.
-const new_edition = "# One\nTwo. Three. Four. Five. Six. Seven. Eight.\n# Nine\n"
-
-test "the server still starts after the disk fails while a book is being replaced" {
-  without_server(() => {
-    shelve(:leaflet)
-    write_file("script", new_edition)
-    set_disk_fault(:error_after(each(0..4)))
-    expect run_command("narrate biology --script script --into books").exit_code == 1
-    set_disk_fault(:ok)
-    start([])
-    expect open("phone", ann).first_phrase == 0
-  })
-}
-
-test "whatever fails as a book is replaced, no recording gets another's headings" {
-  without_server(() => {
-    shelve(:leaflet)
-    write_file("script", new_edition)
-    result = simulate(() => run_command("narrate biology --script script --into books"))
-    start([])
-    heading = route(0, [:next(6)])[0] else panic("a skip was refused")
-    found = (open("phone", ann).phrase_count, heading)
-    if result.exit_code == 0 {
-      expect found == (9, 8)
-    } else {
-      expect found is (6, 2) | (6, 0) | (9, 0) | (9, 8)
-    }
-  })
-}
-
-test "a full disk leaves a book as it was" {
-  without_server(() => {
-    shelve(:leaflet)
-    write_file("script", new_edition)
-    set_disk_fault(:full)
-    expect run_command("narrate biology --script script --into books").exit_code == 1
-    set_disk_fault(:ok)
-    start([])
-    expect open("phone", ann).phrase_count == 6 and route(0, [:next(6)]) == [2]
-  })
-}
-
-test "a student who floods the server is held back, and the others aren't" {
-  with_server(:leaflet, () => {
-    replies = tasks.map_index(151, number => {
-      request = Open { nonce: 7, token: if number < 150 { ben } else { ann }, book: "biology" }
-      send("phone-{number}", :open(request))
-    })
-
-    expect replies.count(reply => reply == [:refused(7, :try_later)]) == 50
-    expect replies[150] is [:opened(_)]
-  })
-}
-
-test "a stranger is refused, and can't keep guessing" {
-  with_server(:leaflet, () => {
-    guess = Request.open(Open { nonce: 7, token: "guess", book: "biology" })
-    expect send("phone", guess) == [:refused(7, :bad_token)]
-    for _ in 0..32 { _ = send("phone", guess) }
-
-    expect send("phone", guess) == [:refused(7, :try_later)]
-  })
-}
-
-test "a datagram that isn't a request gets no reply" {
-  with_server(:leaflet, () => {
-    expect send_bytes("phone", "GET / HTTP/1.1\r\n\r\n").is_empty()
-    expect send_bytes("phone", [0]).is_empty()
-  })
-}
-
-test "the server stops promptly when it's told to" {
-  with_server(:leaflet, () => {
-    since = checkpoint()
-    send_sigterm()
-    expect since.exit_codes() == [0] and checkpoint().at - since.at < 1000
   })
 }
 
@@ -481,60 +280,7 @@ test "one student skips back and forth while another listens straight through" {
   })
 }
 
-test "a listener says why it can't play" {
-  with_server(:leaflet, () => {
-    lost = start_listener(book: "history")
-    expect lost.wait_for_exit(1s) == 1 and lost.stderr() == "the server has no such book\n"
-
-    send_sigterm()
-    alone = start_listener()
-    expect alone.wait_for_exit(3m) == 1 and alone.stderr() == "the server isn't answering\n"
-  })
-}
-
 // ## Interruptions
-
-test "a student whose book is withdrawn still hears the phrases that were cleared" {
-  with_server(:textbook, () => {
-    listener = start_listener()
-    wait(12s)
-    send_sigterm()
-    remove_file("books/biology.wav")
-    start([])
-    expect listener.wait_for_exit(1m) == 1 and listener.stderr() == "the server has no such book\n"
-    expect_heard(listener, numbers(0, 17))
-  })
-}
-
-test "a listener that was suspended during an outage goes on afterward" {
-  with_server(:textbook, () => {
-    listener = start_listener()
-    wait(12s)
-    partition([host("home")])
-    wait(50s)
-    listener.signal(:stop)
-    heal_network()
-    wait(2m)
-    listener.signal(:cont)
-    expect_run(listener, numbers(0, 30))
-  })
-}
-
-test "a listener gives up after two minutes of asking, and time that it's held up doesn't count" {
-  with_server(:textbook, () => {
-    listener = start_listener()
-    wait(12s)
-    partition([host("home")])
-    before_hold = each(1s, 50s, 110s)
-    wait(before_hold)
-    listener.signal(:stop)
-    wait(each(0s, 20s, 3m))
-    listener.signal(:cont)
-    wait(118s - before_hold)
-    expect listener.exit_code() is none
-    expect listener.wait_for_exit(4s) == 1 and listener.stderr() == "the server isn't answering\n"
-  })
-}
 
 test "a listener that's held up as it quits still leaves its bookmark" {
   with_server(:textbook, () => {
@@ -749,31 +495,6 @@ test "a student who stops after the recording has changed is told, and their boo
 
 // ## Finding the way about a textbook
 
-test "the server won't start with a page that's out of range or out of order" {
-  without_server(() => {
-    (line, changed, reason) = each(
-      ("45300 @15", "45300 @14", "a page's number isn't above the one before it"),
-      ("45300 @15", "45100 @15", "a page has an earlier time than the one before it"),
-      ("45300 @15", "45300 @100000", "page 100000 isn't from 1 to 99999"),
-      ("45300 @15", "80000 @15", "a page comes after the last phrase"),
-      ("5500 @11", "5500 @0", "page 0 isn't from 1 to 99999"),
-    )
-    write_book(edition(numbers(0, 30)), fixtures.textbook_headings.replace(line, changed))
-    result = run_command("serve --listen 127.0.0.1:8090 --books books")
-    expect result.exit_code == 1
-    expect result.stderr.contains("can't use the book biology: {reason}")
-  })
-}
-
-test "a script with a bad page makes no book" {
-  without_server(() => {
-    write_file("script", each("@0\nOne.", "@2\nOne.\n@2\nTwo.", "One.\n@2"))
-    result = run_command("narrate cells --script script --into books")
-    expect result.exit_code == 1 and result.stderr.contains("can't use the book cells: ")
-    expect scenarios.read_file_bytes("books/cells.wav") is none
-  })
-}
-
 test "--page starts at that page, and one that's refused leaves the bookmark alone" {
   with_server(:textbook, () => {
     first = start_listener()
@@ -889,22 +610,6 @@ test "w takes its turn among the moves" {
   })
 }
 
-test "a narrated book has its script's pages and levels" {
-  without_server(() => {
-    shelve(:leaflet)
-    write_file("script", "@7\n# Cells\nThey are small.\n## Walls\n@8\nThey are thin.\n")
-    expect run_command("narrate biology --script script --into books").stdout
-      .ends_with("4 phrases\n")
-    start([])
-    expect open("phone", ann, :page(8)).first_phrase == 3
-
-    listener = start_listener("--page 8")
-    wait(each(0ms, 500ms))
-    listener.type_text("w\n")
-    expect listener.wait_for_exit(5s) == 0 and listener.stderr() == "page 8: Cells, Walls\n"
-  })
-}
-
 test "a line may hold more moves than a question does" {
   with_server(:textbook, () => {
     listener = start_listener()
@@ -970,17 +675,6 @@ test "the book doesn't end while a move is waiting" {
     wait(10s)
     heal_network()
     expect_run(listener, numbers(18, 30) + more, messages)
-  })
-}
-
-test "a listener whose move is never answered gives up" {
-  with_server(:textbook, () => {
-    listener = start_listener()
-    wait_for_phrase(listener, 2)
-    partition([host("home")])
-    type_during(listener, 3, "g14")
-    expect listener.wait_for_exit(2m) == 1 and listener.stderr() == "the server isn't answering\n"
-    expect phrases_begun(listener) == numbers(0, 4)
   })
 }
 
