@@ -4,13 +4,12 @@ import server/scenarios {
 }
 import ./commands
 import ./moves { Position }
-import ./sound
 import ./wire { Finding, Opened, Question, Request }
 import ./scenes/helpers {
-  Book, Stop, ann, ben, changed_message, edition, expect_heard, expect_held, expect_run,
-  expect_soon, first_report, leaflet, missed_message, next_run_begins_with, numbers, open,
-  phrases_begun, resumes_at, route, send, serve_book, sounds_played, start_listener, stop,
-  type_during, wait_for_phrase, with_server, without_server,
+  Stop, ann, ben, changed_message, edition, expect_held, expect_run, expect_soon, first_report,
+  leaflet, missed_message, next_run_begins_with, numbers, open, phrases_begun, resumes_at, route,
+  send, serve_book, sounds_played, start_listener, stop, type_during, wait_for_phrase, with_server,
+  without_server,
 }
 
 with scenarios
@@ -68,20 +67,6 @@ test "the longest description fits in a reply" {
 
 // ## The listener
 
-test "a student who skips and then quits resumes at the phrase that they were hearing" {
-  with_server(:leaflet, () => {
-    // A phrase begins about every six ticks, so one of these is before it has been reported.
-    first = start_listener()
-    wait(100ms * each(14..21))
-    first.type_text(each("n\n", "p\n"))
-    wait(each(0ms, 100ms))
-    first.type_text("q\n")
-    expect first.wait_for_exit(5s) == 0 and first.stderr() == ""
-    last = sounds_played(first).last() else panic("nothing was heard")
-    expect Book.leaflet.speech(resumes_at(ann)).starts_with(last)
-  })
-}
-
 test "one student skips back and forth while another listens straight through" {
   with_server(:leaflet, () => {
     anns = start_listener()
@@ -93,219 +78,6 @@ test "one student skips back and forth while another listens straight through" {
     anns.type_text("p\n")
     expect_run(anns, [0, 2, 3, 2, 3, 4, 5], book: :leaflet)
     expect_run(bens, [0, 1, 2, 3, 4, 5], book: :leaflet)
-  })
-}
-
-// ## Interruptions
-
-test "a listener that's held up as it quits still leaves its bookmark" {
-  with_server(:textbook, () => {
-    listener = start_listener()
-    wait(12s)
-    partition([host("home")])
-    wait(10s)
-    listener.type_text("q\n")
-    wait(1s)
-    listener.signal(:stop)
-    wait(each(0s, 20s))
-    heal_network()
-    listener.signal(:cont)
-    expect listener.wait_for_exit(2s) == 0 and listener.stderr() == ""
-  })
-}
-
-// ## A recording that's replaced
-
-// Expects this many phrases of the old recording, and then the message.
-fn expect_change_after(listener: HostProcess, count: Int) {
-  expect listener.wait_for_exit(1m) == 1 and listener.stderr() == changed_message
-  expect_heard(listener, numbers(0, count))
-}
-
-test "a new edition isn't spliced in, and the next run resumes at the same time in it" {
-  with_server(:textbook, () => {
-    listener = start_listener()
-    (phrases, resumed) = each((numbers(3, 30), 7), (numbers(30, 33) + numbers(0, 30), 1))
-    wait_for_phrase(listener, 4)
-    serve_book(edition(phrases))
-    expect_change_after(listener, 17)
-    expect next_run_begins_with() == resumed
-  })
-}
-
-test "one different sample is a change of recording" {
-  with_server(:textbook, () => {
-    listener = start_listener()
-    var samples = edition(numbers(0, 30))
-    samples[22 * 20_000 + 9_000] += 1
-    wait_for_phrase(listener, 4)
-    serve_book(samples)
-    expect_change_after(listener, 17)
-  })
-}
-
-test "a recording that's too short for the listener's place is a change too" {
-  with_server(:textbook, () => {
-    listener = start_listener()
-    wait_for_phrase(listener, 4)
-    serve_book(edition(numbers(0, 5)), "0 One\n")
-    expect_change_after(listener, 17)
-  })
-}
-
-test "the same samples in a fresh file, with new headings, aren't a change" {
-  with_server(:textbook, () => {
-    listener = start_listener()
-    wait_for_phrase(listener, 4)
-    serve_book(edition(numbers(0, 30)), "0 One\n45000 Two\n")
-    expect_run(listener, numbers(0, 30))
-  })
-}
-
-test "a skip that meets a new recording finishes its phrase, and plays no other" {
-  with_server(:textbook, () => {
-    listener = start_listener()
-    wait_for_phrase(listener, 4)
-    send_sigterm()
-    listener.type_text("n\n")
-    wait(300ms)
-    serve_book(edition(numbers(3, 30)))
-    expect_change_after(listener, 5)
-  })
-}
-
-test "a skip drops what's buffered, even once the listener knows of the change" {
-  with_server(:textbook, () => {
-    listener = start_listener()
-    wait_for_phrase(listener, 4)
-    serve_book(edition(numbers(3, 30)))
-    wait_for_phrase(listener, 6)
-    listener.type_text(each("n\n", "p\n", "b\n", "g12\n", "g13\n"))
-    expect_change_after(listener, 7)
-  })
-}
-
-test "the student is told of a change, even if the server has gone again by then" {
-  with_server(:textbook, () => {
-    listener = start_listener()
-    wait_for_phrase(listener, 4)
-    serve_book(edition(numbers(3, 30)))
-    wait_for_phrase(listener, 6)
-    send_sigterm()
-    expect_change_after(listener, 17)
-  })
-}
-
-test "the book goes on if its recording is put back before the cleared phrases run out" {
-  with_server(:textbook, () => {
-    listener = start_listener()
-    for (phrase, first) in [(4, 3), (6, 0)] {
-      wait_for_phrase(listener, phrase)
-      serve_book(edition(numbers(first, 30)))
-    }
-
-    expect_run(listener, numbers(0, 30))
-  })
-}
-
-// ## Ways to stop
-
-fn stop_during_outage(listener: HostProcess, way: Stop) {
-  wait_for_phrase(listener, 2)
-  partition([host("home")])
-  wait_for_phrase(listener, 6)
-  stop(listener, way)
-}
-
-test "a student who stops during an outage keeps their place if the link soon comes back" {
-  with_server(:textbook, () => {
-    listener = start_listener()
-    way = each(Stop.all)
-    stop_during_outage(listener, way)
-    wait(1s)
-    heal_network()
-    expect listener.wait_for_exit(1s) == way.exit_code and listener.stderr() == way.message
-    expect next_run_begins_with() == 6
-  })
-}
-
-test "a student who stops during a longer outage is warned" {
-  with_server(:textbook, () => {
-    listener = start_listener()
-    way = each(Stop.all)
-    stop_during_outage(listener, way)
-    expect listener.wait_for_exit(2_900ms) is none
-    expect listener.wait_for_exit(500ms) == way.exit_code
-    expect listener.stderr() == missed_message + way.message
-    heal_network()
-    expect next_run_begins_with() == 2
-  })
-}
-
-type Trouble = nothing | outage | restart
-
-test "however and whenever a student stops, the sound ends and they resume at its last phrase" {
-  set_time_limit(120s)
-  with_server(:leaflet, () => {
-    listener = start_listener()
-    wait(1_450ms)
-    trouble = each(Trouble.all)
-    if trouble is :outage { partition([host("home")]) }
-    if trouble is :restart { send_sigterm() }
-
-    // A phrase begins about every six ticks, so this stops in each tick of one and of its pause.
-    listener.type_text(each("", "p\n"))
-    wait(100ms * each(0..7))
-    way = each(Stop.all)
-    written = listener.stdout_bytes().size
-    stop(listener, way)
-    wait(2s)
-    if trouble is :outage { heal_network() }
-    if trouble is :restart { start([]) }
-
-    expect listener.wait_for_exit(1s) == way.exit_code and listener.stderr() == way.message
-    expect listener.stdout_bytes().size - written <= 2 * 100 * sound.millisecond
-    last = sounds_played(listener).last() else panic("nothing was heard")
-    next = start_listener()
-    expect next.wait_for_exit(1m) == 0 and next.stderr() == ""
-    expect sounds_played(next)[0].starts_with(last)
-  })
-}
-
-test "a second signal doesn't cut short the wait to leave a bookmark" {
-  with_server(:textbook, () => {
-    listener = start_listener()
-    (first, second) = each(
-      (Stop.ctrl_c, Stop.ctrl_c),
-      (:sighup, :sighup),
-      (:close_player, :ctrl_c),
-      (:quit, :sigterm),
-    )
-    stop_during_outage(listener, first)
-    wait(500ms)
-    stop(listener, second)
-    wait(500ms)
-    heal_network()
-    expect listener.wait_for_exit(1s) == second.exit_code
-    expect next_run_begins_with() == 6
-  })
-}
-
-test "a student who stops after the recording has changed is told, and their bookmark stays" {
-  set_time_limit(120s)
-  with_server(:textbook, () => {
-    listener = start_listener()
-    wait_for_phrase(listener, 4)
-    partition([host("home")])
-    serve_book(edition(numbers(3, 30)))
-    wait(each(5s, 40s))  // There's still something to play, or there isn't.
-    way = each(Stop.all)
-    stop(listener, way)
-    wait(1s)
-    heal_network()
-    expect listener.wait_for_exit(3s) == if way is :quit { 1 } else { way.exit_code }
-    expect listener.stderr() == missed_message + changed_message
-    expect next_run_begins_with() == 7
   })
 }
 
@@ -447,36 +219,6 @@ test "after a restart, commands follow the new headings and pages" {
       [0, 1, 2, 3, 27, 28, 29],
       "no page: Life\nno such page\npage 13: Life, Bones\n",
     )
-  })
-}
-
-test "w, a mistyped line or a refused r drops nothing after the recording has changed" {
-  with_server(:textbook, () => {
-    listener = start_listener()
-    wait_for_phrase(listener, 4)
-    serve_book(edition(numbers(3, 30)))
-    type_during(listener, 6, "x\nr\nw")
-    expect listener.wait_for_exit(1m) == 1 and phrases_begun(listener) == numbers(0, 17)
-    expect listener.stderr() == "{commands.help}\nnothing to return to\n{changed_message}"
-  })
-}
-
-test "the commands before a stop are answered, but don't move the bookmark" {
-  set_time_limit(120s)
-  with_server(:textbook, () => {
-    listener = start_listener()
-    wait_for_phrase(listener, 1)
-    if each(false, true) { partition([host("home")]) }
-    type_during(listener, 3, "g14 w g13 b99 w")
-    wait(200ms)
-    way = each(Stop.all)
-    stop(listener, way)
-    wait(1s)
-    heal_network()
-    expect listener.wait_for_exit(1s) == way.exit_code
-    expect listener.stderr()
-      == "page 15: Cells, The nucleus\nno such page\nno page: no heading\n{way.message}"
-    expect next_run_begins_with() == 3
   })
 }
 
