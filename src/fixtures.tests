@@ -1,8 +1,10 @@
-// Recordings for the other tests.
+// Recordings and lists of phrases for the other tests.
 import ./book { Book }
 import ./headings
 import ./shelf
 import ./sound { Sample }
+
+pub fn numbers(from: Size, to: Size) -> List<Size> { List.filled_by(to - from, at => from + at) }
 
 // Makes phrases of exactly these sizes, with this pause between them. Speech is a ramp that doesn't
 // repeat in step with packets or phrases, so a sample in the wrong place shows.

@@ -5,8 +5,7 @@ import tasks
 import server/saved_state
 import ./book { Book, Level }
 import ./bookmarks { Bookmarks, database }
-import ./commands
-import ./fixtures { recording }
+import ./fixtures { numbers, recording }
 import ./sessions { Sessions }
 import ./simulated_link { Lesson, Quality, crash_server, restart_server }
 import ./wire
@@ -27,39 +26,26 @@ fn phrase_sizes(count: Size) -> List<Size> {
 fn start_of(phrase: Size) -> Size { phrase_sizes(phrase).sum() + phrase * natural }
 
 // Every tenth phrase is a heading.
-fn new_lesson(count: Size, quality: Quality, seed: u32 = 0) -> Lesson {
-  var book = Book.new(recording(phrase_sizes(count), natural))
-  for phrase in 0..count by 10 { book.add_heading(start_of(phrase)) }
+fn book_of(sizes: [Size]) -> Book {
+  var book = Book.new(recording(sizes, natural))
+  for phrase in 0..sizes.size by 10 { book.add_heading(sizes[..phrase].sum() + phrase * natural) }
 
-  Lesson.new(book, quality, seed)
+  book
 }
 
-fn Listener.obey(edit self, line: Str) {
-  for command in commands.parse(line) else panic("the line was mistyped") {
-    match command {
-      :move(move) => @move(move)
-      :where_am_i => @ask_where()
-      :hold => @hold()
-      :go_on => @go_on()
-      :quit => @quit()
-    }
-  }
-}
+fn varied_book(count: Size) -> Book { book_of(phrase_sizes(count)) }
 
-// Types `n` this many times, or `p` if it's negative.
-fn Listener.skip(edit self, count: Int) {
-  @obey(if count > 0 { "n".repeat(count) } else { "p".repeat(-count) })
-}
-
-fn numbers(from: Size, to: Size) -> List<Size> { List.filled_by(to - from, at => from + at) }
+fn steady_book(count: Size) -> Book { book_of(List.filled(count, Size(2 * second))) }
 
 // Expects just these phrases to have been heard, each whole and unchanged, with pauses that keep
-// their minimum. Returns the pauses. No sample of a fixture is 0, and the player's silence is.
+// their minimum. Returns the pauses. A fixture's samples are above 0 just in its phrases.
 fn expect_heard(lesson: Lesson, phrases: [Size]) -> List<Int> {
+  spoken =
+    lesson.book.samples.split_where(sample => sample <= 0).filter(part => not part.is_empty())
   var rest = lesson.heard[..], pauses = List<Int>()
   for phrase in phrases {
     pause = rest.find_where(sample => sample != 0) else panic("a phrase was never heard")
-    speech = lesson.book.samples[start_of(phrase)..start_of(phrase + 1) - natural]
+    speech = spoken[phrase]
     is_unchanged = rest[pause..].first_items(speech.size) == speech
     expect is_unchanged
     pauses.push(pause)
@@ -72,13 +58,13 @@ fn expect_heard(lesson: Lesson, phrases: [Size]) -> List<Int> {
 }
 
 test "on a good connection, every pause is the narrator's own" {
-  var lesson = new_lesson(30, Quality { delay: each(0, 1) })
+  var lesson = Lesson.new(varied_book(30), Quality { delay: each(0, 1) })
   lesson.finish()
   expect expect_heard(lesson, numbers(0, 30)) == [natural; 29]
 }
 
 test "a slow spell stretches pauses, and later ones make up exactly that time" {
-  var lesson = new_lesson(120, Quality { delay: 1, speed: 1_100 })
+  var lesson = Lesson.new(varied_book(120), Quality { delay: 1, speed: 1_100 })
   lesson.run(400)
   lesson.quality.speed = 10_000
   lesson.finish()
@@ -88,7 +74,7 @@ test "a slow spell stretches pauses, and later ones make up exactly that time" {
 }
 
 test "when a link slows a little, pauses stretch before the buffer is empty" {
-  var lesson = new_lesson(80, Quality { delay: 1 })
+  var lesson = Lesson.new(varied_book(80), Quality { delay: 1 })
   lesson.run(30)
   lesson.quality.speed = 1_200
   lesson.finish()
@@ -101,13 +87,13 @@ test "when a link slows a little, pauses stretch before the buffer is empty" {
 }
 
 test "a link that's only just fast enough isn't swamped" {
-  var lesson = new_lesson(40, Quality { speed: 1_500 })
+  var lesson = Lesson.new(varied_book(40), Quality { speed: 1_500 })
   lesson.finish()
   expect expect_heard(lesson, numbers(0, 40)).all(pause => pause <= 2 * second)
 }
 
 test "a link that gains a second of delay each way still keeps up with the narrator" {
-  var lesson = new_lesson(150, Quality {})
+  var lesson = Lesson.new(varied_book(150))
   lesson.run(50)
   lesson.quality.delay = 10
   lesson.finish()
@@ -115,7 +101,7 @@ test "a link that gains a second of delay each way still keeps up with the narra
 }
 
 test "a book that was opened during an outage begins soon after it" {
-  var lesson = new_lesson(60, Quality { loss: 100, delay: 1, speed: 2_000 })
+  var lesson = Lesson.new(varied_book(60), Quality { loss: 100, delay: 1, speed: 2_000 })
   lesson.run(600)
   lesson.quality.loss = 0
   lesson.run(50)
@@ -124,7 +110,7 @@ test "a book that was opened during an outage begins soon after it" {
 
 test "an outage is heard only if it outlasts the buffer, and then as one long pause" {
   (seconds, long_pauses) = each((20, 0), (60, 1))
-  var lesson = new_lesson(40, Quality {})
+  var lesson = Lesson.new(varied_book(40))
   lesson.run(200)
   lesson.quality.loss = 100
   lesson.run(10 * seconds)
@@ -136,50 +122,53 @@ test "an outage is heard only if it outlasts the buffer, and then as one long pa
 test "a phrase that's longer than the buffer still plays" {
   var lesson = Lesson.new(Book.new(recording([100 * second])), Quality { loss: 10 })
   lesson.finish()
-  is_unchanged = lesson.heard.filter(sample => sample != 0) == lesson.book.samples
-  expect is_unchanged
+  _ = expect_heard(lesson, [0])
 }
 
 test "a restart of the server isn't heard, even once the whole book has been cleared" {
-  var lesson = new_lesson(30, Quality { delay: 1 })
+  var lesson = Lesson.new(varied_book(30), Quality { delay: 1 })
   lesson.run(each(100, 600))
   restart_server()
   lesson.finish()
   expect expect_heard(lesson, numbers(0, 30)) == [natural; 29]
 }
 
-test "skips follow one another, and each lets the phrase finish" {
-  var lesson =
-    new_lesson(25, Quality { loss: 20, repeats: 20, delay: 2, jitter: 3 }, u32(each(0..5)))
+test "moves follow one another, and each lets the phrase finish" {
+  var lesson = Lesson.new(
+    varied_book(25),
+    Quality { loss: 20, repeats: 20, delay: 2, jitter: 3 },
+    u32(each(0..5)),
+  )
   while lesson.listener.player.playing != 2 { lesson.run(1) }
 
   for _ in 0..2 {
-    lesson.listener.skip(1)
+    lesson.enter("n")
     lesson.run(1)
   }
 
   while lesson.listener.player.playing != 21 { lesson.run(1) }
 
-  lesson.listener.skip(-1)
+  lesson.enter("p")
   lesson.finish()
   _ = expect_heard(lesson, [0, 1, 2, 20, 21, 20, 21, 22, 23, 24])
 }
 
 test "on a narrow link, a move doesn't wait behind packets that it will drop" {
-  var lesson = new_lesson(40, Quality { delay: 1, speed: 1_500 })
-  while lesson.listener.last_phrase != 3 { lesson.run(1) }
-
-  lesson.listener.skip(1)
+  var lesson = Lesson.new(varied_book(40), Quality { delay: 1, speed: 1_500 })
+  lesson.run_to(3)
+  lesson.enter("n")
   lesson.run(70)
   expect lesson.listener.last_phrase == 10
 }
 
-test "over a poor link, a student resumes at their last phrase, even in the middle of a skip" {
-  var lesson =
-    new_lesson(15, Quality { loss: 40, repeats: 20, delay: 3, jitter: 10 }, u32(each(0..3)))
-  while lesson.listener.last_phrase != 11 { lesson.run(1) }
-
-  lesson.listener.skip(each(0, -1))
+test "over a poor link, a student resumes at their last phrase, even in the middle of a move" {
+  var lesson = Lesson.new(
+    varied_book(15),
+    Quality { loss: 40, repeats: 20, delay: 3, jitter: 10 },
+    u32(each(0..3)),
+  )
+  lesson.run_to(11)
+  lesson.enter(each("", "p"))
   lesson.run(1)
   lesson.quit_and_resume()
   if each(false, true) { restart_server() }
@@ -189,15 +178,13 @@ test "over a poor link, a student resumes at their last phrase, even in the midd
 }
 
 test "a late report from a student's old address doesn't move their place back" {
-  var lesson = new_lesson(8, Quality {})
-  while lesson.listener.last_phrase != 2 { lesson.run(1) }
-
+  var lesson = Lesson.new(varied_book(8))
+  lesson.run_to(2)
   lesson.quality.delay = 600
   lesson.run(1)
   lesson.change_address()
   lesson.quality.delay = 0
-  while lesson.listener.last_phrase != 5 { lesson.run(1) }
-
+  lesson.run_to(5)
   lesson.quit_and_resume()
   lesson.release_late_requests()
   while lesson.listener.last_phrase is none { lesson.run(1) }
@@ -205,10 +192,10 @@ test "a late report from a student's old address doesn't move their place back" 
   expect lesson.listener.last_phrase == 5
 }
 
-test "a skip back just as the book ends isn't lost" {
-  var lesson = new_lesson(2, Quality {})
+test "a move back just as the book ends isn't lost" {
+  var lesson = Lesson.new(varied_book(2))
   lesson.finish()
-  lesson.listener.skip(-1)
+  lesson.enter("p")
   lesson.finish()
   _ = expect_heard(lesson, [0, 1, 0, 1])
 }
@@ -219,7 +206,7 @@ test "a link that's long, lossy and narrow at once still gets through" {
     Quality { loss: 70, delay: 40, jitter: 40, speed: 300 },
     Quality { loss: 70, delay: 0, jitter: 40, speed: 300 },
   )
-  var lesson = new_lesson(6, quality)
+  var lesson = Lesson.new(varied_book(6), quality)
   lesson.finish()
   expect lesson.heard.size <= 3_600 * second
   _ = expect_heard(lesson, numbers(0, 6))
@@ -238,7 +225,7 @@ test "however bad the link, every phrase is heard whole, unchanged and in order"
   restart: u8,
   seed: u32,
 ) {
-  var lesson = new_lesson(6, Quality { loss, repeats, delay, jitter, speed }, seed)
+  var lesson = Lesson.new(varied_book(6), Quality { loss, repeats, delay, jitter, speed }, seed)
   lesson.run(restart)
   restart_server()
   lesson.finish()
@@ -258,7 +245,7 @@ test "however a link's delay changes, the student keeps up if it has speed to sp
   seed: u32,
 ) {
   set_time_limit(120s)
-  var lesson = new_lesson(120, Quality { jitter, speed }, seed)
+  var lesson = Lesson.new(varied_book(120), Quality { jitter, speed }, seed)
   for delay in delays {
     lesson.quality.delay = delay
     lesson.run(100)
@@ -275,28 +262,14 @@ test "however long a stream took to open, that doesn't hold up its phrases" {
 }
 
 fn ticks_to_fourth_phrase(link: Quality, outage: Int) -> Int {
-  restart_server()
-  var lesson = new_lesson(60, Quality { ..link, loss: 100 })
-  lesson.listener.open.place = :phrase(0)
+  var lesson = Lesson.new(varied_book(60), Quality { ..link, loss: 100 })
   lesson.run(outage)
   lesson.quality = link
-  while lesson.listener.last_phrase != 3 { lesson.run(1) }
-
+  lesson.run_to(3)
   lesson.heard.size / tick_size - outage
 }
 
 // ## A narrow link with a long queue
-
-// Each phrase lasts 2 s, and every tenth is a heading.
-fn steady_lesson(count: Size, quality: Quality) -> Lesson {
-  restart_server()
-  var book = Book.new(recording(List.filled(count, Size(2 * second)), natural))
-  for phrase in 0..count by 10 { book.add_heading(book.phrases[phrase].start) }
-
-  var lesson = Lesson.new(book, Quality { ..quality, headers: 28 })
-  lesson.listener.open.place = :phrase(0)
-  lesson
-}
 
 // Returns how many ticks that took.
 fn Lesson.run_to_next_phrase(edit self) -> Int {
@@ -317,7 +290,7 @@ fn Lesson.run_to_message(edit self) -> Int {
 fn Lesson.expect_prompt_commands(edit self) {
   _ = @run_to_next_phrase()
   heading = @listener.last_phrase.map(phrase => phrase / 10 * 10 + 10)
-  @listener.obey("w n")
+  @enter("w n")
   waited = @run_to_message()
   expect waited <= 100
   expect waited + @run_to_next_phrase() <= 350 and @listener.last_phrase == heading
@@ -327,8 +300,8 @@ fn Lesson.expect_prompt_commands(edit self) {
 
 test "at 4,000 bytes a second, sound and commands are prompt whatever the queue holds" {
   set_time_limit(120s)
-  quality = Quality { speed: 400, delay: each(1, 2), queue: each(8, 64, 256) * 1_024 }
-  var lesson = steady_lesson(299, quality)
+  quality = Quality { speed: 400, delay: each(1, 2), queue: each(8, 64, 256) * 1_024, headers: 28 }
+  var lesson = Lesson.new(steady_book(299), quality)
   while lesson.heard.size <= 420 * second { expect lesson.run_to_next_phrase() <= 350 }
 
   expect lesson.listener.last_phrase is some(phrase) and phrase >= 36
@@ -336,7 +309,8 @@ test "at 4,000 bytes a second, sound and commands are prompt whatever the queue 
 }
 
 test "commands are prompt on a long link that has slowed, though its queue has no limit" {
-  var lesson = steady_lesson(299, Quality { delay: 5, queue: Int.max_value() })
+  var lesson =
+    Lesson.new(steady_book(299), Quality { delay: 5, queue: Int.max_value(), headers: 28 })
   lesson.run(50)
   lesson.quality.speed = 400
   lesson.run(each(600, 4_150))
@@ -345,7 +319,8 @@ test "commands are prompt on a long link that has slowed, though its queue has n
 
 test "a faster link with a long queue is kept busy" {
   (speed, delay, count) = each((800, 1, 82), (800, 2, 82), (12_500, 5, 165))
-  var lesson = steady_lesson(299, Quality { speed, delay, queue: 64 * 1_024 })
+  var lesson =
+    Lesson.new(steady_book(299), Quality { speed, delay, queue: 64 * 1_024, headers: 28 })
   lesson.run(4_200)
   expect lesson.listener.last_phrase is some(phrase) and phrase + 1 >= count
 }
@@ -354,7 +329,7 @@ type Narrow = Int where 300 <= it <= 1_500
 type QueueSize = Int where 16 << 10 <= it <= 1 << 20
 type ShortDelay = Int where 0 <= it <= 5
 type Beginning = steady | fast | outage | shorter | longer
-type Use = listen | hold | restart | where_am_i | skip | long_line
+type Use = listen | hold | restart | where_am_i | next_heading | long_line
 
 test "whatever came before, a narrow link soon queues at most 3 s, and is still kept busy" (
   speed: Narrow,
@@ -364,7 +339,7 @@ test "whatever came before, a narrow link soon queues at most 3 s, and is still 
   steps: [Use; 4],
 ) {
   set_time_limit(120s)
-  var lesson = steady_lesson(150, Quality { speed, delay, queue })
+  var lesson = Lesson.new(steady_book(150), Quality { speed, delay, queue, headers: 28 })
   quality = lesson.quality
   match beginning {
     :steady => {}
@@ -384,12 +359,12 @@ test "whatever came before, a narrow link soon queues at most 3 s, and is still 
 
   for step in steps {
     match step {
-      :listen => lesson.listener.go_on()
-      :hold => lesson.listener.hold()
+      :listen => lesson.enter("c")
+      :hold => lesson.enter("h")
       :restart => restart_server()
-      :where_am_i => lesson.listener.ask_where()
-      :skip => lesson.listener.skip(1)
-      :long_line => lesson.listener.obey("np".repeat(300))
+      :where_am_i => lesson.enter("w")
+      :next_heading => lesson.enter("n")
+      :long_line => lesson.enter("np".repeat(300))
     }
 
     for _ in 0..400 {
@@ -420,7 +395,7 @@ fn is_heading(phrase: Int, deepest: Int) -> Bool {
 }
 
 // Goes a phrase at a time to the next heading.
-fn skipped_to(from: Int, step: Int, deepest: Int) -> Int {
+fn heading_from(from: Int, step: Int, deepest: Int) -> Int {
   var at = from + step
   while 0 < at <= last_phrase and not is_heading(at, deepest) { at += step }
 
@@ -507,44 +482,44 @@ fn Student.press(edit self, edit lesson: Lesson, key: Key) {
   from = @place
   match key {
     :n(level) => {
-      lesson.listener.obey("n{level}")
-      @go_to(skipped_to(from, 1, level))
+      lesson.enter("n{level}")
+      @go_to(heading_from(from, 1, level))
     }
     :p(level) => {
-      lesson.listener.obey("p{level}")
-      @go_to(skipped_to(from, -1, level))
+      lesson.enter("p{level}")
+      @go_to(heading_from(from, -1, level))
     }
     :g(number) => {
-      lesson.listener.obey("g{number}")
+      lesson.enter("g{number}")
       @go_to(
         pages.first_where(page => page.0 == number)?.1 else return @untold.push("no such page")
       )
       @left = from
     }
     :b(count) => {
-      lesson.listener.obey("b{count}")
+      lesson.enter("b{count}")
       @go_to(max(from - count, 0))
     }
     :r => {
-      lesson.listener.obey("r")
+      lesson.enter("r")
       @go_to(@left else return @untold.push("nothing to return to"))
       @left = from
     }
     :w => {
-      lesson.listener.obey("w")
+      lesson.enter("w")
       @untold.push(described(from))
     }
   }
 }
 
 fn Student.hold(edit self, edit lesson: Lesson, is_holding: Bool) {
-  lesson.listener.obey(if is_holding { "h" } else { "c" })
+  lesson.enter(if is_holding { "h" } else { "c" })
   @is_holding = is_holding
 }
 
 fn Student.go_to(edit self, phrase: Size) { (@place, @next, @lost) = (phrase, phrase, none) }
 
-fn Student.skip(edit self, edit lesson: Lesson, count: Int) {
+fn Student.move_by_headings(edit self, edit lesson: Lesson, count: Int) {
   for _ in 0..count.abs() {
     @press(edit lesson, if count > 0 { :n(6) } else { :p(6) })
   }
@@ -554,12 +529,12 @@ type Count = i32 where -3 <= it <= 3
 
 type Action =
   | wait
-  | skip(Count)
+  | by_headings(Count)
   | press(Keys, is_in_outage: Bool)
   | quit_and_resume(after_late_requests: Bool)
   | restart_server
   | outage
-  | hold_up(then_changes_address: Bool)
+  | long_delay(then_changes_address: Bool)
 
 // Each action is followed by listening for that long.
 type Actions = List<(Action, Ticks)> where it.size <= 20
@@ -586,7 +561,7 @@ fn follow(actions: Actions, quality: Quality, seed: u32, holds: [Bool] = []) {
     if holds.get(at) is some(is_holding) { student.hold(edit lesson, is_holding) }
     match action {
       :wait => student.listen(edit lesson, 60)
-      :skip(count) => student.skip(edit lesson, count)
+      :by_headings(count) => student.move_by_headings(edit lesson, count)
       :press(keys, is_in_outage) => {
         if is_in_outage { lesson.quality.loss = 100 }
         for key in keys { student.press(edit lesson, key) }
@@ -602,11 +577,11 @@ fn follow(actions: Actions, quality: Quality, seed: u32, holds: [Bool] = []) {
       }
       :restart_server => restart_server()
       :outage => lesson.quality.loss = 100
-      :hold_up(_) => lesson.quality.delay = 600
+      :long_delay(_) => lesson.quality.delay = 600
     }
 
     student.listen(edit lesson, ticks)
-    if action is :hold_up(true) { lesson.change_address() }
+    if action is :long_delay(true) { lesson.change_address() }
     lesson.quality = quality
   }
 
@@ -619,15 +594,15 @@ fn follow(actions: Actions, quality: Quality, seed: u32, holds: [Bool] = []) {
   expect lesson.listener.navigator.has_said_all()
 }
 
-test "a second skip counts from the first one's heading, however much has been fetched since" {
-  follow([(:skip(2), each(4..10)), (:skip(each(-1, 1)), 0)], Quality {}, 0)
+test "a second move counts from the first one's heading, however much has been fetched since" {
+  follow([(:by_headings(2), each(4..10)), (:by_headings(each(-1, 1)), 0)], Quality {}, 0)
 }
 
-test "whatever follows a hold-up, its late requests don't change where a student resumes" {
-  hold_up = Action.hold_up(each(false, true))
-  next = each(Action.wait, :skip(1), :skip(-1), :hold_up(true), :restart_server)
+test "whatever follows a long delay, its late requests don't change where a student resumes" {
+  long_delay = Action.long_delay(each(false, true))
+  next = each(Action.wait, :by_headings(1), :by_headings(-1), :long_delay(true), :restart_server)
   follow(
-    [(hold_up, 40), (next, each(0, 1, 2)), (:wait, 0), (:quit_and_resume(true), 0)],
+    [(long_delay, 40), (next, each(0, 1, 2)), (:wait, 0), (:quit_and_resume(true), 0)],
     Quality {},
     0,
   )
@@ -680,44 +655,29 @@ test "commands that overlap their repeated and reordered answers each count once
 
 // ## Commands over a poor link
 
-// The student has just reached phrase 3.
-fn textbook_lesson(quality: Quality = Quality {}) -> Lesson {
-  restart_server()
-  var lesson = Lesson.new(fixtures.textbook(), quality)
-  lesson.listener.open.place = :phrase(0)
-  while lesson.listener.last_phrase != 3 { lesson.run(1) }
-
-  lesson
-}
-
-fn Lesson.has_heard(self, phrases: [Size]) -> Bool {
-  @heard.filter(sample => sample != 0) == phrases.flat_map(number => {
-    phrase = @book.phrases[number]
-    copy @book.samples[phrase.start..phrase.end]
-  })
-}
-
 test "moves that are typed during an outage count once, though every datagram then comes twice" {
-  var lesson = textbook_lesson()
+  var lesson = Lesson.new(fixtures.textbook())
+  lesson.run_to(3)
   lesson.quality.loss = 100
   for line in ["g14", "b3", "p"] {
     lesson.run(3)
-    lesson.listener.obey(line)
+    lesson.enter(line)
   }
 
   lesson.run(50)
   lesson.quality = Quality { repeats: 100 }
   lesson.finish()
-  expect lesson.has_heard(numbers(0, 4) + numbers(10, 30))
+  _ = expect_heard(lesson, numbers(0, 4) + numbers(10, 30))
 }
 
 test "w changes no sample, and tells of the phrase in which it was typed" {
   (quality, outage) = (Quality { delay: each(0, 5) }, each(0, 100))
   var sounds = List<List<Sample>>()
   for count in [0, 50] {
-    var lesson = textbook_lesson(quality)
+    var lesson = Lesson.new(fixtures.textbook(), quality)
+    lesson.run_to(3)
     lesson.quality.loss = 100
-    lesson.listener.obey("w".repeat(count))
+    lesson.enter("w".repeat(count))
     lesson.run(outage)
     lesson.quality = quality
     lesson.finish()
@@ -730,8 +690,9 @@ test "w changes no sample, and tells of the phrase in which it was typed" {
 }
 
 test "w isn't asked again until its answer is known to be lost" {
-  var lesson = textbook_lesson(Quality { delay: 5 })
-  lesson.listener.obey("w")
+  var lesson = Lesson.new(fixtures.textbook(), Quality { delay: 5 })
+  lesson.run_to(3)
+  lesson.enter("w")
   expect lesson.listener.next_question() is not none
   lesson.run(15)
   expect lesson.listener.take_lines().is_empty()
@@ -740,11 +701,12 @@ test "w isn't asked again until its answer is known to be lost" {
 }
 
 test "a refused move keeps the buffer" {
-  var lesson = textbook_lesson()
-  lesson.listener.obey("g13")
+  var lesson = Lesson.new(fixtures.textbook())
+  lesson.run_to(3)
+  lesson.enter("g13")
   lesson.run(1)
   lesson.quality.loss = 100
-  lesson.listener.obey("r")
+  lesson.enter("r")
   lesson.run(100)
   expect lesson.listener.last_phrase == 7
   expect lesson.listener.take_lines() == ["no such page", "nothing to return to"]
@@ -752,17 +714,12 @@ test "a refused move keeps the buffer" {
 
 // ## Holding the book
 
-fn Lesson.hold_during(edit self, phrase: Size) {
-  while @listener.last_phrase != phrase { @run(1) }
-
-  @listener.hold()
-}
-
 test "a hold lengthens one pause, and no later one makes up for it" {
-  var lesson = new_lesson(40, Quality { delay: 1 })
-  lesson.hold_during(3)
+  var lesson = Lesson.new(varied_book(40), Quality { delay: 1 })
+  lesson.run_to(3)
+  lesson.enter("h")
   lesson.run(200)
-  lesson.listener.go_on()
+  lesson.enter("c")
   lesson.run(1)
   expect lesson.listener.last_phrase == 4
   lesson.finish()
@@ -771,25 +728,27 @@ test "a hold lengthens one pause, and no later one makes up for it" {
 }
 
 test "a hold that ends before its pause would have changes no pause" {
-  var lesson = new_lesson(8, Quality {})
-  lesson.hold_during(3)
+  var lesson = Lesson.new(varied_book(8))
+  lesson.run_to(3)
+  lesson.enter("h")
   while lesson.listener.player.is_speaking() { lesson.run(1) }
 
   lesson.run(each(0..4))
-  lesson.listener.go_on()
+  lesson.enter("c")
   lesson.finish()
   expect expect_heard(lesson, numbers(0, 8)) == [natural; 7]
 }
 
 test "the buffer fills during a hold, from wherever a move has led" {
-  var lesson = new_lesson(40, Quality { delay: 1, speed: 2_000 })
-  lesson.hold_during(1)
-  (count, next) = each((0, 2), (1, 10))
-  lesson.listener.skip(count)
+  var lesson = Lesson.new(varied_book(40), Quality { delay: 1, speed: 2_000 })
+  lesson.run_to(1)
+  lesson.enter("h")
+  (line, next) = each(("", 2), ("n", 10))
+  lesson.enter(line)
   lesson.run(600)
   expect 30 * second <= lesson.listener.player.buffered() <= 40 * second
   lesson.quality.loss = 100
-  lesson.listener.go_on()
+  lesson.enter("c")
   lesson.run(300)
   lesson.quality.loss = 0
   lesson.finish()
@@ -799,14 +758,15 @@ test "the buffer fills during a hold, from wherever a move has led" {
 
 test "a hold keeps the place through an hour's outage, a restart and a new address" {
   set_time_limit(120s)
-  var lesson = new_lesson(30, Quality { delay: 1 })
-  lesson.hold_during(3)
+  var lesson = Lesson.new(varied_book(30), Quality { delay: 1 })
+  lesson.run_to(3)
+  lesson.enter("h")
   lesson.quality.loss = 100
   lesson.run(36_000)
   restart_server()
   lesson.change_address()
   lesson.quality.loss = 0
-  lesson.listener.go_on()
+  lesson.enter("c")
   lesson.finish()
   expect expect_heard(lesson, numbers(0, 30)).all(pause => pause >= natural)
 }
@@ -818,17 +778,19 @@ fn Lesson.bookmark(self) -> Size? {
 }
 
 test "a held listener whose port changes leaves another device's bookmark alone" {
-  var held = textbook_lesson()
-  held.listener.hold()
+  var held = Lesson.new(fixtures.textbook())
+  held.run_to(3)
+  held.enter("h")
   held.run(5)
   var other = held.on_second_device()
-  other.hold_during(12)
+  other.run_to(12)
+  other.enter("h")
   other.quit_and_resume()
 
   held.change_address()
   held.run(30)
   resumed = each(12, 4)
-  if resumed == 4 { held.listener.go_on() }
+  if resumed == 4 { held.enter("c") }
   held.run(5)
   held.quit_and_resume()
   expect held.bookmark() == resumed
@@ -863,7 +825,7 @@ fn Devices.quit(edit self, device: Device, quality: Quality) {
   @lessons[device].quality = quality
   @run(150)  // It has time to notice a crash.
   @lessons[device].quit_and_resume()
-  @lessons[device].listener.hold()
+  @lessons[device].enter("h")
   bookmarks.save()
 }
 
@@ -871,11 +833,11 @@ type Device = Int where 0 <= it <= 1
 
 type Event =
   | listen(u8)
-  | skip(Count)
+  | by_headings(Count)
   | quit
   | change_address
   | outage
-  | hold_up
+  | long_delay
   | reconnect
   | restart
   | crash
@@ -895,18 +857,19 @@ test "whatever befalls two devices, the bookmark is the last phrase that began o
   quality = Quality { loss, repeats, delay, jitter }
   first = Lesson.new(book_in_sections(), quality, seed)
   var devices = Devices { lessons: [first.on_second_device(), first] }
-  for edit lesson in devices.lessons { lesson.listener.hold() }
+  for edit lesson in devices.lessons { lesson.enter("h") }
 
   opening: Events = [(0, :listen(50)), (1, :listen(100))]
   for (device, event) in opening + events {
     edit lesson = devices.lessons[device]
     match event {
-      :listen(_) => lesson.listener.go_on()
-      :skip(count) => lesson.listener.skip(count)
+      :listen(_) => lesson.enter("c")
+      :by_headings(count) =>
+        lesson.enter(if count > 0 { "n".repeat(count) } else { "p".repeat(-count) })
       :quit => devices.quit(device, quality)
       :change_address => lesson.change_address()
       :outage => lesson.quality.loss = 100
-      :hold_up => lesson.quality.delay = 100
+      :long_delay => lesson.quality.delay = 100
       :reconnect => lesson.quality = quality
       :restart => restart_server()
       :crash => {
@@ -918,7 +881,7 @@ test "whatever befalls two devices, the bookmark is the last phrase that began o
     if event is :listen(ticks) { devices.run(ticks) }
 
     // Going over to the other device takes longer than a datagram does.
-    devices.lessons[device].listener.hold()
+    devices.lessons[device].enter("h")
     devices.run(20)
   }
 
@@ -943,12 +906,12 @@ fn edited(take samples: List<Sample>, change: Edit, at: Size) -> List<Sample> {
   samples
 }
 
-type Skips = List<(Count, Ticks)> where it.size <= 3
+type Moves = List<(Count, Ticks)> where it.size <= 3
 
 test "however and whenever a recording changes, none of it is heard and the bookmark stays" (
   change: Edit,
   ticks_before: u8,
-  skips: Skips,
+  moves: Moves,
   loss: Percent,
   repeats: Percent,
   delay: Ticks,
@@ -967,8 +930,8 @@ test "however and whenever a recording changes, none of it is heard and the book
 
   var ending = ""
   {
-    for (count, ticks) in skips {
-      student.skip(edit lesson, count)
+    for (count, ticks) in moves {
+      student.move_by_headings(edit lesson, count)
       student.listen(edit lesson, ticks)
     }
 

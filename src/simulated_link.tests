@@ -8,6 +8,7 @@ import tasks
 import server/config
 import ./book { Book }
 import ./bookmarks { Bookmarks, Places }
+import ./commands
 import ./listener { Listener }
 import ./requests { Library }
 import ./sessions { Sessions }
@@ -65,7 +66,9 @@ pub type Lesson {
   now: Int = 0,
 }
 
-pub fn Lesson.new(take book: Book, quality: Quality, seed: u32 = 0) -> Lesson {
+// The server starts afresh, and so forgets any earlier lesson's streams and unsaved bookmark.
+pub fn Lesson.new(take book: Book, quality: Quality = Quality {}, seed: u32 = 0) -> Lesson {
+  crash_server()
   shelved = Frozen.of(book)
   Lesson {
     book: shelved,
@@ -119,7 +122,27 @@ pub fn Lesson.quit(edit self) -> Int {
 
 // The student starts a listener at their bookmark, on another device with a link of its own.
 pub fn Lesson.on_second_device(self) -> Lesson {
-  Lesson { ..Lesson.new(@book, @quality, seed: 1), port: 1_000 }
+  Lesson {
+    book: @book,
+    quality: @quality,
+    library: @library,
+    port: 1_000,
+    up: Link { rng: random.new(1) },
+    down: Link { rng: random.new(~u32(1)) },
+  }
+}
+
+// The student types this line.
+pub fn Lesson.enter(edit self, line: Str) {
+  for command in commands.parse(line) else panic("the line was mistyped") {
+    match command {
+      :move(move) => @listener.move(move)
+      :where_am_i => @listener.ask_where()
+      :hold => @listener.hold()
+      :go_on => @listener.go_on()
+      :quit => @listener.quit()
+    }
+  }
 }
 
 // The listener moves to another network, without knowing it.
@@ -138,6 +161,11 @@ pub fn Lesson.run(edit self, ticks: Int) {
     @exchange()
     @heard.append(@listener.play_tick())
   }
+}
+
+// Runs until this phrase has begun.
+pub fn Lesson.run_to(edit self, phrase: Size) {
+  while @listener.last_phrase != phrase { @run(1) }
 }
 
 pub fn Lesson.finish(edit self) {

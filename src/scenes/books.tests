@@ -1,9 +1,7 @@
 // The operator's side: loading books, and making them up.
 import server/scenarios { run_command, set_disk_fault, start, wait, write_file }
-import ../fixtures
-import ./helpers {
-  ann, edition, numbers, open, route, shelve, start_listener, without_server, write_book,
-}
+import ../fixtures { numbers }
+import ./helpers { ann, edition, open, route, shelve, start_listener, without_server, write_book }
 
 with scenarios
 

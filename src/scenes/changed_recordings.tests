@@ -1,16 +1,16 @@
 // A server that restarts with another recording, in the middle of a run.
 import server/scenarios { HostProcess, heal_network, host, partition, send_sigterm, wait }
 import ../commands
+import ../fixtures { numbers }
 import ./helpers {
   Stop, changed_message, edition, expect_heard, expect_run, missed_message, next_run_begins_with,
-  numbers, phrases_begun, serve_book, start_listener, stop, type_during, wait_for_phrase,
-  with_server,
+  phrases_begun, serve_book, start_listener, stop, type_during, wait_for_phrase, with_server,
 }
 
 with scenarios
 
 // Expects this many phrases of the old recording, and then the message.
-fn expect_change_after(listener: HostProcess, count: Int) {
+fn expect_change_after(listener: HostProcess, count: Size) {
   expect listener.wait_for_exit(1m) == 1 and listener.stderr() == changed_message
   expect_heard(listener, numbers(0, count))
 }

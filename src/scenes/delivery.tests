@@ -3,10 +3,11 @@ import tasks
 import server/scenarios {
   checkpoint, heal_network, host, partition, remove_file, send_sigterm, start, wait,
 }
+import ../fixtures { numbers }
 import ../wire { Packet, Permit, Reply, Report, Status }
 import ./helpers {
-  ann, ben, expect_heard, expect_run, first_report, leaflet, numbers, open, phrases_begun, send,
-  send_bytes, start_listener, type_during, wait_for_phrase, with_server,
+  ann, ben, expect_heard, expect_run, first_report, leaflet, open, phrases_begun, send, send_bytes,
+  start_listener, type_during, wait_for_phrase, with_server,
 }
 
 with scenarios

@@ -3,7 +3,7 @@
 import server/scenarios {
   HostProcess, checkpoint, host, main_host, start, udp_connect_to, wait, write_bytes, write_file,
 }
-import ../fixtures
+import ../fixtures { numbers }
 import ../main
 import ../moves { Position }
 import ../sound { Sample }
@@ -22,7 +22,7 @@ pub type Book = leaflet | textbook
 
 pub const leaflet: List<Sample> = fixtures.recording([1_000; 6])
 
-pub fn Book.speech(self, phrase: Int) -> List<Sample> {
+pub fn Book.speech(self, phrase: Size) -> List<Sample> {
   match self {
     :leaflet => copy leaflet[5_000 * phrase..][..1_000]
     :textbook => List.filled_by(16_000, at => i16(1_000 + phrase + at))
@@ -30,11 +30,9 @@ pub fn Book.speech(self, phrase: Int) -> List<Sample> {
 }
 
 // A recording of these phrases of the textbook, each after half a second of silence.
-pub fn edition(phrases: [Int]) -> List<Sample> {
+pub fn edition(phrases: [Size]) -> List<Sample> {
   phrases.flat_map(phrase => List.filled(4_000, i16(0)) + Book.textbook.speech(phrase))
 }
-
-pub fn numbers(from: Int, to: Int) -> List<Int> { List.filled_by(to - from, at => from + at) }
 
 // The server isn't running yet, and its shelf is empty.
 pub fn without_server(scene: fn()) {
@@ -157,25 +155,25 @@ pub fn sounds_played(listener: HostProcess) -> List<List<Sample>> {
 }
 
 // These are the textbook's, whose first samples give their numbers.
-pub fn phrases_begun(listener: HostProcess) -> List<Int> {
-  sounds_played(listener).map(samples => Int(samples[0]) - 1_000)
+pub fn phrases_begun(listener: HostProcess) -> List<Size> {
+  sounds_played(listener).map(samples => Size(samples[0] - 1_000))
 }
 
 // Waits until this is the latest phrase to begin.
-pub fn wait_for_phrase(listener: HostProcess, phrase: Int) {
+pub fn wait_for_phrase(listener: HostProcess, phrase: Size) {
   loop {
     expect listener.wait_for_exit(1s) is none
     if phrases_begun(listener).last() == phrase { return }
   }
 }
 
-pub fn type_during(listener: HostProcess, phrase: Int, line: Str) {
+pub fn type_during(listener: HostProcess, phrase: Size, line: Str) {
   wait_for_phrase(listener, phrase)
   listener.type_text("{line}\n")
 }
 
 // Expects just these phrases to have been heard so far, each whole and unchanged.
-pub fn expect_heard(listener: HostProcess, phrases: [Int], book: Book = :textbook) {
+pub fn expect_heard(listener: HostProcess, phrases: [Size], book: Book = :textbook) {
   if book is :textbook { expect phrases_begun(listener) == phrases }
   is_unchanged = sounds_played(listener) == phrases.map(phrase => book.speech(phrase))
   expect is_unchanged
@@ -185,7 +183,7 @@ pub fn expect_heard(listener: HostProcess, phrases: [Int], book: Book = :textboo
 // and these messages.
 pub fn expect_run(
   listener: HostProcess,
-  phrases: [Int],
+  phrases: [Size],
   messages: Str = "",
   book: Book = :textbook,
 ) {
@@ -196,7 +194,7 @@ pub fn expect_run(
 }
 
 // Waits this long, and expects silence in real time once the phrase that's playing has finished.
-pub fn expect_held(listener: HostProcess, time: Duration, heard: [Int]) {
+pub fn expect_held(listener: HostProcess, time: Duration, heard: [Size]) {
   written = listener.stdout_bytes().size
   expect listener.wait_for_exit(time) is none
   played = Duration.from_ms((listener.stdout_bytes().size - written) / 2 / sound.millisecond)
@@ -205,7 +203,7 @@ pub fn expect_held(listener: HostProcess, time: Duration, heard: [Int]) {
 }
 
 // Expects this phrase to have begun within half a second.
-pub fn expect_soon(listener: HostProcess, phrase: Int) {
+pub fn expect_soon(listener: HostProcess, phrase: Size) {
   wait(500ms)
   expect phrases_begun(listener).last() == phrase
 }

@@ -1,8 +1,9 @@
 // Holding the book with `h`, and going on with `c`.
 import server/scenarios { heal_network, host, partition, remove_file, send_sigterm, start, wait }
+import ../fixtures { numbers }
 import ./helpers {
   Stop, changed_message, edition, expect_held, expect_run, expect_soon, missed_message,
-  next_run_begins_with, numbers, phrases_begun, serve_book, start_listener, stop, type_during,
+  next_run_begins_with, phrases_begun, serve_book, start_listener, stop, type_during,
   wait_for_phrase, with_server,
 }
 
@@ -46,7 +47,7 @@ test "a book can be held before its first phrase" {
 
 test "the end of the book waits for c" {
   with_server(:textbook, () => {
-    (line, more): (Str, List<Int>) = each(("c", []), ("b c", [28, 29]))
+    (line, more): (Str, List<Size>) = each(("c", []), ("b c", [28, 29]))
     listener = start_listener()
     type_during(listener, 29, "h")
     expect_held(listener, 10s, numbers(0, 30))

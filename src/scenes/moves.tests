@@ -1,11 +1,12 @@
 // Finding the way about a book: the moves, `w` and `--page`.
 import server/scenarios { HostProcess, heal_network, host, partition, send_sigterm, wait }
 import ../commands
+import ../fixtures { numbers }
 import ../moves { Position }
 import ../wire { Finding, Opened, Question, Request }
 import ./helpers {
-  ann, ben, edition, expect_run, first_report, leaflet, numbers, open, phrases_begun, resumes_at,
-  route, send, serve_book, sounds_played, start_listener, type_during, wait_for_phrase, with_server,
+  ann, ben, edition, expect_run, first_report, leaflet, open, phrases_begun, resumes_at, route,
+  send, serve_book, sounds_played, start_listener, type_during, wait_for_phrase, with_server,
   without_server,
 }
 
@@ -108,7 +109,7 @@ test "after a restart, commands follow the new headings and pages" {
 
 test "the book doesn't end while a move is waiting" {
   with_server(:textbook, () => {
-    (line, more, messages): (Str, List<Int>, Str) =
+    (line, more, messages): (Str, List<Size>, Str) =
       each(("b", [28, 29], ""), ("g13", [], "no such page\n"))
     listener = start_listener("--page 15")
     wait_for_phrase(listener, 28)
