@@ -1,61 +1,18 @@
 // These tests judge what the student hears against the recording itself.
 import sim
-import system { FakeDisk }
 import tasks
-import server/saved_state
 import ./book { Book, Level }
-import ./bookmarks { Bookmarks, database }
+import ./bookmarks
 import ./fixtures { numbers, recording }
-import ./sessions { Sessions }
-import ./simulated_link { Lesson, Quality, crash_server, restart_server }
 import ./wire
-
-with Env = simulated_link.students(),
-  Fs, Disk, FileInfo, FileControl = FakeDisk.new(),
-  saved_state.Store = database.open(),
-  Sessions = sessions.new(),
-  Bookmarks = bookmarks.load()
-
-const natural = 4_000
-
-// The phrases last from half a second to three seconds.
-fn phrase_sizes(count: Size) -> List<Size> {
-  List.filled_by(count, number => 4_000 + number * 7_919 % 20_000)
+import ./lessons/helpers {
+  Count, Jitter, Percent, Speed, Ticks, expect_heard, natural, phrase_sizes, start_of, steady_book,
+  varied_book,
 }
+import ./lessons/simulated_link { Lesson, Quality, crash_server, restart_server }
+import ./requests
 
-fn start_of(phrase: Size) -> Size { phrase_sizes(phrase).sum() + phrase * natural }
-
-// Every tenth phrase is a heading.
-fn book_of(sizes: [Size]) -> Book {
-  var book = Book.new(recording(sizes, natural))
-  for phrase in 0..sizes.size by 10 { book.add_heading(sizes[..phrase].sum() + phrase * natural) }
-
-  book
-}
-
-fn varied_book(count: Size) -> Book { book_of(phrase_sizes(count)) }
-
-fn steady_book(count: Size) -> Book { book_of(List.filled(count, Size(2 * second))) }
-
-// Expects just these phrases to have been heard, each whole and unchanged, with pauses that keep
-// their minimum. Returns the pauses. A fixture's samples are above 0 just in its phrases.
-fn expect_heard(lesson: Lesson, phrases: [Size]) -> List<Int> {
-  spoken =
-    lesson.book.samples.split_where(sample => sample <= 0).filter(part => not part.is_empty())
-  var rest = lesson.heard[..], pauses = List<Int>()
-  for phrase in phrases {
-    pause = rest.find_where(sample => sample != 0) else panic("a phrase was never heard")
-    speech = spoken[phrase]
-    is_unchanged = rest[pause..].first_items(speech.size) == speech
-    expect is_unchanged
-    pauses.push(pause)
-    rest = rest[pause + speech.size..]
-  }
-
-  expect rest.all(sample => sample == 0)
-  expect pauses[1..].all(pause => pause >= natural / 2)
-  pauses[1..]
-}
+with requests
 
 test "on a good connection, every pause is the narrator's own" {
   var lesson = Lesson.new(varied_book(30), Quality { delay: each(0, 1) })
@@ -212,10 +169,6 @@ test "a link that's long, lossy and narrow at once still gets through" {
   _ = expect_heard(lesson, numbers(0, 6))
 }
 
-type Percent = Int where 0 <= it <= 70
-type Ticks = Int where 0 <= it <= 40
-type Speed = Int where 300 <= it <= 10_000
-
 test "however bad the link, every phrase is heard whole, unchanged and in order" (
   loss: Percent,
   repeats: Percent,
@@ -235,7 +188,6 @@ test "however bad the link, every phrase is heard whole, unchanged and in order"
 // ## Keeping up with the narrator
 
 type Delay = Int where 0 <= it <= 20
-type Jitter = Int where 0 <= it <= 3
 type AmpleSpeed = Int where 2_500 <= it <= 10_000
 
 test "however a link's delay changes, the student keeps up if it has speed to spare" (
@@ -525,8 +477,6 @@ fn Student.move_by_headings(edit self, edit lesson: Lesson, count: Int) {
   }
 }
 
-type Count = i32 where -3 <= it <= 3
-
 type Action =
   | wait
   | by_headings(Count)
@@ -772,10 +722,6 @@ test "a hold keeps the place through an hour's outage, a restart and a new addre
 }
 
 // ## Two devices
-
-fn Lesson.bookmark(self) -> Size? {
-  @book.phrase_at((try bookmarks.find(("ann", "biology"))).sample)
-}
 
 test "a held listener whose port changes leaves another device's bookmark alone" {
   var held = Lesson.new(fixtures.textbook())

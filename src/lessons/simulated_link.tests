@@ -1,25 +1,18 @@
 // A listener and the server's real handling of requests, joined by a poor connection. Times here
-// are in ticks. A test that uses this provides the server's ports, as listener.tests does.
+// are in ticks. A test that uses this says `with requests`.
 import addr
 import random { Rng }
 import shared_state
-import system { FakeEnv }
 import tasks
 import server/config
-import ./book { Book }
-import ./bookmarks { Bookmarks, Places }
-import ./commands
-import ./listener { Listener }
-import ./requests { Library }
-import ./sessions { Sessions }
-import ./sound { Sample }
-import ./wire { Open }
-
-const token = "token-of-ann-0123456789"
-
-pub fn students() -> FakeEnv {
-  FakeEnv { vars: Map.of_pairs([("STUDENTS", "ann:{token}")]) }
-}
+import ../book { Book }
+import ../bookmarks { Bookmarks, Places }
+import ../commands
+import ../listener { Listener }
+import ../requests { Library, anns_token }
+import ../sessions { Sessions }
+import ../sound { Sample }
+import ../wire { Open }
 
 pub data Quality {
   loss: Int = 0,     // percent
@@ -82,7 +75,9 @@ pub fn Lesson.new(take book: Book, quality: Quality = Quality {}, seed: u32 = 0)
   }
 }
 
-fn new_listener() -> Listener { Listener.new(Open { nonce: 0, token, book: "biology" }) }
+fn new_listener() -> Listener {
+  Listener.new(Open { nonce: 0, token: anns_token, book: "biology" })
+}
 
 // The server saves its bookmarks as it stops, and forgets everything else.
 pub fn restart_server() {
@@ -151,6 +146,10 @@ pub fn Lesson.change_address(edit self) { @port += 1 }
 // Every request that's still on its way reaches the server, before any that's sent from now on.
 pub fn Lesson.release_late_requests(edit self) {
   for edit entry in @up.in_flight { entry.0 = @now }
+}
+
+pub fn Lesson.bookmark(self) -> Size? {
+  @book.phrase_at((try bookmarks.find(("ann", "biology"))).sample)
 }
 
 // How long a reply would now wait in the link's queue.
