@@ -1,14 +1,12 @@
-// These tests judge what the student hears against the recording itself.
-import sim
+// Where a student resumes after a poor link, and with two devices.
 import tasks
-import ./book { Book }
-import ./bookmarks
-import ./fixtures { numbers }
-import ./wire
-import ./lessons/helpers { Count, Jitter, Percent, Ticks, expect_heard, varied_book }
-import ./lessons/model { Action, Student, book_in_sections, follow }
-import ./lessons/simulated_link { Lesson, Quality, crash_server, restart_server }
-import ./requests
+import ../bookmarks
+import ../fixtures { numbers }
+import ../listener { tick_size }
+import ./helpers { Count, Jitter, Percent, expect_heard, varied_book }
+import ./model { Action, book_in_sections, follow }
+import ./simulated_link { Lesson, Quality, crash_server, restart_server }
+import ../requests
 
 with requests
 
@@ -43,8 +41,6 @@ test "a late report from a student's old address doesn't move their place back" 
   expect lesson.listener.last_phrase == 5
 }
 
-// ## Any commands, quits and faults, against a model of what the student should hear
-
 test "whatever follows a long delay, its late requests don't change where a student resumes" {
   long_delay = Action.long_delay(each(false, true))
   next = each(Action.wait, :by_headings(1), :by_headings(-1), :long_delay(true), :restart_server)
@@ -75,6 +71,8 @@ test "a held listener whose port changes leaves another device's bookmark alone"
   held.quit_and_resume()
   expect held.bookmark() == resumed
 }
+
+type Device = Int where 0 <= it <= 1
 
 type Devices {
   lessons: List<Lesson>,
@@ -108,8 +106,6 @@ fn Devices.quit(edit self, device: Device, quality: Quality) {
   @lessons[device].enter("h")
   bookmarks.save()
 }
-
-type Device = Int where 0 <= it <= 1
 
 type Event =
   | listen(u8)
@@ -168,59 +164,4 @@ test "whatever befalls two devices, the bookmark is the last phrase that began o
   for device in [first_to_quit, 1 - first_to_quit] { devices.quit(device, quality) }
 
   expect devices.lessons[0].bookmark() == devices.begun.last()
-}
-
-// ## Any change to the recording
-
-// Each is made at one sample, which may be in a phrase or a pause.
-type Edit = alter | remove | repeat | cut_off
-
-fn edited(take samples: List<Sample>, change: Edit, at: Size) -> List<Sample> {
-  match change {
-    :alter => samples[at] += 1
-    :remove => _ = samples.remove(at)
-    :repeat => samples.insert(at, samples[at])
-    :cut_off => samples.truncate(max(at, 1_000))  // A book needs some speech.
-  }
-
-  samples
-}
-
-type Moves = List<(Count, Ticks)> where it.size <= 3
-
-test "however and whenever a recording changes, none of it is heard and the bookmark stays" (
-  change: Edit,
-  ticks_before: u8,
-  moves: Moves,
-  loss: Percent,
-  repeats: Percent,
-  delay: Ticks,
-  jitter: Ticks,
-  seed: u32,
-) {
-  set_time_limit(120s)
-  var lesson = Lesson.new(book_in_sections(), Quality { loss, repeats, delay, jitter }, seed)
-  var student = Student.new()
-  while student.next == 0 { student.listen(edit lesson, 1) }
-
-  student.listen(edit lesson, ticks_before)
-  at = Sim.below(lesson.book.samples.size)
-  lesson.replace_book(Book.new(edited(lesson.book.samples, change, at)))
-  bookmark = bookmarks.find(("ann", "biology"))
-
-  var ending = ""
-  {
-    for (count, ticks) in moves {
-      student.move_by_headings(edit lesson, count)
-      student.listen(edit lesson, ticks)
-    }
-
-    student.listen(edit lesson, 6_000)
-  } catch wire.Refusal(reason) {
-    ending = reason.message
-  }
-
-  expect bookmarks.find(("ann", "biology")) == bookmark
-  expect ending.contains("the recording has changed")
-  expect student.unheard.is_empty() and lesson.listener.is_dry()
 }
