@@ -21,7 +21,7 @@ server = start_server()
 _, writer = full_pipe()
 listener = Listener(stderr=writer)
 listener.wait_for_phrase(3)
-listener.process.stdin.write(b"x\n")
+listener.enter(b"x")
 listener.wait_for_phrase(6)
 listener.process.terminate()
 assert listener.wait_for_exit(5) == -signal.SIGTERM
@@ -32,9 +32,9 @@ reader, writer = full_pipe()
 listener = Listener(stderr=writer)
 os.close(writer)
 listener.wait_for_phrase(0)
-listener.process.stdin.write(b"w" + b"r" * 150_000 + b"\n")
+listener.enter(b"w" + b"r" * 150_000)
 listener.wait_for_phrase(1)
-listener.process.stdin.write(b"q\n")
+listener.enter(b"q")
 time.sleep(1)
 with open(reader, "rb") as pipe:
     first, *rest = pipe.read().lstrip(b"\0").splitlines()

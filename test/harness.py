@@ -54,6 +54,13 @@ def write_book(phrase_count, phrase_size=16_000, headings=""):
         file.write(headings)
 
 
+def narrate(script):
+    with open("script", "w") as file:
+        file.write(script)
+
+    subprocess.check_call([PROGRAM, "narrate", "cells", "--script", "script", "--into", "books"])
+
+
 def start_server():
     server = start(
         [PROGRAM, "serve", "--listen", f"127.0.0.1:{PORT}", "--books", "books"],
@@ -79,9 +86,9 @@ def resumes_at(token):
         return struct.unpack_from(">I", line.recv(1_200), 29)[0]
 
 
-def start_listener(stdin=PIPE, stderr=PIPE):
+def start_listener(options=("--from-start",), stdin=PIPE, stderr=PIPE):
     return start(
-        [PROGRAM, "listen", "cells", "--server", f"127.0.0.1:{PORT}", "--from-start"],
+        [PROGRAM, "listen", "cells", "--server", f"127.0.0.1:{PORT}", *options],
         env=dict(os.environ, TOKEN=ANN),
         stdin=stdin,
         stdout=PIPE,
@@ -90,23 +97,22 @@ def start_listener(stdin=PIPE, stderr=PIPE):
 
 
 class Listener:
-    """Ann's listener, and a player that reads its sound while `is_playing` is set."""
+    """Ann's listener, and a player that reads its sound as it comes."""
 
-    def __init__(self, **streams):
-        self.process = start_listener(**streams)
-        self.phrases = []  # each that has begun
+    def __init__(self, **arguments):
+        self.process = start_listener(**arguments)
+        self.speech = []  # every sample but the silent ones
+        self.phrases = []  # each that has begun, if write_book made the book
         self.sizes = []  # how many samples of each have come
         self.pauses = []  # the silent samples before each
         self.longest_gap = 0  # between two writes, in seconds
-        self.is_playing = threading.Event()
-        self.is_playing.set()
         self.player = threading.Thread(target=self.play, daemon=True)
         self.player.start()
 
     def play(self):
         self.process.stdout.read(44)
         silence, read_at = 1, time.monotonic()
-        while self.is_playing.wait() and (sound := self.process.stdout.read(1 << 16)):
+        while sound := self.process.stdout.read(1 << 16):
             self.longest_gap = max(self.longest_gap, time.monotonic() - read_at)
             read_at = time.monotonic()
             for sample in array.array("h", sound):
@@ -115,8 +121,12 @@ class Listener:
                     self.sizes.append(0)
                     self.phrases.append(sample - 1_000)
                 if sample:
+                    self.speech.append(sample)
                     self.sizes[-1] += 1
                 silence = 0 if sample else silence + 1
+
+    def enter(self, line):
+        self.process.stdin.write(line + b"\n")
 
     def wait_for_phrase(self, phrase):
         wait_until(lambda: self.phrases[-1:] == [phrase])
@@ -125,3 +135,7 @@ class Listener:
         status = self.process.wait(seconds)
         self.player.join()
         return status
+
+    def messages(self):
+        """Returns the lines that it printed, once it has ended."""
+        return self.process.stderr.read().decode().splitlines()

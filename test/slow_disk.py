@@ -49,7 +49,7 @@ while time.monotonic() < recovery:
 
 disk.terminate()
 disk.wait()
-assert listener.wait_for_exit(3 * phrase_count) == 0 and listener.process.stderr.read() == b""
+assert listener.wait_for_exit(3 * phrase_count) == 0 and listener.messages() == []
 assert listener.phrases == list(range(phrase_count)) and set(listener.sizes) == {16_000}
 assert set(listener.pauses[1:]) == {4_000}
 
