@@ -86,12 +86,12 @@ def resumes_at(token):
         return struct.unpack_from(">I", line.recv(1_200), 29)[0]
 
 
-def start_listener(options=("--from-start",), stdin=PIPE, stderr=PIPE):
+def start_listener(options=("--from-start",), stdin=PIPE, stdout=PIPE, stderr=PIPE):
     return start(
         [PROGRAM, "listen", "cells", "--server", f"127.0.0.1:{PORT}", *options],
         env=dict(os.environ, TOKEN=ANN),
         stdin=stdin,
-        stdout=PIPE,
+        stdout=stdout,
         stderr=stderr,
     )
 

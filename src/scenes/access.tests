@@ -1,6 +1,6 @@
 // Who may open a book, and whose each stream is.
 import tasks
-import server/scenarios
+import server/scenarios { start_command }
 import ../wire { Open, Opened, Place, Request }
 import ./helpers { ann, ben, first_report, open, send, with_server }
 
@@ -40,6 +40,18 @@ test "a stranger is refused, and can't keep guessing" {
     for _ in 0..32 { _ = send("phone", guess) }
 
     expect send("phone", guess) == [:refused(7, :try_later)]
+  })
+}
+
+test "a listener says what's wrong with its token" {
+  with_server(:textbook, () => {
+    (setting, exit_code, message): (Text, Int, Str) = each(
+      ("", 2, "set TOKEN to the student's token\n"),
+      ("TOKEN={"a".repeat(256)}", 2, "TOKEN is too long\n"),
+      ("TOKEN={"a".repeat(255)}", 1, "the server doesn't know that token\n"),
+    )
+    listener = start_command("{setting} listen --server 127.0.0.1:8090 biology")
+    expect listener.wait_for_exit(1s) == exit_code and listener.stderr() == message
   })
 }
 

@@ -220,6 +220,36 @@ test "the latest phrase is the bookmark, whatever the clocks say and however lon
   })
 }
 
+test "only a later date moves the bookmark, and a report with none is dated by the server" {
+  with_server(:textbook, () => {
+    opened = open("phone", ann, :phrase(30))
+    end = opened.first_packet
+    steps: List<(wire.Number, wire.Time?, Int)> = [
+      (7, 5_000, 7),
+      (9, 5_000, 7),
+      (9, 4_999, 7),
+      (2, 5_001, 2),
+      (11, none, 11),
+      (4, 5_002, 11),
+    ]
+    for at, (playing, began, bookmark) in steps {
+      report = Report {
+        serial: at + 1,
+        acknowledged: end,
+        wanted: end,
+        permitted: 30,
+        playing,
+        began,
+      }
+
+      // A status with a time is a `d`, and one without is an `s`.
+      expect send("phone", :report(opened.stream, report)) is [:status(_, status)]
+        and (status.time is none) == (began is none)
+      expect resumes_at(ann) == bookmark
+    }
+  })
+}
+
 test "no date that a faulty listener gives can freeze the bookmark" {
   with_server(:leaflet, () => {
     began: wire.Time = each(0, 1 << 56, (1 << 56) + 1, 0xffff_ffff_ffff_ffff)

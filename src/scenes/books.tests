@@ -1,7 +1,13 @@
 // The operator's side: loading books, and making them up.
-import server/scenarios { run_command, set_disk_fault, start, wait, write_file }
+import file_details
+import server/scenarios { main_host, run_command, set_disk_fault, start, wait, write_file }
 import ../fixtures { numbers }
-import ./helpers { ann, edition, open, route, shelve, start_listener, without_server, write_book }
+import ../sound
+import ../wav
+import ../wire { Open }
+import ./helpers {
+  ann, edition, open, route, send, shelve, start_listener, without_server, write_book,
+}
 
 with scenarios
 
@@ -29,6 +35,33 @@ test "the server won't start with a page that's out of range or out of order" {
     result = run_command("serve --listen 127.0.0.1:8090 --books books")
     expect result.exit_code == 1
     expect result.stderr.contains("can't use the book biology: {reason}")
+  })
+}
+
+test "files that don't end in .wav, and a broken link to headings, are passed over" {
+  without_server(() => {
+    write_file("books/biology.wav", wav.encode(edition(numbers(0, 30))))
+    for name in ["chemistry.WAV", "biology.wav.draft"] { write_file("books/{name}", "not sound") }
+
+    main_host()
+      .run_function(() => file_details.make_symlink("missing", "books/biology.headings"))
+    start([])
+    expect send("phone", :open(Open { nonce: 7, token: ann, book: "chemistry" }))
+      == [:refused(7, :no_such_book)]
+    stream = open("phone", ann).stream
+    expect send("phone", :question(stream, :whereabouts(2)))
+      == [:finding(stream, :whereabouts(2, "no page: no heading"))]
+  })
+}
+
+test "sound beyond the length in a WAV header is left out" {
+  without_server(() => {
+    write_file(
+      "books/biology.wav",
+      wav.header(400_000 / 2) + sound.to_bytes(edition(numbers(0, 30))),
+    )
+    start([])
+    expect open("phone", ann).phrase_count == 10
   })
 }
 

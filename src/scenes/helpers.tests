@@ -77,7 +77,7 @@ pub fn serve_book(samples: List<Sample>, headings: Str = fixtures.textbook_headi
   start([])
 }
 
-// ## Requests made by hand, about the leaflet
+// ## Requests made by hand
 
 // Sends a datagram from the named device, and returns all that comes back.
 pub fn send_bytes(device: Str, bytes: [u8]) -> List<Reply> {
@@ -109,7 +109,7 @@ pub fn route(from: Size, moves: wire.Moves) -> List<wire.Number?> {
   destinations
 }
 
-// The first report of a stream, which asks for its first phrase.
+// The first report of a stream, which asks for a phrase of the leaflet.
 pub fn first_report(opened: Opened) -> Request {
   first = opened.first_packet
   :report(opened.stream, Report {
@@ -120,7 +120,7 @@ pub fn first_report(opened: Opened) -> Request {
   })
 }
 
-// Fetches a phrase, and says that it has begun to play.
+// Fetches a phrase of the leaflet, and says that it has begun to play.
 pub fn hear(device: Str, token: Str, phrase: Size) {
   opened = open(device, token, :phrase(phrase), nonce: u64(100 + phrase))
   _ = send(device, first_report(opened))

@@ -185,6 +185,15 @@ test "w takes its turn among the moves" {
   })
 }
 
+test "w escapes a title's control characters and direction marks, but not its tabs" {
+  without_server(() => {
+    serve_book(edition(numbers(0, 30)), "500 A\tB\u{1b}[2JC\u{200f}D\n")
+    listener = start_listener()
+    type_during(listener, 0, "w")
+    expect_run(listener, numbers(0, 30), "no page: A\t" + `B\x1b[2JC\xe2\x80\x8fD` + "\n")
+  })
+}
+
 // ## Which phrase a command counts from
 
 // Returns this long before the first sample of phrase 5 would be written.

@@ -1,9 +1,10 @@
 // However a listener is stopped, it ends the sound and tries to leave the bookmark.
 import server/scenarios { HostProcess, heal_network, host, partition, send_sigterm, start, wait }
+import ../fixtures { numbers }
 import ../sound
 import ./helpers {
-  Book, Stop, ann, missed_message, next_run_begins_with, resumes_at, sounds_played, start_listener,
-  stop, type_during, wait_for_phrase, with_server,
+  Book, Stop, ann, missed_message, next_run_begins_with, phrases_begun, resumes_at, sounds_played,
+  start_listener, stop, type_during, wait_for_phrase, with_server,
 }
 
 with scenarios
@@ -68,6 +69,15 @@ test "the commands before a stop are answered, but don't move the bookmark" {
     expect listener.stderr()
       == "page 15: Cells, The nucleus\nno such page\nno page: no heading\n{way.message}"
     expect next_run_begins_with() == 3
+  })
+}
+
+test "the commands after a q are ignored" {
+  with_server(:textbook, () => {
+    listener = start_listener()
+    type_during(listener, 3, "w q g14 w g13")
+    expect listener.wait_for_exit(1s) == 0 and listener.stderr() == "page 11: Cells\n"
+    expect phrases_begun(listener) == numbers(0, 4) and next_run_begins_with() == 3
   })
 }
 
