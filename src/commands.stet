@@ -1,5 +1,6 @@
-// The lines that a student types.
+// The lines that a student types, and what each has the listener do.
 import ./book { Level }
+import ./listener { Listener }
 import ./moves { BackCount, Move }
 import ./wire { Number }
 
@@ -24,6 +25,21 @@ pub fn parse(line: [u8]) -> List<Command>? {
   }
 
   commands
+}
+
+// Returns false at a `q`, and ignores the commands after it.
+pub fn obey(edit listener: Listener, commands: [Command]) -> Bool {
+  for command in commands {
+    match command {
+      :move(move) => listener.move(move)
+      :where_am_i => listener.ask_where()
+      :hold => listener.hold()
+      :go_on => listener.go_on()
+      :quit => return false
+    }
+  }
+
+  true
 }
 
 table alone(letter: u8) -> Command? {

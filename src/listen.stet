@@ -23,9 +23,8 @@ const tick: Duration = Duration.from_ms(tick_size / sound.millisecond)
 // Sound is written this far ahead of the clock, so that whatever plays it never runs short.
 const lead = 300ms
 
-// How long to wait for a silent server, and for it to take the last bookmark. These are counted in
-// ticks and not by the clock, since the server isn't asked while we're suspended or held up.
-const patience = 2m
+// How long to wait for the server to take the last bookmark. This is counted in ticks and not by
+// the clock, since the server isn't asked while we're suspended or held up.
 const parting_patience = 3s
 
 // A signal ends the listener after this long, whatever it's waiting for.
@@ -128,21 +127,21 @@ fn play(edit listener: Listener, socket: net.Socket) -> Ending {
   // The length isn't known yet, so the header gives the largest, as a stream's usually does.
   io.write_stdout(wav.header(sound.max_recording_size)) catch e { return ending_for(e) }
 
-  var unanswered = 0s, due = Clock.monotonic() - lead, is_written = true
-  while obey_keys(edit listener, edit unanswered) and not listener.is_finished() {
+  var due = Clock.monotonic() - lead, is_written = true
+  while obey_keys(edit listener) and not listener.is_finished() {
     if is_written {
       // If the output was held up, go on from now instead of racing to make up the time.
       due = max(due + tick, Clock.monotonic() - lead)
-      unanswered = if exchange(edit listener, socket, due) { 0s } else { unanswered + tick }
+      exchange(edit listener, socket, due)
 
       // A phrase could begin in this tick, so any keys that have come go first.
       _ = tasks.sleep(reading_time)
-      if not obey_keys(edit listener, edit unanswered) { break }
+      if not obey_keys(edit listener) { break }
     }
 
     if listener.is_dry() and not listener.is_held {
       if listener.has_recording_changed { fail wire.Refusal.recording_changed }
-      if unanswered > patience { return :unanswered }
+      if listener.is_out_of_patience() { return :unanswered }
     }
 
     if tasks.is_canceled() { break }
@@ -185,9 +184,9 @@ fn ending_for(take e: io.Error) -> Ending {
   if e.reason is :canceled { :stopped } else { :output_failed(e) }
 }
 
-// Sends a tick's requests, takes the replies that have come by the deadline, and prints what they
-// tell the student. Returns whether any came.
-fn exchange(edit listener: Listener, socket: net.Socket, deadline: MonotonicTime) -> Bool {
+// Sends a tick's requests, takes the replies that have come by the deadline, and queues the
+// messages that they bring for printing.
+fn exchange(edit listener: Listener, socket: net.Socket, deadline: MonotonicTime) {
   if listener.next_question() is some(question) { _ = Udp.write(socket, question.encode()) }
   _ = Udp.write(socket, listener.next_request().encode())  // If it's lost, the next one will do.
   _ = tasks.sleep(deadline - Clock.monotonic())
@@ -201,9 +200,8 @@ fn exchange(edit listener: Listener, socket: net.Socket, deadline: MonotonicTime
     has_heard = true
   }
 
+  listener.note_tick(has_heard)
   for line in listener.take_lines() { messages.say(system.unquoted_line(line)) }
-
-  has_heard
 }
 
 fn leave_bookmark_or_warn(edit listener: Listener, socket: net.Socket) {
@@ -226,7 +224,7 @@ fn leave_bookmark(edit listener: Listener, socket: net.Socket) -> Bool {
   var waited = 0s
   while waited < parting_patience
       and not (listener.is_bookmarked() and listener.navigator.has_said_all()) {
-    _ = exchange(edit listener, socket, Clock.monotonic() + tick)
+    exchange(edit listener, socket, Clock.monotonic() + tick)
     waited += tick
   }
 
@@ -234,20 +232,9 @@ fn leave_bookmark(edit listener: Listener, socket: net.Socket) -> Bool {
 }
 
 // Obeys the lines that have been read. Returns false if the student has quit.
-fn obey_keys(edit listener: Listener, edit unanswered: Duration) -> Bool {
+fn obey_keys(edit listener: Listener) -> Bool {
   for line in queue.drain(keyboard) {
-    for command in line {
-      match command {
-        :move(move) => listener.move(move)
-        :where_am_i => listener.ask_where()
-        :hold => listener.hold()
-        :go_on => {
-          if listener.is_held { unanswered = 0s }  // The server gets its full time again.
-          listener.go_on()
-        }
-        :quit => return false
-      }
-    }
+    if not commands.obey(edit listener, line) { return false }
   }
 
   true

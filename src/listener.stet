@@ -20,6 +20,10 @@ const full_buffer = 30 * second
 // The answer to this many is about as small as a status.
 const few_moves = 8
 
+// How many ticks to wait for a silent server. It doesn't go by the clock, since the server isn't
+// asked while the listener is suspended or its output is held up.
+const patience = 120 * second / tick_size
+
 pub type Listener {
   open: Open,
   open_count: Size = 0,                     // how many times it has been sent
@@ -35,6 +39,7 @@ pub type Listener {
   asked_in: Size = 0,                  // this stream's last report that followed a large question
   pub readonly is_held: Bool = false,  // by the student
   has_quit: Bool = false,
+  unanswered: Size = 0,  // the ticks since the server was last heard, or a hold ended
 
   // The server has said so, and hasn't opened a stream of the old one since.
   pub readonly has_recording_changed: Bool = false,
@@ -143,6 +148,15 @@ pub fn Listener.note_time(edit self, now: MonotonicTime) {
   @clock.advance(now)
 }
 
+// Call this once in each tick, with whether any reply came in it.
+pub fn Listener.note_tick(edit self, has_heard: Bool) {
+  claim identical(self, Listener { ..old self, unanswered: @unanswered })
+
+  @unanswered = if has_heard { 0 } else { @unanswered + 1 }
+}
+
+pub fn Listener.is_out_of_patience(self) -> Bool { @unanswered > patience }
+
 pub fn Listener.move(edit self, move: Move) {
   claim @player == old @player
   claim Navigator.move.calls.size == 1 and any Navigator.move(_, given) returned _ { given == move }
@@ -170,9 +184,12 @@ pub fn Listener.hold(edit self) {
   @is_held = true
 }
 
+// If this ends a hold, a silent server gets its full time again.
 pub fn Listener.go_on(edit self) {
-  claim identical(self, Listener { ..old self, is_held: false })
+  claim identical(self, Listener { ..old self, is_held: false, unanswered: @unanswered })
+  claim @unanswered == if old @is_held { 0 } else { old @unanswered }
 
+  if @is_held { @unanswered = 0 }
   @is_held = false
 }
 

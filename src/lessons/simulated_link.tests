@@ -127,17 +127,9 @@ pub fn Lesson.on_second_device(self) -> Lesson {
   }
 }
 
-// The student types this line.
+// The student types this line, which has no `q`.
 pub fn Lesson.enter(edit self, line: Str) {
-  for command in commands.parse(line) else panic("the line was mistyped") {
-    match command {
-      :move(move) => @listener.move(move)
-      :where_am_i => @listener.ask_where()
-      :hold => @listener.hold()
-      :go_on => @listener.go_on()
-      :quit => @listener.quit()
-    }
-  }
+  expect commands.obey(edit @listener, commands.parse(line) else panic("the line was mistyped"))
 }
 
 // The listener moves to another network, without knowing it.

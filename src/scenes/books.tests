@@ -43,8 +43,7 @@ test "files that don't end in .wav, and a broken link to headings, are passed ov
     write_file("books/biology.wav", wav.encode(edition(numbers(0, 30))))
     for name in ["chemistry.WAV", "biology.wav.draft"] { write_file("books/{name}", "not sound") }
 
-    main_host()
-      .run_function(() => file_details.make_symlink("missing", "books/biology.headings"))
+    main_host().run_function(() => file_details.make_symlink("missing", "books/biology.headings"))
     start([])
     expect send("phone", :open(Open { nonce: 7, token: ann, book: "chemistry" }))
       == [:refused(7, :no_such_book)]
