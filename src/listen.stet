@@ -127,31 +127,41 @@ fn play(edit listener: Listener, socket: net.Socket) -> Ending {
   // The length isn't known yet, so the header gives the largest, as a stream's usually does.
   io.write_stdout(wav.header(sound.max_recording_size)) catch e { return ending_for(e) }
 
-  var due = Clock.monotonic() - lead, is_written = true
+  // Keys that came during the last write count now, so that a move can keep the book from ending.
+  var due = Clock.monotonic() - lead
   while obey_keys(edit listener) and not listener.is_finished() {
-    if is_written {
-      // If the output was held up, go on from now instead of racing to make up the time.
-      due = max(due + tick, Clock.monotonic() - lead)
-      exchange(edit listener, socket, due)
+    // If the output was held up, go on from now instead of racing to make up the time.
+    due = max(due + tick, Clock.monotonic() - lead)
+    exchange(edit listener, socket, due)
+    if play_tick(edit listener) is some(ending) { return ending }
+  }
 
-      // A phrase could begin in this tick, so any keys that have come go first.
-      _ = tasks.sleep(reading_time)
-      if not obey_keys(edit listener) { break }
-    }
+  :stopped
+}
 
+// Writes one tick's sound, or else says why the sound has ended.
+//
+// A command always comes before a phrase. Nothing waits between obeying the keys and starting to
+// write, and if a phrase's start has to wait for the player, new keys call that write off. They're
+// then obeyed, and the tick's sound is worked out again.
+fn play_tick(edit listener: Listener) -> Ending? {
+  _ = tasks.sleep(reading_time)
+  loop {
+    if not obey_keys(edit listener) { return :stopped }
     if listener.is_dry() and not listener.is_held {
       if listener.has_recording_changed { fail wire.Refusal.recording_changed }
       if listener.is_out_of_patience() { return :unanswered }
     }
 
-    if tasks.is_canceled() { break }
+    if tasks.is_canceled() { return :stopped }
     is_written = write_tick(listener) catch e { return ending_for(e) }
 
-    listener.note_time(Clock.monotonic())
-    if is_written { _ = listener.play_tick() }
+    if is_written { break }
   }
 
-  :stopped
+  listener.note_time(Clock.monotonic())
+  _ = listener.play_tick()
+  none
 }
 
 // Returns false, with nothing written, if a phrase's start was still waiting for the player when
