@@ -40,12 +40,12 @@ fn book_with_headings() -> Book {
   book
 }
 
-test "a skip forward stops at the last heading" {
+test "a move forward stops at the last heading" {
   book = book_with_headings()
   expect List.filled_by(10, from => book.next_heading(from, 6)) == [2, 2, 5, 5, 5, 7, 7, 7, 8, 9]
 }
 
-test "a skip back stops at the start of the book" {
+test "a move back stops at the start of the book" {
   book = book_with_headings()
   expect List.filled_by(10, from => book.previous_heading(from, 6))
     == [0, 0, 0, 2, 2, 2, 5, 5, 7, 7]

@@ -31,7 +31,7 @@ pub type Listener {
   link_limit: Size? = none,                 // the last stream's, which the next begins with
   pub readonly player: Player = Player.new(),
   earlier_overrun: Size = 0,               // the part of the player's that came before this stream
-  pub readonly last_phrase: Size? = none,  // the latest to begin, even if a skip has come since
+  pub readonly last_phrase: Size? = none,  // the latest to begin, even if a move has come since
   began: Time = 0,                         // when that was
   clock: ServerClock = ServerClock.new(),
   moved_after: Size = 0,  // this stream's last report that didn't name that phrase
@@ -120,7 +120,7 @@ pub spec fn Listener.is_true_to(self, book: Book) -> Bool {
     and if @receiver is some(receiver) { receiver.is_true_to(book) } else { true }
 }
 
-// Since the latest skip, no phrase has been left out or repeated: the one that's playing, those in
+// Since the latest move, no phrase has been left out or repeated: the one that's playing, those in
 // the queue and the next to be fetched follow one another.
 pub spec fn Listener.is_in_order(self) -> Bool {
   next = @next_to_fetch() else return @player.playing is none and @player.queue.is_empty()
@@ -204,7 +204,7 @@ pub fn Listener.quit(edit self) {
   @has_quit = true
   @is_held = false
   if @player.playing is none and @last_phrase is some(phrase) {
-    @player.skip()
+    @player.drop_queue()
     @reopen(:phrase(phrase + 1))
   }
 }
@@ -237,7 +237,7 @@ pub fn Listener.peek_tick(self) -> List<Sample> {
   claim result.size == tick_size
   claim every at, sample in result { sample == (@upcoming().get(at) else 0) }
 
-  if @may_begin() { @player.peek(tick_size) } else { @player.peek_held(tick_size) }
+  if @may_begin() { @player.peek(tick_size) } else { @player.peek_without_queue(tick_size) }
 }
 
 pub fn Listener.play_tick(edit self) -> List<Sample> {
@@ -266,7 +266,9 @@ pub fn Listener.play_tick(edit self) -> List<Sample> {
 
   claim if not @is_held { @player.chosen <= old @player.chosen }
 
-  if not @may_begin() { return @player.play_held(tick_size, is_chosen: @is_held) }
+  if not @may_begin() {
+    return @player.play_without_queue(tick_size, is_chosen: @is_held)
+  }
 
   before = @player.playing
   samples = @player.play(tick_size)
@@ -370,7 +372,7 @@ pub fn Listener.next_request(edit self) -> Request {
   }
 
   if not @has_quit and @navigator.take_destination() is some(destination) {
-    @player.skip()
+    @player.drop_queue()
     @reopen(:phrase(destination))
   }
 
@@ -386,7 +388,7 @@ pub fn Listener.next_request(edit self) -> Request {
     ..receiver.next_report(has_room),
     buffered,
     overrun: @player.overrun - @earlier_overrun,
-    // After a skip back, the server wouldn't believe a phrase that's beyond the new stream's.
+    // After a move back, the server wouldn't believe a phrase that's beyond the new stream's.
     playing: if @last_phrase is some(phrase) and phrase < receiver.permitted {
       phrase
     } else {

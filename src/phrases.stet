@@ -10,7 +10,7 @@ const margin = 40 * millisecond
 // A shorter gap than this, between the margins, may be inside a word.
 pub const shortest_pause = 120 * millisecond
 
-// Even the first phrase needs a pause, since a student can skip to it from another.
+// Even the first phrase needs a pause, since a student can move to it from another.
 const opening_pause = 500 * millisecond
 
 pub type Pause = Size where it >= shortest_pause

@@ -10,7 +10,7 @@ pub type Player {
   pub readonly position: Size = 0,         // how much of that has been played
   pub readonly silence: Size = 0,          // how long ago it ended
   pub readonly chosen: Size = 0,           // how much of that silence the student asked for
-  pub readonly playing: Size? = none,      // its number, unless the student has skipped since
+  pub readonly playing: Size? = none,      // its number, unless the student has moved since
   pub readonly overrun: Size = 0,          // all other silence beyond what permits asked for
 } where position <= speech.size
   claim @position == @speech.size or @silence == 0
@@ -47,7 +47,7 @@ pub fn Player.add(edit self, take cleared: Cleared) {
 }
 
 // Drops the phrases that haven't begun. The wait that follows isn't time to be made up.
-pub fn Player.skip(edit self) {
+pub fn Player.drop_queue(edit self) {
   claim self == Player { ..old self, queue: [], playing: none }
 
   @queue.clear()
@@ -80,7 +80,7 @@ fn Player.pause_left(self, next: Cleared) -> Size {
   if @speech.is_empty() { 0 } else { max(next.pause - @silence, 0) }
 }
 
-// Only a wait beyond the permit counts as lost time, and not one at the start or a skip, or one
+// Only a wait beyond the permit counts as lost time, and not one at the start or a move, or one
 // that the student asked for.
 pub spec fn Player.time_lost(self, next: Cleared) -> Int {
   if @playing is none { 0 } else { max(@silence - @chosen - next.pause, 0) }
@@ -192,15 +192,16 @@ pub fn Player.peek(self, count: Size) -> List<Sample> {
   samples
 }
 
-// Plays as if the queue were empty, so the phrase finishes and no other begins.
-pub fn Player.play_held(edit self, count: Size, is_chosen: Bool) -> List<Sample> {
-  claim result == (old self).peek_held(count)
+// Plays as if the queue were empty, so the phrase finishes and no other begins. That's for a hold,
+// whose silence the student has chosen, and for a move that's waiting for the server.
+pub fn Player.play_without_queue(edit self, count: Size, is_chosen: Bool) -> List<Sample> {
+  claim result == (old self).peek_without_queue(count)
   claim @position == min(old @position + count, @speech.size)
   claim @position + @silence == old @position + old @silence + count
   claim @chosen == old @chosen + if is_chosen { @silence - old @silence } else { 0 }
   claim self == Player { ..old self, position: @position, silence: @silence, chosen: @chosen }
 
-  samples = @peek_held(count)
+  samples = @peek_without_queue(count)
   spoken = min(count, @speech.size - @position)
   @position += spoken
   @silence += count - spoken
@@ -208,7 +209,7 @@ pub fn Player.play_held(edit self, count: Size, is_chosen: Bool) -> List<Sample>
   samples
 }
 
-pub fn Player.peek_held(self, count: Size) -> List<Sample> {
+pub fn Player.peek_without_queue(self, count: Size) -> List<Sample> {
   claim result.size == count
   claim every at, sample in result { sample == (@speech[@position..].get(at) else 0) }
 

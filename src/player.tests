@@ -26,10 +26,10 @@ test "a late phrase's pause includes the wait for it" {
   expect player.play(1) == [6] and player.overrun == 6
 }
 
-test "a skip finishes the phrase, and still leaves a pause" {
+test "a move finishes the phrase, and still leaves a pause" {
   var player = player_with_two_phrases()
   _ = player.play(1)
-  player.skip()
+  player.drop_queue()
   player.add(Cleared { phrase: 9, pause: 3, samples: [9] })
   expect player.play(6) == [2, 3, 0, 0, 0, 9]
 }
@@ -37,7 +37,7 @@ test "a skip finishes the phrase, and still leaves a pause" {
 test "a wait for a move finishes the phrase and keeps the next, and any extra silence is lost time" {
   var player = player_with_two_phrases()
   _ = player.play(1)
-  expect player.play_held(7, is_chosen: false) == [2, 3, 0, 0, 0, 0, 0]
+  expect player.play_without_queue(7, is_chosen: false) == [2, 3, 0, 0, 0, 0, 0]
   expect player.play(2) == [4, 5] and player.overrun == 3
 }
 
@@ -45,14 +45,14 @@ test "silence that the student chose counts toward the pause, but isn't lost tim
   var player = player_with_two_phrases()
   _ = player.play(1)
   (count, next): (Size, List<Sample>) = each((3, [0, 4]), (4, [4, 5]), (100, [4, 5]))
-  _ = player.play_held(count, is_chosen: true)
+  _ = player.play_without_queue(count, is_chosen: true)
   expect player.play(2) == next and player.overrun == 0
 }
 
 test "a wait on either side of a chosen silence is still lost time, and so is the next one" {
   var player = player_with_two_phrases()
   _ = player.play(7 + 4)
-  _ = player.play_held(100, is_chosen: true)
+  _ = player.play_without_queue(100, is_chosen: true)
   _ = player.play(6)
   player.add(Cleared { phrase: 2, pause: 4, samples: [6] })
   expect player.play(1 + 5)[0] == 6 and player.overrun == 6

@@ -59,7 +59,7 @@ test "a stream at the end of the book has nothing to send, but still moves the b
   })
 }
 
-test "a late report from before a skip doesn't move the bookmark back" {
+test "a late report from before a move doesn't move the bookmark back" {
   with_server(:leaflet, () => {
     earlier = open("phone", ann, :phrase(2)).stream
     hear("phone", ann, 4)

@@ -126,7 +126,7 @@ test "whatever fails as a book is replaced, no recording gets another's headings
     write_file("script", new_edition)
     result = simulate(() => run_command("narrate biology --script script --into books"))
     start([])
-    heading = route(0, [:next(6)])[0] else panic("a skip was refused")
+    heading = route(0, [:next(6)])[0] else panic("a move was refused")
     found = (open("phone", ann).phrase_count, heading)
     if result.exit_code == 0 {
       expect found == (9, 8)

@@ -82,7 +82,7 @@ test "the book goes on if its recording is put back before the cleared phrases r
   })
 }
 
-test "a skip that meets a new recording finishes its phrase, and plays no other" {
+test "a move that meets a new recording finishes its phrase, and plays no other" {
   with_server(:textbook, () => {
     listener = start_listener()
     wait_for_phrase(listener, 4)
@@ -94,7 +94,7 @@ test "a skip that meets a new recording finishes its phrase, and plays no other"
   })
 }
 
-test "a skip drops what's buffered, even once the listener knows of the change" {
+test "a move drops what's buffered, even once the listener knows of the change" {
   with_server(:textbook, () => {
     listener = start_listener()
     wait_for_phrase(listener, 4)

@@ -49,7 +49,7 @@ test "r returns to the phrase that the latest g or r left" {
   })
 }
 
-test "one student skips back and forth while another listens straight through" {
+test "one student moves back and forth while another listens straight through" {
   with_server(:leaflet, () => {
     anns = start_listener()
     bens = start_listener(token: ben)
@@ -244,7 +244,7 @@ test "whenever and however commands arrive, they count from the last phrase that
 
 // ## The questions that a listener asks the server
 
-test "a student can skip by heading, either way" {
+test "a student can move by heading, either way" {
   with_server(:leaflet, () => {
     expect route(1, [:next(6)]) == [2] and route(5, [:previous(6), :previous(6)]) == [2, 0]
     expect open("phone", ann, :phrase(2), nonce: 2)

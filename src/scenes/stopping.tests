@@ -39,7 +39,7 @@ test "however and whenever a student stops, the sound ends and they resume at it
   })
 }
 
-test "a student who skips and then quits resumes at the phrase that they were hearing" {
+test "a student who moves and then quits resumes at the phrase that they were hearing" {
   with_server(:leaflet, () => {
     // A phrase begins about every six ticks, so one of these is before it has been reported.
     first = start_listener()
