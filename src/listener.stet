@@ -24,45 +24,56 @@ const few_moves = 8
 // asked while the listener is suspended or its output is held up.
 const patience = 120 * second / tick_size
 
+// All that lasts for just one stream, from when the listener first asks for it.
+data Stream {
+  earlier_overrun: Size = 0,    // the part of the player's that came before it
+  opens_sent: Size = 0,         // how many times it has been asked for
+  receiver: Receiver? = none,   // It's none until the server has opened it.
+  named_after: Size = 0,        // Every report after this one has named `last_phrase`.
+  large_question_in: Size = 0,  // the last report that followed a large question
+
+  // The phrase that each of its reports named, in order.
+  named: ProofOnly<List<wire.Number?>> = proof_only([]),
+}
+
 pub type Listener {
-  open: Open,
-  open_count: Size = 0,                     // how many times it has been sent
-  pub readonly receiver: Receiver? = none,  // It's none until the server has answered `open`.
-  link_limit: Size? = none,                 // the last stream's, which the next begins with
+  // What the student hears, and has asked for.
   pub readonly player: Player = Player.new(),
-  earlier_overrun: Size = 0,               // the part of the player's that came before this stream
-  pub readonly last_phrase: Size? = none,  // the latest to begin, even if a move has come since
-  began: Time = 0,                         // when that was
-  clock: ServerClock = ServerClock.new(),
-  moved_after: Size = 0,  // this stream's last report that didn't name that phrase
   pub readonly navigator: Navigator = Navigator.new(),
-  asked_in: Size = 0,                  // this stream's last report that followed a large question
-  pub readonly is_held: Bool = false,  // by the student
+  pub readonly is_held: Bool = false,
   has_quit: Bool = false,
-  unanswered: Size = 0,  // the ticks since the server was last heard, or a hold ended
+
+  // What the bookmark should be.
+  pub readonly last_phrase: Size? = none,  // the latest to begin, even if a move has come since
+  began: Time = 0,                         // when that was, by `clock`
+  clock: ServerClock = ServerClock.new(),
+
+  // The server, and the way to it.
+  open: Open,  // the request for `stream`
+  stream: Stream = Stream {},
+  link_limit: Size? = none,  // the last stream's, which the next begins with
+  unanswered: Size = 0,      // the ticks since the server was last heard, or a hold ended
 
   // The server has said so, and hasn't opened a stream of the old one since.
   pub readonly has_recording_changed: Bool = false,
-
-  // The phrase that each of this stream's reports named, in order.
-  named: ProofOnly<List<wire.Number?>> = proof_only([]),
 }
-  claim @named.size == (@receiver?.serial else 0) and @moved_after <= @named.size
-  claim every phrase in @named[@moved_after..] { phrase == @last_phrase }
+  claim @stream.named.size == (@stream.receiver?.serial else 0)
+    and @stream.named_after <= @stream.named.size
+  claim every phrase in @stream.named[@stream.named_after..] { phrase == @last_phrase }
   claim @player.playing is none or @player.playing == @last_phrase
 
   // It has no stream of a changed recording, and so can't report its old phrase numbers.
-  claim @receiver is none or not @has_recording_changed
+  claim @stream.receiver is none or not @has_recording_changed
 
   // A stream is told only of the waiting since it was asked for, so none is made up twice.
   claim every method {
-    @earlier_overrun
-      == if @open.nonce == old @open.nonce { old @earlier_overrun } else { @player.overrun }
+    @stream.earlier_overrun
+      == if @open.nonce == old @open.nonce { old @stream.earlier_overrun } else { @player.overrun }
   }
 
   // It leaves a stream only by asking for one of the same recording, until that's answered.
   claim every method {
-    match (old @receiver, @receiver) {
+    match (old @stream.receiver, @stream.receiver) {
       (some(before), some(now)) => now.opened == before.opened
       (some(before), none) => @open.replaces?.stream == before.opened.stream
         and @open.replaces?.recording == before.opened.recording
@@ -117,7 +128,7 @@ pub spec fn Listener.is_true_to(self, book: Book) -> Bool {
 
   is_playing_it
     and every cleared in @player.queue { is_true_phrase(cleared, book) }
-    and if @receiver is some(receiver) { receiver.is_true_to(book) } else { true }
+    and if @stream.receiver is some(receiver) { receiver.is_true_to(book) } else { true }
 }
 
 // Since the latest move, no phrase has been left out or repeated: the one that's playing, those in
@@ -131,7 +142,7 @@ pub spec fn Listener.is_in_order(self) -> Bool {
 
 // It's none while the server has yet to say where a bookmark or a page is.
 pub spec fn Listener.next_to_fetch(self) -> Int? {
-  if @receiver is some(receiver) { return receiver.permitted }
+  if @stream.receiver is some(receiver) { return receiver.permitted }
   if @open.place is :phrase(phrase) { phrase } else { none }
 }
 
@@ -276,7 +287,7 @@ pub fn Listener.play_tick(edit self) -> List<Sample> {
     @last_phrase = phrase
     @began = max(@began, @clock.time()) + 1
     @navigator.arrive(phrase)
-    @moved_after = @receiver?.serial else 0
+    @stream.named_after = @stream.receiver?.serial else 0
   }
 
   samples
@@ -284,17 +295,19 @@ pub fn Listener.play_tick(edit self) -> List<Sample> {
 
 // Whether the server knows which phrase began last.
 pub fn Listener.is_bookmarked(self) -> Bool {
-  claim if @receiver is some(receiver) and receiver.answered == receiver.serial > @moved_after {
+  claim if @stream.receiver is some(receiver)
+      and receiver.answered == receiver.serial > @stream.named_after {
     result
   }
 
   claim if result and @last_phrase is not none {
-    @receiver is some(receiver)
+    @stream.receiver is some(receiver)
       and receiver.answered > 0
-      and @named[receiver.answered - 1] == @last_phrase
+      and @stream.named[receiver.answered - 1] == @last_phrase
   }
 
-  @last_phrase is none or (@receiver is some(receiver) and receiver.answered > @moved_after)
+  @last_phrase is none
+    or (@stream.receiver is some(receiver) and receiver.answered > @stream.named_after)
 }
 
 pub fn Listener.is_finished(self) -> Bool {
@@ -302,30 +315,36 @@ pub fn Listener.is_finished(self) -> Bool {
     @player.upcoming().is_empty()
       and not @is_held
       and not @navigator.is_moving()
-      and @receiver is some(receiver)
+      and @stream.receiver is some(receiver)
       and receiver.permitted == receiver.opened.phrase_count
   }
 
-  @may_begin() and @player.is_dry() and @receiver is some(receiver) and receiver.has_whole_book()
+  @may_begin()
+    and @player.is_dry()
+    and @stream.receiver is some(receiver)
+    and receiver.has_whole_book()
 }
 
 // This goes beside the tick's request, and not in its place, so that it can't hold up the sound.
 pub fn Listener.next_question(edit self) -> Request? {
-  claim identical(self, Listener { ..old self, asked_in: @asked_in })
-  claim if @receiver is some(receiver) and @navigator.question() is some(question) {
+  claim identical(self, Listener { ..old self, stream: @stream })
+  claim identical(@stream, Stream { ..old @stream, large_question_in: @stream.large_question_in })
+  claim if @stream.receiver is some(receiver) and @navigator.question() is some(question) {
     result == :question(receiver.opened.stream, question)
-      or (result is none and is_large(question, receiver.window) and @asked_in > receiver.answered)
+      or (result is none
+        and is_large(question, receiver.window)
+        and @stream.large_question_in > receiver.answered)
   } else {
     result is none
   }
 
-  receiver = try @receiver
+  receiver = try @stream.receiver
   question = try @navigator.question()
 
   // Like a repair, a large answer is asked for again only once it's known to be lost.
   if is_large(question, receiver.window) {
-    if @asked_in > receiver.answered { return none }
-    @asked_in = receiver.serial + 1
+    if @stream.large_question_in > receiver.answered { return none }
+    @stream.large_question_in = receiver.serial + 1
   }
 
   :question(receiver.opened.stream, question)
@@ -354,21 +373,21 @@ pub fn Listener.next_request(edit self) -> Request {
     @player == old @player and @navigator.has_same_course(old @navigator)
   }
 
-  claim if result is :open(open) { open == @open and @receiver is none }
+  claim if result is :open(open) { open == @open and @stream.receiver is none }
 
   // A report tells the truth, and names the last phrase whenever the server would believe it.
-  claim if result is :report(stream, report) {
-    @receiver is some(receiver)
-      and stream == receiver.opened.stream
+  claim if result is :report(id, report) {
+    @stream.receiver is some(receiver)
+      and id == receiver.opened.stream
       and report.serial == receiver.serial
       and report.acknowledged == receiver.acknowledged
       and report.permitted == receiver.permitted
       and report.buffered == @player.upcoming().size
-      and report.overrun == @player.overrun - @earlier_overrun
+      and report.overrun == @player.overrun - @stream.earlier_overrun
       and report.playing
         == if (@last_phrase else 0) < report.permitted { @last_phrase } else { none }
       and report.began == @began
-      and @named == old @named + [report.playing]
+      and @stream.named == old @stream.named + [report.playing]
   }
 
   if not @has_quit and @navigator.take_destination() is some(destination) {
@@ -376,8 +395,8 @@ pub fn Listener.next_request(edit self) -> Request {
     @reopen(:phrase(destination))
   }
 
-  edit receiver = @receiver else {
-    @open_count += 1
+  edit receiver = @stream.receiver else {
+    @stream.opens_sent += 1
     return :open(@open)
   }
 
@@ -387,7 +406,7 @@ pub fn Listener.next_request(edit self) -> Request {
   report = Report {
     ..receiver.next_report(has_room),
     buffered,
-    overrun: @player.overrun - @earlier_overrun,
+    overrun: @player.overrun - @stream.earlier_overrun,
     // After a move back, the server wouldn't believe a phrase that's beyond the new stream's.
     playing: if @last_phrase is some(phrase) and phrase < receiver.permitted {
       phrase
@@ -397,8 +416,8 @@ pub fn Listener.next_request(edit self) -> Request {
     began: @began,
   }
 
-  if report.playing is none { @moved_after = report.serial }
-  @named = proof_only(@named + [report.playing])
+  if report.playing is none { @stream.named_after = report.serial }
+  @stream.named = proof_only(@stream.named + [report.playing])
   :report(receiver.opened.stream, report)
 }
 
@@ -410,7 +429,7 @@ pub fn Listener.receive(edit self, reply: Reply) fails Refusal {
     == (reply is :refused(nonce, reason)
       and reason is not :try_later
       and nonce == old @open.nonce
-      and old @receiver is none
+      and old @stream.receiver is none
       and not @is_held
       and @upcoming().is_empty())
 
@@ -430,8 +449,8 @@ pub fn Listener.receive(edit self, reply: Reply) fails Refusal {
   }
 
   // It takes in each reply that's meant for it.
-  claim match (old @receiver, reply) {
-    (none, :opened(opened)) if opened.nonce == old @open.nonce => @receiver?.opened == opened
+  claim match (old @stream.receiver, reply) {
+    (none, :opened(opened)) if opened.nonce == old @open.nonce => @stream.receiver?.opened == opened
     (none, :refused(nonce, :recording_changed)) if nonce == old @open.nonce =>
       identical(self, Listener { ..old self, has_recording_changed: true })
     (some(before), :audio(id, packet)) if id == before.opened.stream => any Receiver.receive_packet(
@@ -445,35 +464,35 @@ pub fn Listener.receive(edit self, reply: Reply) fails Refusal {
       _, given,
     ) returned _ { given == finding }
       and identical(self, Listener { ..old self, navigator: @navigator })
-    (some(before), :unknown_stream(id)) if id == before.opened.stream => @receiver is none
+    (some(before), :unknown_stream(id)) if id == before.opened.stream => @stream.receiver is none
       and @open.place is :phrase(next)
       and next == before.permitted
       and @open.nonce != old @open.nonce
     else => identical(self, old self)
   }
 
-  edit receiver = @receiver else return @receive_while_opening(reply)
-  stream = receiver.opened.stream
+  edit receiver = @stream.receiver else return @receive_while_opening(reply)
+  own = receiver.opened.stream
   match reply {
-    :audio(id, packet) if id == stream => receiver.receive_packet(packet)
-    :status(id, status) if id == stream => {
+    :audio(id, packet) if id == own => receiver.receive_packet(packet)
+    :status(id, status) if id == own => {
       if status.time is some(time) { @clock.catch_up(time) }
       for cleared in receiver.receive_status(status) { @player.add(cleared) }
     }
-    :finding(id, finding) if id == stream => @navigator.receive(finding)
+    :finding(id, finding) if id == own => @navigator.receive(finding)
 
     // The server has restarted, or our address has changed. What's been cleared goes on playing.
-    :unknown_stream(id) if id == stream => @reopen(:phrase(receiver.permitted))
+    :unknown_stream(id) if id == own => @reopen(:phrase(receiver.permitted))
     else => {}
   }
 }
 
 fn Listener.receive_while_opening(edit self, reply: Reply) fails Refusal {
-  proved require @receiver is none
+  proved require @stream.receiver is none
 
   match reply {
     :opened(opened) if opened.nonce == @open.nonce => {
-      @receiver = Receiver.new(opened, Window.new(@open_count, @link_limit))
+      @stream.receiver = Receiver.new(opened, Window.new(@stream.opens_sent, @link_limit))
       @has_recording_changed = false
       if @navigator.position is none { @navigator.arrive(opened.first_phrase) }
     }
@@ -491,7 +510,7 @@ fn Listener.receive_while_opening(edit self, reply: Reply) fails Refusal {
 fn Listener.reopen(edit self, place: Place) {
   @open.nonce +%= 1
   @open.place = place
-  if @receiver is some(receiver) {
+  if @stream.receiver is some(receiver) {
     @link_limit = receiver.window.limit
     @open.replaces = Replaced {
       stream: receiver.opened.stream,
@@ -499,10 +518,5 @@ fn Listener.reopen(edit self, place: Place) {
     }
   }
 
-  @open_count = 0
-  @moved_after = 0
-  @asked_in = 0
-  @named = proof_only([])
-  @receiver = none
-  @earlier_overrun = @player.overrun
+  @stream = Stream { earlier_overrun: @player.overrun }
 }
