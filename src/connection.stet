@@ -15,8 +15,9 @@ const max_replies_per_tick = 256
 // Sends a tick's requests, takes the replies that have come by the deadline, and queues the
 // messages that they bring for printing.
 pub fn exchange(edit listener: Listener, socket: net.Socket, deadline: MonotonicTime) {
-  if listener.next_question() is some(question) { _ = Udp.write(socket, question.encode()) }
-  _ = Udp.write(socket, listener.next_request().encode())  // If it's lost, the next one will do.
+  // If a request is lost, the next tick's will do.
+  for request in listener.next_requests() { _ = Udp.write(socket, request.encode()) }
+
   _ = tasks.sleep(deadline - Clock.monotonic())
 
   var has_heard = false

@@ -1,16 +1,16 @@
-// A student's side of the protocol, with no network or clock. Whoever drives it sends
-// any `next_question` and then `next_request` in each tick, passes it the time and the replies,
-// prints its lines and plays its sound.
+// A student's side of the protocol, with no network or clock. Whoever drives it sends its
+// `next_requests` in each tick, passes it the time and the replies, prints its lines and plays its
+// sound.
 import ./book { Book }
 import ./fidelity { is_true_phrase, is_true_reply }
 import ./moves { Move }
 import ./navigator { Navigator }
 import ./player { Player }
-import ./receiver { Receiver }
+import ./receiver { Progress, Receiver }
 import ./server_clock { ServerClock }
 import ./sound { Sample, millisecond, second }
 import ./window { Window }
-import ./wire { Open, Place, Question, Refusal, Replaced, Reply, Report, Request, Time }
+import ./wire { Open, Place, Question, Refusal, Replaced, Reply, Request, Time }
 
 pub const tick_size = 100 * millisecond
 
@@ -325,6 +325,39 @@ pub fn Listener.is_finished(self) -> Bool {
     and receiver.has_whole_book()
 }
 
+// Returns what to send in this tick, in order.
+pub fn Listener.next_requests(edit self) -> List<Request> {
+  // Once the student's moves are settled, it drops the queue and asks for the phrase that they led
+  // to. Nothing is dropped otherwise, and so not if they were all refused.
+  claim if old @navigator.has_moved
+      and @navigator.settled == @navigator.moves.size
+      and not @has_quit {
+    result.last() is some(:open(Open { place: :phrase(phrase), .. }))
+      and @navigator.position?.phrase == phrase
+      and @open.nonce != old @open.nonce
+      and @player.queue.is_empty()
+      and not @navigator.is_moving()
+  } else {
+    @player == old @player and @navigator.has_same_course(old @navigator)
+  }
+
+  claim last Listener.next_question returned question
+    and last Listener.next_request returned request
+    and if question is some(asked) { result == [asked, request] } else { result == [request] }
+
+  question = @next_question()
+  @follow_moves()
+  request = @next_request()
+  if question is some(asked) { [asked, request] } else { [request] }
+}
+
+fn Listener.follow_moves(edit self) {
+  if not @has_quit and @navigator.take_destination() is some(destination) {
+    @player.drop_queue()
+    @reopen(:phrase(destination))
+  }
+}
+
 // This goes beside the tick's request, and not in its place, so that it can't hold up the sound.
 pub fn Listener.next_question(edit self) -> Request? {
   claim identical(self, Listener { ..old self, stream: @stream })
@@ -358,21 +391,9 @@ fn is_large(question: Question, window: Window) -> Bool {
   }
 }
 
-pub fn Listener.next_request(edit self) -> Request {
-  // Once the student's moves are settled, it drops the queue and asks for the phrase that they led
-  // to. Nothing is dropped otherwise, and so not if they were all refused.
-  claim if old @navigator.has_moved
-      and @navigator.settled == @navigator.moves.size
-      and not @has_quit {
-    result is :open(Open { place: :phrase(phrase), .. })
-      and @navigator.position?.phrase == phrase
-      and @open.nonce != old @open.nonce
-      and @player.queue.is_empty()
-      and not @navigator.is_moving()
-  } else {
-    @player == old @player and @navigator.has_same_course(old @navigator)
-  }
-
+// Asks for the stream until it has opened, and then reports on it.
+fn Listener.next_request(edit self) -> Request {
+  claim @player == old @player and @navigator.has_same_course(old @navigator)
   claim if result is :open(open) { open == @open and @stream.receiver is none }
 
   // A report tells the truth, and names the last phrase whenever the server would believe it.
@@ -390,32 +411,21 @@ pub fn Listener.next_request(edit self) -> Request {
       and @stream.named == old @stream.named + [report.playing]
   }
 
-  if not @has_quit and @navigator.take_destination() is some(destination) {
-    @player.drop_queue()
-    @reopen(:phrase(destination))
-  }
-
   edit receiver = @stream.receiver else {
     @stream.opens_sent += 1
     return :open(@open)
   }
 
-  // On a narrow link, more packets would only delay a move, which is likely to drop them.
-  buffered = @player.buffered()
-  has_room = buffered < full_buffer and not @navigator.is_moving()
-  report = Report {
-    ..receiver.next_report(has_room),
-    buffered,
+  progress = Progress {
+    buffered: @player.buffered(),
     overrun: @player.overrun - @stream.earlier_overrun,
-    // After a move back, the server wouldn't believe a phrase that's beyond the new stream's.
-    playing: if @last_phrase is some(phrase) and phrase < receiver.permitted {
-      phrase
-    } else {
-      none
-    },
+    last_phrase: @last_phrase,
     began: @began,
   }
 
+  // On a narrow link, more packets would only delay a move, which is likely to drop them.
+  has_room = progress.buffered < full_buffer and not @navigator.is_moving()
+  report = receiver.next_report(progress, has_room)
   if report.playing is none { @stream.named_after = report.serial }
   @stream.named = proof_only(@stream.named + [report.playing])
   :report(receiver.opened.stream, report)

@@ -4,7 +4,7 @@ import ./fidelity { is_true_opening, is_true_permit, is_true_phrase }
 import ./player { Cleared }
 import ./sound { Sample }
 import ./window { Window }
-import ./wire { Number, Opened, Packet, PacketSamples, Report, Status }
+import ./wire { Number, Opened, Packet, PacketSamples, Report, Status, Time }
 
 pub type Receiver {
   pub readonly opened: Opened,
@@ -183,8 +183,15 @@ fn Receiver.take_phrase(edit self, end_packet: Size) -> List<Sample> {
   samples
 }
 
-// The caller fills in what the player knows.
-pub fn Receiver.next_report(edit self, has_room: Bool) -> Report {
+// What a report says of the sound. The fields are as in `Report`.
+pub data Progress {
+  buffered: Number = 0,
+  overrun: Number = 0,
+  last_phrase: Number? = none,
+  began: Time = 0,
+}
+
+pub fn Receiver.next_report(edit self, progress: Progress, has_room: Bool) -> Report {
   claim result.serial == @serial == old @serial + 1
   claim result.acknowledged == @acknowledged and result.permitted == @permitted
 
@@ -211,6 +218,15 @@ pub fn Receiver.next_report(edit self, has_room: Bool) -> Report {
     acknowledged: @acknowledged,
     wanted: @wanted,
     permitted: @permitted,
+    buffered: progress.buffered,
+    overrun: progress.overrun,
+    // After a move back, the server wouldn't believe a phrase that's beyond this stream's.
+    playing: if progress.last_phrase is some(phrase) and phrase < @permitted {
+      phrase
+    } else {
+      none
+    },
+    began: progress.began,
     missing,
   }
 }

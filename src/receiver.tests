@@ -18,7 +18,7 @@ fn receiver_with_a_gap() -> Receiver {
     Window.new(round_trip: 1, limit: none),
   )
 
-  _ = receiver.next_report(true)
+  _ = receiver.next_report(Progress {}, has_room: true)
   for number in [12, 10, 10] { receiver.receive_packet(packet(number)) }
 
   _ = receiver.receive_status(Status { serial: 1, sent: 13, permits: [] })
@@ -27,16 +27,17 @@ fn receiver_with_a_gap() -> Receiver {
 
 test "a repair is asked for again only once it's known to be lost too" {
   var receiver = receiver_with_a_gap()
-  expect receiver.next_report(true) is Report { serial: 2, acknowledged: 11, missing: [11], .. }
-  expect receiver.next_report(true).missing.is_empty()
+  expect receiver.next_report(Progress {}, has_room: true)
+    is Report { serial: 2, acknowledged: 11, missing: [11], .. }
+  expect receiver.next_report(Progress {}, has_room: true).missing.is_empty()
   _ = receiver.receive_status(Status { serial: each(2, 3), sent: 13, permits: [] })
-  expect receiver.next_report(true).missing == [11]
+  expect receiver.next_report(Progress {}, has_room: true).missing == [11]
 }
 
 test "a phrase is put in order, and cleared only once" {
   var receiver = receiver_with_a_gap()
   receiver.receive_packet(packet(11))
-  expect receiver.next_report(true).acknowledged == 13
+  expect receiver.next_report(Progress {}, has_room: true).acknowledged == 13
   status = Status { serial: 2, sent: 13, permits: [permit] }
   expect receiver.receive_status(status)
     == [Cleared { phrase: 4, pause: 960, samples: [10, 11, 12] }]
@@ -50,6 +51,7 @@ test "a faulty server can't clear a phrase that has a gap" {
 
 test "a full listener asks for repairs, but nothing new" {
   var receiver = receiver_with_a_gap()
-  expect receiver.next_report(false) is Report { wanted: 20, missing: [11], .. }
-  expect receiver.next_report(true).wanted == 22
+  expect receiver.next_report(Progress {}, has_room: false)
+    is Report { wanted: 20, missing: [11], .. }
+  expect receiver.next_report(Progress {}, has_room: true).wanted == 22
 }

@@ -43,7 +43,8 @@ fn listen(student: Size, port: net.Port) {
   deadline = Clock.monotonic() + 50s
   while heard.size < expected.size {
     if Clock.monotonic() > deadline { panic("a student was kept waiting") }
-    _ = Udp.write(socket, listener.next_request().encode())
+    for request in listener.next_requests() { _ = Udp.write(socket, request.encode()) }
+
     _ = tasks.sleep(50ms)  // This is twice a real listener's pace.
     loop {
       var bytes = List<u8>()

@@ -166,11 +166,10 @@ pub fn Lesson.finish(edit self) {
 fn Lesson.exchange(edit self) {
   if @now > 72_000 { panic("the book didn't finish in two hours") }
   @listener.note_time(Clock.monotonic())
-  if @listener.next_question() is some(question) {
-    @up.send(@quality, @now, Datagram { port: @port, bytes: question.encode() })
+  for request in @listener.next_requests() {
+    @up.send(@quality, @now, Datagram { port: @port, bytes: request.encode() })
   }
 
-  @up.send(@quality, @now, Datagram { port: @port, bytes: @listener.next_request().encode() })
   for Datagram { port, bytes } in @up.arrivals(@quality, @now) {
     request = wire.decode_request(bytes) else panic("a request was malformed")
     sender = addr.Endpoint { address: addr.parse("127.0.0.1") else panic("it's an address"), port }
