@@ -51,6 +51,7 @@ Phrase and packet numbers mean nothing in another recording. So with the stream 
 ## Reports
 | Field | Meaning |
 |-|-|
+| began | Only a `D` has this. It's the date of the phrase that began last, or 0 before any (see The bookmark). |
 | serial | It rises from 1 with each report. |
 | acknowledged | Every packet below this has arrived. |
 | wanted | There's room for the packets below this. Raise it no faster than the link delivers. |

@@ -1,5 +1,8 @@
-// Each student's place in each book. All are kept in memory, so no request needs the store, and a
-// move is saved soon after. Only one task saves, so an earlier place can't overwrite a later one.
+// Each student's place in each book. Requests use only `Places`, which is in memory, and a bookmark
+// that moves there is saved in `State` soon after. Only one task saves, so an earlier place can't
+// overwrite a later one.
+//
+// A phrase's date is always called `began`. `time` is what the server's clock says now.
 import shared_state { SharedState, Table, Visitor }
 import tasks
 import server/rules
@@ -10,7 +13,7 @@ import ./wire { Time }
 const save_interval = 1s
 
 // A later date counts as none, or a faulty listener could leave one that no phrase can follow.
-const latest_date: Time = 1 << 56
+const max_began: Time = 1 << 56
 
 // A student's name and a book's.
 pub type Key = (Text, Text)
@@ -22,6 +25,7 @@ pub data Bookmark {
   began: Time = 0,  // when the student began to hear it
 }
 
+// This is what's saved. It's read only at startup.
 pub type State { bookmarks: store.Table<Key, Bookmark> = store.Table() }
 
 pub State is store.Tables
@@ -32,9 +36,14 @@ pub State is saved_state.Stored {
 
 pub const database = saved_state.Database<State>.new()
 
+// The port by which the core that answers requests and the one that saves share their `Places`.
 pub locked port Bookmarks = SharedState<Places>
 
-pub type Places { latest: Table<Key, Bookmark> = Table(), unsaved: Table<Key, Bookmark> = Table() }
+// This is in memory, and is lost in a crash.
+pub type Places {
+  latest: Table<Key, Bookmark> = Table(),   // every bookmark
+  unsaved: Table<Key, Bookmark> = Table(),  // those that have moved since they were saved
+}
 
 fn Places.visit_tables(edit self, edit visitor: Visitor) {
   @latest.visit(edit visitor)
@@ -65,31 +74,32 @@ pub fn time_for(key: Key) -> Time {
 
 fn machine_time() -> Time { Time(Clock.now().ms()) }
 
-// A listener says that the phrase at this sample began then, though it may have said so before.
-pub fn move(key: Key, sample: Size, began: Time?) {
-  claim before Places.note(_, moved, to, date, _) {
-    moved == key and to == sample and date == began
+// A listener says that the phrase at this sample began then. It becomes the bookmark only if that's
+// later than the bookmark's own phrase did.
+pub fn offer(key: Key, sample: Size, began: Time?) {
+  claim before Places.offer(_, given_key, given_sample, given_began, _) {
+    given_key == key and given_sample == sample and given_began == began
   }
 
-  claim Places.note called
+  claim Places.offer called
 
   now = machine_time()
-  shared_state.change(Bookmarks, (places, _) => places.note(key, sample, began, now))
+  shared_state.change(Bookmarks, (places, _) => places.offer(key, sample, began, now))
 }
 
-fn Places.note(edit self, key: Key, sample: Size, date: Time?, now: Time) {
+fn Places.offer(edit self, key: Key, sample: Size, began: Time?, now: Time) {
   spec was = (old @latest).get(key)
 
   // A phrase becomes the bookmark just if it began after the bookmark's own, as one that has no
   // date is taken to.
-  claim if date is some(time) and time <= 1 << 56 and was is some(kept) and time <= kept.began {
+  claim if began is some(given) and given <= 1 << 56 and was is some(kept) and given <= kept.began {
     identical(self, old self)
   } else {
     @latest.get(key) is some(moved)
       and @unsaved.get(key) == moved
       and moved.sample == sample
       and (was is none or moved.began > (was?.began else 0))
-      and not (date is some(time) and time <= 1 << 56 and moved.began != time)
+      and not (began is some(given) and given <= 1 << 56 and moved.began != given)
   }
 
   claim every other: Key {
@@ -99,10 +109,14 @@ fn Places.note(edit self, key: Key, sample: Size, date: Time?, now: Time) {
   }
 
   earliest = if @latest.get(key) is some(kept) { kept.began + 1 } else { 0 }
-  began = if date is some(time) and time <= latest_date { time } else { max(now, earliest) }
-  if began < earliest { return }
-  @latest.put(key, Bookmark { sample, began })
-  @unsaved.put(key, Bookmark { sample, began })
+  offered = Bookmark {
+    sample,
+    began: if began is some(given) and given <= max_began { given } else { max(now, earliest) },
+  }
+
+  if offered.began < earliest { return }
+  @latest.put(key, offered)
+  @unsaved.put(key, offered)
 }
 
 // Runs until it's canceled. What can't be saved is tried again.

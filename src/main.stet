@@ -11,10 +11,10 @@ import ./sound
 import ./wire
 
 // Only a report moves a bookmark. Only a request with a token reads its place, or opens a stream.
-claim never uses bookmarks.move except [requests.answer_report]
+claim never uses bookmarks.offer except [requests.answer_report]
 claim never uses bookmarks.find except [requests.open_book, bookmarks.time_for]
 claim never uses bookmarks.time_for except [requests.answer_report]
-claim never uses bookmarks.Bookmarks except [bookmarks.find, bookmarks.move, bookmarks.save]
+claim never uses bookmarks.Bookmarks except [bookmarks.find, bookmarks.offer, bookmarks.save]
 claim never uses saved_state.Database.change except [bookmarks.save]
 claim never uses sessions.State.open except [requests.open_book]
 

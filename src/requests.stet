@@ -165,10 +165,10 @@ fn answer_report(stream: Uuid, sender: Endpoint, report: Report) -> List<Reply> 
     id == stream and from == sender and told == report
   }
 
-  claim before bookmarks.move(key, sample, began) {
+  claim before bookmarks.offer(key, sample, began) {
     last sessions.State.report returned some(outcome)
       and key == outcome.key
-      and outcome.begun == sample
+      and outcome.phrase_start == sample
       and began == report.began
   }
 
@@ -184,7 +184,7 @@ fn answer_report(stream: Uuid, sender: Endpoint, report: Report) -> List<Reply> 
         or (report.began is not none
           and last bookmarks.time_for returned time
           and result == outcome.answer.replies(stream, time)))
-      and (outcome.begun is none or bookmarks.move called))
+      and (outcome.phrase_start is none or bookmarks.offer called))
     or (sessions.State.owner returned none and result == [:unknown_stream(stream)])
     or ((rate.spend returned false or sessions.State.report returned none) and result.is_empty())
 
@@ -195,7 +195,7 @@ fn answer_report(stream: Uuid, sender: Endpoint, report: Report) -> List<Reply> 
   now = Clock.monotonic()
   outcome = shared_state.change(Sessions, (state, _) => state.report(stream, sender, report, now))
     else return []
-  if outcome.begun is some(sample) { bookmarks.move(outcome.key, sample, report.began) }
+  if outcome.phrase_start is some(sample) { bookmarks.offer(outcome.key, sample, report.began) }
   time = if report.began is none { none } else { some(bookmarks.time_for(outcome.key)) }
   outcome.answer.replies(stream, time)
 }

@@ -127,7 +127,7 @@ pub fn State.reading(self, id: Uuid, sender: Endpoint) -> Reading? {
 pub data Outcome {
   answer: Answer,
   key: bookmarks.Key,
-  begun: Size?,  // the first sample of the report's phrase, if that's news to the stream
+  phrase_start: Size?,  // in samples, if the report has a phrase to offer as the bookmark
 }
 
 pub fn State.report(
@@ -157,9 +157,9 @@ pub fn State.report(
     outcome.key == (session.student, session.book_name)
       and if report.playing is some(phrase)
           and (report.playing != latest.playing or report.began != latest.began) {
-            outcome.begun == session.stream.book.phrases[phrase].start
+            outcome.phrase_start == session.stream.book.phrases[phrase].start
           } else {
-            outcome.begun is none
+            outcome.phrase_start is none
           }
   }
 
@@ -186,19 +186,22 @@ pub fn State.report(
 
   student = try @owner(id, sender)
   edit session = @sessions.at_to_edit(id)
+
+  // Dates can't do this job alone. A phrase with no date, or an impossible one, is taken to have
+  // begun just now, so each report that repeated it would take the bookmark from another device.
   is_news =
     report.playing != session.stream.latest.playing or report.began != session.stream.latest.began
   answer = try session.stream.answer(report)
   session.last_heard = now
   key: bookmarks.Key = (session.student, session.book_name)
-  begun = if is_news {
+  phrase_start = if is_news {
     report.playing.map(phrase => session.stream.book.phrases[phrase].start)
   } else {
     none
   }
 
   @close_earlier(id, student, sender)
-  Outcome { answer, key, begun }
+  Outcome { answer, key, phrase_start }
 }
 
 // A listener that uses a new stream has left its earlier ones, whose late reports mustn't count.

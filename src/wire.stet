@@ -59,7 +59,7 @@ pub data Report {
   buffered: Number = 0,         // what's left to play of those phrases and their pauses
   overrun: Number = 0,          // all the silence in this stream beyond what its permits asked for
   playing: Number? = none,      // the phrase that began most recently
-  began: Time? = none,          // when that was, unless the listener doesn't date its phrases
+  began: Time? = none,          // that phrase's date, unless the listener doesn't give dates
   missing: PacketNumbers = [],  // the packets to send again
 }
 
@@ -97,7 +97,7 @@ pub data Status {
   serial: Number,  // the report's
   sent: Number,    // Every packet below this has been sent.
   permits: Permits,
-  time: Time? = none,  // It's given just if the report was dated.
+  time: Time? = none,  // the server's clock, which is given just if the report had a date
 }
 
 // Clears a phrase to play, once there has been `pause` of silence. Its packets begin where the
@@ -455,7 +455,7 @@ fn read_stream(edit body: Cursor) -> Uuid {
 
 fn read_dated_report(edit body: Cursor) -> Report {
   claim every report: Report {
-    if report.began is some(time) and old body.rest == long_bytes(time) + report_bytes(report) {
+    if report.began is some(began) and old body.rest == long_bytes(began) + report_bytes(report) {
       succeeds and result == report and body.rest.is_empty()
     }
   }
