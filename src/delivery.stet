@@ -4,7 +4,9 @@ import ./book { Book }
 import ./fidelity { is_true_permit, is_true_reply }
 import ./pacing { Outlook }
 import ./sound { millisecond }
-import ./wire { Packet, Permit, Reply, Report, Status, Time, max_burst, max_permits }
+import ./wire {
+  Number, Packet, Permit, Permits, Reply, Report, Status, Time, max_burst, max_permits,
+}
 
 // One run through a book, from some phrase onward.
 pub type Stream {
@@ -83,17 +85,19 @@ pub spec fn are_earned(permits: [Permit], report: Report, book: Book) -> Bool {
   }
 }
 
-pub data Answer { packets: List<Packet>, status: Status }
+// A stream's answer to a report. The fields after `packets` are as in `Status`.
+pub data Answer { packets: List<Packet>, serial: Number, sent: Number, permits: Permits }
 
 pub spec fn Answer.is_true_to(self, book: Book) -> Bool {
   every packet in @packets { book.is_packet(packet.number, packet.samples) }
-    and every permit in @status.permits { is_true_permit(permit, book) }
+    and every permit in @permits { is_true_permit(permit, book) }
 }
 
 // The status goes last, so that a listener can take the packets that it lacks by then as lost.
 pub fn Answer.replies(self, stream: Uuid, time: Time?) -> List<Reply> {
   claim result.size == @packets.size + 1
-    and result[@packets.size] == :status(stream, Status { ..@status, time })
+    and result[@packets.size]
+      == :status(stream, Status { serial: @serial, sent: @sent, permits: @permits, time })
   claim every at, packet in @packets { result[at] == :audio(stream, packet) }
   claim every book: Book {
     if @is_true_to(book) {
@@ -101,8 +105,8 @@ pub fn Answer.replies(self, stream: Uuid, time: Time?) -> List<Reply> {
     }
   }
 
-  @packets.map(packet => Reply.audio(stream, packet))
-    + [:status(stream, Status { ..@status, time })]
+  status = Status { serial: @serial, sent: @sent, permits: @permits, time }
+  @packets.map(packet => Reply.audio(stream, packet)) + [:status(stream, status)]
 }
 
 // A stream may begin at the end of the book. A listener that already has the last phrases uses such
@@ -162,28 +166,28 @@ pub fn Stream.answer(edit self, report: Report) -> Answer? {
   claim if result is none { identical(self, old self) }
   claim if result is some(answer) {
     @latest == report
-      and answer.status.serial == report.serial
-      and answer.status.sent == @sent
-      and answer.status.permits == @unconfirmed
+      and answer.serial == report.serial
+      and answer.sent == @sent
+      and answer.permits == @unconfirmed
   }
 
-  claim if result is some(answer) { are_earned(answer.status.permits, report, @book) }
+  claim if result is some(answer) { are_earned(answer.permits, report, @book) }
 
   // A permit that's repeated is unchanged, and each new one is paced by the real buffer and lag.
   claim if result is some(answer) {
     repeated = (old @unconfirmed)[report.permitted - old @latest.permitted..]
-    repeated.is_prefix_of(answer.status.permits)
-      and every at in repeated.size..answer.status.permits.size { @is_paced(at) }
+    repeated.is_prefix_of(answer.permits)
+      and every at in repeated.size..answer.permits.size { @is_paced(at) }
   }
 
   // A listener that lies still can't get a permit for a phrase that hadn't all been sent.
   claim if result is some(answer) {
-    every permit in answer.status.permits { permit.end_packet <= old @sent }
+    every permit in answer.permits { permit.end_packet <= old @sent }
   }
 
   // No phrase that has been acknowledged is kept waiting, unless the status is full.
-  claim if result is some(answer) and answer.status.permits.size < 32 {
-    next = report.permitted + answer.status.permits.size
+  claim if result is some(answer) and answer.permits.size < 32 {
+    next = report.permitted + answer.permits.size
     next == @book.phrases.size or @book.first_packets[next + 1] > report.acknowledged
   }
 
@@ -221,7 +225,7 @@ pub fn Stream.answer(edit self, report: Report) -> Answer? {
   }
 
   packets = @next_packets()
-  Answer { packets, status: Status { serial: report.serial, sent: @sent, permits: @unconfirmed } }
+  Answer { packets, serial: report.serial, sent: @sent, permits: @unconfirmed }
 }
 
 fn Stream.can_clear_next(self) -> Bool {

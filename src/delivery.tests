@@ -19,7 +19,7 @@ fn Stream.fetch(edit self, count: Size, buffered: Size, overrun: Size = 0) -> Li
   while @sent < wanted { _ = @tell(Report { ..@next_report(), wanted }) }
 
   report = Report { ..@next_report(), acknowledged: wanted, permitted: @cleared, buffered, overrun }
-  @tell(report).status.permits.map(permit => Int(permit.pause))
+  @tell(report).permits.map(permit => Int(permit.pause))
 }
 
 fn Answer.numbers(self) -> List<Int> { @packets.map(packet => Int(packet.number)) }
@@ -37,8 +37,8 @@ test "a phrase waits for the repair of its last packet" {
   first = stream.tell(Report { ..stream.next_report(), wanted: 100 })
   repair = stream.tell(Report { ..stream.next_report(), acknowledged: 1, missing: [1, 5] })
   expect repair.numbers() == [1, 5, 8, 9, 10, 11, 12, 13] and repair.packets[0] == first.packets[1]
-  expect first.status.permits.is_empty() and repair.status.permits.is_empty()
-  expect stream.tell(Report { ..stream.next_report(), acknowledged: 5 }).status.permits == [
+  expect first.permits.is_empty() and repair.permits.is_empty()
+  expect stream.tell(Report { ..stream.next_report(), acknowledged: 5 }).permits == [
     Permit { phrase: 0, pause: 4_000, end_packet: 2 },
     Permit { phrase: 1, pause: 4_000, end_packet: 4 },
   ]
@@ -48,8 +48,8 @@ test "a permit is repeated unchanged until it's confirmed" {
   var stream = new_stream(3)
   expect stream.fetch(1, buffered: 0) == [4_000]
   again = stream.tell(Report { ..stream.next_report(), buffered: 900_000, overrun: 900_000 })
-  expect again.status.permits == [Permit { phrase: 3, pause: 4_000, end_packet: 8 }]
-  expect stream.tell(Report { ..stream.next_report(), permitted: 4 }).status.permits.is_empty()
+  expect again.permits == [Permit { phrase: 3, pause: 4_000, end_packet: 8 }]
+  expect stream.tell(Report { ..stream.next_report(), permitted: 4 }).permits.is_empty()
 }
 
 test "permits that don't fit in one status come in the next" {

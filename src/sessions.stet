@@ -176,12 +176,12 @@ pub fn State.report(
   // It's from that book, and the stream goes on from this report.
   claim if result is some(outcome) and found is some(session) {
     outcome.answer.is_true_to(session.stream.book)
-      and delivery.are_earned(outcome.answer.status.permits, report, session.stream.book)
+      and delivery.are_earned(outcome.answer.permits, report, session.stream.book)
       and @sessions.get(id) is some(after)
       and identical(after, Session { ..session, stream: after.stream, last_heard: now })
       and identical(after.stream.book, session.stream.book)
       and after.stream.latest == report
-      and after.stream.unconfirmed == outcome.answer.status.permits
+      and after.stream.unconfirmed == outcome.answer.permits
   }
 
   student = try @owner(id, sender)
