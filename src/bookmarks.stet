@@ -75,7 +75,7 @@ pub fn time_for(key: Key) -> Time {
 fn machine_time() -> Time { Time(Clock.now().ms()) }
 
 // A listener says that the phrase at this sample began then. It becomes the bookmark only if that's
-// later than the bookmark's own phrase did.
+// later than the bookmark's date.
 pub fn offer(key: Key, sample: Size, began: Time?) {
   claim before Places.offer(_, given_key, given_sample, given_began, _) {
     given_key == key and given_sample == sample and given_began == began
