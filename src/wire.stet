@@ -1,8 +1,9 @@
 // The protocol's messages, and their bytes. PROTOCOL.md describes both.
-part wire_layout
+part wire_layout, wire_lists
 
 import crc
 import cursor { Cursor }
+import type_parts { Optional }
 import uuid { Uuid }
 import ./book { Level, packet_size }
 import ./moves { BackCount, Move, Position }
@@ -491,11 +492,7 @@ fn read_optional(edit body: Cursor) -> Number? {
     }
   }
 
-  match body.u8() {
-    0 => none
-    1 => Number(body.be32())
-    else => fail Malformed {}
-  }
+  Optional<Number>.read(edit body)
 }
 
 fn read_missing(edit body: Cursor) -> PacketNumbers {
@@ -505,27 +502,7 @@ fn read_missing(edit body: Cursor) -> PacketNumbers {
     }
   }
 
-  var missing = List<Number>()
-  while not body.is_at_end() {
-    invariant every written: PacketNumbers {
-      if old body.rest == written.flat_map(number_bytes) {
-        missing.is_prefix_of(written)
-          and body.rest == written[missing.size..].flat_map(number_bytes)
-      }
-    }
-
-    prove every written: PacketNumbers {
-      if missing.size < written.size {
-        written[missing.size..].flat_map(number_bytes)
-          == number_bytes(written[missing.size])
-            + written[missing.size + 1..].flat_map(number_bytes)
-      }
-    }
-
-    missing.push(body.be32())
-  }
-
-  PacketNumbers.of(missing) else fail Malformed {}
+  PacketNumbers.of(read_to_end<Number>(edit body)) else fail Malformed {}
 }
 
 fn read_packet(edit body: Cursor) -> Packet {
@@ -568,37 +545,7 @@ fn read_permits(edit body: Cursor) -> Permits {
     }
   }
 
-  var permits = List<Permit>()
-  while not body.is_at_end() {
-    invariant every written: Permits {
-      if old body.rest == written.flat_map(permit_bytes) {
-        permits.is_prefix_of(written)
-          and body.rest == written[permits.size..].flat_map(permit_bytes)
-      }
-    }
-
-    prove every written: Permits {
-      if permits.size < written.size {
-        written[permits.size..].flat_map(permit_bytes)
-          == permit_bytes(written[permits.size])
-            + written[permits.size + 1..].flat_map(permit_bytes)
-      }
-    }
-
-    permits.push(read_permit(edit body))
-  }
-
-  Permits.of(permits) else fail Malformed {}
-}
-
-fn read_permit(edit body: Cursor) -> Permit {
-  claim every permit: Permit {
-    if (old body.rest).starts_with(permit_bytes(permit)) {
-      succeeds and result == permit and old body.rest == permit_bytes(permit) + body.rest
-    }
-  }
-
-  Permit { phrase: body.be32(), pause: body.be32(), end_packet: body.be32() }
+  Permits.of(read_to_end<Permit>(edit body)) else fail Malformed {}
 }
 
 fn read_question(edit body: Cursor) -> Question {
@@ -626,43 +573,7 @@ fn read_moves(edit body: Cursor) -> Moves {
     }
   }
 
-  var asked = List<Move>()
-  while not body.is_at_end() {
-    invariant every written: Moves {
-      if old body.rest == written.flat_map(move_bytes) {
-        asked.is_prefix_of(written) and body.rest == written[asked.size..].flat_map(move_bytes)
-      }
-    }
-
-    prove every written: Moves {
-      if asked.size < written.size {
-        written[asked.size..].flat_map(move_bytes)
-          == move_bytes(written[asked.size]) + written[asked.size + 1..].flat_map(move_bytes)
-      }
-    }
-
-    asked.push(read_move(edit body))
-  }
-
-  Moves.of(asked) else fail Malformed {}
-}
-
-fn read_move(edit body: Cursor) -> Move {
-  claim every move: Move {
-    if (old body.rest).starts_with(move_bytes(move)) {
-      succeeds and result == move and old body.rest == move_bytes(move) + body.rest
-    }
-  }
-
-  (letter, number) = (body.u8(), Int(body.be32()))
-  match letter {
-    'n' => :next(Level.of(number) else fail Malformed {})
-    'p' => :previous(Level.of(number) else fail Malformed {})
-    'g' => :page(number)
-    'b' => :back(BackCount.of(number) else fail Malformed {})
-    'r' if number == 0 => :retrace
-    else => fail Malformed {}
-  }
+  Moves.of(read_to_end<Move>(edit body)) else fail Malformed {}
 }
 
 fn read_finding(edit body: Cursor) -> Finding {
@@ -686,26 +597,7 @@ fn read_destinations(edit body: Cursor) -> Destinations {
     }
   }
 
-  var found = List<Number?>()
-  while not body.is_at_end() {
-    invariant every written: Destinations {
-      if old body.rest == written.flat_map(optional_bytes) {
-        found.is_prefix_of(written) and body.rest == written[found.size..].flat_map(optional_bytes)
-      }
-    }
-
-    prove every written: Destinations {
-      if found.size < written.size {
-        written[found.size..].flat_map(optional_bytes)
-          == optional_bytes(written[found.size])
-            + written[found.size + 1..].flat_map(optional_bytes)
-      }
-    }
-
-    found.push(read_optional(edit body))
-  }
-
-  Destinations.of(found) else fail Malformed {}
+  Destinations.of(read_to_end<Number?>(edit body)) else fail Malformed {}
 }
 
 fn read_description(edit body: Cursor) -> Description {
