@@ -23,7 +23,7 @@ pub data Phrase {
 
 pub fn Phrase.size(self) -> Size { @end - @start }
 
-// The spec functions take their numbers from NOTES.md, and not from the constants that they judge.
+// The spec functions take their numbers from README.md, and not from the constants that they judge.
 pub spec fn is_quiet(samples: [Sample], start: Int, end: Int) -> Bool {
   0 <= start <= end <= samples.size and every at in start..end { -330 <= samples[at] <= 330 }
 }
